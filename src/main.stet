@@ -1,0 +1,36 @@
+// The command: it reads the files that are named, and prints the report. Only this module does I/O.
+import cli
+import io
+import system
+import ./records
+
+// Compares the weights of railcars at loading and at the port.
+data Options { loadings: cli.File, tickets: cli.File }
+
+Options is cli.Cli { loadings as "LOADINGS", tickets as "TICKETS" }
+
+type BadInput { message: Text }
+
+fn read_file<T: Owned, E: Shown>(file: cli.File, parse: fn(Str) -> T fails E) -> T {
+  text = io.read_text(file.path()) catch e { fail BadInput { message: "{e.unquoted()}" } }
+  parse(text) catch e { fail BadInput { message: "{file.text()}: {e}" } }
+}
+
+fn run(options: Options) -> Text {
+  loadings = read_file(options.loadings, text => records.read_loadings(text))
+  tickets = read_file(options.tickets, text => records.read_tickets(text))
+  "{loadings.size.with_noun("loading", "loadings")}, {tickets.size.with_noun("ticket", "tickets")}\n"
+}
+
+fn main() -> u8 {
+  options = cli.read<Options>("railcars") catch e { return cli.report(e) }
+  output = run(options) catch e {
+    return io.report(2, "railcars: {system.unquoted_line(e.message)}")
+  }
+
+  io.write_stdout(output) catch e {
+    return io.report(3, "railcars: the output is incomplete: {e}")
+  }
+
+  0
+}

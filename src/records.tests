@@ -1,0 +1,33 @@
+const loading_header = "car,date,train,elevator,grain,grade,kg,moisture,dockage\n"
+const ticket_header = "ticket,car,date,terminal,grain,grade,kg,moisture,dockage\n"
+
+test "a spreadsheet's export is read, whatever its columns' order and case" {
+  text = "\u{feff}KG, Car ,Date,Train,Elevator,Grain,Grade,Moisture,Dockage,Seal\r\n"
+    + ",,,,,,,,,\r\n"
+    + "91500, cpwx 012,2026-10-05,G1,Rosetown,wheat,1 CWRS,14.25,1.5,A77\r\n"
+  [loading] = read_loadings(text) else panic("there's one loading")
+  expect "{loading.line} {loading.car} {loading.date} {loading.kg} {loading.moisture}"
+    == "3 CPWX 12 2026-10-05 91500 14.25"
+}
+
+test "a cell that's out of range is refused with its line" {
+  cells =
+    each("0,14,1", "-5,14,1", "91.5,14,1", "1000001,14,1", "91500,100,1", "91500,14,-1", "91500,,1")
+  expect read_loadings(
+    "{loading_header}CN 1,2026-10-05,G1,E,wheat,1,{cells}\n"
+  ) fails csv.RecordError { line: 2, .. }
+}
+
+test "a file without the columns is refused, even if it has no rows" {
+  expect read_loadings(each("", ticket_header)) fails BadLine { line: 1, .. }
+  expect read_loadings(loading_header).is_empty()
+}
+
+test "a terminal can't use a ticket number twice, but two terminals can" {
+  first = "{ticket_header}77,CN 1,2026-10-12,North,wheat,1,90000,14,1\n"
+  expect read_tickets("{first}77,CN 2,2026-10-12,South,wheat,1,0,14,1\n").size == 2
+  expect read_tickets("{first}77,CN 2,2026-10-12,north,wheat,1,0,14,1\n") fails BadLine {
+    line: 3,
+    problem: "ticket 77 from NORTH is also on line 2",
+  }
+}
