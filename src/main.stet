@@ -2,10 +2,18 @@
 import cli
 import io
 import system
+import ./pairing
 import ./records
+import ./report
+
+type Positive = Int where it >= 1
 
 // Compares the weights of railcars at loading and at the port.
-data Options { loadings: cli.File, tickets: cli.File }
+data Options {
+  loadings: cli.File,       // the cooperative's loading records, as CSV
+  tickets: cli.File,        // the terminals' unload tickets, as CSV
+  max_days: Positive = 21,  // the longest that a car takes to reach the port
+}
 
 Options is cli.Cli { loadings as "LOADINGS", tickets as "TICKETS" }
 
@@ -19,7 +27,7 @@ fn read_file<T: Owned, E: Shown>(file: cli.File, parse: fn(Str) -> T fails E) ->
 fn run(options: Options) -> Text {
   loadings = read_file(options.loadings, text => records.read_loadings(text))
   tickets = read_file(options.tickets, text => records.read_tickets(text))
-  "{loadings.size.with_noun("loading", "loadings")}, {tickets.size.with_noun("ticket", "tickets")}\n"
+  report.render(pairing.pair(loadings, tickets, options.max_days))
 }
 
 fn main() -> u8 {

@@ -26,10 +26,18 @@ fn refusal(message: Str) -> CommandResult {
   CommandResult { exit_code: 2, stderr: "railcars: {message}\n" }
 }
 
-test "the records are counted" with scenarios {
+test "records that can't be paired are listed" with scenarios {
   with_files(() => {
-    expect run_command("loadings.csv tickets.csv")
-      == CommandResult { stdout: "1 loading, 1 ticket\n" }
+    expect run_command("loadings.csv tickets.csv --max-days 6").stdout.ends_with("""
+      Tickets with no loading
+      Line  Ticket  Car   Unloaded        kg  Why
+         2  71      CN 1  2026-10-12  99,000  last loaded on 2026-10-05, too long before
+
+      Loadings with no ticket
+      Line  Car   Loaded      Train       kg
+         2  CN 1  2026-10-05  G1     100,000
+
+      """)
   })
 }
 

@@ -1,0 +1,90 @@
+import ./samples
+
+fn numbered(loadings: [Loading]) -> List<Loading> {
+  List.filled_by(loadings.size, at => Loading { ..loadings[at], line: at + 2 })
+}
+
+// Pairs one car's records, which have these days of the month.
+fn pair_days(loaded: [Int], unloaded: [Int]) -> Pairing {
+  loadings = numbered(loaded.map(day => samples.loading(1, day)))
+  pair(loadings, unloaded.map(day => samples.ticket(1, day)), 10)
+}
+
+fn Pairing.days(self) -> List<(Int, Int)> {
+  @trips.map(trip => (Int(trip.loading.date.day), Int(trip.ticket.date.day)))
+}
+
+test "a returning car's tickets go with their own trips, in any order" {
+  expect pair_days([20, 1, 9], [8, 25, 15]).days() == [(1, 8), (20, 25), (9, 15)]
+}
+
+test "a lost ticket doesn't shift the later pairs" {
+  pairing = pair_days([1, 5], [9])
+  expect pairing.days() == [(5, 9)]
+  expect pairing.stray_loadings.map(loading => loading.date) == [samples.day(1)]
+}
+
+test "a lost loading leaves its ticket unpaired" {
+  pairing = pair_days([1], [9, 4])
+  expect pairing.days() == [(1, 4)]
+  expect pairing.stray_tickets is [StrayTicket { doubt: :other_ticket(_), .. }]
+}
+
+test "a loading on the ticket's own day isn't earlier" {
+  expect pair_days([5], [5]).stray_tickets is [StrayTicket { doubt: :never_loaded, .. }]
+  expect pair_days([1, 5], [5]).days() == [(1, 5)]
+}
+
+test "a trip may take as long as the limit, and no longer" {
+  expect pair_days([1], [11]).days() == [(1, 11)]
+  expect pair_days([1], [12]).stray_tickets is [StrayTicket { doubt: :too_long_ago(_), .. }]
+}
+
+test "nothing is paired when two records tie" {
+  expect pair_days([1, 1], [5]).stray_tickets is [StrayTicket { doubt: :loaded_twice(_), .. }]
+  expect pair_days([1], [5, 5]).stray_tickets.size == 2
+}
+
+test "a ticket for another grain isn't paired" {
+  ticket = Ticket { ..samples.ticket(1, 5), grain: samples.name("canola") }
+  expect pair([samples.loading(1, 1)], [ticket], 10).stray_tickets
+    is [StrayTicket { doubt: :other_grain(_), .. }]
+}
+
+type FewCars = Int where 1 <= it <= 3
+type FewDays = Int where 1 <= it <= 12
+
+test "every record is paired once or listed" (
+  loaded: List<(FewCars, FewDays)>,
+  unloaded: List<(FewCars, FewDays)>,
+) {
+  loadings = numbered(loaded.map(((car, day)) => samples.loading(car, day)))
+  pairing = pair(loadings, unloaded.map(((car, day)) => samples.ticket(car, day)), 5)
+
+  lines = pairing.trips.map(trip => trip.loading.line) + pairing.stray_loadings.map(l => l.line)
+  expect lines.sorted() == loadings.map(loading => loading.line)
+  expect pairing.trips.size + pairing.stray_tickets.size == unloaded.size
+}
+
+// The journeys are the truth, and the offices lose some of their records. A journey takes 3 to 10
+// days, and the next one starts 12 days after it began.
+type Transit = Int where 3 <= it <= 10
+data Journey { car: FewCars, days: Transit, has_loading: Bool, has_ticket: Bool }
+
+test "whatever records are lost, the pairs are the journeys that kept both" (
+  journeys: List<Journey>,
+) {
+  var loadings = List<Loading>(), tickets = List<Ticket>(), expected = List<Trip>()
+  var next_start = [0; 4]
+  for at, journey in journeys {
+    start = next_start[journey.car]
+    next_start[journey.car] += 12
+    loading = Loading { ..samples.loading(journey.car, start), line: at }
+    ticket = samples.ticket(journey.car, start + journey.days)
+    if journey.has_loading { loadings.insert(0, loading) }
+    if journey.has_ticket { tickets.push(ticket) }
+    if journey.has_loading and journey.has_ticket { expected.push(Trip { loading, ticket }) }
+  }
+
+  expect pair(loadings, tickets, 10).trips == expected
+}
