@@ -23,8 +23,39 @@ pub data Pairing {
 
 type Outcome = paired(Loading) | unpaired(Doubt)
 
+spec fn falls_within(other: Ticket, loading: Loading, ticket: Ticket) -> Bool {
+  other.car == ticket.car and loading.date < other.date <= ticket.date
+}
+
+// The ticket is for the same car and grain, it's later but not too late, and nothing else was
+// recorded for that car in between.
+spec fn is_one_trip(
+  loading: Loading,
+  ticket: Ticket,
+  loadings: [Loading],
+  tickets: [Ticket],
+  max_days: Int,
+) -> Bool {
+  loadings.has(loading)
+    and loading.car == ticket.car
+    and loading.grain == ticket.grain
+    and loading.date < ticket.date
+    and time.days_between(loading.date, ticket.date) <= max_days
+    and loadings.count(
+      other => other.car == ticket.car and loading.date <= other.date < ticket.date
+    ) == 1
+    and tickets.count(other => falls_within(other, loading, ticket)) == 1
+}
+
 // `loadings` and `tickets` are all those of the ticket's car, so `tickets` includes this one.
 fn find_loading(ticket: Ticket, loadings: [Loading], tickets: [Ticket], max_days: Int) -> Outcome {
+  proved require every loading in loadings { loading.car == ticket.car }
+  proved require every other in tickets { other.car == ticket.car }
+  claim if result is :paired(loading) { is_one_trip(loading, ticket, loadings, tickets, max_days) }
+  claim every loading in loadings {
+    if is_one_trip(loading, ticket, loadings, tickets, max_days) { result == :paired(loading) }
+  }
+
   earlier = loadings.filter(loading => loading.date < ticket.date)
   last = earlier.max_by(loading => loading.date) else return :unpaired(:never_loaded)
 
@@ -41,11 +72,89 @@ fn find_loading(ticket: Ticket, loadings: [Loading], tickets: [Ticket], max_days
   }
 }
 
+proof fn other_cars_are_ignored(
+  loading: Loading,
+  ticket: Ticket,
+  loadings: [Loading],
+  tickets: [Ticket],
+  max_days: Int,
+) {
+  claim is_one_trip(loading, ticket, loadings, tickets, max_days) == is_one_trip(
+    loading,
+    ticket,
+    loadings.filter(other => other.car == ticket.car),
+    tickets.filter(other => other.car == ticket.car),
+    max_days,
+  )
+}
+
+proof fn both_tickets_count(trip: Trip, earlier: Ticket, at: Int, tickets: [Ticket]) {
+  require 0 <= at < tickets.size, tickets[..at].has(earlier)
+  claim if falls_within(earlier, trip.loading, trip.ticket)
+      and falls_within(tickets[at], trip.loading, trip.ticket) {
+    tickets.count(other => falls_within(other, trip.loading, trip.ticket)) >= 2
+  }
+
+  count_join(tickets[..at], tickets[at..], other => falls_within(other, trip.loading, trip.ticket))
+  count_range(tickets[..at], other => falls_within(other, trip.loading, trip.ticket))
+  count_range(tickets[at..], other => falls_within(other, trip.loading, trip.ticket))
+}
+
+// If two tickets followed one loading, the later of them would have the other in between.
+proof fn trips_differ(
+  done: Trip,
+  loading: Loading,
+  at: Int,
+  loadings: [Loading],
+  tickets: [Ticket],
+  max_days: Int,
+) {
+  require 0 <= at < tickets.size, tickets[..at].has(done.ticket)
+  require is_one_trip(done.loading, done.ticket, loadings, tickets, max_days)
+  require is_one_trip(loading, tickets[at], loadings, tickets, max_days)
+  claim done.ticket != tickets[at] and done.loading != loading
+
+  both_tickets_count(Trip { loading, ticket: tickets[at] }, done.ticket, at, tickets)
+  both_tickets_count(done, done.ticket, at, tickets)
+}
+
 pub fn pair(loadings: [Loading], tickets: [Ticket], max_days: Int) -> Pairing {
+  claim every trip in result.trips {
+    tickets.has(trip.ticket) and is_one_trip(trip.loading, trip.ticket, loadings, tickets, max_days)
+  }
+
+  claim every stray in result.stray_tickets {
+    every loading in loadings {
+      not is_one_trip(loading, stray.ticket, loadings, tickets, max_days)
+    }
+  }
+
+  claim result.trips.size + result.stray_tickets.size == tickets.size
+
+  // No ticket and no loading is used twice.
+  claim every i, a in result.trips {
+    every j, b in result.trips { i == j or (a.ticket != b.ticket and a.loading != b.loading) }
+  }
+
   loadings_by_car = loadings.group_by(loading => loading.car)
   tickets_by_car = tickets.group_by(ticket => ticket.car)
   var trips = List<Trip>(), stray_tickets = List<StrayTicket>()
-  for ticket in tickets {
+  for at, ticket in tickets {
+    invariant every trip in trips {
+      tickets[..at].has(trip.ticket)
+        and is_one_trip(trip.loading, trip.ticket, loadings, tickets, max_days)
+    }
+
+    invariant every stray in stray_tickets {
+      every loading in loadings {
+        not is_one_trip(loading, stray.ticket, loadings, tickets, max_days)
+      }
+    }
+
+    invariant every i, a in trips {
+      every j, b in trips { i == j or (a.ticket != b.ticket and a.loading != b.loading) }
+    }
+
     car_tickets = tickets_by_car.get(ticket.car) else panic("every ticket is in a group")
     outcome = if loadings_by_car.get(ticket.car) is some(car_loadings) {
       find_loading(ticket, car_loadings, car_tickets, max_days)
@@ -54,8 +163,26 @@ pub fn pair(loadings: [Loading], tickets: [Ticket], max_days: Int) -> Pairing {
     }
 
     match outcome {
-      :paired(loading) => trips.push(Trip { loading, ticket })
-      :unpaired(doubt) => stray_tickets.push(StrayTicket { ticket, doubt })
+      :paired(loading) => {
+        prove is_one_trip(loading, ticket, loadings, tickets, max_days) by {
+          other_cars_are_ignored(loading, ticket, loadings, tickets, max_days)
+        }
+
+        prove every done in trips { done.ticket != ticket and done.loading != loading } by {
+          trips_differ(done, loading, at, loadings, tickets, max_days)
+        }
+
+        trips.push(Trip { loading, ticket })
+      }
+      :unpaired(doubt) => {
+        prove every loading in loadings {
+          not is_one_trip(loading, ticket, loadings, tickets, max_days)
+        } by {
+          other_cars_are_ignored(loading, ticket, loadings, tickets, max_days)
+        }
+
+        stray_tickets.push(StrayTicket { ticket, doubt })
+      }
     }
   }
 
