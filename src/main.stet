@@ -5,6 +5,7 @@ import system
 import ./pairing
 import ./records
 import ./report
+import ./shrink
 
 type Positive = Int where it >= 1
 
@@ -12,6 +13,7 @@ type Positive = Int where it >= 1
 data Options {
   loadings: cli.File,       // the cooperative's loading records, as CSV
   tickets: cli.File,        // the terminals' unload tickets, as CSV
+  formulas: cli.File,       // the formulas for moisture and cleaning
   max_days: Positive = 21,  // the longest that a car takes to reach the port
 }
 
@@ -27,7 +29,14 @@ fn read_file<T: Owned, E: Shown>(file: cli.File, parse: fn(Str) -> T fails E) ->
 fn run(options: Options) -> Text {
   loadings = read_file(options.loadings, text => records.read_loadings(text))
   tickets = read_file(options.tickets, text => records.read_tickets(text))
-  report.render(pairing.pair(loadings, tickets, options.max_days))
+  formulas = read_file(options.formulas, text => shrink.read_formulas(text))
+
+  paired = pairing.pair(loadings, tickets, options.max_days)
+  shipments = paired.trips.map(trip => formulas.apply(trip)) catch e {
+    fail BadInput { message: "{options.formulas.text()}: {e}" }
+  }
+
+  report.render(paired, shipments)
 }
 
 fn main() -> u8 {

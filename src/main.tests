@@ -13,11 +13,15 @@ const tickets = """
 
   """
 
+const formulas = "moisture = 100\ncleaning = ticket_kg * ticket_dockage / 200\n"
+
+const arguments = "loadings.csv tickets.csv --formulas formulas.txt"
+
 fn with_files(scene: fn()) {
   scenarios.run(
     main,
     autostart: false,
-    files: [("loadings.csv", loadings), ("tickets.csv", tickets)],
+    files: [("loadings.csv", loadings), ("tickets.csv", tickets), ("formulas.txt", formulas)],
     scene,
   )
 }
@@ -26,9 +30,36 @@ fn refusal(message: Str) -> CommandResult {
   CommandResult { exit_code: 2, stderr: "railcars: {message}\n" }
 }
 
+test "the difference is divided by the formulas" with scenarios {
+  with_files(() => {
+    expect run_command(arguments).stdout.starts_with("""
+      Weights of 1 paired car
+                            kg
+      Loaded           100,000
+      Paid on           99,000
+      Difference         1,000
+        Moisture           100
+        Cleaning           495
+        Apparent loss      405
+
+      """)
+  })
+}
+
+test "a formula that fails stops the run" with scenarios {
+  with_files(() => {
+    write_file("formulas.txt", "moisture = 0\ncleaning = 1 / (ticket_dockage - 1)")
+    expect run_command(arguments)
+      == refusal("formulas.txt: line 2: the formula divides by zero for CN 1, ticket 71")
+
+    write_file("formulas.txt", "moisture = 0")
+    expect run_command(arguments) == refusal("formulas.txt: there's no cleaning formula for WHEAT")
+  })
+}
+
 test "records that can't be paired are listed" with scenarios {
   with_files(() => {
-    expect run_command("loadings.csv tickets.csv --max-days 6").stdout.ends_with("""
+    expect run_command("{arguments} --max-days 6").stdout.ends_with("""
       Tickets with no loading
       Line  Ticket  Car   Unloaded        kg  Why
          2  71      CN 1  2026-10-12  99,000  last loaded on 2026-10-05, too long before
@@ -43,10 +74,10 @@ test "records that can't be paired are listed" with scenarios {
 
 test "a bad file is named, and nothing else is printed" with scenarios {
   with_files(() => {
-    expect run_command("absent.csv tickets.csv") == refusal("absent.csv: no such file or folder")
+    expect run_command(arguments.replace("loadings", "absent"))
+      == refusal("absent.csv: no such file or folder")
 
     write_file("tickets.csv", tickets.replace("99000", "99 t"))
-    expect run_command("loadings.csv tickets.csv")
-      == refusal("tickets.csv: kg: must be a whole number, on line 2")
+    expect run_command(arguments) == refusal("tickets.csv: kg: must be a whole number, on line 2")
   })
 }

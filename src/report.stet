@@ -1,6 +1,7 @@
 // Lays out the findings for a person to read.
 import unicode
 import ./pairing { Doubt, Pairing }
+import ./shrink { Shipment }
 
 // A heading that starts with ">" is for a column of numbers, which is aligned on the right.
 fn section(title: Str, headings: [Str], rows: [List<Text>]) -> Text {
@@ -13,6 +14,22 @@ fn section(title: Str, headings: [Str], rows: [List<Text>]) -> Text {
   var lines: List<List<Text>> = [headings.map(heading => Text(heading.trim_prefix(">")))]
   lines.extend(rows)
   "{title}\n{unicode.format_table(lines, alignments)}"
+}
+
+fn total_row(label: Str, kg: Int) -> List<Text> { [label, kg.with_commas()] }
+
+fn totals(shipments: [Shipment]) -> Text {
+  loaded = shipments.sum(shipment => shipment.trip.loading.kg)
+  unloaded = shipments.sum(shipment => shipment.trip.ticket.kg)
+  rows = [
+    total_row("Loaded", loaded),
+    total_row("Paid on", unloaded),
+    total_row("Difference", loaded - unloaded),
+    total_row("  Moisture", shipments.sum(shipment => shipment.moisture)),
+    total_row("  Cleaning", shipments.sum(shipment => shipment.cleaning)),
+    total_row("  Apparent loss", shipments.sum(shipment => shipment.unexplained())),
+  ]
+  section("Weights of {shipments.size.with_noun("paired car", "paired cars")}", ["", ">kg"], rows)
 }
 
 fn describe_doubt(doubt: Doubt) -> Text {
@@ -57,7 +74,6 @@ fn stray_loadings(pairing: Pairing) -> Text {
   section("Loadings with no ticket", [">Line", "Car", "Loaded", "Train", ">kg"], rows)
 }
 
-pub fn render(pairing: Pairing) -> Text {
-  paired = "{pairing.trips.size.with_noun("car", "cars")} paired\n"
-  [paired, stray_tickets(pairing), stray_loadings(pairing)].join("\n")
+pub fn render(pairing: Pairing, shipments: [Shipment]) -> Text {
+  [totals(shipments), stray_tickets(pairing), stray_loadings(pairing)].join("\n")
 }
