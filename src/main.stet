@@ -2,10 +2,13 @@
 import cli
 import io
 import system
+import ./accounts
 import ./pairing
 import ./records
 import ./report
 import ./shrink
+import ./trains
+import ./values { Percent }
 
 type Positive = Int where it >= 1
 
@@ -15,6 +18,7 @@ data Options {
   tickets: cli.File,        // the terminals' unload tickets, as CSV
   formulas: cli.File,       // the formulas for moisture and cleaning
   max_days: Positive = 21,  // the longest that a car takes to reach the port
+  max_bias: Percent = 2,    // the largest difference that scales are blamed for, in percent
 }
 
 Options is cli.Cli { loadings as "LOADINGS", tickets as "TICKETS" }
@@ -36,7 +40,8 @@ fn run(options: Options) -> Text {
     fail BadInput { message: "{options.formulas.text()}: {e}" }
   }
 
-  report.render(paired, shipments)
+  settled = trains.gather(shipments).map(train => accounts.settle(train, options.max_bias))
+  report.render(paired, settled)
 }
 
 fn main() -> u8 {

@@ -40,7 +40,12 @@ test "the difference is divided by the formulas" with scenarios {
       Difference         1,000
         Moisture           100
         Cleaning           495
+        Scale bias           0
         Apparent loss      405
+
+      Trains
+      Train  Loaded      Scales                 Cars  Shared  Bias kg  Loss kg  Finding
+      G1     2026-10-05  ROSETOWN to VANCOUVER     1       -        0      405  too few cars to compare
 
       """)
   })

@@ -1,7 +1,9 @@
 // Lays out the findings for a person to read.
 import unicode
+import ./accounts { Account, Train }
 import ./pairing { Doubt, Pairing }
-import ./shrink { Shipment }
+import ./trains { Verdict }
+import ./values { Hundredths }
 
 // A heading that starts with ">" is for a column of numbers, which is aligned on the right.
 fn section(title: Str, headings: [Str], rows: [List<Text>]) -> Text {
@@ -18,18 +20,47 @@ fn section(title: Str, headings: [Str], rows: [List<Text>]) -> Text {
 
 fn total_row(label: Str, kg: Int) -> List<Text> { [label, kg.with_commas()] }
 
-fn totals(shipments: [Shipment]) -> Text {
-  loaded = shipments.sum(shipment => shipment.trip.loading.kg)
-  unloaded = shipments.sum(shipment => shipment.trip.ticket.kg)
+fn totals(accounts: [Account]) -> Text {
+  loaded = accounts.sum(account => account.shipment.trip.loading.kg)
+  unloaded = accounts.sum(account => account.shipment.trip.ticket.kg)
   rows = [
     total_row("Loaded", loaded),
     total_row("Paid on", unloaded),
     total_row("Difference", loaded - unloaded),
-    total_row("  Moisture", shipments.sum(shipment => shipment.moisture)),
-    total_row("  Cleaning", shipments.sum(shipment => shipment.cleaning)),
-    total_row("  Apparent loss", shipments.sum(shipment => shipment.unexplained())),
+    total_row("  Moisture", accounts.sum(account => account.shipment.moisture)),
+    total_row("  Cleaning", accounts.sum(account => account.shipment.cleaning)),
+    total_row("  Scale bias", accounts.sum(account => account.scale_bias)),
+    total_row("  Apparent loss", accounts.sum(account => account.apparent_loss)),
   ]
-  section("Weights of {shipments.size.with_noun("paired car", "paired cars")}", ["", ">kg"], rows)
+  section("Weights of {accounts.size.with_noun("paired car", "paired cars")}", ["", ">kg"], rows)
+}
+
+fn percent(ppm: Int) -> Text { "{Hundredths.units(ppm).div(100, :half_up)}%" }
+
+table describe_verdict(verdict: Verdict) -> Str {
+  :steady       => "steady"
+  :too_few_cars => "too few cars to compare"
+  :unsteady     => "cars disagree"
+  :too_large    => "too large for scale bias"
+}
+
+fn train_row(train: Train) -> List<Text> {
+  first = train.accounts[0].shipment.trip
+  [
+    "{first.loading.train}",
+    "{first.loading.date}",
+    "{first.loading.elevator} to {first.ticket.terminal}",
+    train.accounts.size.with_commas(),
+    train.baseline.map(baseline => percent(baseline.ppm)) else "-",
+    train.accounts.sum(account => account.scale_bias).with_commas(),
+    train.accounts.sum(account => account.apparent_loss).with_commas(),
+    describe_verdict(train.verdict),
+  ]
+}
+
+fn train_list(trains: [Train]) -> Text {
+  headings = ["Train", "Loaded", "Scales", ">Cars", ">Shared", ">Bias kg", ">Loss kg", "Finding"]
+  section("Trains", headings, trains.map(train => train_row(train)))
 }
 
 fn describe_doubt(doubt: Doubt) -> Text {
@@ -74,6 +105,7 @@ fn stray_loadings(pairing: Pairing) -> Text {
   section("Loadings with no ticket", [">Line", "Car", "Loaded", "Train", ">kg"], rows)
 }
 
-pub fn render(pairing: Pairing, shipments: [Shipment]) -> Text {
-  [totals(shipments), stray_tickets(pairing), stray_loadings(pairing)].join("\n")
+pub fn render(pairing: Pairing, trains: [Train]) -> Text {
+  accounts = trains.flat_map(train => train.accounts)
+  [totals(accounts), train_list(trains), stray_tickets(pairing), stray_loadings(pairing)].join("\n")
 }

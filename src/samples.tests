@@ -1,6 +1,8 @@
 // Plain records for tests to start from.
 import time
+import ./pairing { Trip }
 import ./records { Loading, Ticket }
+import ./shrink { Shipment }
 import ./values { Car, Name }
 
 pub fn name(text: Str) -> Name { Name.read(text) else panic("a name isn't blank") }
@@ -38,4 +40,14 @@ pub fn ticket(car_number: Int, on_day: Int) -> Ticket {
     moisture: 14,
     dockage: 1,
   }
+}
+
+// A car that's short by this much, none of which is moisture or cleaning.
+pub fn shipment(short_kg: Int, loaded_kg: Int = 100_000) -> Shipment {
+  trip = Trip {
+    loading: Loading { ..loading(1, 1), kg: loaded_kg },
+    ticket: Ticket { ..ticket(1, 8), kg: loaded_kg - short_kg },
+  }
+
+  Shipment { trip, moisture: 0, cleaning: 0 }
 }

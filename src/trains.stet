@@ -1,0 +1,86 @@
+// Gathers cars into trains, and estimates what the cars of each train have in common.
+import time
+import ./shrink { Shipment }
+import ./values { Name, Percent }
+
+// With fewer cars, one leak can't be told from a difference that the train shares.
+const min_cars = 3
+
+// A train can take a few days to load. After a longer gap, its name has been used again.
+const max_loading_gap_days = 3
+
+// A train's bias is steady if half of its cars are this close to it.
+const max_steady_scatter_kg = 300
+
+const million = 1_000_000
+
+// Returns the groups of cars that left together and crossed the same two scales, oldest first.
+pub fn gather(shipments: [Shipment]) -> List<List<Shipment>> {
+  var trains = List<List<Shipment>>(), latest = Map<(Name, Name, Name), Int>()
+  for shipment in shipments.sorted_by(car => (car.trip.loading.date, car.trip.loading.line)) {
+    loading = shipment.trip.loading
+    key = (loading.train, loading.elevator, shipment.trip.ticket.terminal)
+    if latest.get(key) is some(at) and is_still_loading(trains[at], loading.date) {
+      trains[at].push(shipment)
+    } else {
+      latest[key] = trains.size
+      trains.push([shipment])
+    }
+  }
+
+  trains
+}
+
+fn is_still_loading(train: [Shipment], date: time.Date) -> Bool {
+  last = train.last() else panic("a train has a car")
+  time.days_between(last.trip.loading.date, date) <= max_loading_gap_days
+}
+
+// Of two middle values this takes the higher, so that half a train never stands out from the rest.
+fn median(take values: List<Int>) -> Int {
+  require values.size > 0
+
+  values.sort()
+  values[values.size / 2]
+}
+
+// The unexplained weight in parts per million of the load.
+fn unexplained_ppm(shipment: Shipment) -> Int {
+  (shipment.unexplained() * million).ceil_div(shipment.trip.loading.kg)
+}
+
+fn kg_at_rate(shipment: Shipment, ppm: Int) -> Int {
+  ppm.mul_div(shipment.trip.loading.kg, million, :half_up) else panic("a car's rate was given")
+}
+
+// What a train's middle car is short by, after moisture and cleaning. A few leaks don't move it.
+pub data Baseline {
+  ppm: Int,
+  scatter_kg: Int,  // Half of the cars are at most this far from the rate.
+}
+
+// Returns none if the train is too short to have one.
+pub fn baseline(train: [Shipment]) -> Baseline? {
+  if train.size < min_cars { return none }
+
+  ppm = median(train.map(shipment => unexplained_ppm(shipment)))
+  distances = train.map(shipment => (shipment.unexplained() - kg_at_rate(shipment, ppm)).abs())
+  Baseline { ppm, scatter_kg: median(distances) }
+}
+
+// Whether the scales are to blame for what a train shares. If not, it stays in the apparent loss.
+pub type Verdict = steady | too_few_cars | unsteady | too_large
+
+pub fn verdict(shared: Baseline?, max_bias: Percent) -> Verdict {
+  found = shared else return :too_few_cars
+  if found.scatter_kg > max_steady_scatter_kg { return :unsteady }
+  if found.ppm.abs() > max_bias.units * 100 { :too_large } else { :steady }
+}
+
+pub fn scale_bias(shipment: Shipment, shared: Baseline?, max_bias: Percent) -> Int {
+  if shared is some(found) and verdict(shared, max_bias) == :steady {
+    kg_at_rate(shipment, found.ppm)
+  } else {
+    0
+  }
+}
