@@ -4,11 +4,12 @@ import io
 import system
 import ./accounts
 import ./pairing
+import ./prices
 import ./records
 import ./report
 import ./shrink
 import ./trains
-import ./values { Percent }
+import ./values { Percent, Price }
 
 type Positive = Int where it >= 1
 
@@ -17,6 +18,8 @@ data Options {
   loadings: cli.File,       // the cooperative's loading records, as CSV
   tickets: cli.File,        // the terminals' unload tickets, as CSV
   formulas: cli.File,       // the formulas for moisture and cleaning
+  prices: cli.File,         // the price of each grade, as CSV
+  appeal_fee: Price = 0,    // what it costs to appeal one grade, in dollars
   max_days: Positive = 21,  // the longest that a car takes to reach the port
   max_bias: Percent = 2,    // the largest difference that scales are blamed for, in percent
 }
@@ -34,6 +37,7 @@ fn run(options: Options) -> Text {
   loadings = read_file(options.loadings, text => records.read_loadings(text))
   tickets = read_file(options.tickets, text => records.read_tickets(text))
   formulas = read_file(options.formulas, text => shrink.read_formulas(text))
+  price_list = read_file(options.prices, text => prices.read_prices(text))
 
   paired = pairing.pair(loadings, tickets, options.max_days)
   shipments = paired.trips.map(trip => formulas.apply(trip)) catch e {
@@ -41,7 +45,7 @@ fn run(options: Options) -> Text {
   }
 
   settled = trains.gather(shipments).map(train => accounts.settle(train, options.max_bias))
-  report.render(paired, settled)
+  report.render(paired, settled, price_list, options.appeal_fee)
 }
 
 fn main() -> u8 {

@@ -15,13 +15,20 @@ const tickets = """
 
 const formulas = "moisture = 100\ncleaning = ticket_kg * ticket_dockage / 200\n"
 
-const arguments = "loadings.csv tickets.csv --formulas formulas.txt"
+const price_text = "grain,grade,price_per_tonne\nwheat,1 CWRS,310\nwheat,2 CWRS,295.50\n"
+
+const arguments = "loadings.csv tickets.csv --formulas formulas.txt --prices prices.csv"
 
 fn with_files(scene: fn()) {
   scenarios.run(
     main,
     autostart: false,
-    files: [("loadings.csv", loadings), ("tickets.csv", tickets), ("formulas.txt", formulas)],
+    files: [
+      ("loadings.csv", loadings),
+      ("tickets.csv", tickets),
+      ("formulas.txt", formulas),
+      ("prices.csv", price_text),
+    ],
     scene,
   )
 }
@@ -47,6 +54,29 @@ test "the difference is divided by the formulas" with scenarios {
       Train  Loaded      Scales                 Cars  Shared  Bias kg  Loss kg  Finding
       G1     2026-10-05  ROSETOWN to VANCOUVER     1       -        0      405  too few cars to compare
 
+      """)
+  })
+}
+
+test "a downgrade is listed if it's worth more than the fee, or has no price" with scenarios {
+  with_files(() => {
+    write_file("tickets.csv", tickets.replace("1 CWRS", "2 CWRS"))
+    expect run_command("{arguments} --appeal-fee 60").stdout.contains("""
+      Grade changes worth appealing
+      Car   Terminal   Ticket  Unloaded    Grain  Grade                 kg      Value
+      CN 1  VANCOUVER  71      2026-10-12  WHEAT  1 CWRS to 2 CWRS  99,000  $1,435.50
+      Total: $1,435.50, before fees of $60.00
+      """)
+    expect run_command("{arguments} --appeal-fee 1500").stdout.contains("""
+      Grade changes worth appealing: none
+      Upgrades, and changes worth no more than the fee: 1
+      """)
+
+    write_file("tickets.csv", tickets.replace("1 CWRS", "Feed"))
+    expect run_command(arguments).stdout.contains("""
+      Grade changes that can't be valued
+      Car   Terminal   Ticket  Unloaded    Grain  Grade               kg  No price for
+      CN 1  VANCOUVER  71      2026-10-12  WHEAT  1 CWRS to FEED  99,000  FEED
       """)
   })
 }

@@ -45,7 +45,7 @@ pub BadLine is Shown {
 }
 
 // Returns each row with its line number. Columns are found by name, and extra ones are ignored.
-fn read_rows<T: csv.Csv + Owned>(text: Str) -> List<(Int, T)> {
+pub fn read_rows<T: csv.Csv + Owned>(text: Str) -> List<(Int, T)> {
   var reader = csv.named_reader(text, ','), rows = List<(Int, T)>()
   reader.rename_columns(name => unicode.name_key(name))
 

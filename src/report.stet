@@ -1,9 +1,11 @@
 // Lays out the findings for a person to read.
 import unicode
 import ./accounts { Account, Train }
-import ./pairing { Doubt, Pairing }
+import ./appeals
+import ./pairing { Doubt, Pairing, Trip }
+import ./prices { Prices }
 import ./trains { Verdict }
-import ./values { Hundredths }
+import ./values { Dollars, Hundredths }
 
 // A heading that starts with ">" is for a column of numbers, which is aligned on the right.
 fn section(title: Str, headings: [Str], rows: [List<Text>]) -> Text {
@@ -63,6 +65,54 @@ fn train_list(trains: [Train]) -> Text {
   section("Trains", headings, trains.map(train => train_row(train)))
 }
 
+fn money(amount: Dollars) -> Text { "${amount.text().with_commas()}" }
+
+fn grade_row(trip: Trip, last_cell: Str) -> List<Text> {
+  Trip { loading, ticket } = trip
+  [
+    "{ticket.car}",
+    "{ticket.terminal}",
+    "{ticket.number}",
+    "{ticket.date}",
+    "{ticket.grain}",
+    "{loading.grade} to {ticket.grade}",
+    ticket.kg.with_commas(),
+    last_cell,
+  ]
+}
+
+fn grade_changes(trips: [Trip], price_list: Prices, fee: Dollars) -> Text {
+  var worthwhile = List<(Dollars, Trip)>(), unpriced = List<List<Text>>(), passed_over = 0
+  for trip in trips {
+    match appeals.review(trip, price_list, fee) {
+      :same_grade => {}
+      :unpriced(grade) => unpriced.push(grade_row(trip, "{grade}"))
+      :not_worth_it => passed_over += 1
+      :worth_appealing(value) => worthwhile.push((value, trip))
+    }
+  }
+
+  worthwhile.sort_by(((value, _)) => -value)
+  headings: List<Str> = ["Car", "Terminal", "Ticket", "Unloaded", "Grain", "Grade", ">kg"]
+  rows = worthwhile.map(((value, trip)) => grade_row(trip, money(value)))
+  var text = section("Grade changes worth appealing", headings + [">Value"], rows)
+  if not worthwhile.is_empty() {
+    total = worthwhile.sum(((value, _)) => value)
+    text += "Total: {money(total)}, before fees of {money(fee * worthwhile.size)}\n"
+  }
+
+  if passed_over > 0 {
+    text += "Upgrades, and changes worth no more than the fee: {passed_over}\n"
+  }
+
+  if not unpriced.is_empty() {
+    text += "\n"
+      + section("Grade changes that can't be valued", headings + ["No price for"], unpriced)
+  }
+
+  text
+}
+
 fn describe_doubt(doubt: Doubt) -> Text {
   match doubt {
     :never_loaded => "no earlier loading of this car"
@@ -105,7 +155,13 @@ fn stray_loadings(pairing: Pairing) -> Text {
   section("Loadings with no ticket", [">Line", "Car", "Loaded", "Train", ">kg"], rows)
 }
 
-pub fn render(pairing: Pairing, trains: [Train]) -> Text {
-  accounts = trains.flat_map(train => train.accounts)
-  [totals(accounts), train_list(trains), stray_tickets(pairing), stray_loadings(pairing)].join("\n")
+pub fn render(pairing: Pairing, trains: [Train], price_list: Prices, appeal_fee: Dollars) -> Text {
+  sections = [
+    totals(trains.flat_map(train => train.accounts)),
+    train_list(trains),
+    grade_changes(pairing.trips, price_list, appeal_fee),
+    stray_tickets(pairing),
+    stray_loadings(pairing),
+  ]
+  sections.join("\n")
 }

@@ -10,6 +10,9 @@ pub type UnloadedKg = Int where 0 <= it <= max_kg  // A car can arrive empty.
 pub type Hundredths = Decimal(2)
 pub type Percent = Hundredths where 0 <= it < 100
 
+pub type Dollars = Decimal(2)
+pub type Price = Dollars where 0 <= it <= 1_000_000
+
 // A train, an elevator, a terminal, a grain or a grade. Two offices type these differently, so case
 // and extra spaces are ignored.
 pub type Name { standard: Text }

@@ -5,6 +5,6 @@ set -eu
 "$PROGRAM" --help | grep -q usage
 
 code=0
-"$PROGRAM" absent.csv absent.csv --formulas absent.txt 2> err || code=$?
+"$PROGRAM" absent.csv absent.csv --formulas absent.txt --prices absent.csv 2> err || code=$?
 [ "$code" = 2 ]
 grep -q 'absent.csv: no such file or folder' err
