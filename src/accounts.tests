@@ -1,12 +1,16 @@
 import ./samples
 
+const usual = Thresholds { max_bias: 2, min_leak_kg: 300 }
+
 fn settle_shortages(shortages: [Int]) -> Train {
-  settle(shortages.map(kg => samples.shipment(kg)), 2)
+  settle(shortages.map(kg => samples.shipment(kg)), usual)
 }
 
 fn Train.biases(self) -> List<Int> { @accounts.map(account => account.scale_bias) }
 
 fn Train.losses(self) -> List<Int> { @accounts.map(account => account.apparent_loss) }
+
+fn Train.leaked(self) -> List<Int> { @leaks.map(leak => leak.kg) }
 
 test "a leak doesn't move the train's bias" {
   train = settle_shortages([390, 400, 9000, 410, 380])
@@ -15,7 +19,8 @@ test "a leak doesn't move the train's bias" {
 }
 
 test "bias is in proportion to the load, and can favor the cooperative" {
-  train = settle([samples.shipment(-300), samples.shipment(-300), samples.shipment(0, 50_000)], 2)
+  train =
+    settle([samples.shipment(-300), samples.shipment(-300), samples.shipment(0, 50_000)], usual)
   expect train.biases() == [-300, -300, -150]
 }
 
@@ -37,8 +42,8 @@ test "a shared difference that's too large for a scale stays in the apparent los
   expect train.verdict == :too_large and train.biases() == [0, 0, 0]
 }
 
-test "the parts add up for any weights" (train: List<Shipment>, max_bias: Percent) {
-  for account in settle(train, max_bias).accounts {
+test "the parts add up for any weights" (train: List<Shipment>, thresholds: Thresholds) {
+  for account in settle(train, thresholds).accounts {
     shipment = account.shipment
     expect shipment.trip.ticket.kg
         + shipment.moisture
@@ -47,4 +52,42 @@ test "the parts add up for any weights" (train: List<Shipment>, max_bias: Percen
         + account.apparent_loss
       == shipment.trip.loading.kg
   }
+}
+
+test "a leak is measured from its train, and has to reach the threshold" {
+  expect settle_shortages([400, 400, 400, 699, 700]).leaked() == [300]
+  expect settle_shortages([-500, -500, 0]).leaked() == [500]
+  expect settle_shortages([0, 100_000, 0]).leaked() == [100_000]
+}
+
+test "a leak is found on a train that's short as a whole" {
+  train = settle_shortages([5000, 5000, 5000, 6200])
+  expect train.losses() == [5000, 5000, 5000, 6200] and train.leaked() == [1200]
+}
+
+test "a car that lost nothing isn't a leak, whatever the others gained" {
+  expect settle_shortages([-5000, -5000, 0]).leaks.is_empty()
+}
+
+test "on a noisy train a leak has to stand further out" {
+  expect settle_shortages([-200, -200, 0, 0, 0, 999, 1000]).leaked() == [1000]
+}
+
+test "there's no leak without most of a train to compare with" {
+  expect settle_shortages([9000]).leaks.is_empty()
+  expect settle_shortages([0, 9000]).leaks.is_empty()
+  expect settle_shortages([0, 0, 9000, 9000]).leaks.is_empty()
+}
+
+type Tonnes = Int where 20 <= it <= 110
+type FixedKg = Int where 0 <= it <= 5000
+type KgPerTonne = Int where 0 <= it <= 50
+
+test "a shared amount, a shared rate or both is no leak, whatever the loads" (
+  loads: List<Tonnes>,
+  fixed: FixedKg,
+  rate: KgPerTonne,
+) {
+  train = loads.map(tonnes => samples.shipment(fixed + rate * tonnes, tonnes * 1000))
+  expect settle(train, Thresholds { ..usual, min_leak_kg: 1 }).leaks.is_empty()
 }

@@ -21,6 +21,7 @@ data Options {
   prices: cli.File,         // the price of each grade, as CSV
   appeal_fee: Price = 0,    // what it costs to appeal one grade, in dollars
   max_days: Positive = 21,  // the longest that a car takes to reach the port
+  leak_kg: Positive = 300,  // the smallest loss that's listed as a leak
   max_bias: Percent = 2,    // the largest difference that scales are blamed for, in percent
 }
 
@@ -44,7 +45,8 @@ fn run(options: Options) -> Text {
     fail BadInput { message: "{options.formulas.text()}: {e}" }
   }
 
-  settled = trains.gather(shipments).map(train => accounts.settle(train, options.max_bias))
+  thresholds = accounts.Thresholds { max_bias: options.max_bias, min_leak_kg: options.leak_kg }
+  settled = trains.gather(shipments).map(train => accounts.settle(train, thresholds))
   report.render(paired, settled, price_list, options.appeal_fee)
 }
 

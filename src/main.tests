@@ -58,6 +58,32 @@ test "the difference is divided by the formulas" with scenarios {
   })
 }
 
+test "leaks are listed largest first, even without a price" with scenarios {
+  var more_loadings = Text(loadings), more_tickets = Text(tickets)
+  for (car, grade, kg) in [
+    (2, "1 CWRS", 99_000),
+    (3, "1 CWRS", 99_000),
+    (4, "1 CWRS", 98_500),
+    (5, "3 CWRS", 97_000),
+  ] {
+    more_loadings += "CN {car},2026-10-05,G1,Rosetown,wheat,{grade},100000,14,1\n"
+    more_tickets += "7{car},CN {car},2026-10-12,Vancouver,wheat,{grade},{kg},14,1\n"
+  }
+
+  with_files(() => {
+    write_file("loadings.csv", more_loadings)
+    write_file("tickets.csv", more_tickets)
+    expect run_command(arguments).stdout.contains("""
+      Cars that probably leaked
+      Car   Train  Loaded      Terminal   Ticket  Unloaded    Leaked kg     Value
+      CN 5  G1     2026-10-05  VANCOUVER  75      2026-10-12      2,010  no price
+      CN 4  G1     2026-10-05  VANCOUVER  74      2026-10-12        502   $155.62
+      Total: 2,512 kg, of which the priced cars are worth $155.62
+      """)
+    expect run_command("{arguments} --leak-kg 2011").stdout.contains("probably leaked: none")
+  })
+}
+
 test "a downgrade is listed if it's worth more than the fee, or has no price" with scenarios {
   with_files(() => {
     write_file("tickets.csv", tickets.replace("1 CWRS", "2 CWRS"))

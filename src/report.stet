@@ -1,6 +1,6 @@
 // Lays out the findings for a person to read.
 import unicode
-import ./accounts { Account, Train }
+import ./accounts { Account, Leak, Train }
 import ./appeals
 import ./pairing { Doubt, Pairing, Trip }
 import ./prices { Prices }
@@ -66,6 +66,38 @@ fn train_list(trains: [Train]) -> Text {
 }
 
 fn money(amount: Dollars) -> Text { "${amount.text().with_commas()}" }
+
+// Grain that leaked is valued at the grade that it was loaded as.
+fn leak_value(leak: Leak, price_list: Prices) -> Dollars? {
+  loading = leak.account.shipment.trip.loading
+  prices.value_of(leak.kg, try price_list.per_tonne(loading.grain, loading.grade))
+}
+
+fn leak_row(leak: Leak, price_list: Prices) -> List<Text> {
+  Trip { loading, ticket } = leak.account.shipment.trip
+  [
+    "{loading.car}",
+    "{loading.train}",
+    "{loading.date}",
+    "{ticket.terminal}",
+    "{ticket.number}",
+    "{ticket.date}",
+    leak.kg.with_commas(),
+    leak_value(leak, price_list).map(value => money(value)) else "no price",
+  ]
+}
+
+fn leak_list(take leaks: List<Leak>, price_list: Prices) -> Text {
+  leaks.sort_by(leak => -leak.kg)
+  headings = ["Car", "Train", "Loaded", "Terminal", "Ticket", "Unloaded", ">Leaked kg", ">Value"]
+  text =
+    section("Cars that probably leaked", headings, leaks.map(leak => leak_row(leak, price_list)))
+  if leaks.is_empty() { return text }
+
+  values = leaks.filter_map(leak => leak_value(leak, price_list))
+  worth = if values.size == leaks.size { "worth" } else { "of which the priced cars are worth" }
+  "{text}Total: {leaks.sum(leak => leak.kg).with_commas()} kg, {worth} {money(values.sum())}\n"
+}
 
 fn grade_row(trip: Trip, last_cell: Str) -> List<Text> {
   Trip { loading, ticket } = trip
@@ -159,6 +191,7 @@ pub fn render(pairing: Pairing, trains: [Train], price_list: Prices, appeal_fee:
   sections = [
     totals(trains.flat_map(train => train.accounts)),
     train_list(trains),
+    leak_list(trains.flat_map(train => train.leaks), price_list),
     grade_changes(pairing.trips, price_list, appeal_fee),
     stray_tickets(pairing),
     stray_loadings(pairing),

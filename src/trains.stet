@@ -55,6 +55,7 @@ fn kg_at_rate(shipment: Shipment, ppm: Int) -> Int {
 
 // What a train's middle car is short by, after moisture and cleaning. A few leaks don't move it.
 pub data Baseline {
+  kg: Int,
   ppm: Int,
   scatter_kg: Int,  // Half of the cars are at most this far from the rate.
 }
@@ -65,7 +66,15 @@ pub fn baseline(train: [Shipment]) -> Baseline? {
 
   ppm = median(train.map(shipment => unexplained_ppm(shipment)))
   distances = train.map(shipment => (shipment.unexplained() - kg_at_rate(shipment, ppm)).abs())
-  Baseline { ppm, scatter_kg: median(distances) }
+  kg = median(train.map(shipment => shipment.unexplained()))
+  Baseline { kg, ppm, scatter_kg: median(distances) }
+}
+
+// How much more a car is short by than its train. A train can share a fixed amount, as from a wrong
+// tare, or a share of each load. Taking the lesser excess keeps a light or a heavy car from
+// standing out in either case.
+pub fn Baseline.excess(self, shipment: Shipment) -> Int {
+  shipment.unexplained() - max(@kg, kg_at_rate(shipment, @ppm))
 }
 
 // Whether the scales are to blame for what a train shares. If not, it stays in the apparent loss.
