@@ -28,8 +28,7 @@ fn account_for(shipment: Shipment, baseline: Baseline?, max_bias: Percent) -> Ac
   Account { shipment, scale_bias, apparent_loss: shipment.unexplained() - scale_bias }
 }
 
-fn leak_from(account: Account, baseline: Baseline?, min_leak_kg: Int) -> Leak? {
-  shared = try baseline
+fn leak_from(account: Account, shared: Baseline, min_leak_kg: Int) -> Leak? {
   kg = min(account.apparent_loss, shared.excess(account.shipment))
   if kg < max(min_leak_kg, scatters_per_leak * shared.scatter_kg) { return none }
   Leak { account, kg }
@@ -38,13 +37,39 @@ fn leak_from(account: Account, baseline: Baseline?, min_leak_kg: Int) -> Leak? {
 pub fn settle(train: [Shipment], thresholds: Thresholds) -> Train {
   claim result.accounts.size == train.size
   claim every at, account in result.accounts { account.shipment == train[at] }
+  claim every leak in result.leaks {
+    train.has(leak.account.shipment)
+      and thresholds.min_leak_kg <= leak.kg <= leak.account.apparent_loss
+  }
+
+  claim every leak in result.leaks { trains.stands_out(leak.account.shipment, leak.kg, train) }
 
   baseline = trains.baseline(train)
   accounts = train.map(shipment => account_for(shipment, baseline, thresholds.max_bias))
-  Train {
-    baseline,
-    verdict: trains.verdict(baseline, thresholds.max_bias),
-    leaks: accounts.filter_map(account => leak_from(account, baseline, thresholds.min_leak_kg)),
-    accounts,
+  var leaks = List<Leak>()
+  for account in accounts {
+    invariant every leak in leaks { trains.stands_out(leak.account.shipment, leak.kg, train) }
+
+    shared = baseline else break
+    leak = leak_from(account, shared, thresholds.min_leak_kg) else continue
+    proof trains.excess_stands_out(shared, account.shipment, leak.kg, train)
+    leaks.push(leak)
   }
+
+  Train { baseline, verdict: trains.verdict(baseline, thresholds.max_bias), accounts, leaks }
+}
+
+pub proof fn a_shared_amount_is_no_leak(train: [Shipment], thresholds: Thresholds, kg: Int) {
+  require every car in train { car.unexplained() == kg }
+  claim settle(train, thresholds).leaks.is_empty()
+}
+
+pub proof fn a_shared_rate_is_no_leak(train: [Shipment], thresholds: Thresholds) {
+  require every a in train {
+    every b in train {
+      a.unexplained() * b.trip.loading.kg == b.unexplained() * a.trip.loading.kg
+    }
+  }
+
+  claim settle(train, thresholds).leaks.is_empty()
 }

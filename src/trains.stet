@@ -39,8 +39,12 @@ fn is_still_loading(train: [Shipment], date: time.Date) -> Bool {
 // Of two middle values this takes the higher, so that half a train never stands out from the rest.
 fn median(take values: List<Int>) -> Int {
   require values.size > 0
+  claim 2 * (old values).count(value => value <= result) > old values.size
 
   values.sort()
+  spec half = values.size / 2
+  proof count_join(values[..half + 1], values[half + 1..], value => value <= values[half])
+  prove values[..half + 1].count(value => value <= values[half]) == half + 1
   values[values.size / 2]
 }
 
@@ -60,8 +64,16 @@ pub data Baseline {
   scatter_kg: Int,  // Half of the cars are at most this far from the rate.
 }
 
+// Most cars are short by no more than this baseline, as an amount and as a rate.
+pub spec fn Baseline.is_majority_of(self, train: [Shipment]) -> Bool {
+  2 * train.count(car => car.unexplained() <= @kg) > train.size
+    and 2 * train.count(car => unexplained_ppm(car) <= @ppm) > train.size
+}
+
 // Returns none if the train is too short to have one.
 pub fn baseline(train: [Shipment]) -> Baseline? {
+  claim if result is some(found) { found.is_majority_of(train) }
+
   if train.size < min_cars { return none }
 
   ppm = median(train.map(shipment => unexplained_ppm(shipment)))
@@ -74,6 +86,9 @@ pub fn baseline(train: [Shipment]) -> Baseline? {
 // tare, or a share of each load. Taking the lesser excess keeps a light or a heavy car from
 // standing out in either case.
 pub fn Baseline.excess(self, shipment: Shipment) -> Int {
+  claim shipment.unexplained() - result >= @kg
+  claim (shipment.unexplained() - result + 1) * million > @ppm * shipment.trip.loading.kg
+
   shipment.unexplained() - max(@kg, kg_at_rate(shipment, @ppm))
 }
 
@@ -91,5 +106,53 @@ pub fn scale_bias(shipment: Shipment, shared: Baseline?, max_bias: Percent) -> I
     kg_at_rate(shipment, found.ppm)
   } else {
     0
+  }
+}
+
+// Even without `kg` of its shortage, the car would be as short as most of its train. That holds for
+// the amount, and for the share of the load, to within a kilogram of rounding.
+pub spec fn stands_out(car: Shipment, kg: Int, train: [Shipment]) -> Bool {
+  2 * train.count(other => other.unexplained() <= car.unexplained() - kg) > train.size
+    and 2 * train.count(other => has_lower_share(other, car, kg)) > train.size
+}
+
+pub spec fn has_lower_share(other: Shipment, car: Shipment, kg: Int) -> Bool {
+  other.unexplained() * car.trip.loading.kg < (car.unexplained() - kg + 1) * other.trip.loading.kg
+}
+
+proof fn rate_between(low: Int, low_load: Int, ppm: Int, high: Int, high_load: Int) {
+  require low_load > 0, high_load > 0
+  require low * million <= ppm * low_load, ppm * high_load < high * million
+  claim low * high_load < high * low_load
+
+  prove low * million * high_load <= ppm * low_load * high_load
+  prove ppm * high_load * low_load < high * million * low_load
+}
+
+proof fn lower_rate_is_lower_share(other: Shipment, car: Shipment, kg: Int, ppm: Int) {
+  require (car.unexplained() - kg + 1) * million > ppm * car.trip.loading.kg
+  claim if unexplained_ppm(other) <= ppm { has_lower_share(other, car, kg) }
+
+  if unexplained_ppm(other) <= ppm {
+    prove other.unexplained() * million <= ppm * other.trip.loading.kg
+    rate_between(
+      other.unexplained(),
+      other.trip.loading.kg,
+      ppm,
+      car.unexplained() - kg + 1,
+      car.trip.loading.kg,
+    )
+  }
+}
+
+pub proof fn excess_stands_out(shared: Baseline, car: Shipment, kg: Int, train: [Shipment]) {
+  require shared.is_majority_of(train), car.unexplained() - kg >= shared.kg
+  require (car.unexplained() - kg + 1) * million > shared.ppm * car.trip.loading.kg
+  claim stands_out(car, kg, train)
+
+  prove every other in train {
+    if unexplained_ppm(other) <= shared.ppm { has_lower_share(other, car, kg) }
+  } by {
+    lower_rate_is_lower_share(other, car, kg, shared.ppm)
   }
 }
