@@ -46,12 +46,14 @@ table describe_verdict(verdict: Verdict) -> Str {
   :too_large    => "too large for scale bias"
 }
 
+fn scales(trip: Trip) -> Text { "{trip.loading.elevator} to {trip.ticket.terminal}" }
+
 fn train_row(train: Train) -> List<Text> {
   first = train.accounts[0].shipment.trip
   [
     "{first.loading.train}",
     "{first.loading.date}",
-    "{first.loading.elevator} to {first.ticket.terminal}",
+    scales(first),
     train.accounts.size.with_commas(),
     train.baseline.map(baseline => percent(baseline.ppm)) else "-",
     train.accounts.sum(account => account.scale_bias).with_commas(),
@@ -60,9 +62,33 @@ fn train_row(train: Train) -> List<Text> {
   ]
 }
 
-fn train_list(trains: [Train]) -> Text {
+fn train_list(settled: [Train]) -> Text {
   headings = ["Train", "Loaded", "Scales", ">Cars", ">Shared", ">Bias kg", ">Loss kg", "Finding"]
-  section("Trains", headings, trains.map(train => train_row(train)))
+  section("Trains", headings, settled.map(train => train_row(train)))
+}
+
+// A scale that's out of adjustment shows about the same bias on train after train.
+fn bias_by_scales(settled: [Train]) -> Text {
+  var rates = Map<Text, List<Int>>()
+  for train in settled {
+    if train.verdict == :steady and train.baseline is some(baseline) {
+      rates.get_or_insert(scales(train.accounts[0].shipment.trip), []).push(baseline.ppm)
+    }
+  }
+
+  rows = rates.map((name, ppms) => scales_row(name, ppms.sorted()))
+  headings = ["Scales", ">Trains", ">Median", ">Lowest", ">Highest"]
+  section("Steady scale bias (positive is against the cooperative)", headings, rows)
+}
+
+fn scales_row(name: Str, sorted_ppms: [Int]) -> List<Text> {
+  [
+    name,
+    sorted_ppms.size.with_commas(),
+    percent(trains.median(sorted_ppms)),
+    percent(sorted_ppms[0]),
+    percent(sorted_ppms[sorted_ppms.size - 1]),
+  ]
 }
 
 fn money(amount: Dollars) -> Text { "${amount.text().with_commas()}" }
@@ -187,11 +213,12 @@ fn stray_loadings(pairing: Pairing) -> Text {
   section("Loadings with no ticket", [">Line", "Car", "Loaded", "Train", ">kg"], rows)
 }
 
-pub fn render(pairing: Pairing, trains: [Train], price_list: Prices, appeal_fee: Dollars) -> Text {
+pub fn render(pairing: Pairing, settled: [Train], price_list: Prices, appeal_fee: Dollars) -> Text {
   sections = [
-    totals(trains.flat_map(train => train.accounts)),
-    train_list(trains),
-    leak_list(trains.flat_map(train => train.leaks), price_list),
+    totals(settled.flat_map(train => train.accounts)),
+    train_list(settled),
+    bias_by_scales(settled),
+    leak_list(settled.flat_map(train => train.leaks), price_list),
     grade_changes(pairing.trips, price_list, appeal_fee),
     stray_tickets(pairing),
     stray_loadings(pairing),

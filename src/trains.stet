@@ -37,7 +37,7 @@ fn is_still_loading(train: [Shipment], date: time.Date) -> Bool {
 }
 
 // Of two middle values this takes the higher, so that half a train never stands out from the rest.
-fn median(take values: List<Int>) -> Int {
+pub fn median(take values: List<Int>) -> Int {
   require values.size > 0
   claim 2 * (old values).count(value => value <= result) > old values.size
 
