@@ -7,6 +7,7 @@ import ./pairing
 import ./prices
 import ./records
 import ./report
+import ./sheet
 import ./shrink
 import ./trains
 import ./values { Percent, Price }
@@ -23,6 +24,7 @@ data Options {
   max_days: Positive = 21,  // the longest that a car takes to reach the port
   leak_kg: Positive = 300,  // the smallest loss that's listed as a leak
   max_bias: Percent = 2,    // the largest difference that scales are blamed for, in percent
+  csv: Bool,                // print a row for each paired car, in place of the report
 }
 
 Options is cli.Cli { loadings as "LOADINGS", tickets as "TICKETS" }
@@ -33,6 +35,8 @@ fn read_file<T: Owned, E: Shown>(file: cli.File, parse: fn(Str) -> T fails E) ->
   text = io.read_text(file.path()) catch e { fail BadInput { message: "{e.unquoted()}" } }
   parse(text) catch e { fail BadInput { message: "{file.text()}: {e}" } }
 }
+
+fn warn(message: Str) { Log.line("railcars: {system.unquoted_line(message)}") }
 
 fn run(options: Options) -> Text {
   loadings = read_file(options.loadings, text => records.read_loadings(text))
@@ -47,7 +51,16 @@ fn run(options: Options) -> Text {
 
   thresholds = accounts.Thresholds { max_bias: options.max_bias, min_leak_kg: options.leak_kg }
   settled = trains.gather(shipments).map(train => accounts.settle(train, thresholds))
-  report.render(paired, settled, price_list, options.appeal_fee)
+  if not options.csv {
+    return report.render(paired, settled, price_list, options.appeal_fee)
+  }
+
+  unpaired = paired.stray_loadings.size + paired.stray_tickets.size
+  if unpaired > 0 {
+    warn("unpaired records left out: {unpaired}. Run without --csv to list them")
+  }
+
+  sheet.render(settled)
 }
 
 fn main() -> u8 {
