@@ -44,6 +44,10 @@ fn run(options: Options) -> Text {
   formulas = read_file(options.formulas, text => shrink.read_formulas(text))
   price_list = read_file(options.prices, text => prices.read_prices(text))
 
+  for grain in formulas.grains_missing_from(loadings) {
+    warn("{options.formulas.text()} has formulas for {grain}, but no car was loaded with it")
+  }
+
   paired = pairing.pair(loadings, tickets, options.max_days)
   shipments = paired.trips.map(trip => formulas.apply(trip)) catch e {
     fail BadInput { message: "{options.formulas.text()}: {e}" }

@@ -128,6 +128,19 @@ test "a terminal's text can't run as a formula in the spreadsheet" with scenario
   })
 }
 
+test "formulas for a grain that wasn't loaded get a warning" with scenarios {
+  with_files(() => {
+    write_file(
+      "formulas.txt",
+      "{formulas}[wheat]\nmoisture = 0\n[wheet]\nmoisture = 1\ncleaning = 1",
+    )
+    ran = run_command(arguments)
+    expect ran.exit_code == 0
+    expect ran.stderr
+      == "railcars: formulas.txt has formulas for WHEET, but no car was loaded with it\n"
+  })
+}
+
 test "a formula that fails stops the run" with scenarios {
   with_files(() => {
     write_file("formulas.txt", "moisture = 0\ncleaning = 1 / (ticket_dockage - 1)")

@@ -3,7 +3,7 @@
 import ./formula { Formula, Input }
 import ./fraction { Fraction }
 import ./pairing { Trip }
-import ./records { BadLine }
+import ./records { BadLine, Loading }
 import ./values { Name, Percent, max_kg }
 
 type Part = moisture | cleaning
@@ -61,6 +61,12 @@ pub fn read_formulas(text: Str) -> Formulas {
   }
 
   Formulas { rules }
+}
+
+// A misspelled heading would otherwise leave its grain to the general formulas, with no sign of it.
+pub fn Formulas.grains_missing_from(self, loadings: [Loading]) -> List<Name> {
+  named = Set.of(@rules.keys().filter_map(((grain, _)) => grain))
+  named.difference(Set.of(loadings.map(loading => loading.grain))).keys()
 }
 
 fn percent(value: Percent) -> Fraction { Fraction(value.units, 100) }

@@ -1,4 +1,4 @@
-import ./records { Loading, Ticket }
+import ./records { Ticket }
 import ./samples
 
 fn trip(grain: Str) -> Trip {
