@@ -1,0 +1,101 @@
+#!/usr/bin/env python3
+"""Makes up years of shipping with known biases and leaks, and checks what $PROGRAM finds.
+
+The same cars return every few weeks under the same train names, and some records are lost.
+"""
+import csv
+import datetime
+import os
+import random
+import subprocess
+import sys
+from fractions import Fraction
+
+TRAIN_SETS = 10
+CARS_PER_TRAIN = 112
+ROUNDS = int(sys.argv[1]) if len(sys.argv) > 1 else 90  # That's about 100,000 carloads.
+
+FORMULAS = """
+moisture = loaded_kg * (loaded_moisture - ticket_moisture) / (100 - ticket_moisture)
+cleaning = ticket_kg * ticket_dockage / (100 - ticket_dockage)
+"""
+
+rng = random.Random(2027)
+
+
+def nearest(exact):
+    whole = int(abs(exact) + Fraction(1, 2))
+    return whole if exact >= 0 else -whole
+
+
+def ship_car(car, train, loaded_on, bias):
+    """Returns the car's two records, and the truth about it. Percentages are in tenths."""
+    kg = rng.randint(88_000, 101_000)
+    wet, dry, dockage = rng.randint(130, 145), rng.randint(128, 142), rng.randint(5, 30)
+    leak = rng.randint(600, 9000) if rng.random() < 0.01 else 0
+    moisture = nearest(Fraction(kg * (wet - dry), 1000 - dry))
+    gross = kg - moisture - round(kg * bias) - leak + rng.randint(-60, 60)
+    net = round(gross * (1000 - dockage) / 1000)
+    cleaning = nearest(Fraction(net * dockage, 1000 - dockage))
+
+    unloaded_on = loaded_on + datetime.timedelta(rng.randint(5, 12))
+    loading = f"CPWX {car},{loaded_on},{train},Rosetown,Wheat,1 CWRS,{kg},{wet / 10},1"
+    ticket = f"cpwx{car:06},{unloaded_on},Vancouver,WHEAT,1 CWRS,{net},{dry / 10},{dockage / 10}"
+    truth = dict(difference=kg - net, moisture=moisture, cleaning=cleaning, bias=kg * bias, leak=leak)
+    return loading, ticket, (f"CPWX {car}", str(loaded_on), str(unloaded_on)), truth
+
+
+def write(name, header, rows):
+    rng.shuffle(rows)
+    with open(name, "w") as file:
+        file.write("\n".join([header] + rows) + "\n")
+
+
+loadings, tickets, truths = [], [], {}
+for trip in range(ROUNDS):
+    for train_set in range(TRAIN_SETS):
+        start = datetime.date(2020, 1, 1) + datetime.timedelta(trip * 24 + train_set * 2)
+        bias = rng.uniform(-0.005, 0.015)
+        for position in range(CARS_PER_TRAIN):
+            loaded_on = start + datetime.timedelta(position // 100)
+            car = train_set * 1000 + position
+            loading, ticket, key, truth = ship_car(car, f"G{train_set}", loaded_on, bias)
+            has_loading, has_ticket = rng.random() > 0.02, rng.random() > 0.02
+            if has_loading:
+                loadings.append(loading)
+            if has_ticket:
+                tickets.append(f"{len(tickets) + 1},{ticket}")
+            if has_loading and has_ticket:
+                truths[key] = truth
+
+write("loadings.csv", "car,date,train,elevator,grain,grade,kg,moisture,dockage", loadings)
+write("tickets.csv", "ticket,car,date,terminal,grain,grade,kg,moisture,dockage", tickets)
+write("prices.csv", "grain,grade,price_per_tonne", ["Wheat,1 CWRS,310"])
+with open("formulas.txt", "w") as file:
+    file.write(FORMULAS)
+
+
+def run(*options):
+    files = "loadings.csv tickets.csv --formulas formulas.txt --prices prices.csv".split()
+    command = [os.environ["PROGRAM"], *files, *options]
+    return subprocess.run(command, capture_output=True, text=True, check=True).stdout
+
+
+rows = list(csv.DictReader(run("--csv").splitlines()))
+keys = [(row["car"], row["loaded"], row["unloaded"]) for row in rows]
+assert sorted(keys) == sorted(truths), "the pairs aren't the trips that kept both records"
+
+for key, row in zip(keys, rows):
+    truth = truths[key]
+    parts = [int(row[f"{part}_kg"]) for part in ("moisture", "cleaning", "scale_bias", "apparent_loss")]
+    assert sum(parts) == truth["difference"], (row, truth)
+    assert parts[:2] == [truth["moisture"], truth["cleaning"]], (row, truth)
+    assert abs(parts[2] - truth["bias"]) <= 30, (row, truth)  # That's half of one car's noise.
+    assert bool(row["leaked_kg"]) == bool(truth["leak"]), (row, truth)
+
+sections = {text.split("\n")[0]: text.splitlines()[2:] for text in run().split("\n\n")}
+assert len(sections["Trains"]) == ROUNDS * TRAIN_SETS
+assert len(sections["Tickets with no loading"]) == len(tickets) - len(truths)
+assert len(sections["Loadings with no ticket"]) == len(loadings) - len(truths)
+leak_count = sum(1 for truth in truths.values() if truth["leak"])
+assert len(sections["Cars that probably leaked"]) == leak_count + 1  # The last line is the total.
