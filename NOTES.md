@@ -7,14 +7,36 @@
   A terminal that prints the weight before dockage needs the formula `cleaning = 0`.
 - **Are the thresholds right for this cooperative?** 21 days in transit, 300 kg for a leak and 2% for
   the largest believable scale bias are guesses, so each is an option.
+- **Is a car ever unloaded on two tickets?** They aren't added together. On one day, both stay
+  unpaired. On different days, the first is paired and can look like a leak, and the second is listed.
 
 ## Rules that must always hold
 1. An unload ticket pairs with only one loading, which is an earlier loading of that car, and no
    loading is paired twice.
-2. A ticket is never paired with a loading from another of the car's trips. Where the records leave
-   that in doubt, it stays unpaired.
+2. A lost record doesn't shift a car's other trips onto the wrong tickets. Where the records leave a
+   pair in doubt, it isn't made.
 3. Moisture, cleaning, scale bias and apparent loss add up to the weight difference, in whole
    kilograms.
 4. A difference shared by a whole train is never reported as individual leaking cars.
 5. I'm never told to appeal a grade unless winning would pay more than the appeal costs.
 6. No record disappears: each is paired, listed as unpaired, or refused with its line number.
+
+## Other rules
+- One mistake in a file stops the run, and no report is printed. So does a formula that's missing for
+  a paired car's grain, divides by zero or gives more than 1,000,000 kg either way.
+- A weight is a whole number up to 1,000,000 kg, and only a ticket's can be 0. A percentage is below
+  100, a price or a fee is at most $1,000,000, and each has at most two decimal places.
+- Names ignore case and repeated spaces, and are printed in capitals. A car's number also ignores
+  spaces, hyphens and leading zeros.
+- A ticket number that one terminal uses twice is refused, and so is a second price for a grade.
+- A train is the paired cars with one train name, elevator and terminal. A gap of more than three days
+  between their loadings starts a new train.
+- Of two middle cars or trains, the one that's shorter of weight counts as the median.
+- A train's scatter is its cars' median distance from its shared rate. Above 300 kg, its cars
+  "disagree". A leak has to be at least five times the scatter.
+- A train of one or two cars has no leaks. Its loss shows only in its own row.
+- A leak is never more than the car's apparent loss. It's valued at the loaded grade's price.
+- An appeal is valued on the ticket's weight, with no regard to deadlines or the chance of winning.
+- A leak or a grade change with no price is still listed, with no value.
+- Halves of a kilogram or a cent round away from zero. A negative part is a gain.
+- Formulas for a grain that wasn't loaded get a warning, and so do unpaired records under `--csv`.
