@@ -48,8 +48,6 @@ pub fn settle(train: [Shipment], thresholds: Thresholds) -> Train {
   accounts = train.map(shipment => account_for(shipment, baseline, thresholds.max_bias))
   var leaks = List<Leak>()
   for account in accounts {
-    invariant every leak in leaks { trains.stands_out(leak.account.shipment, leak.kg, train) }
-
     shared = baseline else break
     leak = leak_from(account, shared, thresholds.min_leak_kg) else continue
     proof trains.excess_stands_out(shared, account.shipment, leak.kg, train)

@@ -94,10 +94,6 @@ proof fn both_tickets_count(trip: Trip, earlier: Ticket, at: Int, tickets: [Tick
       and falls_within(tickets[at], trip.loading, trip.ticket) {
     tickets.count(other => falls_within(other, trip.loading, trip.ticket)) >= 2
   }
-
-  count_join(tickets[..at], tickets[at..], other => falls_within(other, trip.loading, trip.ticket))
-  count_range(tickets[..at], other => falls_within(other, trip.loading, trip.ticket))
-  count_range(tickets[at..], other => falls_within(other, trip.loading, trip.ticket))
 }
 
 // If two tickets followed one loading, the later of them would have the other in between.
@@ -114,6 +110,7 @@ proof fn trips_differ(
   require is_one_trip(loading, tickets[at], loadings, tickets, max_days)
   claim done.ticket != tickets[at] and done.loading != loading
 
+  // Either ticket can be the later one.
   both_tickets_count(Trip { loading, ticket: tickets[at] }, done.ticket, at, tickets)
   both_tickets_count(done, done.ticket, at, tickets)
 }

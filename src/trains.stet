@@ -42,9 +42,6 @@ pub fn median(take values: List<Int>) -> Int {
   claim 2 * (old values).count(value => value <= result) > old values.size
 
   values.sort()
-  spec half = values.size / 2
-  proof count_join(values[..half + 1], values[half + 1..], value => value <= values[half])
-  prove values[..half + 1].count(value => value <= values[half]) == half + 1
   values[values.size / 2]
 }
 
@@ -124,9 +121,6 @@ proof fn rate_between(low: Int, low_load: Int, ppm: Int, high: Int, high_load: I
   require low_load > 0, high_load > 0
   require low * million <= ppm * low_load, ppm * high_load < high * million
   claim low * high_load < high * low_load
-
-  prove low * million * high_load <= ppm * low_load * high_load
-  prove ppm * high_load * low_load < high * million * low_load
 }
 
 proof fn lower_rate_is_lower_share(other: Shipment, car: Shipment, kg: Int, ppm: Int) {
@@ -134,7 +128,6 @@ proof fn lower_rate_is_lower_share(other: Shipment, car: Shipment, kg: Int, ppm:
   claim if unexplained_ppm(other) <= ppm { has_lower_share(other, car, kg) }
 
   if unexplained_ppm(other) <= ppm {
-    prove other.unexplained() * million <= ppm * other.trip.loading.kg
     rate_between(
       other.unexplained(),
       other.trip.loading.kg,
