@@ -51,12 +51,12 @@ result. Each is worked out exactly, and rounded once to the nearest kilogram.
 ## What's proved, and what's only tested
 These are proved, for any records:
 - A ticket pairs only with an earlier loading of the same car and grain, within the days allowed and
-  with no other record of that car between them. Every ticket that has such a loading is paired, and
-  no ticket or loading is used twice.
+  with no other record of that car between them or tied with either. Every ticket that has such a
+  loading is paired, and no ticket or loading is used twice.
 - For each car, the four parts add up to the weight difference, in whole kilograms.
 - If a train's cars are all short by the same amount after moisture and cleaning, or by the same share
   of their loads, none is a leak. A car that is a leak would, without the leaked weight, still be as
-  short as most of its train. Sorting cars into trains is only tested.
+  short as most of its train, to within a kilogram. Sorting cars into trains is only tested.
 - An appeal is worth more than its fee, its value is right to the nearest cent, and none that clears
   the fee by a cent is missed. Looking up the prices is only tested.
 
