@@ -176,3 +176,40 @@ test "a bad file is named, and nothing else is printed" with scenarios {
     expect run_command(arguments) == refusal("tickets.csv: kg: must be a whole number, on line 2")
   })
 }
+
+test "each unpaired ticket is listed with its reason" with scenarios {
+  with_files(() => {
+    write_file(
+      "loadings.csv",
+      loadings + """
+        CN 2,2026-10-05,G1,Rosetown,wheat,1 CWRS,100000,14,1
+        CN 2,2026-10-05,G1,Rosetown,wheat,1 CWRS,100000,14,1
+        CN 3,2026-10-05,G1,Rosetown,oats,1 CWRS,100000,14,1
+        """,
+    )
+    write_file(
+      "tickets.csv",
+      tickets + """
+        72,CN 1,2026-10-13,Vancouver,wheat,1 CWRS,99000,14,1
+        73,CN 2,2026-10-12,Vancouver,wheat,1 CWRS,99000,14,1
+        74,CN 3,2026-10-12,Vancouver,wheat,1 CWRS,99000,14,1
+        75,CN 4,2026-10-12,Vancouver,wheat,1 CWRS,99000,14,1
+        """,
+    )
+    expect run_command(arguments).stdout.ends_with("""
+      Tickets with no loading
+      Line  Ticket  Car   Unloaded        kg  Why
+         3  72      CN 1  2026-10-13  99,000  another ticket also follows the loading on 2026-10-05
+         4  73      CN 2  2026-10-12  99,000  more than one loading on 2026-10-05
+         5  74      CN 3  2026-10-12  99,000  loaded with OATS on 2026-10-05
+         6  75      CN 4  2026-10-12  99,000  no earlier loading of this car
+
+      Loadings with no ticket
+      Line  Car   Loaded      Train       kg
+         3  CN 2  2026-10-05  G1     100,000
+         4  CN 2  2026-10-05  G1     100,000
+         5  CN 3  2026-10-05  G1     100,000
+
+      """)
+  })
+}

@@ -115,6 +115,60 @@ proof fn trips_differ(
   both_tickets_count(done, done.ticket, at, tickets)
 }
 
+spec fn is_only_one_that_day(loading: Loading, loadings: [Loading]) -> Bool {
+  loadings.has(loading)
+    and loadings.count(other => other.car == loading.car and other.date == loading.date) == 1
+}
+
+proof fn day_identifies(loading: Loading, wanted: Loading, loadings: [Loading]) {
+  require is_only_one_that_day(loading, loadings)
+  require wanted.car == loading.car, wanted.date == loading.date
+  claim loadings.count(other => other == wanted) == Int(loading == wanted)
+}
+
+proof fn paired_at_most_once(loading: Loading, trips: [Trip]) {
+  require every i, a in trips {
+    every j, b in trips { i == j or a.loading != b.loading }
+  }
+
+  claim trips.count(trip => trip.loading == loading) <= 1
+}
+
+// A car that's loaded twice in a day isn't paired, so a car and a day identify a paired loading.
+fn left_over(loadings: [Loading], trips: [Trip]) -> List<Loading> {
+  proved require every trip in trips { is_only_one_that_day(trip.loading, loadings) }
+  proved require every i, a in trips {
+    every j, b in trips { i == j or a.loading != b.loading }
+  }
+
+  claim every loading: Loading {
+    trips.count(trip => trip.loading == loading) + result.count(other => other == loading)
+      == loadings.count(other => other == loading)
+  }
+
+  paired = Set.of(trips.map(trip => (trip.loading.car, trip.loading.date)))
+  strays = loadings.filter(loading => not paired.has((loading.car, loading.date)))
+  prove every loading: Loading {
+    trips.count(trip => trip.loading == loading) + strays.count(other => other == loading)
+      == loadings.count(other => other == loading)
+  } by {
+    paired_at_most_once(loading, trips)
+    if trips.first_where(
+      trip => trip.loading.car == loading.car and trip.loading.date == loading.date
+    ) is some(found) {
+      prove paired.has((loading.car, loading.date))
+      prove strays.count(other => other == loading) == 0
+      day_identifies(found.loading, loading, loadings)
+      prove trips.count(trip => trip.loading == loading) == Int(found.loading == loading)
+    } else {
+      prove not paired.has((loading.car, loading.date))
+      prove trips.count(trip => trip.loading == loading) == 0
+    }
+  }
+
+  strays
+}
+
 pub fn pair(loadings: [Loading], tickets: [Ticket], max_days: Int) -> Pairing {
   claim every trip in result.trips {
     tickets.has(trip.ticket) and is_one_trip(trip.loading, trip.ticket, loadings, tickets, max_days)
@@ -126,7 +180,19 @@ pub fn pair(loadings: [Loading], tickets: [Ticket], max_days: Int) -> Pairing {
     }
   }
 
+  // No record disappears: each is either paired or left over, just once.
   claim result.trips.size + result.stray_tickets.size == tickets.size
+  claim every ticket: Ticket {
+    result.trips.count(trip => trip.ticket == ticket)
+        + result.stray_tickets.count(stray => stray.ticket == ticket)
+      == tickets.count(other => other == ticket)
+  }
+
+  claim every loading: Loading {
+    result.trips.count(trip => trip.loading == loading)
+        + result.stray_loadings.count(other => other == loading)
+      == loadings.count(other => other == loading)
+  }
 
   // No ticket and no loading is used twice.
   claim every i, a in result.trips {
@@ -150,6 +216,12 @@ pub fn pair(loadings: [Loading], tickets: [Ticket], max_days: Int) -> Pairing {
 
     invariant every i, a in trips {
       every j, b in trips { i == j or (a.ticket != b.ticket and a.loading != b.loading) }
+    }
+
+    invariant every wanted: Ticket {
+      trips.count(trip => trip.ticket == wanted)
+          + stray_tickets.count(stray => stray.ticket == wanted)
+        == tickets[..at].count(other => other == wanted)
     }
 
     car_tickets = tickets_by_car.get(ticket.car) else panic("every ticket is in a group")
@@ -183,7 +255,5 @@ pub fn pair(loadings: [Loading], tickets: [Ticket], max_days: Int) -> Pairing {
     }
   }
 
-  paired_lines = Set.of(trips.map(trip => trip.loading.line))
-  stray_loadings = loadings.filter(loading => not paired_lines.has(loading.line))
-  Pairing { trips, stray_tickets, stray_loadings }
+  Pairing { stray_loadings: left_over(loadings, trips), trips, stray_tickets }
 }

@@ -51,6 +51,11 @@ test "a ticket for another grain isn't paired" {
     is [StrayTicket { doubt: :other_grain(_), .. }]
 }
 
+test "a loading is listed even if a paired one has the same line number" {
+  loadings = [samples.loading(1, 1), samples.loading(2, 1)]
+  expect pair(loadings, [samples.ticket(1, 5)], 10).stray_loadings == [samples.loading(2, 1)]
+}
+
 type FewCars = Int where 1 <= it <= 3
 type FewDays = Int where 1 <= it <= 12
 

@@ -5,7 +5,7 @@ import unicode
 import ./values { Car, LoadedKg, Name, Percent, UnloadedKg }
 
 pub data Loading {
-  line: Int = 0,  // This is its line in the file, which also tells two identical rows apart.
+  line: Int = 0,  // This is its line in the file.
   car: Car,
   date: time.Date,
   train: Name,
@@ -73,11 +73,12 @@ pub fn read_tickets(text: Str) -> List<Ticket> {
 
   var first_lines = Map<(Name, Name), Int>()
   for ticket in tickets {
-    first_line = first_lines.get_or_insert((ticket.terminal, ticket.number), ticket.line)
-    if first_line != ticket.line {
+    if first_lines.get((ticket.terminal, ticket.number)) is some(first_line) {
       problem = "ticket {ticket.number} from {ticket.terminal} is also on line {first_line}"
       fail BadLine { line: ticket.line, problem }
     }
+
+    first_lines[(ticket.terminal, ticket.number)] = ticket.line
   }
 
   tickets

@@ -31,3 +31,33 @@ test "a terminal can't use a ticket number twice, but two terminals can" {
     problem: "ticket 77 from NORTH is also on line 2",
   }
 }
+
+table Filler  | cells: Str                                 | lines: Int | is_record: Bool {
+  record      | "CN 1,2026-10-05,G1,E,wheat,1,90000,14,1," | 1          | true
+  long_note   | "CN 1,2026-10-05,G1,E,wheat,1,90000,14,1,\"a\nb\"" | 2  | true
+  empty_line  | ""                                         | 1          | false
+  empty_cells | ",,,,, ,,,,"                               | 1          | false
+}
+
+test "every row is read or refused, with the line that it starts on" (
+  rows: List<Filler>,
+  is_from_windows: Bool,
+) {
+  ending = if is_from_windows { "\r\n" } else { "\n" }
+  var text = "{loading_header.trim()},note{ending}", next_line = 2, expected = List<Int>()
+  for row in rows {
+    if row.is_record { expected.push(next_line) }
+    text += "{row.cells}{ending}"
+    next_line += row.lines
+  }
+
+  expect read_loadings(text).map(loading => loading.line) == expected
+
+  // A row with a single cell filled in isn't mistaken for a blank one.
+  _ = read_loadings("{text},,,,,,90000,,,") catch csv.RecordError(refusal) {
+    expect refusal.line == next_line
+    return
+  }
+
+  panic("the row wasn't refused")
+}
