@@ -14,52 +14,57 @@ pub type Account {
   pub readonly shipment: Shipment,
   pub readonly scale_bias: Int,
   pub readonly apparent_loss: Int,
+
+  // The part of the apparent loss that the rest of the train doesn't share, if it's a leak.
+  pub readonly leaked_kg: Int?,
 }
   claim @shipment.moisture + @shipment.cleaning + @scale_bias + @apparent_loss
     == @shipment.trip.loading.kg - @shipment.trip.ticket.kg
+  claim if @leaked_kg is some(kg) { 1 <= kg <= @apparent_loss }
 
-// `kg` is the part of the apparent loss that the rest of the train doesn't share.
-pub data Leak { account: Account, kg: Int }
+pub data Train { baseline: Baseline?, verdict: Verdict, accounts: List<Account> }
 
-pub data Train { baseline: Baseline?, verdict: Verdict, accounts: List<Account>, leaks: List<Leak> }
-
-fn account_for(shipment: Shipment, baseline: Baseline?, max_bias: Percent) -> Account {
-  scale_bias = trains.scale_bias(shipment, baseline, max_bias)
-  Account { shipment, scale_bias, apparent_loss: shipment.unexplained() - scale_bias }
+fn leak_from(shipment: Shipment, apparent_loss: Int, shared: Baseline?, min_leak_kg: Int) -> Int? {
+  found = try shared
+  kg = min(apparent_loss, found.excess(shipment))
+  if kg < max(min_leak_kg, scatters_per_leak * found.scatter_kg) { none } else { kg }
 }
 
-fn leak_from(account: Account, shared: Baseline, min_leak_kg: Int) -> Leak? {
-  kg = min(account.apparent_loss, shared.excess(account.shipment))
-  if kg < max(min_leak_kg, scatters_per_leak * shared.scatter_kg) { return none }
-  Leak { account, kg }
+fn account_for(shipment: Shipment, baseline: Baseline?, thresholds: Thresholds) -> Account {
+  scale_bias = trains.scale_bias(shipment, baseline, thresholds.max_bias)
+  apparent_loss = shipment.unexplained() - scale_bias
+  leaked_kg = leak_from(shipment, apparent_loss, baseline, thresholds.min_leak_kg)
+  Account { shipment, scale_bias, apparent_loss, leaked_kg }
 }
 
 pub fn settle(train: [Shipment], thresholds: Thresholds) -> Train {
   claim result.accounts.size == train.size
   claim every at, account in result.accounts { account.shipment == train[at] }
-  claim every leak in result.leaks {
-    train.has(leak.account.shipment)
-      and thresholds.min_leak_kg <= leak.kg <= leak.account.apparent_loss
+  claim every account in result.accounts {
+    if account.leaked_kg is some(kg) {
+      kg >= thresholds.min_leak_kg and trains.stands_out(account.shipment, kg, train)
+    }
   }
-
-  claim every leak in result.leaks { trains.stands_out(leak.account.shipment, leak.kg, train) }
 
   baseline = trains.baseline(train)
-  accounts = train.map(shipment => account_for(shipment, baseline, thresholds.max_bias))
-  var leaks = List<Leak>()
-  for account in accounts {
-    shared = baseline else break
-    leak = leak_from(account, shared, thresholds.min_leak_kg) else continue
-    proof trains.excess_stands_out(shared, account.shipment, leak.kg, train)
-    leaks.push(leak)
+  var accounts = List<Account>()
+  for shipment in train {
+    account = account_for(shipment, baseline, thresholds)
+    prove if account.leaked_kg is some(kg) { trains.stands_out(shipment, kg, train) } by {
+      if baseline is some(shared) and account.leaked_kg is some(kg) {
+        trains.excess_stands_out(shared, shipment, kg, train)
+      }
+    }
+
+    accounts.push(account)
   }
 
-  Train { baseline, verdict: trains.verdict(baseline, thresholds.max_bias), accounts, leaks }
+  Train { baseline, verdict: trains.verdict(baseline, thresholds.max_bias), accounts }
 }
 
 pub proof fn a_shared_amount_is_no_leak(train: [Shipment], thresholds: Thresholds, kg: Int) {
   require every car in train { car.unexplained() == kg }
-  claim settle(train, thresholds).leaks.is_empty()
+  claim every account in settle(train, thresholds).accounts { account.leaked_kg is none }
 }
 
 pub proof fn a_shared_rate_is_no_leak(train: [Shipment], thresholds: Thresholds) {
@@ -69,5 +74,5 @@ pub proof fn a_shared_rate_is_no_leak(train: [Shipment], thresholds: Thresholds)
     }
   }
 
-  claim settle(train, thresholds).leaks.is_empty()
+  claim every account in settle(train, thresholds).accounts { account.leaked_kg is none }
 }

@@ -10,7 +10,7 @@ fn Train.biases(self) -> List<Int> { @accounts.map(account => account.scale_bias
 
 fn Train.losses(self) -> List<Int> { @accounts.map(account => account.apparent_loss) }
 
-fn Train.leaked(self) -> List<Int> { @leaks.map(leak => leak.kg) }
+fn Train.leaked(self) -> List<Int> { @accounts.filter_map(account => account.leaked_kg) }
 
 test "a leak doesn't move the train's bias" {
   train = settle_shortages([390, 400, 9000, 410, 380])
@@ -66,7 +66,7 @@ test "a leak is found on a train that's short as a whole" {
 }
 
 test "a car that lost nothing isn't a leak, whatever the others gained" {
-  expect settle_shortages([-5000, -5000, 0]).leaks.is_empty()
+  expect settle_shortages([-5000, -5000, 0]).leaked().is_empty()
 }
 
 test "on a noisy train a leak has to stand further out" {
@@ -74,9 +74,9 @@ test "on a noisy train a leak has to stand further out" {
 }
 
 test "there's no leak without most of a train to compare with" {
-  expect settle_shortages([9000]).leaks.is_empty()
-  expect settle_shortages([0, 9000]).leaks.is_empty()
-  expect settle_shortages([0, 0, 9000, 9000]).leaks.is_empty()
+  expect settle_shortages([9000]).leaked().is_empty()
+  expect settle_shortages([0, 9000]).leaked().is_empty()
+  expect settle_shortages([0, 0, 9000, 9000]).leaked().is_empty()
 }
 
 type Tonnes = Int where 20 <= it <= 110
@@ -89,5 +89,5 @@ test "a shared amount, a shared rate or both is no leak, whatever the loads" (
   rate: KgPerTonne,
 ) {
   train = loads.map(tonnes => samples.shipment(fixed + rate * tonnes, tonnes * 1000))
-  expect settle(train, Thresholds { ..usual, min_leak_kg: 1 }).leaks.is_empty()
+  expect settle(train, Thresholds { ..usual, min_leak_kg: 1 }).leaked().is_empty()
 }

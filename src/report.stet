@@ -1,6 +1,6 @@
 // Lays out the findings for a person to read.
 import unicode
-import ./accounts { Account, Leak, Train }
+import ./accounts { Account, Train }
 import ./appeals
 import ./pairing { Doubt, Pairing, Trip }
 import ./prices { Prices }
@@ -93,14 +93,31 @@ fn scales_row(name: Str, sorted_ppms: [Int]) -> List<Text> {
 
 fn money(amount: Dollars) -> Text { "${amount.text().with_commas()}" }
 
+data Leak { trip: Trip, kg: Int }
+
+fn leaks_among(accounts: [Account]) -> List<Leak> {
+  claim result.size == accounts.count(account => account.leaked_kg is not none)
+  claim every account in accounts {
+    if account.leaked_kg is some(kg) { result.has(Leak { trip: account.shipment.trip, kg }) }
+  }
+
+  claim every leak in result {
+    any account in accounts {
+      account.shipment.trip == leak.trip and account.leaked_kg == leak.kg
+    }
+  }
+
+  accounts.filter_map(account => Leak { kg: try account.leaked_kg, trip: account.shipment.trip })
+}
+
 // Grain that leaked is valued at the grade that it was loaded as.
 fn leak_value(leak: Leak, price_list: Prices) -> Dollars? {
-  loading = leak.account.shipment.trip.loading
+  loading = leak.trip.loading
   prices.value_of(leak.kg, try price_list.per_tonne(loading.grain, loading.grade))
 }
 
 fn leak_row(leak: Leak, price_list: Prices) -> List<Text> {
-  Trip { loading, ticket } = leak.account.shipment.trip
+  Trip { loading, ticket } = leak.trip
   [
     "{loading.car}",
     "{loading.train}",
@@ -214,11 +231,12 @@ fn stray_loadings(pairing: Pairing) -> Text {
 }
 
 pub fn render(pairing: Pairing, settled: [Train], price_list: Prices, appeal_fee: Dollars) -> Text {
+  all_accounts = settled.flat_map(train => train.accounts)
   sections = [
-    totals(settled.flat_map(train => train.accounts)),
+    totals(all_accounts),
     train_list(settled),
     bias_by_scales(settled),
-    leak_list(settled.flat_map(train => train.leaks), price_list),
+    leak_list(leaks_among(all_accounts), price_list),
     grade_changes(pairing.trips, price_list, appeal_fee),
     stray_tickets(pairing),
     stray_loadings(pairing),

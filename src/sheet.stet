@@ -23,10 +23,11 @@ data Row {
 
 Row is csv.Csv
 
-fn row_for(account: Account, leaked_kg: Int?) -> Row {
+fn row_for(account: Account) -> Row {
   claim result.difference_kg == result.loaded_kg - result.ticket_kg
   claim result.difference_kg
     == result.moisture_kg + result.cleaning_kg + result.scale_bias_kg + result.apparent_loss_kg
+  claim result.car == account.shipment.trip.loading.car and result.leaked_kg == account.leaked_kg
 
   loading = account.shipment.trip.loading
   ticket = account.shipment.trip.ticket
@@ -44,7 +45,7 @@ fn row_for(account: Account, leaked_kg: Int?) -> Row {
     cleaning_kg: account.shipment.cleaning,
     scale_bias_kg: account.scale_bias,
     apparent_loss_kg: account.apparent_loss,
-    leaked_kg,
+    leaked_kg: account.leaked_kg,
   }
 }
 
@@ -52,10 +53,8 @@ pub fn render(settled: [Train]) -> Text {
   var writer = csv.Writer.for_people(',', line_ending: :lf)
   writer.write_header<Row>()
   for train in settled {
-    leaks = Map.of(train.leaks, leak => (leak.account.shipment.trip.loading.line, leak.kg))
     for account in train.accounts {
-      row = row_for(account, leaks.get(account.shipment.trip.loading.line))
-      writer.write_record(row) catch _ { panic("a row fits its own header") }
+      writer.write_record(row_for(account)) catch _ { panic("a row fits its own header") }
     }
   }
 
