@@ -1,7 +1,7 @@
 // Divides each car's weight difference into its four parts, and finds the cars that probably
 // leaked.
+import ./baselines { Baseline, Verdict }
 import ./shrink { Shipment }
-import ./trains { Baseline, Verdict }
 import ./values { Percent }
 
 // A leak has to stand this far out of its train's scatter. For normally distributed weighing
@@ -31,7 +31,7 @@ fn leak_from(shipment: Shipment, apparent_loss: Int, shared: Baseline?, min_leak
 }
 
 fn account_for(shipment: Shipment, baseline: Baseline?, thresholds: Thresholds) -> Account {
-  scale_bias = trains.scale_bias(shipment, baseline, thresholds.max_bias)
+  scale_bias = baselines.scale_bias(shipment, baseline, thresholds.max_bias)
   apparent_loss = shipment.unexplained() - scale_bias
   leaked_kg = leak_from(shipment, apparent_loss, baseline, thresholds.min_leak_kg)
   Account { shipment, scale_bias, apparent_loss, leaked_kg }
@@ -42,24 +42,24 @@ pub fn settle(train: [Shipment], thresholds: Thresholds) -> Train {
   claim every at, account in result.accounts { account.shipment == train[at] }
   claim every account in result.accounts {
     if account.leaked_kg is some(kg) {
-      kg >= thresholds.min_leak_kg and trains.stands_out(account.shipment, kg, train)
+      kg >= thresholds.min_leak_kg and baselines.stands_out(account.shipment, kg, train)
     }
   }
 
-  baseline = trains.baseline(train)
+  baseline = baselines.baseline(train)
   var accounts = List<Account>()
   for shipment in train {
     account = account_for(shipment, baseline, thresholds)
-    prove if account.leaked_kg is some(kg) { trains.stands_out(shipment, kg, train) } by {
+    prove if account.leaked_kg is some(kg) { baselines.stands_out(shipment, kg, train) } by {
       if baseline is some(shared) and account.leaked_kg is some(kg) {
-        trains.excess_stands_out(shared, shipment, kg, train)
+        baselines.excess_stands_out(shared, shipment, kg, train)
       }
     }
 
     accounts.push(account)
   }
 
-  Train { baseline, verdict: trains.verdict(baseline, thresholds.max_bias), accounts }
+  Train { baseline, verdict: baselines.verdict(baseline, thresholds.max_bias), accounts }
 }
 
 pub proof fn a_shared_amount_is_no_leak(train: [Shipment], thresholds: Thresholds, kg: Int) {
