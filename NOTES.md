@@ -7,6 +7,10 @@
   A terminal that prints the weight before dockage needs the formula `cleaning = 0`.
 - **Are the thresholds right for this cooperative?** 21 days in transit, 300 kg for a leak and 2% for
   the largest believable scale bias are guesses, so each is an option.
+- **How steep can a shared rate be?** Four 60 t cars that are 0 kg short and a 100 t car that's 600 kg
+  short could be one leak, or a shared 1.5% less 900 kg. Rule 4 wins, for rates up to 5% either way.
+  So in a train of like loads, an odd one can hide a leak of up to 5% of the difference in load. That
+  stays in its apparent loss. The 5% is a guess.
 - **Is a car ever unloaded on two tickets?** They aren't added together. On one day, both stay
   unpaired. On different days, the first is paired and can look like a leak, and the second is listed.
 
@@ -34,6 +38,8 @@
 - Of two middle cars or trains, the one that's shorter of weight counts as the median.
 - A train's scatter is its cars' median distance from its shared rate. Above 300 kg, its cars
   "disagree". A leak has to be at least five times the scatter.
+- A car isn't a leak if an amount and a rate that its train could share explain it, to within a
+  kilogram. The rate has to suit the train's lighter and heavier cars, give or take 300 kg.
 - A train of one or two cars has no leaks. Its loss shows only in its own row.
 - A leak is never more than the car's apparent loss. It's valued at the loaded grade's price.
 - An appeal is valued on the ticket's weight, with no regard to deadlines or the chance of winning.

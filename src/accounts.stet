@@ -2,6 +2,7 @@
 // leaked.
 import ./baselines { Baseline, Verdict }
 import ./shrink { Shipment }
+import ./trends
 import ./values { Percent }
 
 // A leak has to stand this far out of its train's scatter. For normally distributed weighing
@@ -26,6 +27,8 @@ pub data Train { baseline: Baseline?, verdict: Verdict, accounts: List<Account> 
 
 fn leak_from(shipment: Shipment, apparent_loss: Int, shared: Baseline?, min_leak_kg: Int) -> Int? {
   found = try shared
+  if not found.trend.is_exceeded_by(shipment) { return none }
+
   kg = min(apparent_loss, found.excess(shipment))
   if kg < max(min_leak_kg, scatters_per_leak * found.scatter_kg) { none } else { kg }
 }
@@ -46,6 +49,13 @@ pub fn settle(train: [Shipment], thresholds: Thresholds) -> Train {
     }
   }
 
+  // An amount and a rate that the train shares are no leak, whichever way each of them goes.
+  claim every ppm: Int {
+    if trends.share_a_difference(train, ppm) {
+      every account in result.accounts { account.leaked_kg is none }
+    }
+  }
+
   baseline = baselines.baseline(train)
   var accounts = List<Account>()
   for shipment in train {
@@ -54,6 +64,12 @@ pub fn settle(train: [Shipment], thresholds: Thresholds) -> Train {
       if baseline is some(shared) and account.leaked_kg is some(kg) {
         baselines.excess_stands_out(shared, shipment, kg, train)
       }
+    }
+
+    prove every ppm: Int {
+      if trends.share_a_difference(train, ppm) { account.leaked_kg is none }
+    } by {
+      if baseline is some(shared) { trends.no_sharer_exceeds(shared.trend, train, shipment, ppm) }
     }
 
     accounts.push(account)

@@ -79,9 +79,36 @@ test "there's no leak without most of a train to compare with" {
   expect settle_shortages([0, 0, 9000, 9000]).leaked().is_empty()
 }
 
+// Each car is given as its load in tonnes, and its shortage.
+fn settle_loads(cars: [(Int, Int)]) -> Train {
+  settle(cars.map(((tonnes, kg)) => samples.shipment(kg, tonnes * 1000)), usual)
+}
+
+test "a heavy or a light car isn't a leak when a shared amount and rate pull apart" {
+  // These are short by 1.5% less 900 kg, and then by 1,500 kg less 1.5%.
+  expect settle_loads([(60, 0), (60, 0), (60, 0), (60, 0), (100, 600)]).leaked().is_empty()
+  expect settle_loads([(100, 0), (100, 0), (100, 0), (100, 0), (60, 600)]).leaked().is_empty()
+}
+
+test "nor is it when the weights are noisy, or another car did leak" {
+  expect settle_loads([(60, 30), (61, -20), (59, -10), (60, 0), (100, 640)]).leaked().is_empty()
+  expect settle_loads([(60, 0), (60, 4000), (60, 0), (60, 0), (100, 600)]).leaked() == [4000]
+}
+
+test "an odd load is a leak if no believable rate explains it" {
+  expect settle_loads([(60, 0), (60, 0), (60, 0), (60, 0), (100, 2001)]).leaked().is_empty()
+  expect settle_loads([(60, 0), (60, 0), (60, 0), (60, 0), (100, 2002)]).leaked() == [2002]
+  expect settle_loads([(100, 0), (100, 0), (100, 0), (100, 0), (60, 2002)]).leaked() == [2002]
+}
+
+test "an odd load is a leak if the other loads show that there's no such rate" {
+  expect settle_loads([(60, 0), (70, 0), (80, 0), (90, 0), (100, 500)]).leaked() == [500]
+  expect settle_loads([(60, 500), (70, 0), (80, 0), (90, 0), (100, 0)]).leaked() == [500]
+}
+
 type Tonnes = Int where 20 <= it <= 110
-type FixedKg = Int where 0 <= it <= 5000
-type KgPerTonne = Int where 0 <= it <= 50
+type FixedKg = Int where -5000 <= it <= 5000
+type KgPerTonne = Int where -50 <= it <= 50
 
 test "a shared amount, a shared rate or both is no leak, whatever the loads" (
   loads: List<Tonnes>,

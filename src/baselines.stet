@@ -1,5 +1,7 @@
 // Estimates what the cars of a train have in common, and how far one of them stands out from that.
 import ./shrink { Shipment }
+import ./stats { median }
+import ./trends { Trend }
 import ./values { Percent }
 
 // With fewer cars, one leak can't be told from a difference that the train shares.
@@ -9,15 +11,6 @@ const min_cars = 3
 const max_steady_scatter_kg = 300
 
 const million = 1_000_000
-
-// Of two middle values this takes the higher, so that half a train never stands out from the rest.
-pub fn median(take values: List<Int>) -> Int {
-  require values.size > 0
-  claim 2 * (old values).count(value => value <= result) > old values.size
-
-  values.sort()
-  values[values.size / 2]
-}
 
 // The unexplained weight in parts per million of the load.
 fn unexplained_ppm(shipment: Shipment) -> Int {
@@ -33,6 +26,7 @@ pub data Baseline {
   kg: Int,
   ppm: Int,
   scatter_kg: Int,  // Half of the cars are at most this far from the rate.
+  trend: Trend,
 }
 
 // Most cars are short by no more than this baseline, as an amount and as a rate.
@@ -43,14 +37,14 @@ pub spec fn Baseline.is_majority_of(self, train: [Shipment]) -> Bool {
 
 // Returns none if the train is too short to have one.
 pub fn baseline(train: [Shipment]) -> Baseline? {
-  claim if result is some(found) { found.is_majority_of(train) }
+  claim if result is some(found) { found.is_majority_of(train) and found.trend.describes(train) }
 
   if train.size < min_cars { return none }
 
   ppm = median(train.map(shipment => unexplained_ppm(shipment)))
   distances = train.map(shipment => (shipment.unexplained() - kg_at_rate(shipment, ppm)).abs())
   kg = median(train.map(shipment => shipment.unexplained()))
-  Baseline { kg, ppm, scatter_kg: median(distances) }
+  Baseline { kg, ppm, scatter_kg: median(distances), trend: trends.trend(train) }
 }
 
 // How much more a car is short by than its train. A train can share a fixed amount, as from a wrong

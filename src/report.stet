@@ -5,6 +5,7 @@ import ./appeals
 import ./baselines { Verdict }
 import ./pairing { Doubt, Pairing, Trip }
 import ./prices { Prices }
+import ./stats
 import ./values { Dollars, Hundredths }
 
 // A heading that starts with ">" is for a column of numbers, which is aligned on the right.
@@ -85,7 +86,7 @@ fn scales_row(name: Str, sorted_ppms: [Int]) -> List<Text> {
   [
     name,
     sorted_ppms.size.with_commas(),
-    percent(baselines.median(sorted_ppms)),
+    percent(stats.median(sorted_ppms)),
     percent(sorted_ppms[0]),
     percent(sorted_ppms[sorted_ppms.size - 1]),
   ]
