@@ -1,13 +1,10 @@
 // Divides each car's weight difference into its four parts, and finds the cars that probably
 // leaked.
 import ./baselines { Baseline, Verdict }
+import ./leaks { Yardsticks }
 import ./shrink { Shipment }
 import ./trends
 import ./values { Percent }
-
-// A leak has to stand this far out of its train's scatter. For normally distributed weighing
-// errors, that's about 3.4 standard deviations.
-const scatters_per_leak = 5
 
 pub data Thresholds { max_bias: Percent, min_leak_kg: Int } where min_leak_kg >= 1
 
@@ -25,18 +22,10 @@ pub type Account {
 
 pub data Train { baseline: Baseline?, verdict: Verdict, accounts: List<Account> }
 
-fn leak_from(shipment: Shipment, apparent_loss: Int, shared: Baseline?, min_leak_kg: Int) -> Int? {
-  found = try shared
-  if not found.trend.is_exceeded_by(shipment) { return none }
-
-  kg = min(apparent_loss, found.excess(shipment))
-  if kg < max(min_leak_kg, scatters_per_leak * found.scatter_kg) { none } else { kg }
-}
-
-fn account_for(shipment: Shipment, baseline: Baseline?, thresholds: Thresholds) -> Account {
-  scale_bias = baselines.scale_bias(shipment, baseline, thresholds.max_bias)
+fn account_for(shipment: Shipment, yardsticks: Yardsticks, thresholds: Thresholds) -> Account {
+  scale_bias = baselines.scale_bias(shipment, yardsticks.whole, thresholds.max_bias)
   apparent_loss = shipment.unexplained() - scale_bias
-  leaked_kg = leak_from(shipment, apparent_loss, baseline, thresholds.min_leak_kg)
+  leaked_kg = yardsticks.leaked_kg(shipment, apparent_loss, thresholds.min_leak_kg)
   Account { shipment, scale_bias, apparent_loss, leaked_kg }
 }
 
@@ -45,7 +34,9 @@ pub fn settle(train: [Shipment], thresholds: Thresholds) -> Train {
   claim every at, account in result.accounts { account.shipment == train[at] }
   claim every account in result.accounts {
     if account.leaked_kg is some(kg) {
-      kg >= thresholds.min_leak_kg and baselines.stands_out(account.shipment, kg, train)
+      kg >= thresholds.min_leak_kg
+        and leaks.is_own_loss(account.shipment, kg, train)
+        and leaks.is_own_loss(account.shipment, kg, leaks.companions(account.shipment, train))
     }
   }
 
@@ -56,25 +47,17 @@ pub fn settle(train: [Shipment], thresholds: Thresholds) -> Train {
     }
   }
 
-  baseline = baselines.baseline(train)
+  yardsticks = leaks.measure(train)
   var accounts = List<Account>()
   for shipment in train {
-    account = account_for(shipment, baseline, thresholds)
-    prove if account.leaked_kg is some(kg) { baselines.stands_out(shipment, kg, train) } by {
-      if baseline is some(shared) and account.leaked_kg is some(kg) {
-        baselines.excess_stands_out(shared, shipment, kg, train)
-      }
-    }
-
-    prove every ppm: Int {
-      if trends.share_a_difference(train, ppm) { account.leaked_kg is none }
-    } by {
-      if baseline is some(shared) { trends.no_sharer_exceeds(shared.trend, train, shipment, ppm) }
-    }
-
+    account = account_for(shipment, yardsticks, thresholds)
+    proof leaks.a_leak_is_own_loss(
+      yardsticks, train, shipment, account.apparent_loss, thresholds.min_leak_kg,
+    )
     accounts.push(account)
   }
 
+  baseline = yardsticks.whole
   Train { baseline, verdict: baselines.verdict(baseline, thresholds.max_bias), accounts }
 }
 
@@ -91,4 +74,69 @@ pub proof fn a_shared_rate_is_no_leak(train: [Shipment], thresholds: Thresholds)
   }
 
   claim every account in settle(train, thresholds).accounts { account.leaked_kg is none }
+}
+
+// The cars are all short by one amount, by one share of their loads, or by an amount and `ppm`.
+spec fn are_short_alike(cars: [Shipment], ppm: Int) -> Bool {
+  trends.share_a_difference(cars, ppm)
+    or (every a in cars {
+      every b in cars { a.unexplained() == b.unexplained() }
+    })
+    or every a in cars {
+      every b in cars {
+        a.unexplained() * b.trip.loading.kg == b.unexplained() * a.trip.loading.kg
+      }
+    }
+}
+
+// The other car was loaded on another day. It can't have been unloaded on this car's day either, if
+// only one or two cars were loaded with this one.
+spec fn can_be_told_apart(car: Shipment, other: Shipment, gathered: [Shipment]) -> Bool {
+  other.trip.loading.date != car.trip.loading.date
+    and (other.trip.ticket.date != car.trip.ticket.date
+      or gathered.count(third => third.trip.loading.date == car.trip.loading.date) >= 3)
+}
+
+// `real` is a train as it ran, and `gathered` has the cars of other trains of its name too.
+pub proof fn a_reused_name_makes_no_leaks(
+  gathered: [Shipment],
+  real: [Shipment],
+  thresholds: Thresholds,
+  ppm: Int,
+) {
+  require are_short_alike(real, ppm)
+  require every car in real {
+    every other in gathered { real.has(other) or can_be_told_apart(car, other, gathered) }
+  }
+
+  claim every account in settle(gathered, thresholds).accounts {
+    if real.has(account.shipment) { account.leaked_kg is none }
+  }
+
+  prove every account in settle(gathered, thresholds).accounts {
+    if real.has(account.shipment) { account.leaked_kg is none }
+  } by {
+    if account.leaked_kg is some(kg) {
+      car = account.shipment
+      companions_are_real(car, real, gathered)
+      no_own_loss_among_alike(car, kg, leaks.companions(car, gathered), real, ppm)
+    }
+  }
+}
+
+proof fn companions_are_real(car: Shipment, real: [Shipment], gathered: [Shipment]) {
+  require every other in gathered { real.has(other) or can_be_told_apart(car, other, gathered) }
+  claim every other in leaks.companions(car, gathered) { real.has(other) }
+}
+
+proof fn no_own_loss_among_alike(
+  car: Shipment,
+  kg: Int,
+  some_cars: [Shipment],
+  all_cars: [Shipment],
+  ppm: Int,
+) {
+  require are_short_alike(all_cars, ppm), all_cars.has(car), kg >= 1
+  require every other in some_cars { all_cars.has(other) }
+  claim not leaks.is_own_loss(car, kg, some_cars)
 }

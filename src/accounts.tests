@@ -118,3 +118,41 @@ test "a shared amount, a shared rate or both is no leak, whatever the loads" (
   train = loads.map(tonnes => samples.shipment(fixed + rate * tonnes, tonnes * 1000))
   expect settle(train, Thresholds { ..usual, min_leak_kg: 1 }).leaked().is_empty()
 }
+
+// Cars of 100,000 kg that were loaded and unloaded on these days, and are short by these amounts.
+fn cars_on(loaded: Int, unloaded: Int, shortages: [Int]) -> List<Shipment> {
+  shortages.map(kg => {
+    var car = samples.shipment(kg)
+    car.trip.loading.date = samples.day(loaded)
+    car.trip.ticket.date = samples.day(unloaded)
+    car
+  })
+}
+
+fn leaked_after_monday(later: [Shipment]) -> List<Int> {
+  settle(cars_on(5, 12, [400; 5]) + later, usual).leaked()
+}
+
+test "a second train under the same name isn't listed as leaks, whenever it arrives" {
+  loaded = each(6..=8)
+  unloaded = each(11, 12, 15)
+  expect leaked_after_monday(cars_on(loaded, unloaded, [1000; 4])).is_empty()
+  expect leaked_after_monday(cars_on(loaded, unloaded, [960, 1000, 1050])).is_empty()
+}
+
+test "nor is a short one that arrives on its own day" {
+  expect leaked_after_monday(cars_on(8, 15, List.filled(each(1, 2), 1000))).is_empty()
+  expect leaked_after_monday(cars_on(7, 15, [1000; 2]) + cars_on(8, 15, [1000; 2])).is_empty()
+}
+
+test "a leak on the second train is measured from that train" {
+  expect leaked_after_monday(cars_on(8, 15, [1000, 1000, 3000, 1000])) == [2000]
+}
+
+test "a car that was loaded late and arrived with the rest can be a leak" {
+  expect leaked_after_monday(cars_on(6, 12, [3000])) == [2600]
+}
+
+test "so can one that was loaded with the rest and arrived late" {
+  expect leaked_after_monday(cars_on(5, 20, [3000])) == [2600]
+}

@@ -35,9 +35,14 @@ pub spec fn Baseline.is_majority_of(self, train: [Shipment]) -> Bool {
     and 2 * train.count(car => unexplained_ppm(car) <= @ppm) > train.size
 }
 
+pub spec fn is_baseline_of(shared: Baseline?, train: [Shipment]) -> Bool {
+  found = shared else return train.size < 3
+  train.size >= 3 and found.is_majority_of(train) and found.trend.describes(train)
+}
+
 // Returns none if the train is too short to have one.
 pub fn baseline(train: [Shipment]) -> Baseline? {
-  claim if result is some(found) { found.is_majority_of(train) and found.trend.describes(train) }
+  claim is_baseline_of(result, train)
 
   if train.size < min_cars { return none }
 

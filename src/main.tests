@@ -213,3 +213,21 @@ test "each unpaired ticket is listed with its reason" with scenarios {
       """)
   })
 }
+
+test "a train's name can come back on the Thursday without making leaks" with scenarios {
+  var all_loadings = "{loadings.cut('\n').0}\n", all_tickets = "{tickets.cut('\n').0}\n"
+  for car in 1..=9 {
+    (loaded, unloaded, kg) = if car <= 5 { ("05", 12, 99_600) } else { ("08", 15, 99_000) }
+    all_loadings += "CN {car},2026-10-{loaded},G1,Rosetown,wheat,1 CWRS,100000,14,1\n"
+    all_tickets += "7{car},CN {car},2026-10-{unloaded},Vancouver,wheat,1 CWRS,{kg},14,1\n"
+  }
+
+  with_files(() => {
+    write_file("loadings.csv", all_loadings)
+    write_file("tickets.csv", all_tickets)
+    write_file("formulas.txt", "moisture = 0\ncleaning = 0")
+    printed = run_command(arguments).stdout
+    expect printed.starts_with("Weights of 9 paired cars")
+    expect printed.contains("Cars that probably leaked: none")
+  })
+}

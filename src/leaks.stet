@@ -1,0 +1,123 @@
+// Decides whether a car leaked, by comparing it with the cars that it traveled with.
+import time
+import ./baselines { Baseline }
+import ./shrink { Shipment }
+import ./trends
+
+// A leak has to stand this far out of its train's scatter. For normally distributed weighing
+// errors, that's about 3.4 standard deviations.
+const scatters_per_leak = 5
+
+// A name that comes back within days makes two trains look like one that was slow to load. So a car
+// also has to stand out from these, its companions, which were almost surely on its own train.
+pub spec fn companions(car: Shipment, train: [Shipment]) -> [Shipment] {
+  loaded_with = train.filter(other => other.trip.loading.date == car.trip.loading.date)
+  unloaded_with = train.filter(other => other.trip.ticket.date == car.trip.ticket.date)
+  if loaded_with.size >= 3 { loaded_with } else { unloaded_with }
+}
+
+// `kg` of the car's shortage is its own, and isn't a difference that these cars share.
+pub spec fn is_own_loss(car: Shipment, kg: Int, cars: [Shipment]) -> Bool {
+  cars.size >= 3
+    and baselines.stands_out(car, kg, cars)
+    and every ppm: Int { not trends.share_a_difference(cars, ppm) }
+}
+
+// The baselines of a train, and of each of its days that has enough cars for one.
+pub data Yardsticks {
+  whole: Baseline?,
+  by_loading_day: Map<time.Date, Baseline>,
+  by_unloading_day: Map<time.Date, Baseline>,
+}
+
+pub spec fn Yardsticks.describes(self, train: [Shipment]) -> Bool {
+  baselines.is_baseline_of(@whole, train) and every car in train {
+    baselines.is_baseline_of(@for_companions(car), companions(car, train))
+  }
+}
+
+fn Yardsticks.for_companions(self, car: Shipment) -> Baseline? {
+  @by_loading_day.get(car.trip.loading.date) else @by_unloading_day.get(car.trip.ticket.date)
+}
+
+type End = loading | unloading
+
+fn End.date(self, car: Shipment) -> time.Date {
+  if self == :loading { car.trip.loading.date } else { car.trip.ticket.date }
+}
+
+fn by_day(train: [Shipment], end: End) -> Map<time.Date, Baseline> {
+  claim every car in train {
+    baselines.is_baseline_of(
+      result.get(end.date(car)),
+      train.filter(other => end.date(other) == end.date(car)),
+    )
+  }
+
+  var found = Map<time.Date, Baseline>()
+  days = train.group_by(car => end.date(car))
+  for day, cars in days {
+    invariant every known, _ in found { days.has(known) and not _rest.has(known) }
+    invariant every known, group in days {
+      _rest.has(known) or baselines.is_baseline_of(found.get(known), group)
+    }
+
+    if baselines.baseline(cars) is some(baseline) { found[day] = baseline }
+  }
+
+  found
+}
+
+pub fn measure(train: [Shipment]) -> Yardsticks {
+  claim result.describes(train)
+
+  Yardsticks {
+    whole: baselines.baseline(train),
+    by_loading_day: by_day(train, :loading),
+    by_unloading_day: by_day(train, :unloading),
+  }
+}
+
+// Returns what the car leaked, which is at most its apparent loss, or none if it isn't a leak.
+pub fn Yardsticks.leaked_kg(self, car: Shipment, apparent_loss: Int, min_leak_kg: Int) -> Int? {
+  whole = try @whole
+  near = try @for_companions(car)
+  if not (whole.trend.is_exceeded_by(car) and near.trend.is_exceeded_by(car)) { return none }
+
+  kg = min(apparent_loss, min(whole.excess(car), near.excess(car)))
+  scatter_kg = max(whole.scatter_kg, near.scatter_kg)
+  if kg < max(min_leak_kg, scatters_per_leak * scatter_kg) { none } else { kg }
+}
+
+proof fn excess_is_own_loss(baseline: Baseline, car: Shipment, kg: Int, cars: [Shipment]) {
+  require baselines.is_baseline_of(baseline, cars), cars.has(car)
+  require baseline.trend.is_exceeded_by(car), kg <= baseline.excess(car)
+  claim is_own_loss(car, kg, cars)
+
+  baselines.excess_stands_out(baseline, car, kg, cars)
+  prove every ppm: Int { not trends.share_a_difference(cars, ppm) } by {
+    if trends.share_a_difference(cars, ppm) {
+      trends.no_sharer_exceeds(baseline.trend, cars, car, ppm)
+    }
+  }
+}
+
+pub proof fn a_leak_is_own_loss(
+  yardsticks: Yardsticks,
+  train: [Shipment],
+  car: Shipment,
+  apparent_loss: Int,
+  min_leak_kg: Int,
+) {
+  require yardsticks.describes(train), train.has(car)
+  claim if yardsticks.leaked_kg(car, apparent_loss, min_leak_kg) is some(kg) {
+    is_own_loss(car, kg, train) and is_own_loss(car, kg, companions(car, train))
+  }
+
+  if yardsticks.leaked_kg(car, apparent_loss, min_leak_kg) is some(kg)
+      and yardsticks.whole is some(whole)
+      and yardsticks.for_companions(car) is some(near) {
+    excess_is_own_loss(whole, car, kg, train)
+    excess_is_own_loss(near, car, kg, companions(car, train))
+  }
+}
