@@ -47,6 +47,30 @@ pub fn settle(train: [Shipment], thresholds: Thresholds) -> Train {
     }
   }
 
+  // On a steady train, a car's bias is the middle car's share of its load. On any other, it's 0.
+  claim if result.baseline is some(shared) {
+    train.size >= 3
+      and baselines.is_middle_rate(shared.ppm, train)
+      and (result.verdict == :steady) == baselines.is_steady(shared.ppm, train, thresholds.max_bias)
+  } else {
+    train.size < 3 and result.verdict == :too_few_cars
+  }
+
+  claim every account in result.accounts {
+    account.scale_bias
+      == if result.verdict == :steady and result.baseline is some(shared) {
+        baselines.share_of(account.shipment, shared.ppm)
+      } else {
+        0
+      }
+  }
+
+  // No more of a load than --max-bias is ever written off to the scales, to the nearest kilogram.
+  claim every account in result.accounts {
+    account.scale_bias.abs() * 10_000
+      <= thresholds.max_bias.units * account.shipment.trip.loading.kg + 5000
+  }
+
   yardsticks = leaks.measure(train)
   var accounts = List<Account>()
   for shipment in train {
@@ -58,6 +82,15 @@ pub fn settle(train: [Shipment], thresholds: Thresholds) -> Train {
   }
 
   baseline = yardsticks.whole
+  prove if baseline is some(shared) {
+    (baselines.verdict(baseline, thresholds.max_bias) == :steady)
+      == baselines.is_steady(shared.ppm, train, thresholds.max_bias)
+  } by {
+    if baseline is some(found) {
+      baselines.steady_means_most_agree(found, train, thresholds.max_bias)
+    }
+  }
+
   Train { baseline, verdict: baselines.verdict(baseline, thresholds.max_bias), accounts }
 }
 

@@ -1,7 +1,7 @@
 // Estimates what the cars of a train have in common, and how far one of them stands out from that.
 import ./shrink { Shipment }
 import ./stats { median }
-import ./trends { Trend }
+import ./trends { Trend, after_rate }
 import ./values { Percent }
 
 // With fewer cars, one leak can't be told from a difference that the train shares.
@@ -14,10 +14,24 @@ const million = 1_000_000
 
 // The unexplained weight in parts per million of the load.
 fn unexplained_ppm(shipment: Shipment) -> Int {
+  claim after_rate(shipment, result) <= 0 < after_rate(shipment, result - 1)
+
   (shipment.unexplained() * million).ceil_div(shipment.trip.loading.kg)
 }
 
+// This share of the car's load, to the nearest kilogram. Halves go away from zero.
+pub spec fn share_of(car: Shipment, ppm: Int) -> Int {
+  mg = ppm * car.trip.loading.kg
+  if mg >= 0 { (mg + 500_000) / 1_000_000 } else { -((500_000 - mg) / 1_000_000) }
+}
+
+pub spec fn distance(car: Shipment, ppm: Int) -> Int {
+  (car.unexplained() - share_of(car, ppm)).abs()
+}
+
 fn kg_at_rate(shipment: Shipment, ppm: Int) -> Int {
+  claim result == share_of(shipment, ppm)
+
   ppm.mul_div(shipment.trip.loading.kg, million, :half_up) else panic("a car's rate was given")
 }
 
@@ -35,9 +49,35 @@ pub spec fn Baseline.is_majority_of(self, train: [Shipment]) -> Bool {
     and 2 * train.count(car => unexplained_ppm(car) <= @ppm) > train.size
 }
 
+// `ppm` is the share of its load that the middle car is short by, rounded up to a millionth.
+pub spec fn is_middle_rate(ppm: Int, train: [Shipment]) -> Bool {
+  2 * train.count(car => after_rate(car, ppm) <= 0) > train.size
+    and 2 * train.count(car => after_rate(car, ppm - 1) > 0) >= train.size
+}
+
+pub spec fn Baseline.is_middle_of(self, train: [Shipment]) -> Bool {
+  is_middle_rate(@ppm, train)
+    and 2 * train.count(car => car.unexplained() >= @kg) >= train.size
+    and 2 * train.count(car => distance(car, @ppm) <= @scatter_kg) > train.size
+    and 2 * train.count(car => distance(car, @ppm) >= @scatter_kg) >= train.size
+}
+
 pub spec fn is_baseline_of(shared: Baseline?, train: [Shipment]) -> Bool {
   found = shared else return train.size < 3
-  train.size >= 3 and found.is_majority_of(train) and found.trend.describes(train)
+  train.size >= 3
+    and found.is_majority_of(train)
+    and found.is_middle_of(train)
+    and found.trend.describes(train)
+}
+
+fn scatter(train: [Shipment], ppm: Int) -> Int {
+  require train.size > 0
+  claim 2 * train.count(car => distance(car, ppm) <= result) > train.size
+  claim 2 * train.count(car => distance(car, ppm) >= result) >= train.size
+
+  distances = train.map(shipment => (shipment.unexplained() - kg_at_rate(shipment, ppm)).abs())
+  prove distances == train.map(car => distance(car, ppm))
+  median(distances)
 }
 
 // Returns none if the train is too short to have one.
@@ -47,9 +87,15 @@ pub fn baseline(train: [Shipment]) -> Baseline? {
   if train.size < min_cars { return none }
 
   ppm = median(train.map(shipment => unexplained_ppm(shipment)))
-  distances = train.map(shipment => (shipment.unexplained() - kg_at_rate(shipment, ppm)).abs())
+  prove every car in train {
+    (unexplained_ppm(car) <= ppm) == (after_rate(car, ppm) <= 0)
+      and (unexplained_ppm(car) >= ppm) == (after_rate(car, ppm - 1) > 0)
+  } by {
+    scaling_keeps_order(unexplained_ppm(car), ppm, car.trip.loading.kg)
+  }
+
   kg = median(train.map(shipment => shipment.unexplained()))
-  Baseline { kg, ppm, scatter_kg: median(distances), trend: trends.trend(train) }
+  Baseline { kg, ppm, scatter_kg: scatter(train, ppm), trend: trends.trend(train) }
 }
 
 // How much more a car is short by than its train. A train can share a fixed amount, as from a wrong
@@ -65,6 +111,42 @@ pub fn Baseline.excess(self, shipment: Shipment) -> Int {
 // Whether the scales are to blame for what a train shares. If not, it stays in the apparent loss.
 pub type Verdict = steady | too_few_cars | unsteady | too_large
 
+// The rate is believable for a scale, and most cars are within 300 kg of it.
+pub spec fn is_steady(ppm: Int, train: [Shipment], max_bias: Percent) -> Bool {
+  ppm.abs() <= max_bias.units * 100
+    and 2 * train.count(car => distance(car, ppm) <= 300) > train.size
+}
+
+pub proof fn steady_means_most_agree(found: Baseline, train: [Shipment], max_bias: Percent) {
+  require found.is_middle_of(train)
+  claim (verdict(found, max_bias) == :steady) == is_steady(found.ppm, train, max_bias)
+}
+
+// However much a minority leaks, the middle rate stays among the rates of the rest.
+pub proof fn a_minority_cannot_move_the_rate(train: [Shipment], ppm: Int, low: Int, high: Int) {
+  require is_middle_rate(ppm, train)
+  require 2 * train.count(car => after_rate(car, high) <= 0 <= after_rate(car, low)) > train.size
+  claim low <= ppm <= high
+
+  counts_overlap(
+    train,
+    car => after_rate(car, high) <= 0 <= after_rate(car, low),
+    car => after_rate(car, ppm) <= 0,
+  )
+  counts_overlap(
+    train,
+    car => after_rate(car, high) <= 0 <= after_rate(car, low),
+    car => after_rate(car, ppm - 1) > 0,
+  )
+  prove every car in train {
+    (ppm >= low or after_rate(car, ppm) > after_rate(car, low))
+      and (ppm <= high or after_rate(car, ppm - 1) <= after_rate(car, high))
+  } by {
+    scaling_keeps_order(ppm, low, car.trip.loading.kg)
+    scaling_keeps_order(high, ppm - 1, car.trip.loading.kg)
+  }
+}
+
 pub fn verdict(shared: Baseline?, max_bias: Percent) -> Verdict {
   found = shared else return :too_few_cars
   if found.scatter_kg > max_steady_scatter_kg { return :unsteady }
@@ -72,6 +154,8 @@ pub fn verdict(shared: Baseline?, max_bias: Percent) -> Verdict {
 }
 
 pub fn scale_bias(shipment: Shipment, shared: Baseline?, max_bias: Percent) -> Int {
+  claim result.abs() * 10_000 <= max_bias.units * shipment.trip.loading.kg + 5000
+
   if shared is some(found) and verdict(shared, max_bias) == :steady {
     kg_at_rate(shipment, found.ppm)
   } else {
