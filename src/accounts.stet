@@ -40,6 +40,18 @@ pub fn settle(train: [Shipment], thresholds: Thresholds) -> Train {
     }
   }
 
+  // detection.stet shows from this that real leaks are found.
+  claim leaks.measure(train) returns _
+  claim every account in result.accounts {
+    leaks.measure(train)
+      .leaked_kg(account.shipment, account.apparent_loss, thresholds.min_leak_kg) returns _
+  }
+
+  claim every account in result.accounts {
+    account.leaked_kg == leaks.measure(train)
+      .leaked_kg(account.shipment, account.apparent_loss, thresholds.min_leak_kg)
+  }
+
   // An amount and a rate that the train shares are no leak, whichever way each of them goes.
   claim every ppm: Int {
     if trends.share_a_difference(train, ppm) {

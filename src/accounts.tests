@@ -156,3 +156,21 @@ test "a car that was loaded late and arrived with the rest can be a leak" {
 test "so can one that was loaded with the rest and arrived late" {
   expect leaked_after_monday(cars_on(5, 20, [3000])) == [2600]
 }
+
+type UsualTonnes = Int where 88 <= it <= 101
+type NoiseKg = Int where -30 <= it <= 30
+type BiasPerTonne = Int where -15 <= it <= 15
+type LeakKg = Int where 1000 <= it <= 50_000
+type SoundCars = List<(UsualTonnes, NoiseKg)> where it.size >= 2
+
+// This asks for more than detection.stet proves, whose margin for these loads is 1,363 kg.
+test "on an ordinary train, a leak of a tonne is found and no sound car is listed" (
+  sound: SoundCars,
+  rate: BiasPerTonne,
+  tonnes: UsualTonnes,
+  leak: LeakKg,
+) {
+  cars = sound.map(((load, noise)) => (Int(load), rate * load + noise))
+  [kg] = settle_loads(cars + [(tonnes, rate * tonnes + leak)]).leaked() else panic("one leak")
+  expect leak - 225 <= kg <= leak + 36
+}

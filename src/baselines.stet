@@ -102,6 +102,7 @@ pub fn baseline(train: [Shipment]) -> Baseline? {
 // tare, or a share of each load. Taking the lesser excess keeps a light or a heavy car from
 // standing out in either case.
 pub fn Baseline.excess(self, shipment: Shipment) -> Int {
+  claim result == shipment.unexplained() - max(@kg, share_of(shipment, @ppm))
   claim shipment.unexplained() - result >= @kg
   claim (shipment.unexplained() - result + 1) * million > @ppm * shipment.trip.loading.kg
 

@@ -36,7 +36,7 @@ pub spec fn Yardsticks.describes(self, train: [Shipment]) -> Bool {
   }
 }
 
-fn Yardsticks.for_companions(self, car: Shipment) -> Baseline? {
+pub fn Yardsticks.for_companions(self, car: Shipment) -> Baseline? {
   @by_loading_day.get(car.trip.loading.date) else @by_unloading_day.get(car.trip.ticket.date)
 }
 

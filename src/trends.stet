@@ -157,3 +157,41 @@ proof fn one_end_allows_more(car: Shipment, other: Shipment, low: Int, ppm: Int,
   scaling_keeps_order(ppm, high, max(car.trip.loading.kg - other.trip.loading.kg, 0))
   scaling_keeps_order(low, ppm, max(other.trip.loading.kg - car.trip.loading.kg, 0))
 }
+
+// Two rates of up to 5% either way differ by at most a tenth of the difference in load.
+pub spec fn is_far_above(car: Shipment, other: Shipment, ppm: Int) -> Bool {
+  after_rate(car, ppm) - after_rate(other, ppm)
+    > 1_000_000 + 100_000 * (car.trip.loading.kg - other.trip.loading.kg).abs()
+}
+
+pub proof fn a_far_car_exceeds(found: Trend, train: [Shipment], car: Shipment, ppm: Int) {
+  require found.describes(train), -50_000 <= ppm <= 50_000
+  require 2 * train.count(other => is_far_above(car, other, ppm)) > train.size
+  claim found.is_exceeded_by(car)
+
+  a_far_car_is_above(found.lowest, train, car, ppm)
+  a_far_car_is_above(found.highest, train, car, ppm)
+}
+
+proof fn a_far_car_is_above(line: Line, train: [Shipment], car: Shipment, ppm: Int) {
+  require line.is_middle_of(train), -50_000 <= ppm <= 50_000
+  require 2 * train.count(other => is_far_above(car, other, ppm)) > train.size
+  claim after_rate(car, line.ppm) > line.fixed_mg + 1_000_000
+
+  counts_overlap(
+    train,
+    other => is_far_above(car, other, ppm),
+    other => after_rate(other, line.ppm) >= line.fixed_mg,
+  )
+  if train.first_where(
+    other => is_far_above(car, other, ppm) and after_rate(other, line.ppm) >= line.fixed_mg
+  ) is some(high) {
+    a_rate_has_limits(ppm, car.trip.loading.kg, high.trip.loading.kg)
+    a_rate_has_limits(line.ppm, car.trip.loading.kg, high.trip.loading.kg)
+  }
+}
+
+pub proof fn a_rate_has_limits(ppm: Int, load: Int, other_load: Int) {
+  require -50_000 <= ppm <= 50_000
+  claim (ppm * load - ppm * other_load).abs() <= 50_000 * (load - other_load).abs()
+}

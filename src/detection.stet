@@ -1,0 +1,161 @@
+// Proves that real leaks are found. Nothing here runs, and nothing restates how a leak is decided:
+// it describes a train as it really was, and says what its accounts then show.
+import ./accounts { Thresholds }
+import ./baselines { Baseline, share_of }
+import ./leaks
+import ./shrink { Shipment }
+import ./trends { after_rate }
+
+// A sound car has a load in this range, and is short by `ppm` of it, give or take `noise_kg`.
+pub spec data Sound { ppm: Int, noise_kg: Int, lightest: Int, heaviest: Int }
+
+pub spec fn Sound.has_load_of(self, car: Shipment) -> Bool {
+  @lightest <= car.trip.loading.kg <= @heaviest
+}
+
+pub spec fn Sound.includes(self, car: Shipment) -> Bool {
+  @has_load_of(car) and -@noise_kg * 1_000_000 <= after_rate(car, @ppm) <= @noise_kg * 1_000_000
+}
+
+pub spec fn Sound.is_most_of(self, cars: [Shipment]) -> Bool {
+  -50_000 <= @ppm <= 50_000
+    and @noise_kg >= 0
+    and @heaviest <= 2 * @lightest
+    and cars.size >= 3
+    and 2 * cars.count(car => @includes(car)) > cars.size
+}
+
+// What the car really lost.
+pub spec fn Sound.lost_by(self, car: Shipment) -> Int { car.unexplained() - share_of(car, @ppm) }
+
+pub spec fn Sound.margin_kg(self) -> Int { 2 * @noise_kg + (@heaviest - @lightest) / 10 + 3 }
+
+pub proof fn a_clear_leak_is_found(
+  train: [Shipment],
+  thresholds: Thresholds,
+  sound: Sound,
+  at: Int,
+) {
+  require 0 <= at < train.size, sound.has_load_of(train[at])
+  require sound.is_most_of(train), sound.is_most_of(leaks.companions(train[at], train))
+  require sound.lost_by(train[at])
+    >= max(thresholds.min_leak_kg, 15 * sound.noise_kg + 10) + sound.margin_kg()
+
+  // A gain that isn't put down to the scales stays in the apparent loss, where it can cancel a
+  // leak.
+  claim if accounts.settle(train, thresholds) returns settled {
+    if sound.ppm >= 0 or settled.verdict == :steady {
+      settled.accounts[at].leaked_kg is some(kg)
+        and (kg - sound.lost_by(train[at])).abs() <= sound.margin_kg()
+    }
+  }
+
+  car = train[at]
+  if accounts.settle(train, thresholds) returns settled {
+    account = settled.accounts[at]
+    if settled.baseline is some(shared) { rate_is_close(shared.ppm, train, sound, car) }
+    if sound.ppm >= 0 or settled.verdict == :steady {
+      prove account.apparent_loss == car.unexplained() - account.scale_bias
+      prove if sound.ppm >= 0 { share_of(car, sound.ppm) >= 0 }
+      prove account.apparent_loss >= sound.lost_by(car) - sound.margin_kg()
+      yardsticks_find_it(
+        leaks.measure(train),
+        train,
+        sound,
+        car,
+        account.apparent_loss,
+        thresholds.min_leak_kg,
+      )
+    }
+  }
+}
+
+proof fn yardsticks_find_it(
+  yardsticks: leaks.Yardsticks,
+  train: [Shipment],
+  sound: Sound,
+  car: Shipment,
+  apparent_loss: Int,
+  min_leak_kg: Int,
+) {
+  require yardsticks.describes(train), train.has(car), sound.has_load_of(car)
+  require sound.is_most_of(train), sound.is_most_of(leaks.companions(car, train))
+  require sound.lost_by(car) >= max(min_leak_kg, 15 * sound.noise_kg + 10) + sound.margin_kg()
+  require apparent_loss >= sound.lost_by(car) - sound.margin_kg()
+  claim yardsticks.leaked_kg(car, apparent_loss, min_leak_kg) is some(kg)
+    and (kg - sound.lost_by(car)).abs() <= sound.margin_kg()
+
+  if yardsticks.whole is some(whole) and yardsticks.for_companions(car) is some(near) {
+    baseline_is_close(whole, train, sound, car)
+    baseline_is_close(near, leaks.companions(car, train), sound, car)
+  }
+}
+
+proof fn baseline_is_close(found: Baseline, cars: [Shipment], sound: Sound, car: Shipment) {
+  require baselines.is_baseline_of(found, cars), sound.is_most_of(cars), sound.has_load_of(car)
+  require sound.lost_by(car) >= sound.margin_kg() + 1
+  claim (share_of(car, found.ppm) - share_of(car, sound.ppm)).abs() <= 2 * sound.noise_kg + 2
+  claim found.kg <= share_of(car, sound.ppm) + sound.margin_kg()
+  claim found.scatter_kg <= 3 * sound.noise_kg + 2
+  claim found.trend.is_exceeded_by(car)
+
+  rate_is_close(found.ppm, cars, sound, car)
+  amount_is_close(found.kg, cars, sound, car)
+  scatter_is_small(found.scatter_kg, found.ppm, cars, sound)
+  prove every other in cars {
+    if sound.includes(other) { trends.is_far_above(car, other, sound.ppm) }
+  }
+
+  trends.a_far_car_exceeds(found.trend, cars, car, sound.ppm)
+}
+
+// Some sound car is at or below the middle rate, and some sound car is at or above it.
+proof fn rate_is_close(ppm: Int, cars: [Shipment], sound: Sound, car: Shipment) {
+  require baselines.is_middle_rate(ppm, cars), sound.is_most_of(cars), sound.has_load_of(car)
+  claim (ppm * car.trip.loading.kg - sound.ppm * car.trip.loading.kg).abs()
+    <= (2 * sound.noise_kg + 1) * 1_000_000
+
+  counts_overlap(cars, other => sound.includes(other), other => after_rate(other, ppm) <= 0)
+  counts_overlap(cars, other => sound.includes(other), other => after_rate(other, ppm - 1) > 0)
+  noise_mg = sound.noise_kg * 1_000_000
+  if cars.first_where(other => sound.includes(other) and after_rate(other, ppm) <= 0) is some(low) {
+    at_most_doubles(sound.ppm, ppm, low.trip.loading.kg, car.trip.loading.kg, noise_mg)
+  }
+
+  if cars.first_where(other => sound.includes(other) and after_rate(other, ppm - 1) > 0)
+      is some(high) {
+    at_most_doubles(ppm - 1, sound.ppm, high.trip.loading.kg, car.trip.loading.kg, noise_mg)
+  }
+}
+
+proof fn at_most_doubles(a: Int, b: Int, load: Int, other_load: Int, limit: Int) {
+  require 0 <= other_load <= 2 * load, limit >= 0, a * load - b * load <= limit
+  claim a * other_load - b * other_load <= 2 * limit
+}
+
+proof fn amount_is_close(kg: Int, cars: [Shipment], sound: Sound, car: Shipment) {
+  require sound.is_most_of(cars), sound.has_load_of(car)
+  require 2 * cars.count(other => other.unexplained() >= kg) >= cars.size
+  claim kg <= share_of(car, sound.ppm) + sound.margin_kg()
+
+  counts_overlap(cars, other => sound.includes(other), other => other.unexplained() >= kg)
+  if cars.first_where(other => sound.includes(other) and other.unexplained() >= kg) is some(high) {
+    trends.a_rate_has_limits(sound.ppm, high.trip.loading.kg, car.trip.loading.kg)
+  }
+}
+
+proof fn scatter_is_small(scatter_kg: Int, ppm: Int, cars: [Shipment], sound: Sound) {
+  require baselines.is_middle_rate(ppm, cars), sound.is_most_of(cars)
+  require 2 * cars.count(car => baselines.distance(car, ppm) >= scatter_kg) >= cars.size
+  claim scatter_kg <= 3 * sound.noise_kg + 2
+
+  counts_overlap(
+    cars,
+    car => sound.includes(car),
+    car => baselines.distance(car, ppm) >= scatter_kg,
+  )
+  if cars.first_where(car => sound.includes(car) and baselines.distance(car, ppm) >= scatter_kg)
+      is some(far) {
+    rate_is_close(ppm, cars, sound, far)
+  }
+}
