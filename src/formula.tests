@@ -8,6 +8,7 @@ test "operators have their usual precedence" {
   expect value("100 / 5 / 2") == 10
   expect value("-2 * -loaded_kg - -1") == 21
   expect value("max(0, 3 - ticket_kg) + min(7, 2 * 2)") == 4
+  expect value("max(3, 7) - min(2, 4)") == 5
   expect value("min(1 / -2, 0) * 10") == -5
 }
 

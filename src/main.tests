@@ -1,4 +1,5 @@
 // These tests run the real main on a simulated machine.
+import csv
 import server/scenarios { CommandResult, run_command, write_file }
 
 const loadings = """
@@ -229,5 +230,182 @@ test "a train's name can come back on the Thursday without making leaks" with sc
     printed = run_command(arguments).stdout
     expect printed.starts_with("Weights of 9 paired cars")
     expect printed.contains("Cars that probably leaked: none")
+  })
+}
+
+test "a train that shows no steady bias says why" with scenarios {
+  (kgs, finding) = each(
+    ([99_000, 98_000, 97_000], "cars disagree"),
+    ([95_000, 95_000, 95_000], "too large for scale bias"),
+  )
+  var all_loadings = Text(loadings), all_tickets = tickets.replace("99000", "{kgs[0]}")
+  for car in 2..=3 {
+    all_loadings += "CN {car},2026-10-05,G1,Rosetown,wheat,1 CWRS,100000,14,1\n"
+    all_tickets += "7{car},CN {car},2026-10-12,Vancouver,wheat,1 CWRS,{kgs[car - 1]},14,1\n"
+  }
+
+  with_files(() => {
+    write_file("loadings.csv", all_loadings)
+    write_file("tickets.csv", all_tickets)
+    [row] = table_rows(run_command(arguments).stdout, "Trains") else panic("there's one train")
+    expect row[5] == "0" and row[7] == finding
+
+    // The larger limit makes the second train's 4.4% believable.
+    lenient = run_command("{arguments} --max-bias 4.5").stdout
+    expect not lenient.contains("too large")
+  })
+}
+
+// What follows makes up a week's shipping, and reads back what the command prints about it.
+type Few = Int where 0 <= it <= 2
+type Tonnes = Int where 90 <= it <= 100
+type NoiseKg = Int where -40 <= it <= 40
+
+table Fate   | lost_kg: Int | has_loading: Bool | has_ticket: Bool {
+  sound      | 0            | true              | true
+  seeped     | 700          | true              | true
+  leaked     | 6000         | true              | true
+  gained     | -900         | true              | true
+  no_loading | 0            | false             | true
+  no_ticket  | 0            | true              | false
+}
+
+table Grade | text: Str | cents_per_tonne: Int {
+  first     | "1 CWRS"  | 31_000
+  second    | "2 CWRS"  | 29_550
+}
+
+data Carload { train: Few, day: Few, tonnes: Tonnes, noise: NoiseKg, fate: Fate, graded: Grade }
+
+type Carloads = List<Carload> where it.size <= 24
+
+fn Carload.is_paired(self) -> Bool { @fate.has_loading and @fate.has_ticket }
+
+// Each train has a bias of its own. The formulas take 100 kg and 0.5% of the ticket's weight.
+fn Carload.ticket_kg(self) -> Int { @tonnes * (992 - 2 * @train) - @noise - @fate.lost_kg }
+
+fn write_records(cars: [Carload]) {
+  var loaded = "{loadings.cut('\n').0}\n", unloaded = "{tickets.cut('\n').0}\n"
+  for number, car in cars {
+    if car.fate.has_loading {
+      loaded += "CN {number},2026-10-0{5 + car.day},G{car.train},Rosetown,wheat,1 CWRS,"
+        + "{car.tonnes * 1000},14,1\n"
+    }
+
+    if car.fate.has_ticket {
+      unloaded += "{number},CN {number},2026-10-12,Vancouver,wheat,{car.graded.text},"
+        + "{car.ticket_kg()},14,1\n"
+    }
+  }
+
+  write_file("loadings.csv", loaded)
+  write_file("tickets.csv", unloaded)
+}
+
+// Money comes back in cents.
+fn number(cell: Str) -> Int {
+  cell.replace(",", "").replace("$", "").replace(".", "").to_int() else panic("that's a number")
+}
+
+fn section_lines(printed: Str, title: Str) -> List<Text> {
+  sections = printed.split_text("\n\n").list()
+  found = sections.first_where(text => text.starts_with(title)) else panic("no {title}")
+  found.lines().map(line => Text(line))
+}
+
+// The cells of a section's table, without its headings or the lines that follow it.
+fn table_rows(printed: Str, title: Str) -> List<List<Text>> {
+  lines = section_lines(printed, title)
+  if lines[0].ends_with(": none") { return [] }
+  lines[2..].filter(line => not line.contains(":")).map(line => {
+    line.split_text("  ").list().filter(cell => not cell.is_blank()).map(cell => Text(cell.trim()))
+  })
+}
+
+fn total_words(printed: Str, title: Str) -> List<Text> {
+  line =
+    section_lines(printed, title).first_where(line => line.starts_with("Total:")) else return []
+  line.words().map(word => Text(word))
+}
+
+fn column_sum(rows: [List<Text>], column: Int) -> Int { rows.sum(row => number(row[column])) }
+
+fn expect_totals_to_agree(printed: Str, sheet_rows: [List<Text>], paired: [Carload]) {
+  totals = table_rows(printed, "Weights of {paired.size} paired").map(row => number(row[1]))
+  expect totals[0] == paired.sum(car => car.tonnes * 1000)
+  expect totals[1] == paired.sum(car => car.ticket_kg())
+  expect totals[2] == totals[0] - totals[1] and totals[2] == totals[3..].sum()
+  expect totals == List.filled_by(7, at => column_sum(sheet_rows, 6 + at))
+
+  train_rows = table_rows(printed, "Trains")
+  expect column_sum(train_rows, 3) == paired.size
+  for train in train_rows {
+    own_rows = sheet_rows.filter(row => row[1] == train[0])
+    expect number(train[3]) == own_rows.size
+    expect number(train[5]) == column_sum(own_rows, 11)
+    expect number(train[6]) == column_sum(own_rows, 12)
+  }
+}
+
+fn expect_leaks_to_agree(printed: Str, sheet_rows: [List<Text>], cars: [Carload]) {
+  rows = table_rows(printed, "Cars that probably leaked")
+  in_sheet = sheet_rows.filter(row => not row[13].is_empty()).map(row => (row[0], number(row[13])))
+  expect rows.map(row => (row[0], number(row[6]))).sorted() == in_sheet.sorted()
+  expect rows.map(row => -number(row[6])).is_sorted()
+  expect rows.all(row => number(row[7]) == number(row[6]) * 31)
+  expect rows.all(row => row[0] == "CN {row[4]}" and cars[number(row[4])].fate != :gained)
+  if rows.is_empty() { return }
+
+  total = total_words(printed, "Cars that probably leaked")
+  expect (number(total[1]), number(total[4])) == (column_sum(rows, 6), column_sum(rows, 7))
+}
+
+fn expect_appeals_to_pay(printed: Str, cars: [Carload], fee_cents: Int) {
+  var expected = List<(Text, Int)>()
+  for at, car in cars {
+    cents = (car.ticket_kg() * (31_000 - car.graded.cents_per_tonne) + 500) / 1000
+    if car.is_paired() and cents > fee_cents { expected.push(("CN {at}", cents)) }
+  }
+
+  rows = table_rows(printed, "Grade changes worth appealing")
+  expect rows.map(row => (row[0], number(row[7]))).sorted() == expected.sorted()
+  expect rows.map(row => -number(row[7])).is_sorted()
+  if rows.is_empty() { return }
+
+  total = total_words(printed, "Grade changes worth appealing")
+  expect (number(total[1]), number(total[5])) == (column_sum(rows, 7), fee_cents * rows.size)
+}
+
+fn numbers_where(cars: [Carload], is_wanted: fn(Carload) -> Bool) -> List<Text> {
+  List
+    .filled_by(cars.size, at => at)
+    .filter(at => is_wanted(cars[at]))
+    .map(at => "CN {at}")
+    .sorted()
+}
+
+test "the report adds up, agrees with the CSV and leaves out no record" (drawn: Carloads)
+    with scenarios {
+  // These give the first train a sound majority more often, so that most runs have leaks.
+  plain = Carload { train: 0, day: 0, tonnes: 95, noise: 0, fate: :sound, graded: :first }
+  cars = drawn + List.filled(6, plain)
+  with_files(() => {
+    write_records(cars)
+
+    // A downgrade is worth more than this fee from about 95 tonnes up.
+    printed = run_command("{arguments} --appeal-fee 1360").stdout
+    sheet_text = run_command("{arguments} --csv").stdout
+    var reader = csv.named_reader(sheet_text, ',')
+    sheet_rows = reader.read_all()
+
+    expect_totals_to_agree(printed, sheet_rows, cars.filter(car => car.is_paired()))
+    expect_leaks_to_agree(printed, sheet_rows, cars)
+    expect_appeals_to_pay(printed, cars, 136_000)
+
+    expect sheet_rows.map(row => row[0]).sorted() == numbers_where(cars, car => car.is_paired())
+    expect table_rows(printed, "Tickets with no loading").map(row => row[2]).sorted()
+      == numbers_where(cars, car => not car.fate.has_loading)
+    expect table_rows(printed, "Loadings with no ticket").map(row => row[1]).sorted()
+      == numbers_where(cars, car => not car.fate.has_ticket)
   })
 }

@@ -23,17 +23,41 @@ fn section(title: Str, headings: [Str], rows: [List<Text>]) -> Text {
 
 fn total_row(label: Str, kg: Int) -> List<Text> { [label, kg.with_commas()] }
 
+data Totals {
+  loaded: Int,
+  paid_on: Int,
+  moisture: Int,
+  cleaning: Int,
+  scale_bias: Int,
+  apparent_loss: Int,
+}
+
+fn add_up(accounts: [Account]) -> Totals {
+  claim result.loaded == accounts.sum(account => account.shipment.trip.loading.kg)
+  claim result.paid_on == accounts.sum(account => account.shipment.trip.ticket.kg)
+  claim result.moisture + result.cleaning + result.scale_bias + result.apparent_loss
+    == result.loaded - result.paid_on
+
+  Totals {
+    loaded: accounts.sum(account => account.shipment.trip.loading.kg),
+    paid_on: accounts.sum(account => account.shipment.trip.ticket.kg),
+    moisture: accounts.sum(account => account.shipment.moisture),
+    cleaning: accounts.sum(account => account.shipment.cleaning),
+    scale_bias: accounts.sum(account => account.scale_bias),
+    apparent_loss: accounts.sum(account => account.apparent_loss),
+  }
+}
+
 fn totals(accounts: [Account]) -> Text {
-  loaded = accounts.sum(account => account.shipment.trip.loading.kg)
-  unloaded = accounts.sum(account => account.shipment.trip.ticket.kg)
+  sums = add_up(accounts)
   rows = [
-    total_row("Loaded", loaded),
-    total_row("Paid on", unloaded),
-    total_row("Difference", loaded - unloaded),
-    total_row("  Moisture", accounts.sum(account => account.shipment.moisture)),
-    total_row("  Cleaning", accounts.sum(account => account.shipment.cleaning)),
-    total_row("  Scale bias", accounts.sum(account => account.scale_bias)),
-    total_row("  Apparent loss", accounts.sum(account => account.apparent_loss)),
+    total_row("Loaded", sums.loaded),
+    total_row("Paid on", sums.paid_on),
+    total_row("Difference", sums.loaded - sums.paid_on),
+    total_row("  Moisture", sums.moisture),
+    total_row("  Cleaning", sums.cleaning),
+    total_row("  Scale bias", sums.scale_bias),
+    total_row("  Apparent loss", sums.apparent_loss),
   ]
   section("Weights of {accounts.size.with_noun("paired car", "paired cars")}", ["", ">kg"], rows)
 }
