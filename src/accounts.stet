@@ -3,6 +3,7 @@
 import ./baselines { Baseline, Verdict }
 import ./leaks { Yardsticks }
 import ./shrink { Shipment }
+import ./trains
 import ./trends
 import ./values { Percent }
 
@@ -104,6 +105,30 @@ pub fn settle(train: [Shipment], thresholds: Thresholds) -> Train {
   }
 
   Train { baseline, verdict: baselines.verdict(baseline, thresholds.max_bias), accounts }
+}
+
+pub fn settle_all(shipments: [Shipment], thresholds: Thresholds) -> List<Train> {
+  // Each paired car has just one account.
+  claim every car: Shipment {
+    result.sum(train => train.accounts.count(account => account.shipment == car))
+      == shipments.count(other => other == car)
+  }
+
+  gathered = trains.gather(shipments)
+  var settled = List<Train>()
+  spec all_trains = gathered
+  for done, train in take gathered {
+    invariant every car: Shipment {
+      settled.sum(each_train => each_train.accounts.count(account => account.shipment == car))
+        == all_trains[..done].sum(cars => cars.count(other => other == car))
+    }
+
+    next = settle(train, thresholds)
+    prove next.accounts.map(account => account.shipment) == train
+    settled.push(next)
+  }
+
+  settled
 }
 
 pub proof fn a_shared_amount_is_no_leak(train: [Shipment], thresholds: Thresholds, kg: Int) {

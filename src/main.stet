@@ -9,7 +9,6 @@ import ./records
 import ./report
 import ./sheet
 import ./shrink
-import ./trains
 import ./values { Percent, Price }
 
 type Positive = Int where it >= 1
@@ -54,7 +53,7 @@ fn run(options: Options) -> Text {
   }
 
   thresholds = accounts.Thresholds { max_bias: options.max_bias, min_leak_kg: options.leak_kg }
-  settled = trains.gather(shipments).map(train => accounts.settle(train, thresholds))
+  settled = accounts.settle_all(shipments, thresholds)
   if not options.csv {
     return report.render(paired, settled, price_list, options.appeal_fee)
   }

@@ -92,6 +92,8 @@ for key, row in zip(keys, rows):
     assert parts[:2] == [truth["moisture"], truth["cleaning"]], (row, truth)
     assert abs(parts[2] - truth["bias"]) <= 30, (row, truth)  # That's half of one car's noise.
     assert bool(row["leaked_kg"]) == bool(truth["leak"]), (row, truth)
+    # A leak is off by its car's noise and its baseline's, and by the bias on a difference in load.
+    assert abs(int(row["leaked_kg"] or 0) - truth["leak"]) <= 2 * 60 + 0.015 * 13_000, (row, truth)
 
 sections = {text.split("\n")[0]: text.splitlines()[2:] for text in run().split("\n\n")}
 assert len(sections["Trains"]) == ROUNDS * TRAIN_SETS
@@ -99,3 +101,17 @@ assert len(sections["Tickets with no loading"]) == len(tickets) - len(truths)
 assert len(sections["Loadings with no ticket"]) == len(loadings) - len(truths)
 leak_count = sum(1 for truth in truths.values() if truth["leak"])
 assert len(sections["Cars that probably leaked"]) == leak_count + 1  # The last line is the total.
+
+
+def number(cell):
+    return int(cell.replace(",", ""))
+
+
+listed = [line.split() for line in sections["Cars that probably leaked"][:-1]]
+in_report = [(f"{cells[0]} {cells[1]}", cells[3], number(cells[7])) for cells in listed]
+in_sheet = [(row["car"], row["loaded"], int(row["leaked_kg"])) for row in rows if row["leaked_kg"]]
+assert sorted(in_report) == sorted(in_sheet), "the report and the CSV disagree about the leaks"
+
+totals = [number(line.split()[-1]) for line in sections[f"Weights of {len(rows):,} paired cars"]]
+columns = "loaded ticket difference moisture cleaning scale_bias apparent_loss".split()
+assert totals == [sum(int(row[f"{column}_kg"]) for row in rows) for column in columns]
