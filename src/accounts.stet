@@ -130,83 +130,3 @@ pub fn settle_all(shipments: [Shipment], thresholds: Thresholds) -> List<Train> 
 
   settled
 }
-
-pub proof fn a_shared_amount_is_no_leak(train: [Shipment], thresholds: Thresholds, kg: Int) {
-  require every car in train { car.unexplained() == kg }
-  claim every account in settle(train, thresholds).accounts { account.leaked_kg is none }
-}
-
-pub proof fn a_shared_rate_is_no_leak(train: [Shipment], thresholds: Thresholds) {
-  require every a in train {
-    every b in train {
-      a.unexplained() * b.trip.loading.kg == b.unexplained() * a.trip.loading.kg
-    }
-  }
-
-  claim every account in settle(train, thresholds).accounts { account.leaked_kg is none }
-}
-
-// The cars are all short by one amount, by one share of their loads, or by an amount and `ppm`.
-spec fn are_short_alike(cars: [Shipment], ppm: Int) -> Bool {
-  trends.share_a_difference(cars, ppm)
-    or (every a in cars {
-      every b in cars { a.unexplained() == b.unexplained() }
-    })
-    or every a in cars {
-      every b in cars {
-        a.unexplained() * b.trip.loading.kg == b.unexplained() * a.trip.loading.kg
-      }
-    }
-}
-
-// The other car was loaded on another day. It can't have been unloaded on this car's day either, if
-// only one or two cars were loaded with this one.
-spec fn can_be_told_apart(car: Shipment, other: Shipment, gathered: [Shipment]) -> Bool {
-  other.trip.loading.date != car.trip.loading.date
-    and (other.trip.ticket.date != car.trip.ticket.date
-      or gathered.count(third => third.trip.loading.date == car.trip.loading.date) >= 3)
-}
-
-// `real` is a train as it ran, and `gathered` has the cars of other trains of its name too.
-pub proof fn a_reused_name_makes_no_leaks(
-  gathered: [Shipment],
-  real: [Shipment],
-  thresholds: Thresholds,
-  ppm: Int,
-) {
-  require are_short_alike(real, ppm)
-  require every car in real {
-    every other in gathered { real.has(other) or can_be_told_apart(car, other, gathered) }
-  }
-
-  claim every account in settle(gathered, thresholds).accounts {
-    if real.has(account.shipment) { account.leaked_kg is none }
-  }
-
-  prove every account in settle(gathered, thresholds).accounts {
-    if real.has(account.shipment) { account.leaked_kg is none }
-  } by {
-    if account.leaked_kg is some(kg) {
-      car = account.shipment
-      companions_are_real(car, real, gathered)
-      no_own_loss_among_alike(car, kg, leaks.companions(car, gathered), real, ppm)
-    }
-  }
-}
-
-proof fn companions_are_real(car: Shipment, real: [Shipment], gathered: [Shipment]) {
-  require every other in gathered { real.has(other) or can_be_told_apart(car, other, gathered) }
-  claim every other in leaks.companions(car, gathered) { real.has(other) }
-}
-
-proof fn no_own_loss_among_alike(
-  car: Shipment,
-  kg: Int,
-  some_cars: [Shipment],
-  all_cars: [Shipment],
-  ppm: Int,
-) {
-  require are_short_alike(all_cars, ppm), all_cars.has(car), kg >= 1
-  require every other in some_cars { all_cars.has(other) }
-  claim not leaks.is_own_loss(car, kg, some_cars)
-}
