@@ -18,6 +18,12 @@ pub proof fn a_shared_rate_is_no_leak(train: [Shipment], thresholds: Thresholds)
   }
 
   claim every account in settle(train, thresholds).accounts { account.leaked_kg is none }
+
+  prove every account in settle(train, thresholds).accounts { account.leaked_kg is none } by {
+    if account.leaked_kg is some(kg) {
+      no_own_loss_among_alike(account.shipment, kg, train, train, 0)
+    }
+  }
 }
 
 // The cars are all short by one amount, by one share of their loads, or by an amount and `ppm`.
