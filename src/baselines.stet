@@ -132,20 +132,8 @@ pub proof fn a_minority_cannot_move_the_rate(train: [Shipment], ppm: Int, low: I
   counts_overlap(
     train,
     car => after_rate(car, high) <= 0 <= after_rate(car, low),
-    car => after_rate(car, ppm) <= 0,
-  )
-  counts_overlap(
-    train,
-    car => after_rate(car, high) <= 0 <= after_rate(car, low),
     car => after_rate(car, ppm - 1) > 0,
   )
-  prove every car in train {
-    (ppm >= low or after_rate(car, ppm) > after_rate(car, low))
-      and (ppm <= high or after_rate(car, ppm - 1) <= after_rate(car, high))
-  } by {
-    scaling_keeps_order(ppm, low, car.trip.loading.kg)
-    scaling_keeps_order(high, ppm - 1, car.trip.loading.kg)
-  }
 }
 
 pub fn verdict(shared: Baseline?, max_bias: Percent) -> Verdict {

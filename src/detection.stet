@@ -55,9 +55,6 @@ pub proof fn a_clear_leak_is_found(
     account = settled.accounts[at]
     if settled.baseline is some(shared) { rate_is_close(shared.ppm, train, sound, car) }
     if sound.ppm >= 0 or settled.verdict == :steady {
-      prove account.apparent_loss == car.unexplained() - account.scale_bias
-      prove if sound.ppm >= 0 { share_of(car, sound.ppm) >= 0 }
-      prove account.apparent_loss >= sound.lost_by(car) - sound.margin_kg()
       yardsticks_find_it(
         leaks.measure(train),
         train,
@@ -109,13 +106,15 @@ proof fn baseline_is_close(found: Baseline, cars: [Shipment], sound: Sound, car:
   trends.a_far_car_exceeds(found.trend, cars, car, sound.ppm)
 }
 
-// Some sound car is at or below the middle rate, and some sound car is at or above it.
 proof fn rate_is_close(ppm: Int, cars: [Shipment], sound: Sound, car: Shipment) {
   require baselines.is_middle_rate(ppm, cars), sound.is_most_of(cars), sound.has_load_of(car)
   claim (ppm * car.trip.loading.kg - sound.ppm * car.trip.loading.kg).abs()
     <= (2 * sound.noise_kg + 1) * 1_000_000
 
+  // Some sound car is at or below the middle rate.
   counts_overlap(cars, other => sound.includes(other), other => after_rate(other, ppm) <= 0)
+
+  // Some sound car is at or above it.
   counts_overlap(cars, other => sound.includes(other), other => after_rate(other, ppm - 1) > 0)
   noise_mg = sound.noise_kg * 1_000_000
   if cars.first_where(other => sound.includes(other) and after_rate(other, ppm) <= 0) is some(low) {
@@ -139,9 +138,6 @@ proof fn amount_is_close(kg: Int, cars: [Shipment], sound: Sound, car: Shipment)
   claim kg <= share_of(car, sound.ppm) + sound.margin_kg()
 
   counts_overlap(cars, other => sound.includes(other), other => other.unexplained() >= kg)
-  if cars.first_where(other => sound.includes(other) and other.unexplained() >= kg) is some(high) {
-    trends.a_rate_has_limits(sound.ppm, high.trip.loading.kg, car.trip.loading.kg)
-  }
 }
 
 proof fn scatter_is_small(scatter_kg: Int, ppm: Int, cars: [Shipment], sound: Sound) {
@@ -149,11 +145,6 @@ proof fn scatter_is_small(scatter_kg: Int, ppm: Int, cars: [Shipment], sound: So
   require 2 * cars.count(car => baselines.distance(car, ppm) >= scatter_kg) >= cars.size
   claim scatter_kg <= 3 * sound.noise_kg + 2
 
-  counts_overlap(
-    cars,
-    car => sound.includes(car),
-    car => baselines.distance(car, ppm) >= scatter_kg,
-  )
   if cars.first_where(car => sound.includes(car) and baselines.distance(car, ppm) >= scatter_kg)
       is some(far) {
     rate_is_close(ppm, cars, sound, far)

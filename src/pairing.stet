@@ -157,12 +157,10 @@ fn left_over(loadings: [Loading], trips: [Trip]) -> List<Loading> {
       trip => trip.loading.car == loading.car and trip.loading.date == loading.date
     ) is some(found) {
       prove paired.has((loading.car, loading.date))
-      prove strays.count(other => other == loading) == 0
       day_identifies(found.loading, loading, loadings)
       prove trips.count(trip => trip.loading == loading) == Int(found.loading == loading)
     } else {
       prove not paired.has((loading.car, loading.date))
-      prove trips.count(trip => trip.loading == loading) == 0
     }
   }
 

@@ -52,6 +52,7 @@ pub fn gather(shipments: [Shipment]) -> List<List<Shipment>> {
         == cars[..done].count(other => other == car)
     }
 
+    // The cars come in order, so only a key's newest train can still be loading.
     invariant is_gathered(trains, latest)
     invariant every train in trains {
       done > 0 and train.size > 0 and last_day(train) <= loading_day(cars[done - 1])
@@ -67,12 +68,7 @@ fn in_loading_order(shipments: [Shipment]) -> List<Shipment> {
   claim is_permutation(result, shipments)
   claim every at in 1..result.size { loading_day(result[at - 1]) <= loading_day(result[at]) }
 
-  cars = shipments.sorted_by(car => (car.trip.loading.date, car.trip.loading.line))
-  prove every at in 1..cars.size { loading_day(cars[at - 1]) <= loading_day(cars[at]) } by {
-    time.epoch_day_is_monotonic(cars[at].trip.loading.date, cars[at - 1].trip.loading.date)
-  }
-
-  cars
+  shipments.sorted_by(car => (car.trip.loading.date, car.trip.loading.line))
 }
 
 fn key_of(car: Shipment) -> (Name, Name, Name) {

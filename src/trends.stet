@@ -83,19 +83,7 @@ fn pair_limit(light: Shipment, heavy: Shipment, direction: Direction) -> Int {
   if extra_load <= 0 { return max_rate_ppm }
 
   extra_kg = direction.signed(heavy.unexplained() - light.unexplained()) + noise_kg
-  limit = (extra_kg * million).ceil_div(extra_load)
-  prove every ppm in -max_rate_ppm..=max_rate_ppm {
-    if -million <= after_rate(heavy, ppm) - after_rate(light, ppm) <= million {
-      direction.signed(ppm) <= limit
-    }
-  } by {
-    prove after_rate(heavy, ppm) - after_rate(light, ppm)
-      == (heavy.unexplained() - light.unexplained()) * million - ppm * extra_load
-    prove direction.signed(ppm) * extra_load < extra_kg * million by { cases direction }
-    scaling_keeps_order(direction.signed(ppm), limit, extra_load)
-  }
-
-  limit.clamp(-max_rate_ppm, max_rate_ppm)
+  (extra_kg * million).ceil_div(extra_load).clamp(-max_rate_ppm, max_rate_ppm)
 }
 
 // The steepest rate in this direction that the train could share. Each car is compared with one
@@ -153,9 +141,6 @@ proof fn one_end_allows_more(car: Shipment, other: Shipment, low: Int, ppm: Int,
       <= after_rate(car, ppm) - after_rate(other, ppm)
     or after_rate(car, high) - after_rate(other, high)
       <= after_rate(car, ppm) - after_rate(other, ppm)
-
-  scaling_keeps_order(ppm, high, max(car.trip.loading.kg - other.trip.loading.kg, 0))
-  scaling_keeps_order(low, ppm, max(other.trip.loading.kg - car.trip.loading.kg, 0))
 }
 
 // Two rates of up to 5% either way differ by at most a tenth of the difference in load.
@@ -191,7 +176,7 @@ proof fn a_far_car_is_above(line: Line, train: [Shipment], car: Shipment, ppm: I
   }
 }
 
-pub proof fn a_rate_has_limits(ppm: Int, load: Int, other_load: Int) {
+proof fn a_rate_has_limits(ppm: Int, load: Int, other_load: Int) {
   require -50_000 <= ppm <= 50_000
   claim (ppm * load - ppm * other_load).abs() <= 50_000 * (load - other_load).abs()
 }
