@@ -46,21 +46,50 @@ result. Each is worked out exactly, and rounded once to the nearest kilogram.
   cleaning. If the train has fewer than three cars, its cars disagree or the share is too large, the
   report says so, and the difference stays in the apparent loss.
 - **A leak** is what a car lost beyond the rest of its train, both in kilograms and as a share of its
-  load. If half of a train or more is short alike, that shows as the train's difference.
+  load. If half of a train or more is short alike, that shows as the train's difference. A car isn't
+  listed if a shared amount and a shared rate together would explain it. It also has to stand out from
+  its *companions*, the cars loaded on its day (or unloaded, if those are fewer than three), in case
+  two trains had one name.
 
 ## What's proved, and what's only tested
-These are proved, for any records:
-- A ticket pairs only with an earlier loading of the same car and grain, within the days allowed and
-  with no other record of that car between them or tied with either. Every ticket that has such a
-  loading is paired, and no ticket or loading is used twice.
-- For each car, the four parts add up to the weight difference, in whole kilograms.
-- If a train's cars are all short by the same amount after moisture and cleaning, or by the same share
-  of their loads, none is a leak. A car that is a leak would, without the leaked weight, still be as
-  short as most of its train, to within a kilogram. Sorting cars into trains is only tested.
-- An appeal is worth more than its fee, its value is right to the nearest cent, and none that clears
-  the fee by a cent is missed. Looking up the prices is only tested.
+These are proved, for any records that were read. "Short" means after moisture and cleaning.
+- **Pairing.** A ticket pairs only with an earlier loading of the same car and grain, within the days
+  allowed. The car has no other record between them, no other loading on the loading's day, and no
+  other ticket on the ticket's day. Every ticket that has such a loading is paired, and no ticket or
+  loading is used twice. Every loading and every ticket is either paired or left over, just once.
+- **Trains.** Each paired car is in just one train, and has one account. A train's cars have one train
+  name, elevator and terminal, with no gap of more than three days between their loadings. Two such
+  cars that were loaded within three days of each other are never in different trains.
+- **The parts.** For each car, and in the report's totals, the four parts add up to the weight
+  difference, in whole kilograms.
+- **Scale bias** is the middle car's share of each load, to the nearest kilogram, with the share rounded
+  up to a millionth. That's for a train of three or more cars, if most are within 300 kg of that share
+  and it's within `--max-bias`. Otherwise it's 0. However much a minority of the cars leak, the share
+  stays among those of the rest.
+- **A shared difference is no leak.** None of a train's cars is a leak if they're all short by the same
+  amount, by the same share of their loads, or by any amount plus a share of up to 5%, with either
+  sign. A steeper share together with an amount isn't covered.
+- **That still holds if the name was used again** on another day. The exception is a car that was loaded
+  with at most one other, and unloaded on the same day as some of the other train.
+- **A listed leak is the car's own.** It's at least `--leak-kg`, and at most the apparent loss. Without
+  it, the car would still be as short as most of its train and most of its companions, to within a
+  kilogram.
+- **A clear leak is listed.** Say that a train and a car's companions each have three or more cars, and
+  most of each are sound: within some noise of one share of up to 5%. Let the margin be twice the
+  noise, plus a tenth of the range of their loads and the car's, plus 3 kg. A loss is then listed, and
+  is right to within the margin, if it's a margin above both `--leak-kg` and 15 times the noise plus
+  10 kg. With 20 kg of noise and loads within 4 t, that's any loss of 753 kg or more. This leaves out
+  loads that differ more than twofold, and a shared gain that isn't put down to the scales.
+- **An appeal** is worth more than its fee, its value is right to the nearest cent, and none that
+  clears the fee by a cent is missed. Looking up the prices is only tested.
 
-These are only tested: reading the files, evaluating formulas, the size of the bias, that real leaks
-are found and what they're worth, the list of loadings with no ticket, and the printed report with its
-totals. test/seasons.py checks the program on 100,000 made-up carloads with known biases and leaks.
-A report on those takes about 2 seconds and 210 MB.
+The proofs start from the records and end at the figures, and don't rule out a panic. These are only
+tested:
+- Reading the files and their line numbers, evaluating formulas, and passing the options along.
+- That the pairs are the real journeys when records are lost, and the reason given for a stray ticket.
+- That smaller leaks are found, that noise isn't listed as leaks, and what a leak is worth.
+- What's printed. On generated weeks of shipping, a test reads back the report and the CSV. It checks
+  that they add up, agree on each leak, give the right appeals and leave out no record.
+
+test/seasons.py checks the program on 100,000 made-up carloads with known biases and leaks. A report
+on those takes about 2 seconds and 225 MB.
