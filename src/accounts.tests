@@ -104,6 +104,7 @@ test "an odd load is a leak if no believable rate explains it" {
 test "an odd load is a leak if the other loads show that there's no such rate" {
   expect settle_loads([(60, 0), (70, 0), (80, 0), (90, 0), (100, 500)]).leaked() == [500]
   expect settle_loads([(60, 500), (70, 0), (80, 0), (90, 0), (100, 0)]).leaked() == [500]
+  expect settle_loads([(100, 500), (90, 0), (80, 0), (70, 0), (60, 0)]).leaked() == [500]
 }
 
 type Tonnes = Int where 20 <= it <= 110
@@ -147,6 +148,17 @@ test "nor is a short one that arrives on its own day" {
 
 test "a leak on the second train is measured from that train" {
   expect leaked_after_monday(cars_on(8, 15, [1000, 1000, 3000, 1000])) == [2000]
+}
+
+test "a leak has to stand out of the noise of its own day" {
+  expect leaked_after_monday(cars_on(8, 15, [0, 200, 400, 600, 1399])).is_empty()
+  expect leaked_after_monday(cars_on(8, 15, [0, 200, 400, 600, 1400])) == [1000]
+}
+
+test "and out of the whole train's, however quiet its day was" {
+  noisy = cars_on(5, 12, [0, 200, 200, 600, 600, 800])
+  expect settle(noisy + cars_on(6, 12, [400, 400, 1399]), usual).leaked().is_empty()
+  expect settle(noisy + cars_on(6, 12, [400, 400, 1400]), usual).leaked() == [1000]
 }
 
 test "a car that was loaded late and arrived with the rest can be a leak" {
