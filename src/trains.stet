@@ -52,8 +52,10 @@ pub fn gather(shipments: [Shipment]) -> List<List<Shipment>> {
         == cars[..done].count(other => other == car)
     }
 
-    // The cars come in order, so only a key's newest train can still be loading.
+    // Only a key's newest train can still be loading.
     invariant is_gathered(trains, latest)
+
+    // That's because the cars come in order.
     invariant every train in trains {
       done > 0 and train.size > 0 and last_day(train) <= loading_day(cars[done - 1])
     }
