@@ -233,6 +233,41 @@ test "a train's name can come back on the Thursday without making leaks" with sc
   })
 }
 
+// A car of 100,000 kg on train G1, with its days in October.
+data Dated { loaded: Int, unloaded: Int, short_kg: Int }
+
+fn dated(loaded: Int, unloaded: Int, shortages: [Int]) -> List<Dated> {
+  shortages.map(short_kg => Dated { loaded, unloaded, short_kg })
+}
+
+// The cars are numbered from 0, and none of their shortage is moisture or cleaning.
+fn report_on(cars: [Dated]) -> Text {
+  var loaded = "{loadings.cut('\n').0}\n", unloaded = "{tickets.cut('\n').0}\n"
+  for number, car in cars {
+    loaded += "CN {number},2026-10-{car.loaded.zero_pad(2)},G1,Rosetown,wheat,1 CWRS,100000,14,1\n"
+    unloaded += "7{number},CN {number},2026-10-{car.unloaded},Vancouver,wheat,1 CWRS,"
+      + "{100_000 - car.short_kg},14,1\n"
+  }
+
+  write_file("loadings.csv", loaded)
+  write_file("tickets.csv", unloaded)
+  write_file("formulas.txt", "moisture = 0\ncleaning = 0")
+  run_command(arguments).stdout
+}
+
+test "a car that lost 30 tonnes is named, though it was loaded late and arrived alone"
+    with scenarios {
+  cars = dated(5, 12, [400; 8]) + dated(6, 12, [400]) + dated(6, 16, [30_400])
+  with_files(() => { expect report_on(cars).contains("CN 9 ") })
+}
+
+test "so are two that lost tonnes, of the three that were loaded last" with scenarios {
+  with_files(() => {
+    printed = report_on(dated(5, 12, [400; 7]) + dated(6, 12, [400, 5400, 20_400]))
+    expect printed.contains("CN 8 ") and printed.contains("CN 9 ")
+  })
+}
+
 test "a train that shows no steady bias says why" with scenarios {
   (kgs, finding) = each(
     ([99_000, 98_000, 97_000], "cars disagree"),
