@@ -268,6 +268,26 @@ test "so are two that lost tonnes, of the three that were loaded last" with scen
   })
 }
 
+type LoadingDay = Int where 5 <= it <= 8
+type UnloadingDay = Int where 12 <= it <= 15
+type LargeLossKg = Int where 3000 <= it <= 99_000
+type Losers = List<(LoadingDay, UnloadingDay, LargeLossKg)> where it.size <= 4
+type Others = List<(LoadingDay, UnloadingDay, NoiseKg)> where it.size <= 8
+
+test "whatever their days, the cars that lost tonnes are named once, and no others are" (
+  losers: Losers,
+  others: Others,
+) with scenarios {
+  // The last five make sure that most of the train is sound.
+  cars = losers.map(((loaded, unloaded, kg)) => Dated { loaded, unloaded, short_kg: 400 + kg })
+    + others.map(((loaded, unloaded, kg)) => Dated { loaded, unloaded, short_kg: 400 + kg })
+    + dated(5, 12, [400; 5])
+  with_files(() => {
+    printed = report_on(cars)
+    for at in 0..cars.size { expect printed.count("CN {at} ") == Int(at < losers.size) }
+  })
+}
+
 test "a train that shows no steady bias says why" with scenarios {
   (kgs, finding) = each(
     ([99_000, 98_000, 97_000], "cars disagree"),
