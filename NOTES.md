@@ -47,7 +47,9 @@
   three, they're the ones unloaded on its day, and if those are too, it isn't a leak.
 - A car isn't a leak if an amount and a rate that its train could share explain it, to within a
   kilogram. The rate has to suit the train's lighter and heavier cars, give or take 300 kg.
-- A train of one or two cars has no leaks. Its loss shows only in its own row.
+- A large loss also has to reach `--leak-kg`. It's measured and valued as a leak is, but from the whole
+  train alone. The list of them is printed only if there are any.
+- A train of one or two cars has no leaks or large losses. Its loss shows only in its own row.
 - A leak is never more than the car's apparent loss. It's valued at the loaded grade's price.
 - An appeal is valued on the ticket's weight, with no regard to deadlines or the chance of winning.
 - A leak or a grade change with no price is still listed, with no value.

@@ -50,6 +50,8 @@ result. Each is worked out exactly, and rounded once to the nearest kilogram.
   listed if a shared amount and a shared rate together would explain it. It also has to stand out from
   its *companions*, the cars loaded on its day (or unloaded, if those are fewer than three), in case
   two trains had one name.
+- **A large loss** of 2,000 kg or more beyond its train is reported even if it fails those tests
+  because of noise or its companions. It goes in a list of its own, and isn't a leak in the CSV.
 
 ## What's proved, and what's only tested
 These are proved, for any records that were read. "Short" means after moisture and cleaning.
@@ -80,6 +82,9 @@ These are proved, for any records that were read. "Short" means after moisture a
   is right to within the margin, if it's a margin above both `--leak-kg` and 15 times the noise plus
   10 kg. With 20 kg of noise and loads within 4 t, that's any loss of 753 kg or more. This leaves out
   loads that differ more than twofold, and a shared gain that isn't put down to the scales.
+- **A large loss is never left out.** If most of a train is sound in that sense, a car that lost a
+  margin more than both 2,000 kg and `--leak-kg` is in one of the two lists, whatever its companions.
+  The same loads and gains are left out. A difference that its whole train shares puts it in neither.
 - **An appeal** is worth more than its fee, its value is right to the nearest cent, and none that
   clears the fee by a cent is missed. Looking up the prices is only tested.
 

@@ -16,10 +16,14 @@ pub type Account {
 
   // The part of the apparent loss that the rest of the train doesn't share, if it's a leak.
   pub readonly leaked_kg: Int?,
+
+  // The same part, if it's large but can't be called a leak.
+  pub readonly unclear_kg: Int?,
 }
   claim @shipment.moisture + @shipment.cleaning + @scale_bias + @apparent_loss
     == @shipment.trip.loading.kg - @shipment.trip.ticket.kg
   claim if @leaked_kg is some(kg) { 1 <= kg <= @apparent_loss }
+  claim if @unclear_kg is some(kg) { @leaked_kg is none and 1 <= kg <= @apparent_loss }
 
 pub data Train { baseline: Baseline?, verdict: Verdict, accounts: List<Account> }
 
@@ -27,7 +31,9 @@ fn account_for(shipment: Shipment, yardsticks: Yardsticks, thresholds: Threshold
   scale_bias = baselines.scale_bias(shipment, yardsticks.whole, thresholds.max_bias)
   apparent_loss = shipment.unexplained() - scale_bias
   leaked_kg = yardsticks.leaked_kg(shipment, apparent_loss, thresholds.min_leak_kg)
-  Account { shipment, scale_bias, apparent_loss, leaked_kg }
+  large_kg = yardsticks.large_loss_kg(shipment, apparent_loss, thresholds.min_leak_kg)
+  unclear_kg = if leaked_kg is none { large_kg } else { none }
+  Account { shipment, scale_bias, apparent_loss, leaked_kg, unclear_kg }
 }
 
 pub fn settle(train: [Shipment], thresholds: Thresholds) -> Train {
@@ -41,7 +47,11 @@ pub fn settle(train: [Shipment], thresholds: Thresholds) -> Train {
     }
   }
 
-  // detection.stet shows from this that real leaks are found.
+  claim every account in result.accounts {
+    if account.unclear_kg is some(kg) { leaks.is_own_loss(account.shipment, kg, train) }
+  }
+
+  // detection.stet shows from this that real leaks are found, and that no large loss is left out.
   claim leaks.measure(train) returns _
   claim every account in result.accounts {
     leaks.measure(train)
@@ -51,6 +61,17 @@ pub fn settle(train: [Shipment], thresholds: Thresholds) -> Train {
   claim every account in result.accounts {
     account.leaked_kg == leaks.measure(train)
       .leaked_kg(account.shipment, account.apparent_loss, thresholds.min_leak_kg)
+  }
+
+  claim every account in result.accounts {
+    leaks.measure(train)
+      .large_loss_kg(account.shipment, account.apparent_loss, thresholds.min_leak_kg) returns _
+  }
+
+  claim every account in result.accounts {
+    account.leaked_kg is not none
+      or account.unclear_kg == leaks.measure(train)
+        .large_loss_kg(account.shipment, account.apparent_loss, thresholds.min_leak_kg)
   }
 
   // An amount and a rate that the train shares are no leak, whichever way each of them goes.
@@ -89,6 +110,9 @@ pub fn settle(train: [Shipment], thresholds: Thresholds) -> Train {
   for shipment in train {
     account = account_for(shipment, yardsticks, thresholds)
     proof leaks.a_leak_is_own_loss(
+      yardsticks, train, shipment, account.apparent_loss, thresholds.min_leak_kg,
+    )
+    proof leaks.a_large_loss_is_own_loss(
       yardsticks, train, shipment, account.apparent_loss, thresholds.min_leak_kg,
     )
     accounts.push(account)

@@ -169,6 +169,19 @@ test "so can one that was loaded with the rest and arrived late" {
   expect leaked_after_monday(cars_on(5, 20, [3000])) == [2600]
 }
 
+fn Train.unclear(self) -> List<Int> { @accounts.filter_map(account => account.unclear_kg) }
+
+test "a loss that isn't a leak is still reported from two tonnes, or from the threshold" {
+  cars = cars_on(5, 12, [400; 5]) + cars_on(8, 15, [2399, 2400])
+  expect settle(cars, usual).unclear() == [2000]
+  expect settle(cars, Thresholds { ..usual, min_leak_kg: 2001 }).unclear().is_empty()
+}
+
+test "so is one that a noisy train would hide" {
+  train = settle_shortages([0, 0, 800, 800, 1600, 1600, 3800])
+  expect train.leaked().is_empty() and train.unclear() == [3000]
+}
+
 type UsualTonnes = Int where 88 <= it <= 101
 type NoiseKg = Int where -30 <= it <= 30
 type BiasPerTonne = Int where -15 <= it <= 15

@@ -67,6 +67,29 @@ pub proof fn a_clear_leak_is_found(
   }
 }
 
+// This asks nothing of the car's companions, and a noisy train only widens the margin.
+pub proof fn a_large_loss_is_reported(
+  train: [Shipment],
+  thresholds: Thresholds,
+  sound: Sound,
+  at: Int,
+) {
+  require 0 <= at < train.size, sound.has_load_of(train[at]), sound.is_most_of(train)
+  require sound.lost_by(train[at]) >= max(thresholds.min_leak_kg, 2000) + sound.margin_kg()
+  claim if accounts.settle(train, thresholds) returns settled {
+    if sound.ppm >= 0 or settled.verdict == :steady {
+      settled.accounts[at].leaked_kg is not none or settled.accounts[at].unclear_kg is not none
+    }
+  }
+
+  if accounts.settle(train, thresholds) returns settled {
+    if settled.baseline is some(shared) { rate_is_close(shared.ppm, train, sound, train[at]) }
+    if leaks.measure(train).whole is some(whole) {
+      baseline_is_close(whole, train, sound, train[at])
+    }
+  }
+}
+
 proof fn yardsticks_find_it(
   yardsticks: leaks.Yardsticks,
   train: [Shipment],

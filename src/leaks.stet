@@ -8,6 +8,9 @@ import ./trends
 // errors, that's about 3.4 standard deviations.
 const scatters_per_leak = 5
 
+// A car that's this much shorter than its train is always reported, whether or not it's a leak.
+const large_loss_kg = 2000
+
 // A name that comes back within days makes two trains look like one that was slow to load. So a car
 // also has to stand out from these, its companions, which were almost surely on its own train.
 pub spec fn companions(car: Shipment, train: [Shipment]) -> [Shipment] {
@@ -89,6 +92,16 @@ pub fn Yardsticks.leaked_kg(self, car: Shipment, apparent_loss: Int, min_leak_kg
   if kg < max(min_leak_kg, scatters_per_leak * scatter_kg) { none } else { kg }
 }
 
+// Returns what the car lost beyond its train, if that's large. Neither noise nor its companions can
+// hide such a loss, as they can a leak.
+pub fn Yardsticks.large_loss_kg(self, car: Shipment, apparent_loss: Int, min_leak_kg: Int) -> Int? {
+  whole = try @whole
+  if not whole.trend.is_exceeded_by(car) { return none }
+
+  kg = min(apparent_loss, whole.excess(car))
+  if kg < max(min_leak_kg, large_loss_kg) { none } else { kg }
+}
+
 proof fn excess_is_own_loss(baseline: Baseline, car: Shipment, kg: Int, cars: [Shipment]) {
   require baselines.is_baseline_of(baseline, cars), cars.has(car)
   require baseline.trend.is_exceeded_by(car), kg <= baseline.excess(car)
@@ -119,5 +132,23 @@ pub proof fn a_leak_is_own_loss(
       and yardsticks.for_companions(car) is some(near) {
     excess_is_own_loss(whole, car, kg, train)
     excess_is_own_loss(near, car, kg, companions(car, train))
+  }
+}
+
+pub proof fn a_large_loss_is_own_loss(
+  yardsticks: Yardsticks,
+  train: [Shipment],
+  car: Shipment,
+  apparent_loss: Int,
+  min_leak_kg: Int,
+) {
+  require yardsticks.describes(train), train.has(car)
+  claim if yardsticks.large_loss_kg(car, apparent_loss, min_leak_kg) is some(kg) {
+    is_own_loss(car, kg, train)
+  }
+
+  if yardsticks.large_loss_kg(car, apparent_loss, min_leak_kg) is some(kg)
+      and yardsticks.whole is some(whole) {
+    excess_is_own_loss(whole, car, kg, train)
   }
 }

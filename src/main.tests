@@ -258,7 +258,20 @@ fn report_on(cars: [Dated]) -> Text {
 test "a car that lost 30 tonnes is named, though it was loaded late and arrived alone"
     with scenarios {
   cars = dated(5, 12, [400; 8]) + dated(6, 12, [400]) + dated(6, 16, [30_400])
-  with_files(() => { expect report_on(cars).contains("CN 9 ") })
+  with_files(() => {
+    expect report_on(cars).contains(
+      """
+        Cars that probably leaked: none
+
+        Large losses that can't be told from a shared difference
+        Car   Train  Loaded      Terminal   Ticket  Unloaded    Lost kg      Value
+        CN 9  G1     2026-10-06  VANCOUVER  79      2026-10-16   30,000  $9,300.00
+        Total: 30,000 kg, worth $9,300.00
+
+        Grade changes
+        """.trim()
+    )
+  })
 }
 
 test "so are two that lost tonnes, of the three that were loaded last" with scenarios {

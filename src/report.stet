@@ -155,16 +155,25 @@ fn leak_row(leak: Leak, price_list: Prices) -> List<Text> {
   ]
 }
 
-fn leak_list(take leaks: List<Leak>, price_list: Prices) -> Text {
+fn leak_list(title: Str, kg_heading: Str, take leaks: List<Leak>, price_list: Prices) -> Text {
   leaks.sort_by(leak => -leak.kg)
-  headings = ["Car", "Train", "Loaded", "Terminal", "Ticket", "Unloaded", ">Leaked kg", ">Value"]
-  text =
-    section("Cars that probably leaked", headings, leaks.map(leak => leak_row(leak, price_list)))
+  headings = ["Car", "Train", "Loaded", "Terminal", "Ticket", "Unloaded", kg_heading, ">Value"]
+  text = section(title, headings, leaks.map(leak => leak_row(leak, price_list)))
   if leaks.is_empty() { return text }
 
   values = leaks.filter_map(leak => leak_value(leak, price_list))
   worth = if values.size == leaks.size { "worth" } else { "of which the priced cars are worth" }
   "{text}Total: {leaks.sum(leak => leak.kg).with_commas()} kg, {worth} {money(values.sum())}\n"
+}
+
+// These go in a list of their own, which most reports don't have.
+fn unclear_losses(accounts: [Account], price_list: Prices) -> Text {
+  losses =
+    accounts.filter_map(account => Leak { kg: try account.unclear_kg, trip: account.shipment.trip })
+  if losses.is_empty() { return "" }
+
+  title = "Large losses that can't be told from a shared difference"
+  "\n" + leak_list(title, ">Lost kg", losses, price_list)
 }
 
 fn grade_row(trip: Trip, last_cell: Str) -> List<Text> {
@@ -261,7 +270,8 @@ pub fn render(pairing: Pairing, settled: [Train], price_list: Prices, appeal_fee
     totals(all_accounts),
     train_list(settled),
     bias_by_scales(settled),
-    leak_list(leaks_among(all_accounts), price_list),
+    leak_list("Cars that probably leaked", ">Leaked kg", leaks_among(all_accounts), price_list)
+      + unclear_losses(all_accounts, price_list),
     grade_changes(pairing.trips, price_list, appeal_fee),
     stray_tickets(pairing),
     stray_loadings(pairing),

@@ -26,6 +26,21 @@ pub proof fn a_shared_rate_is_no_leak(train: [Shipment], thresholds: Thresholds)
   }
 }
 
+pub proof fn a_shared_difference_is_no_large_loss(
+  train: [Shipment],
+  thresholds: Thresholds,
+  ppm: Int,
+) {
+  require are_short_alike(train, ppm)
+  claim every account in settle(train, thresholds).accounts { account.unclear_kg is none }
+
+  prove every account in settle(train, thresholds).accounts { account.unclear_kg is none } by {
+    if account.unclear_kg is some(kg) {
+      no_own_loss_among_alike(account.shipment, kg, train, train, ppm)
+    }
+  }
+}
+
 // The cars are all short by one amount, by one share of their loads, or by an amount and `ppm`.
 spec fn are_short_alike(cars: [Shipment], ppm: Int) -> Bool {
   trends.share_a_difference(cars, ppm)
