@@ -255,6 +255,13 @@ fn report_on(cars: [Dated]) -> Text {
   run_command(arguments).stdout
 }
 
+test "a train's name can be used twice in a day without making leaks" with scenarios {
+  cars = dated(5, 12, [400; 5]) + dated(5, 15, [1000; 4])
+  with_files(() => {
+    expect report_on(cars).contains("Cars that probably leaked: none")
+  })
+}
+
 test "a car that lost 30 tonnes is named, though it was loaded late and arrived alone"
     with scenarios {
   cars = dated(5, 12, [400; 8]) + dated(6, 12, [400]) + dated(6, 16, [30_400])
