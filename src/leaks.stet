@@ -43,9 +43,9 @@ pub fn Yardsticks.for_companions(self, car: Shipment) -> Baseline? {
   @by_loading_day.get(car.trip.loading.date) else @by_unloading_day.get(car.trip.ticket.date)
 }
 
-type End = loading | unloading
+pub type End = loading | unloading
 
-fn End.date(self, car: Shipment) -> time.Date {
+pub fn End.date(self, car: Shipment) -> time.Date {
   if self == :loading { car.trip.loading.date } else { car.trip.ticket.date }
 }
 

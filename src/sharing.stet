@@ -1,7 +1,7 @@
 // Proves that a difference shared by a whole train is never reported as leaking cars. Nothing here
 // runs. detection.stet proves the other side, that real leaks are found.
 import ./accounts { Thresholds, settle }
-import ./leaks
+import ./leaks { End }
 import ./shrink { Shipment }
 import ./trends
 
@@ -54,12 +54,17 @@ spec fn are_short_alike(cars: [Shipment], ppm: Int) -> Bool {
     }
 }
 
-// The other car was loaded on another day. It can't have been unloaded on this car's day either, if
-// only one or two cars were loaded with this one.
-spec fn can_be_told_apart(car: Shipment, other: Shipment, gathered: [Shipment]) -> Bool {
-  other.trip.loading.date != car.trip.loading.date
-    and (other.trip.ticket.date != car.trip.ticket.date
-      or gathered.count(third => third.trip.loading.date == car.trip.loading.date) >= 3)
+// No other train of the name was at this end on the car's day.
+spec fn has_day_to_itself(car: Shipment, end: End, real: [Shipment], gathered: [Shipment]) -> Bool {
+  every other in gathered { real.has(other) or end.date(other) != end.date(car) }
+}
+
+// The car's train had its day to itself at one end, with three or more cars, or else at both ends.
+spec fn can_be_told_apart(car: Shipment, real: [Shipment], gathered: [Shipment]) -> Bool {
+  (every end: End { has_day_to_itself(car, end, real, gathered) }) or any end: End {
+    has_day_to_itself(car, end, real, gathered)
+      and gathered.count(other => end.date(other) == end.date(car)) >= 3
+  }
 }
 
 // `real` is a train as it ran, and `gathered` has the cars of other trains of its name too.
@@ -70,10 +75,7 @@ pub proof fn a_reused_name_makes_no_leaks(
   ppm: Int,
 ) {
   require are_short_alike(real, ppm)
-  require every car in real {
-    every other in gathered { real.has(other) or can_be_told_apart(car, other, gathered) }
-  }
-
+  require every car in real { can_be_told_apart(car, real, gathered) }
   claim every account in settle(gathered, thresholds).accounts {
     if real.has(account.shipment) { account.leaked_kg is none }
   }
@@ -90,7 +92,7 @@ pub proof fn a_reused_name_makes_no_leaks(
 }
 
 proof fn companions_are_real(car: Shipment, real: [Shipment], gathered: [Shipment]) {
-  require every other in gathered { real.has(other) or can_be_told_apart(car, other, gathered) }
+  require can_be_told_apart(car, real, gathered)
   claim every other in leaks.companions(car, gathered) { real.has(other) }
 }
 
