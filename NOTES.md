@@ -8,9 +8,9 @@
 - **Are the thresholds right for this cooperative?** 21 days in transit, 300 kg for a leak and 2% for
   the largest believable scale bias are guesses, so each is an option.
 - **Can the records tell two trains of one name apart?** Within three days they share a row and a bias,
-  but a leak also has to stand out from its own day's cars. That fails if a name is used twice in a
-  day, or if the trains are unloaded on one day and one of them loaded only a car or two on some day.
-  Such a car looks just like a late one that leaked, and is listed. A unique name for each run cures it.
+  but a leak also has to stand out from its own day's cars at each end. That fails if the trains share
+  both days, or share one and have only a car or two on the other. Such a car looks just like one that
+  leaked, and is listed. A unique name for each run cures it.
 - **How steep can a shared rate be?** Four 60 t cars that are 0 kg short and a 100 t car that's 600 kg
   short could be one leak, or a shared 1.5% less 900 kg. Rule 4 wins, for rates up to 5% either way.
   So in a train of like loads, an odd one can hide a leak of up to 5% of the difference in load. That
@@ -42,9 +42,8 @@
 - Of two middle cars or trains, the one that's shorter of weight counts as the median.
 - A train's scatter is its cars' median distance from its shared rate. Above 300 kg, its cars
   "disagree". A leak has to be at least five times the scatter, of its train and of its companions.
-- A leak has to stand out from its train and from its companions, and is the lesser of the two
-  excesses. Its companions are the train's cars that were loaded on its day. If those are fewer than
-  three, they're the ones unloaded on its day, and if those are too, it isn't a leak.
+- A leak has to stand out from its train and from its companions, and is the least of those
+  excesses.
 - A car isn't a leak if an amount and a rate that its train could share explain it, to within a
   kilogram. The rate has to suit the train's lighter and heavier cars, give or take 300 kg.
 - A large loss also has to reach `--leak-kg`. It's measured and valued as a leak is, but from the whole

@@ -48,8 +48,8 @@ result. Each is worked out exactly, and rounded once to the nearest kilogram.
 - **A leak** is what a car lost beyond the rest of its train, both in kilograms and as a share of its
   load. If half of a train or more is short alike, that shows as the train's difference. A car isn't
   listed if a shared amount and a shared rate together would explain it. It also has to stand out from
-  its *companions*, the cars loaded on its day (or unloaded, if those are fewer than three), in case
-  two trains had one name.
+  its *companions*, in case two trains had one name. Those are two groups: the cars loaded on its day,
+  and the cars unloaded on its day. A group counts if it has three or more cars, and one of them has to.
 - **A large loss** of 2,000 kg or more beyond its train is reported even if it fails those tests
   because of noise or its companions. It goes in a list of its own, and isn't a leak in the CSV.
 
@@ -71,13 +71,13 @@ These are proved, for any records that were read. "Short" means after moisture a
 - **A shared difference is no leak.** None of a train's cars is a leak if they're all short by the same
   amount, by the same share of their loads, or by any amount plus a share of up to 5%, with either
   sign. A steeper share together with an amount isn't covered.
-- **That still holds if the name was used again** on another day. The exception is a car that was loaded
-  with at most one other, and unloaded on the same day as some of the other train.
+- **That still holds if the name was used again,** as long as the car's train had its day to itself:
+  at both ends, or at one end with three or more cars.
 - **A listed leak is the car's own.** It's at least `--leak-kg`, and at most the apparent loss. Without
-  it, the car would still be as short as most of its train and most of its companions, to within a
-  kilogram.
-- **A clear leak is listed.** Say that a train and a car's companions each have three or more cars, and
-  most of each are sound: within some noise of one share of up to 5%. Let the margin be twice the
+  it, the car would still be as short as most of its train and most of each group of companions, to
+  within a kilogram.
+- **A clear leak is listed.** Say that a car has companions, and that most of its train and most of
+  each group are sound: within some noise of one share of up to 5%. Let the margin be twice the
   noise, plus a tenth of the range of their loads and the car's, plus 3 kg. A loss is then listed, and
   is right to within the margin, if it's a margin above both `--leak-kg` and 15 times the noise plus
   10 kg. With 20 kg of noise and loads within 4 t, that's any loss of 753 kg or more. This leaves out

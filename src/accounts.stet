@@ -1,7 +1,7 @@
 // Divides each car's weight difference into its four parts, and finds the cars that probably
 // leaked.
 import ./baselines { Baseline, Verdict }
-import ./leaks { Yardsticks }
+import ./leaks { End, Yardsticks }
 import ./shrink { Shipment }
 import ./trains
 import ./trends
@@ -43,7 +43,9 @@ pub fn settle(train: [Shipment], thresholds: Thresholds) -> Train {
     if account.leaked_kg is some(kg) {
       kg >= thresholds.min_leak_kg
         and leaks.is_own_loss(account.shipment, kg, train)
-        and leaks.is_own_loss(account.shipment, kg, leaks.companions(account.shipment, train))
+        and every end: End {
+          leaks.is_own_loss(account.shipment, kg, leaks.companions(account.shipment, train, end))
+        }
     }
   }
 

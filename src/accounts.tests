@@ -150,9 +150,19 @@ test "a leak on the second train is measured from that train" {
   expect leaked_after_monday(cars_on(8, 15, [1000, 1000, 3000, 1000])) == [2000]
 }
 
+test "that goes for one that was loaded on the same day, too" {
+  expect leaked_after_monday(cars_on(5, 15, [1000, 1000, 3000, 1000])) == [2000]
+}
+
+test "cars that arrive together and are all tonnes short are still reported" {
+  train = settle(cars_on(5, 12, [400; 5]) + cars_on(5, 15, [20_400; 3]), usual)
+  expect train.leaked().is_empty() and train.unclear() == [20_000, 20_000, 20_000]
+}
+
 test "a leak has to stand out of the noise of its own day" {
-  expect leaked_after_monday(cars_on(8, 15, [0, 200, 400, 600, 1399])).is_empty()
-  expect leaked_after_monday(cars_on(8, 15, [0, 200, 400, 600, 1400])) == [1000]
+  (loaded, unloaded) = each((8, 15), (8, 12), (5, 15))
+  expect leaked_after_monday(cars_on(loaded, unloaded, [0, 200, 400, 600, 1399])).is_empty()
+  expect leaked_after_monday(cars_on(loaded, unloaded, [0, 200, 400, 600, 1400])) == [1000]
 }
 
 test "and out of the whole train's, however quiet its day was" {

@@ -2,7 +2,7 @@
 // it describes a train as it really was, and says what its accounts then show.
 import ./accounts { Thresholds }
 import ./baselines { Baseline, share_of }
-import ./leaks
+import ./leaks { End }
 import ./shrink { Shipment }
 import ./trends { after_rate }
 
@@ -37,7 +37,8 @@ pub proof fn a_clear_leak_is_found(
   at: Int,
 ) {
   require 0 <= at < train.size, sound.has_load_of(train[at])
-  require sound.is_most_of(train), sound.is_most_of(leaks.companions(train[at], train))
+  require sound.is_most_of(train)
+  require every end: End { sound.is_most_of(leaks.companions(train[at], train, end)) }
   require sound.lost_by(train[at])
     >= max(thresholds.min_leak_kg, 15 * sound.noise_kg + 10) + sound.margin_kg()
 
@@ -99,15 +100,19 @@ proof fn yardsticks_find_it(
   min_leak_kg: Int,
 ) {
   require yardsticks.describes(train), train.has(car), sound.has_load_of(car)
-  require sound.is_most_of(train), sound.is_most_of(leaks.companions(car, train))
+  require sound.is_most_of(train)
+  require every end: End { sound.is_most_of(leaks.companions(car, train, end)) }
   require sound.lost_by(car) >= max(min_leak_kg, 15 * sound.noise_kg + 10) + sound.margin_kg()
   require apparent_loss >= sound.lost_by(car) - sound.margin_kg()
   claim yardsticks.leaked_kg(car, apparent_loss, min_leak_kg) is some(kg)
     and (kg - sound.lost_by(car)).abs() <= sound.margin_kg()
 
-  if yardsticks.whole is some(whole) and yardsticks.for_companions(car) is some(near) {
+  if yardsticks.whole is some(whole)
+      and yardsticks.for_companions(car, :loading) is some(loaded)
+      and yardsticks.for_companions(car, :unloading) is some(unloaded) {
     baseline_is_close(whole, train, sound, car)
-    baseline_is_close(near, leaks.companions(car, train), sound, car)
+    baseline_is_close(loaded, leaks.companions(car, train, :loading), sound, car)
+    baseline_is_close(unloaded, leaks.companions(car, train, :unloading), sound, car)
   }
 }
 

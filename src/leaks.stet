@@ -11,12 +11,22 @@ const scatters_per_leak = 5
 // A car that's this much shorter than its train is always reported, whether or not it's a leak.
 const large_loss_kg = 2000
 
-// A name that comes back within days makes two trains look like one that was slow to load. So a car
-// also has to stand out from these, its companions, which were almost surely on its own train.
-pub spec fn companions(car: Shipment, train: [Shipment]) -> [Shipment] {
+pub type End = loading | unloading
+
+pub fn End.date(self, car: Shipment) -> time.Date {
+  if self == :loading { car.trip.loading.date } else { car.trip.ticket.date }
+}
+
+// A name that comes back within days makes two trains look like one that was slow to load or to
+// unload. So a car also has to stand out from its companions at each end, which were there on its
+// day. If one end has too few, the other stands in for it.
+pub spec fn companions(car: Shipment, train: [Shipment], end: End) -> [Shipment] {
   loaded_with = train.filter(other => other.trip.loading.date == car.trip.loading.date)
   unloaded_with = train.filter(other => other.trip.ticket.date == car.trip.ticket.date)
-  if loaded_with.size >= 3 { loaded_with } else { unloaded_with }
+  match end {
+    :loading => if loaded_with.size >= 3 { loaded_with } else { unloaded_with }
+    :unloading => if unloaded_with.size >= 3 { unloaded_with } else { loaded_with }
+  }
 }
 
 // `kg` of the car's shortage is its own, and isn't a difference that these cars share.
@@ -35,18 +45,16 @@ pub data Yardsticks {
 
 pub spec fn Yardsticks.describes(self, train: [Shipment]) -> Bool {
   baselines.is_baseline_of(@whole, train) and every car in train {
-    baselines.is_baseline_of(@for_companions(car), companions(car, train))
+    every end: End {
+      baselines.is_baseline_of(@for_companions(car, end), companions(car, train, end))
+    }
   }
 }
 
-pub fn Yardsticks.for_companions(self, car: Shipment) -> Baseline? {
-  @by_loading_day.get(car.trip.loading.date) else @by_unloading_day.get(car.trip.ticket.date)
-}
-
-pub type End = loading | unloading
-
-pub fn End.date(self, car: Shipment) -> time.Date {
-  if self == :loading { car.trip.loading.date } else { car.trip.ticket.date }
+pub fn Yardsticks.for_companions(self, car: Shipment, end: End) -> Baseline? {
+  loaded_with = @by_loading_day.get(car.trip.loading.date)
+  unloaded_with = @by_unloading_day.get(car.trip.ticket.date)
+  if end == :loading { loaded_with else unloaded_with } else { unloaded_with else loaded_with }
 }
 
 fn by_day(train: [Shipment], end: End) -> Map<time.Date, Baseline> {
@@ -84,11 +92,16 @@ pub fn measure(train: [Shipment]) -> Yardsticks {
 // Returns what the car leaked, which is at most its apparent loss, or none if it isn't a leak.
 pub fn Yardsticks.leaked_kg(self, car: Shipment, apparent_loss: Int, min_leak_kg: Int) -> Int? {
   whole = try @whole
-  near = try @for_companions(car)
-  if not (whole.trend.is_exceeded_by(car) and near.trend.is_exceeded_by(car)) { return none }
+  loaded = try @for_companions(car, :loading)
+  unloaded = try @for_companions(car, :unloading)
+  exceeds_trends = whole.trend.is_exceeded_by(car)
+    and loaded.trend.is_exceeded_by(car)
+    and unloaded.trend.is_exceeded_by(car)
+  if not exceeds_trends { return none }
 
-  kg = min(apparent_loss, min(whole.excess(car), near.excess(car)))
-  scatter_kg = max(whole.scatter_kg, near.scatter_kg)
+  excess = min(whole.excess(car), min(loaded.excess(car), unloaded.excess(car)))
+  kg = min(apparent_loss, excess)
+  scatter_kg = max(whole.scatter_kg, max(loaded.scatter_kg, unloaded.scatter_kg))
   if kg < max(min_leak_kg, scatters_per_leak * scatter_kg) { none } else { kg }
 }
 
@@ -124,14 +137,18 @@ pub proof fn a_leak_is_own_loss(
 ) {
   require yardsticks.describes(train), train.has(car)
   claim if yardsticks.leaked_kg(car, apparent_loss, min_leak_kg) is some(kg) {
-    is_own_loss(car, kg, train) and is_own_loss(car, kg, companions(car, train))
+    is_own_loss(car, kg, train)
+      and every end: End { is_own_loss(car, kg, companions(car, train, end)) }
   }
 
   if yardsticks.leaked_kg(car, apparent_loss, min_leak_kg) is some(kg)
-      and yardsticks.whole is some(whole)
-      and yardsticks.for_companions(car) is some(near) {
+      and yardsticks.whole is some(whole) {
     excess_is_own_loss(whole, car, kg, train)
-    excess_is_own_loss(near, car, kg, companions(car, train))
+    prove every end: End { is_own_loss(car, kg, companions(car, train, end)) } by {
+      if yardsticks.for_companions(car, end) is some(near) {
+        excess_is_own_loss(near, car, kg, companions(car, train, end))
+      }
+    }
   }
 }
 

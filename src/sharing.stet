@@ -86,14 +86,30 @@ pub proof fn a_reused_name_makes_no_leaks(
     if account.leaked_kg is some(kg) {
       car = account.shipment
       companions_are_real(car, real, gathered)
-      no_own_loss_among_alike(car, kg, leaks.companions(car, gathered), real, ppm)
+      end: End = if has_real_companions(car, :loading, real, gathered) {
+        :loading
+      } else {
+        :unloading
+      }
+
+      no_own_loss_among_alike(car, kg, leaks.companions(car, gathered, end), real, ppm)
     }
   }
 }
 
+spec fn has_real_companions(
+  car: Shipment,
+  end: End,
+  real: [Shipment],
+  gathered: [Shipment],
+) -> Bool {
+  every other in leaks.companions(car, gathered, end) { real.has(other) }
+}
+
 proof fn companions_are_real(car: Shipment, real: [Shipment], gathered: [Shipment]) {
   require can_be_told_apart(car, real, gathered)
-  claim every other in leaks.companions(car, gathered) { real.has(other) }
+  claim has_real_companions(car, :loading, real, gathered)
+    or has_real_companions(car, :unloading, real, gathered)
 }
 
 proof fn no_own_loss_among_alike(
