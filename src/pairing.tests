@@ -45,6 +45,11 @@ test "nothing is paired when two records tie" {
   expect pair_days([1], [5, 5]).stray_tickets.size == 2
 }
 
+test "a car that was unloaded or loaded over two days isn't paired with half of its load" {
+  expect pair_days([1], [8, 9]).days().is_empty()
+  expect pair_days([1, 2], [8]).days().is_empty()
+}
+
 test "a ticket for another grain isn't paired" {
   ticket = Ticket { ..samples.ticket(1, 5), grain: samples.name("canola") }
   expect pair([samples.loading(1, 1)], [ticket], 10).stray_tickets
