@@ -98,3 +98,30 @@ test "whatever records are lost, the pairs are the journeys that kept both" (
 
   expect pair(loadings, tickets, 10).trips == expected
 }
+
+// An office writes a second record for one end of a journey, as when a car is topped up, its
+// unloading is finished later or a ticket is issued again. A car comes back every two weeks.
+type DaysApart = Int where 0 <= it <= 3
+type Doubled = neither | loading(DaysApart) | ticket(DaysApart)
+type WeekOrSo = Int where 5 <= it <= 7
+
+test "a journey with two records for one end is never paired, and the others are" (
+  journeys: List<(FewCars, WeekOrSo, Doubled)>,
+) {
+  var loadings = List<Loading>(), tickets = List<Ticket>(), expected = List<Trip>()
+  var next_start = [0; 4]
+  for (car, days, doubled) in journeys {
+    start = next_start[car]
+    next_start[car] += 14
+    trip = Trip { loading: samples.loading(car, start), ticket: samples.ticket(car, start + days) }
+    loadings.push(trip.loading)
+    tickets.push(trip.ticket)
+    match doubled {
+      :neither => expected.push(trip)
+      :loading(apart) => loadings.push(samples.loading(car, start + apart))
+      :ticket(apart) => tickets.push(samples.ticket(car, start + days + apart))
+    }
+  }
+
+  expect pair(loadings, tickets, 21).trips == expected
+}
