@@ -15,8 +15,10 @@
   short could be one leak, or a shared 1.5% less 900 kg. Rule 4 wins, for rates up to 5% either way.
   So in a train of like loads, an odd one can hide a leak of up to 5% of the difference in load. That
   stays in its apparent loss. The 5% is a guess.
-- **Is a car ever unloaded on two tickets?** They aren't added together. On one day, both stay
-  unpaired. On different days, the first is paired and can look like a leak, and the second is listed.
+- **Does a car ever have two tickets or two loadings for one trip?** They aren't added together, since
+  one may replace the other. Within three days, the whole trip stays unpaired. Further apart, they look
+  like two trips with a lost record, so the first ticket or the last loading is paired, and can show a
+  false leak or gain. The three days are a guess.
 
 ## Rules that must always hold
 1. An unload ticket pairs with only one loading, which is an earlier loading of that car, and no

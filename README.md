@@ -40,8 +40,8 @@ result. Each is worked out exactly, and rounded once to the nearest kilogram.
 
 ## How it decides
 - **Pairing.** A ticket goes with its car's last loading on an earlier day. It stays unpaired if that
-  loading is too old, is for another grain or was recorded twice, or if another ticket got there first
-  or on the same day.
+  loading is too old, is for another grain or has another in the three days before it, or if another
+  ticket got there first or follows within three days.
 - **Scale bias** is the share of its load that a train's middle car is short by, after moisture and
   cleaning. If the train has fewer than three cars, its cars disagree or the share is too large, the
   report says so, and the difference stays in the apparent loss.
@@ -56,9 +56,9 @@ result. Each is worked out exactly, and rounded once to the nearest kilogram.
 ## What's proved, and what's only tested
 These are proved, for any records that were read. "Short" means after moisture and cleaning.
 - **Pairing.** A ticket pairs only with an earlier loading of the same car and grain, within the days
-  allowed. The car has no other record between them, no other loading on the loading's day, and no
-  other ticket on the ticket's day. Every ticket that has such a loading is paired, and no ticket or
-  loading is used twice. Every loading and every ticket is either paired or left over, just once.
+  allowed. The car has no other record between them, no other loading on the loading's day or the
+  three before, and no other ticket on the ticket's day or the three after. Every ticket that has such
+  a loading is paired. Every loading and every ticket is either paired or left over, just once.
 - **Trains.** Each paired car is in just one train, and has one account. A train's cars have one train
   name, elevator and terminal, with no gap of more than three days between their loadings. Two such
   cars that were loaded within three days of each other are never in different trains.

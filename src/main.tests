@@ -191,7 +191,7 @@ test "each unpaired ticket is listed with its reason" with scenarios {
     write_file(
       "tickets.csv",
       tickets + """
-        72,CN 1,2026-10-13,Vancouver,wheat,1 CWRS,99000,14,1
+        72,CN 1,2026-10-16,Vancouver,wheat,1 CWRS,99000,14,1
         73,CN 2,2026-10-12,Vancouver,wheat,1 CWRS,99000,14,1
         74,CN 3,2026-10-12,Vancouver,wheat,1 CWRS,99000,14,1
         75,CN 4,2026-10-12,Vancouver,wheat,1 CWRS,99000,14,1
@@ -200,8 +200,8 @@ test "each unpaired ticket is listed with its reason" with scenarios {
     expect run_command(arguments).stdout.ends_with("""
       Tickets with no loading
       Line  Ticket  Car   Unloaded        kg  Why
-         3  72      CN 1  2026-10-13  99,000  another ticket also follows the loading on 2026-10-05
-         4  73      CN 2  2026-10-12  99,000  more than one loading on 2026-10-05
+         3  72      CN 1  2026-10-16  99,000  another ticket also follows the loading on 2026-10-05
+         4  73      CN 2  2026-10-12  99,000  more than one loading on or just before 2026-10-05
          5  74      CN 3  2026-10-12  99,000  loaded with OATS on 2026-10-05
          6  75      CN 4  2026-10-12  99,000  no earlier loading of this car
 

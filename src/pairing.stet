@@ -3,6 +3,10 @@
 import time
 import ./records { Loading, Ticket }
 
+// No car makes a round trip this quickly, so two loadings or two tickets this close are for one
+// trip.
+const max_repeat_days = 3
+
 pub data Trip { loading: Loading, ticket: Ticket }
 
 // Why a ticket has no loading. Each case holds the car's last loading before the ticket.
@@ -24,11 +28,14 @@ pub data Pairing {
 type Outcome = paired(Loading) | unpaired(Doubt)
 
 spec fn falls_within(other: Ticket, loading: Loading, ticket: Ticket) -> Bool {
-  other.car == ticket.car and loading.date < other.date <= ticket.date
+  other.car == ticket.car
+    and loading.date < other.date
+    and time.days_between(ticket.date, other.date) <= 3
 }
 
 // The ticket is for the same car and grain, it's later but not too late, and nothing else was
-// recorded for that car in between.
+// recorded for that car in between. Nor was it loaded in the three days before, or unloaded in the
+// three days after.
 spec fn is_one_trip(
   loading: Loading,
   ticket: Ticket,
@@ -42,7 +49,9 @@ spec fn is_one_trip(
     and loading.date < ticket.date
     and time.days_between(loading.date, ticket.date) <= max_days
     and loadings.count(
-      other => other.car == ticket.car and loading.date <= other.date < ticket.date
+      other => other.car == ticket.car
+        and time.days_between(other.date, loading.date) <= 3
+        and other.date < ticket.date
     ) == 1
     and tickets.count(other => falls_within(other, loading, ticket)) == 1
 }
@@ -58,12 +67,20 @@ fn find_loading(ticket: Ticket, loadings: [Loading], tickets: [Ticket], max_days
 
   earlier = loadings.filter(loading => loading.date < ticket.date)
   last = earlier.max_by(loading => loading.date) else return :unpaired(:never_loaded)
+  possible_loadings = loadings.count(
+    other => time.days_between(other.date, last.date) <= max_repeat_days
+      and other.date < ticket.date
+  )
+  possible_tickets = tickets.count(
+    other => last.date < other.date
+      and time.days_between(ticket.date, other.date) <= max_repeat_days
+  )
 
   if time.days_between(last.date, ticket.date) > max_days {
     :unpaired(:too_long_ago(last))
-  } else if loadings.count(other => last.date <= other.date < ticket.date) != 1 {
+  } else if possible_loadings != 1 {
     :unpaired(:loaded_twice(last))
-  } else if tickets.count(other => last.date < other.date <= ticket.date) != 1 {
+  } else if possible_tickets != 1 {
     :unpaired(:other_ticket(last))
   } else if last.grain != ticket.grain {
     :unpaired(:other_grain(last))

@@ -50,6 +50,11 @@ test "a car that was unloaded or loaded over two days isn't paired with half of 
   expect pair_days([1, 2], [8]).days().is_empty()
 }
 
+test "records that are four days apart can be for two trips" {
+  expect pair_days([1], [5, 8]).days().is_empty() and pair_days([1], [5, 9]).days() == [(1, 5)]
+  expect pair_days([1, 4], [9]).days().is_empty() and pair_days([1, 5], [9]).days() == [(5, 9)]
+}
+
 test "a ticket for another grain isn't paired" {
   ticket = Ticket { ..samples.ticket(1, 5), grain: samples.name("canola") }
   expect pair([samples.loading(1, 1)], [ticket], 10).stray_tickets

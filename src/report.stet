@@ -225,7 +225,7 @@ fn grade_changes(trips: [Trip], price_list: Prices, fee: Dollars) -> Text {
 fn describe_doubt(doubt: Doubt) -> Text {
   match doubt {
     :never_loaded => "no earlier loading of this car"
-    :loaded_twice(last) => "more than one loading on {last.date}"
+    :loaded_twice(last) => "more than one loading on or just before {last.date}"
     :too_long_ago(last) => "last loaded on {last.date}, too long before"
     :other_grain(last) => "loaded with {last.grain} on {last.date}"
     :other_ticket(last) => "another ticket also follows the loading on {last.date}"
