@@ -23,6 +23,14 @@ test "a file without the columns is refused, even if it has no rows" {
   expect read_loadings(loading_header).is_empty()
 }
 
+test "columns that are ignored can share a name, but one that's read can't" {
+  row = "CN 1,2026-10-05,G1,E,wheat,1,90000,14,1,5,6\n"
+  expect read_loadings("{loading_header.trim()},Seal,{each("Seal", "seal")}\n{row}").size == 1
+  expect read_loadings(
+    "{loading_header.trim()},Seal,{each("kg", "KG")}\n{row}"
+  ) fails csv.ParseError { kind: :duplicate_column, .. }
+}
+
 test "a terminal can't use a ticket number twice, but two terminals can" {
   first = "{ticket_header}77,CN 1,2026-10-12,North,wheat,1,90000,14,1\n"
   expect read_tickets("{first}77,CN 2,2026-10-12,South,wheat,1,0,14,1\n").size == 2
