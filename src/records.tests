@@ -69,3 +69,26 @@ test "every row is read or refused, with the line that it starts on" (
 
   panic("the row wasn't refused")
 }
+
+table Heading | cell: Str           | line_breaks: Int {
+  blank       | ""                  | 0
+  seal        | "Seal"              | 0
+  shouted     | " SEAL"             | 0
+  skipped     | "line"              | 0
+  wrapped     | "\"Seal,\nnumber\"" | 1
+}
+
+test "other columns change nothing, whatever they're called" (
+  before: List<Heading>,
+  after: List<Heading>,
+) {
+  row = "CN 1,2026-10-05,G1,E,wheat,1,90000,14,1"
+  [plain] = read_loadings(loading_header + row) else panic("there's one loading")
+
+  header = before.map(heading => "{heading.cell},").join("")
+    + loading_header.trim()
+    + after.map(heading => ",{heading.cell}").join("")
+  line = 2 + (before + after).sum(heading => heading.line_breaks)
+  expect read_loadings("{header}\n{"7,".repeat(before.size)}{row}{",7".repeat(after.size)}")
+    == [Loading { ..plain, line }]
+}
