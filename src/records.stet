@@ -44,9 +44,26 @@ pub BadLine is Shown {
   fn text(self) -> Text { "line {@line}: {@problem}" }
 }
 
+// The CSV reader refuses any repeated heading, so this makes the unwanted ones distinct. It keeps
+// their text, since a line break in one counts toward the line numbers.
+fn number_other_columns<T: csv.Csv>(text: Str) -> Text {
+  var header = csv.reader(text, ','), changes = List<csv.Change>()
+  _ = header.next()
+  for column, name in header.row {
+    if not csv.column_names<T>().has(unicode.name_key(name)) {
+      changes.push(:set(header.row_number, column, "{column} {name}"))
+    }
+  }
+
+  csv.with_changes(text, csv.Writer.for_programs(','), changes) catch csv.MissingRow(_) {
+    panic("the header is a row")
+  }
+}
+
 // Returns each row with its line number. Columns are found by name, and extra ones are ignored.
 pub fn read_rows<T: csv.Csv + Owned>(text: Str) -> List<(Int, T)> {
-  var reader = csv.named_reader(text, ','), rows = List<(Int, T)>()
+  numbered = number_other_columns<T>(text)
+  var reader = csv.named_reader(numbered, ','), rows = List<(Int, T)>()
   reader.rename_columns(name => unicode.name_key(name))
 
   // Without this, an empty or wrong file would pass for one that has no records.
