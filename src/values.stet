@@ -65,3 +65,8 @@ test "a car needs a mark and a number" {
 expect Name.read(" Prince  rupert ") == Name.read("PRINCE RUPERT")
 expect Name.read("1 CWRS") != Name.read("2 CWRS")
 expect Name.read("  ") is none
+
+test "a no-break space, as in text from a web page, is a space" {
+  expect Name.read("Prince\u{a0}Rupert") == Name.read("Prince Rupert")
+  expect Car.read(each("CPWX\u{a0}1234", "CPWX 1234\u{a0}"))?.text() == "CPWX 1234"
+}
