@@ -36,8 +36,8 @@
   a paired car's grain, divides by zero or gives more than 1,000,000 kg either way.
 - A weight is a whole number up to 1,000,000 kg, and only a ticket's can be 0. A percentage is below
   100, a price or a fee is at most $1,000,000, and each has at most two decimal places.
-- Names ignore case and repeated spaces, and are printed in capitals. A car's number also ignores
-  spaces, hyphens and leading zeros.
+- Names ignore case and the kind and number of spaces, and are printed in capitals. A car's number also
+  ignores spaces, hyphens and leading zeros.
 - A ticket number that one terminal uses twice is refused, and so is a second price for a grade.
 - A train is the paired cars with one train name, elevator and terminal. A gap of more than three days
   between their loadings starts a new train.

@@ -27,7 +27,7 @@ pub Name is FromText {
   misfit = "can't be blank"
 
   fn read(text: Str) -> Name? {
-    standard = unicode.upper(unicode.name_key(text)).words().list().join(" ")
+    standard = unicode.words(unicode.upper(unicode.name_key(text))).join(" ")
     if standard.is_empty() { none } else { Name { standard } }
   }
 }
@@ -47,7 +47,7 @@ pub Car is FromText {
   misfit = "must be letters and then a number, as in CPWX 601234"
 
   fn read(text: Str) -> Car? {
-    compact = text.upper_ascii().replace(" ", "").replace("-", "")
+    compact = unicode.words(text).join("").upper_ascii().replace("-", "")
     mark_size = compact.skip(0, letters)
     if mark_size == 0 { return none }
     Car { mark: compact[..mark_size], number: try compact[mark_size..].parse_digits(10) }
