@@ -140,6 +140,13 @@ pub fn settle_all(shipments: [Shipment], thresholds: Thresholds) -> List<Train> 
       == shipments.count(other => other == car)
   }
 
+  // The trains are the ones that were gathered, and each is settled with these thresholds.
+  claim trains.gather(shipments) returns _
+  claim result.size == trains.gather(shipments).size
+  claim every at, cars in trains.gather(shipments) {
+    settle(cars, thresholds) returns _ and result[at] == settle(cars, thresholds)
+  }
+
   gathered = trains.gather(shipments)
   var settled = List<Train>()
   spec all_trains = gathered
@@ -147,6 +154,11 @@ pub fn settle_all(shipments: [Shipment], thresholds: Thresholds) -> List<Train> 
     invariant every car: Shipment {
       settled.sum(each_train => each_train.accounts.count(account => account.shipment == car))
         == all_trains[..done].sum(cars => cars.count(other => other == car))
+    }
+
+    invariant every at in 0..done {
+      settle(all_trains[at], thresholds) returns _
+        and settled[at] == settle(all_trains[at], thresholds)
     }
 
     settled.push(settle(train, thresholds))
