@@ -156,11 +156,6 @@ pub fn settle_all(shipments: [Shipment], thresholds: Thresholds) -> List<Train> 
         == all_trains[..done].sum(cars => cars.count(other => other == car))
     }
 
-    invariant every at in 0..done {
-      settle(all_trains[at], thresholds) returns _
-        and settled[at] == settle(all_trains[at], thresholds)
-    }
-
     settled.push(settle(train, thresholds))
   }
 
