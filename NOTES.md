@@ -7,10 +7,21 @@
   A terminal that prints the weight before dockage needs the formula `cleaning = 0`.
 - **Are the thresholds right for this cooperative?** 21 days in transit, 300 kg for a leak and 2% for
   the largest believable scale bias are guesses, so each is an option.
-- **Can the records tell two trains of one name apart?** Within three days they share a row and a bias,
-  but a leak also has to stand out from its own day's cars at each end. That fails if the trains share
-  both days, or share one and have only a car or two on the other. Such a car looks just like one that
-  leaked, and is listed. A unique name for each run cures it.
+- **Can a car be back within two weeks?** Then 21 days is too long. If one trip's ticket and the next
+  trip's loading are both lost, the other two records are paired, and can show a false leak.
+- **Is a train's name ever used again within three days?** The runs then count as one train, with one
+  bias, so a name that runs every third day is one train all year. If their biases differ, the rest is
+  apparent loss, and leaks of under 2,000 kg can be missed. One run's cars are also listed as leaks if
+  the runs share both days, or share one and have only a car or two on the other, since they look just
+  like leaks. A unique name for each run cures all of that.
+- **Should a large loss be called a leak?** A late car that's 30 t short has surely leaked, but by the
+  records it could be a short train of its own. Rule 4 wins, so it's in a separate list. A second run
+  that's 2,000 kg a car shorter than the first is in that list too. The 2,000 kg is a guess.
+- **Should the grains in one train be compared separately?** They aren't. If a formula gives most of a
+  train a gain, as the example's does for canola that arrives wetter, that counts as scale bias, and
+  wheat cars that lost nothing can be listed as leaks.
+- **What's on the ticket of a car that arrives empty?** The formulas use its moisture like any other's.
+  With the example's, a reading of 0 puts 14% of a lost load of wheat down to moisture.
 - **How steep can a shared rate be?** Four 60 t cars that are 0 kg short and a 100 t car that's 600 kg
   short could be one leak, or a shared 1.5% less 900 kg. Rule 4 wins, for rates up to 5% either way.
   So in a train of like loads, an odd one can hide a leak of up to 5% of the difference in load. That
@@ -44,14 +55,14 @@
 - Of two middle cars or trains, the one that's shorter of weight counts as the median.
 - A train's scatter is its cars' median distance from its shared rate. Above 300 kg, its cars
   "disagree". A leak has to be at least five times the scatter, of its train and of its companions.
-- A leak has to stand out from its train and from its companions, and is the least of those
-  excesses.
+- A leak has to stand out from its train and from its companions, and is the least of those excesses.
 - A car isn't a leak if an amount and a rate that its train could share explain it, to within a
   kilogram. The rate has to suit the train's lighter and heavier cars, give or take 300 kg.
 - A large loss also has to reach `--leak-kg`. It's measured and valued as a leak is, but from the whole
   train alone. The list of them is printed only if there are any.
 - A train of one or two cars has no leaks or large losses. Its loss shows only in its own row.
-- A leak is never more than the car's apparent loss. It's valued at the loaded grade's price.
+- A leak is never more than the car's apparent loss, so a train's gain above `--max-bias` can hide one.
+  It's valued at the loaded grade's price.
 - An appeal is valued on the ticket's weight, with no regard to deadlines or the chance of winning.
 - A leak or a grade change with no price is still listed, with no value.
 - Halves of a kilogram or a cent round away from zero. A negative part is a gain.

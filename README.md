@@ -50,8 +50,8 @@ result. Each is worked out exactly, and rounded once to the nearest kilogram.
   listed if a shared amount and a shared rate together would explain it. It also has to stand out from
   its *companions*, in case two trains had one name. Those are two groups: the cars loaded on its day,
   and the cars unloaded on its day. A group counts if it has three or more cars, and one of them has to.
-- **A large loss** of 2,000 kg or more beyond its train is reported even if it fails those tests
-  because of noise or its companions. It goes in a list of its own, and isn't a leak in the CSV.
+- **A large loss,** of 2,000 kg or more beyond its train, is reported even if noise or its companions
+  keep it from being called a leak. It then goes in a list of its own, and isn't a leak in the CSV.
 
 ## What's proved, and what's only tested
 These are proved, for any records that were read. "Short" means after moisture and cleaning.
@@ -72,7 +72,7 @@ These are proved, for any records that were read. "Short" means after moisture a
   amount, by the same share of their loads, or by any amount plus a share of up to 5%, with either
   sign. A steeper share together with an amount isn't covered.
 - **That still holds if the name was used again,** as long as the car's train had its day to itself:
-  at both ends, or at one end with three or more cars.
+  at both ends, or at one end with three or more cars. It can still be among the large losses.
 - **A listed leak is the car's own.** It's at least `--leak-kg`, and at most the apparent loss. Without
   it, the car would still be as short as most of its train and most of each group of companions, to
   within a kilogram.
@@ -82,19 +82,21 @@ These are proved, for any records that were read. "Short" means after moisture a
   is right to within the margin, if it's a margin above both `--leak-kg` and 15 times the noise plus
   10 kg. With 20 kg of noise and loads within 4 t, that's any loss of 753 kg or more. This leaves out
   loads that differ more than twofold, and a shared gain that isn't put down to the scales.
-- **A large loss is never left out.** If most of a train is sound in that sense, a car that lost a
-  margin more than both 2,000 kg and `--leak-kg` is in one of the two lists, whatever its companions.
-  The same loads and gains are left out. A difference that its whole train shares puts it in neither.
+- **A large loss is reported,** whatever the car's companions. Say that a train has three or more cars,
+  and most are sound, with the same margin and exceptions. A loss that's a margin above both 2,000 kg
+  and `--leak-kg` is then listed as a leak or as a large loss. A shared difference, as above, is neither.
 - **An appeal** is worth more than its fee, its value is right to the nearest cent, and none that
   clears the fee by a cent is missed. Looking up the prices is only tested.
 
 The proofs start from the records and end at the figures, and don't rule out a panic. These are only
 tested:
 - Reading the files and their line numbers, evaluating formulas, and passing the options along.
-- That the pairs are the real journeys when records are lost, and the reason given for a stray ticket.
+- That the pairs are the real journeys when records are lost or doubled, and the reason given for a
+  stray ticket.
 - That smaller leaks are found, that noise isn't listed as leaks, and what a leak is worth.
-- What's printed. On generated weeks of shipping, a test reads back the report and the CSV. It checks
-  that they add up, agree on each leak, give the right appeals and leave out no record.
+- What's printed. On generated weeks of shipping, tests read back the report and the CSV. They check
+  that these add up, agree on each leak, give the right appeals, name each car that lost tonnes and
+  leave out no record.
 
 test/seasons.py checks the program on 100,000 made-up carloads with known biases and leaks. A report
 on those takes about 2 seconds and 225 MB.
