@@ -1,0 +1,96 @@
+// The owner's own cases, each with all that the command has to print for it.
+import server/scenarios { run_command }
+import ./main
+
+const general_formulas = """
+  moisture = loaded_kg * (loaded_moisture - ticket_moisture) / (100 - ticket_moisture)
+  cleaning = ticket_kg * ticket_dockage / (100 - ticket_dockage)
+
+  """
+
+const example_formulas = general_formulas + """
+  [Canola]
+  moisture = max(0, loaded_kg * (loaded_moisture - ticket_moisture) / (100 - ticket_moisture))
+  """
+
+const arguments = "loadings.csv tickets.csv --formulas formulas.txt --prices prices.csv"
+
+fn printed_for(loadings: Str, tickets: Str, formulas: Str, options: Str = "") -> Text {
+  loadings_file = "car,date,train,elevator,grain,grade,kg,moisture,dockage\n{loadings}\n"
+  tickets_file = "ticket,car,date,terminal,grain,grade,kg,moisture,dockage\n{tickets}\n"
+  var printed = ""
+  scenarios.run(
+    main.main,
+    autostart: false,
+    files: [
+      ("loadings.csv", loadings_file),
+      ("tickets.csv", tickets_file),
+      ("formulas.txt", formulas),
+      ("prices.csv", "grain,grade,price_per_tonne\nWheat,1,300\nCanola,1,650\n"),
+    ],
+    () => {
+      ran = run_command("{arguments} {options}")
+      expect ran.exit_code == 0 and ran.stderr.is_empty()
+      printed = ran.stdout
+    },
+  )
+
+  printed
+}
+
+test "sound wheat isn't compared with canola that arrived wetter" with scenarios {
+  loadings = """
+    CN 1,2026-01-01,G1,Kyle,Canola,1,100000,8,0
+    CN 2,2026-01-01,G1,Kyle,Wheat,1,100000,14,0
+    CN 3,2026-01-01,G1,Kyle,Canola,1,100000,8,0
+    CN 4,2026-01-01,G1,Kyle,Wheat,1,100000,14,0
+    CN 5,2026-01-01,G1,Kyle,Canola,1,100000,8,0
+    CN 6,2026-01-01,G1,Kyle,Wheat,1,100000,14,0
+    CN 7,2026-01-01,G1,Kyle,Canola,1,100000,8,0
+    CN 8,2026-01-01,G1,Kyle,Wheat,1,100000,14,0
+    CN 9,2026-01-01,G1,Kyle,Canola,1,100000,8,0
+    """
+  tickets = """
+    101,CN 1,2026-01-08,Vancouver,Canola,1,100546,8.5,0
+    102,CN 2,2026-01-08,Vancouver,Wheat,1,100000,14,0
+    103,CN 3,2026-01-08,Vancouver,Canola,1,100546,8.5,0
+    104,CN 4,2026-01-08,Vancouver,Wheat,1,100000,14,0
+    105,CN 5,2026-01-08,Vancouver,Canola,1,100546,8.5,0
+    106,CN 6,2026-01-08,Vancouver,Wheat,1,100000,14,0
+    107,CN 7,2026-01-08,Vancouver,Canola,1,100546,8.5,0
+    108,CN 8,2026-01-08,Vancouver,Wheat,1,99100,14,0
+    109,CN 9,2026-01-08,Vancouver,Canola,1,100546,8.5,0
+    """
+  expect printed_for(loadings, tickets, example_formulas) == """
+    Weights of 9 paired cars
+                          kg
+    Loaded           900,000
+    Paid on          901,830
+    Difference        -1,830
+      Moisture             0
+      Cleaning             0
+      Scale bias      -2,730
+      Apparent loss      900
+
+    Trains
+    Train  Grain   Loaded      Scales             Cars  Shared  Bias kg  Loss kg  Finding
+    G1     CANOLA  2026-01-01  KYLE to VANCOUVER     5  -0.55%   -2,730        0  steady
+    G1     WHEAT   2026-01-01  KYLE to VANCOUVER     4   0.00%        0      900  steady
+
+    Steady scale bias (positive is against the cooperative)
+    Scales             Trains  Median  Lowest  Highest
+    KYLE to VANCOUVER       2   0.00%  -0.55%    0.00%
+
+    Cars that probably leaked
+    Car   Train  Loaded      Terminal   Ticket  Unloaded    Leaked kg    Value
+    CN 8  G1     2026-01-01  VANCOUVER  108     2026-01-08        900  $270.00
+    Total: 900 kg, worth $270.00
+
+    Grade changes worth appealing: none
+
+    Tickets with no loading: none
+
+    Loadings with no ticket: none
+
+    """
+}
