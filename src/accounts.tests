@@ -209,3 +209,25 @@ test "on an ordinary train, a leak of a tonne is found and no sound car is liste
   [kg] = settle_loads(cars + [(tonnes, rate * tonnes + leak)]).leaked() else panic("one leak")
   expect leak - 225 <= kg <= leak + 36
 }
+
+type Day = Int where 1 <= it <= 9
+type ShortKg = Int where -3000 <= it <= 9000
+type Loads = List<(Day, Tonnes, ShortKg)> where it.size <= 12
+
+fn cars_of(grain: Str, loads: Loads) -> List<Shipment> {
+  loads.map(((day, tonnes, kg)) => {
+    var car = samples.shipment(kg, tonnes * 1000)
+    car.trip.loading.date = samples.day(day)
+    car.trip.ticket.date = samples.day(12)
+    car.trip.loading.grain = samples.name(grain)
+    car.trip.ticket.grain = samples.name(grain)
+    car
+  })
+}
+
+test "a grain is settled as if it had traveled alone" (wheat_loads: Loads, canola_loads: Loads) {
+  wheat = cars_of("wheat", wheat_loads)
+  mixed = settle_all(cars_of("canola", canola_loads) + wheat, usual)
+  with_wheat = mixed.filter(train => train.accounts.any(account => wheat.has(account.shipment)))
+  expect with_wheat == settle_all(wheat, usual)
+}

@@ -6,9 +6,10 @@ import ./values { Name }
 // A train can take a few days to load. After a longer gap, its name has been used again.
 const max_loading_gap_days = 3
 
-// The two cars have one train name, and crossed the same two scales.
+// The two cars have one train name and one grain, and crossed the same two scales.
 pub spec fn ran_alike(a: Shipment, b: Shipment) -> Bool {
   a.trip.loading.train == b.trip.loading.train
+    and a.trip.loading.grain == b.trip.loading.grain
     and a.trip.loading.elevator == b.trip.loading.elevator
     and a.trip.ticket.terminal == b.trip.ticket.terminal
 }
