@@ -17,9 +17,6 @@
 - **Should a large loss be called a leak?** A late car that's 30 t short has surely leaked, but by the
   records it could be a short train of its own. Rule 4 wins, so it's in a separate list. A second run
   that's 2,000 kg a car shorter than the first is in that list too. The 2,000 kg is a guess.
-- **Should the grains in one train be compared separately?** They aren't. If a formula gives most of a
-  train a gain, as the example's does for canola that arrives wetter, that counts as scale bias, and
-  wheat cars that lost nothing can be listed as leaks.
 - **What's on the ticket of a car that arrives empty?** The formulas use its moisture like any other's.
   With the example's, a reading of 0 puts 14% of a lost load of wheat down to moisture.
 - **How steep can a shared rate be?** Four 60 t cars that are 0 kg short and a 100 t car that's 600 kg
@@ -41,6 +38,7 @@
 4. A difference shared by a whole train is never reported as individual leaking cars.
 5. I'm never told to appeal a grade unless winning would pay more than the appeal costs.
 6. No record disappears: each is paired, listed as unpaired, or refused with its line number.
+7. One grain's weights never change another grain's bias or leaks.
 
 ## Other rules
 - One mistake in a file stops the run, and no report is printed. So does a formula that's missing for
@@ -50,8 +48,8 @@
 - Names ignore case and the kind and number of spaces, and are printed in capitals. A car's number also
   ignores spaces, hyphens and leading zeros.
 - A ticket number that one terminal uses twice is refused, and so is a second price for a grade.
-- A train is the paired cars with one train name, elevator and terminal. A gap of more than three days
-  between their loadings starts a new train.
+- Trains are in the order of their first loadings, and so are a train's cars in the CSV: by date, and
+  then by line.
 - Of two middle cars or trains, the one that's shorter of weight counts as the median.
 - A train's scatter is its cars' median distance from its shared rate. Above 300 kg, its cars
   "disagree". A leak has to be at least five times the scatter, of its train and of its companions.

@@ -42,6 +42,9 @@ result. Each is worked out exactly, and rounded once to the nearest kilogram.
 - **Pairing.** A ticket goes with its car's last loading on an earlier day. It stays unpaired if that
   loading is too old, is for another grain or has another in the three days before it, or if another
   ticket got there first or follows within three days.
+- **A train** is the paired cars with one train name, elevator, terminal and grain. A gap of more than
+  three days between their loadings starts a new one. So each grain in a mixed train has its own row,
+  and counts as a train everywhere.
 - **Scale bias** is the share of its load that a train's middle car is short by, after moisture and
   cleaning. If the train has fewer than three cars, its cars disagree or the share is too large, the
   report says so, and the difference stays in the apparent loss.
@@ -60,8 +63,9 @@ These are proved, for any records that were read. "Short" means after moisture a
   three before, and no other ticket on the ticket's day or the three after. Every ticket that has such
   a loading is paired. Every loading and every ticket is either paired or left over, just once.
 - **Trains.** Each paired car is in just one train, and has one account. A train's cars have one train
-  name, elevator and terminal, with no gap of more than three days between their loadings. Two such
-  cars that were loaded within three days of each other are never in different trains.
+  name, elevator, terminal and grain, with no gap of more than three days between their loadings. Two
+  such cars that were loaded within three days of each other are never in different trains. A train's
+  bias and leaks are worked out from its own cars alone.
 - **The parts.** For each car, and in the report's totals, the four parts add up to the weight
   difference, in whole kilograms.
 - **Scale bias** is the middle car's share of each load, to the nearest kilogram, with the share rounded

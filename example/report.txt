@@ -9,9 +9,9 @@ Difference          26,320
   Apparent loss      2,368
 
 Trains
-Train  Loaded      Scales                 Cars  Shared  Bias kg  Loss kg  Finding
-G401   2026-10-05  ROSETOWN to VANCOUVER     5   0.41%    1,929    2,360  steady
-G417   2026-10-29  ROSETOWN to VANCOUVER     6   0.38%    2,141        8  steady
+Train  Grain   Loaded      Scales                 Cars  Shared  Bias kg  Loss kg  Finding
+G401   WHEAT   2026-10-05  ROSETOWN to VANCOUVER     5   0.41%    1,929    2,360  steady
+G417   CANOLA  2026-10-29  ROSETOWN to VANCOUVER     6   0.38%    2,141        8  steady
 
 Steady scale bias (positive is against the cooperative)
 Scales                 Trains  Median  Lowest  Highest

@@ -52,8 +52,8 @@ test "the difference is divided by the formulas" with scenarios {
         Apparent loss      405
 
       Trains
-      Train  Loaded      Scales                 Cars  Shared  Bias kg  Loss kg  Finding
-      G1     2026-10-05  ROSETOWN to VANCOUVER     1       -        0      405  too few cars to compare
+      Train  Grain  Loaded      Scales                 Cars  Shared  Bias kg  Loss kg  Finding
+      G1     WHEAT  2026-10-05  ROSETOWN to VANCOUVER     1       -        0      405  too few cars to compare
 
       """)
   })
@@ -323,7 +323,7 @@ test "a train that shows no steady bias says why" with scenarios {
     write_file("loadings.csv", all_loadings)
     write_file("tickets.csv", all_tickets)
     [row] = table_rows(run_command(arguments).stdout, "Trains") else panic("there's one train")
-    expect row[5] == "0" and row[7] == finding
+    expect row[6] == "0" and row[8] == finding
 
     // The larger limit makes the second train's 4.4% believable.
     lenient = run_command("{arguments} --max-bias 4.5").stdout
@@ -413,12 +413,12 @@ fn expect_totals_to_agree(printed: Str, sheet_rows: [List<Text>], paired: [Carlo
   expect totals == List.filled_by(7, at => column_sum(sheet_rows, 6 + at))
 
   train_rows = table_rows(printed, "Trains")
-  expect column_sum(train_rows, 3) == paired.size
+  expect column_sum(train_rows, 4) == paired.size
   for train in train_rows {
     own_rows = sheet_rows.filter(row => row[1] == train[0])
-    expect number(train[3]) == own_rows.size
-    expect number(train[5]) == column_sum(own_rows, 11)
-    expect number(train[6]) == column_sum(own_rows, 12)
+    expect number(train[4]) == own_rows.size
+    expect number(train[6]) == column_sum(own_rows, 11)
+    expect number(train[7]) == column_sum(own_rows, 12)
   }
 }
 

@@ -77,6 +77,7 @@ fn train_row(train: Train) -> List<Text> {
   first = train.accounts[0].shipment.trip
   [
     "{first.loading.train}",
+    "{first.loading.grain}",
     "{first.loading.date}",
     scales(first),
     train.accounts.size.with_commas(),
@@ -88,7 +89,9 @@ fn train_row(train: Train) -> List<Text> {
 }
 
 fn train_list(settled: [Train]) -> Text {
-  headings = ["Train", "Loaded", "Scales", ">Cars", ">Shared", ">Bias kg", ">Loss kg", "Finding"]
+  headings = [
+    "Train", "Grain", "Loaded", "Scales", ">Cars", ">Shared", ">Bias kg", ">Loss kg", "Finding",
+  ]
   section("Trains", headings, settled.map(train => train_row(train)))
 }
 

@@ -1,5 +1,6 @@
 // Gathers cars into trains.
 import time
+import ./records { Loading }
 import ./shrink { Shipment }
 import ./values { Name }
 
@@ -27,7 +28,8 @@ pub spec fn belong_together(a: Shipment, b: Shipment) -> Bool {
   ran_alike(a, b) and -3 <= loading_day(a) - loading_day(b) <= 3
 }
 
-// Returns the groups of cars that left together and crossed the same two scales, oldest first.
+// Returns the groups of cars that left together with one grain and crossed the same two scales,
+// oldest first.
 pub fn gather(shipments: [Shipment]) -> List<List<Shipment>> {
   // Each car is in just one train.
   claim every car: Shipment {
@@ -46,7 +48,7 @@ pub fn gather(shipments: [Shipment]) -> List<List<Shipment>> {
   }
 
   cars = in_loading_order(shipments)
-  var trains = List<List<Shipment>>(), latest = Map<(Name, Name, Name), Int>()
+  var trains = List<List<Shipment>>(), latest = Map<TrainKey, Int>()
   for done, shipment in cars {
     invariant every car: Shipment {
       trains.sum(train => train.count(other => other == car))
@@ -74,16 +76,16 @@ fn in_loading_order(shipments: [Shipment]) -> List<Shipment> {
   shipments.sorted_by(car => (car.trip.loading.date, car.trip.loading.line))
 }
 
-fn key_of(car: Shipment) -> (Name, Name, Name) {
-  (car.trip.loading.train, car.trip.loading.elevator, car.trip.ticket.terminal)
+// Each grain has its own formulas, and what they leave unexplained would look like another's leak.
+data TrainKey { train: Name, grain: Name, elevator: Name, terminal: Name }
+
+fn key_of(car: Shipment) -> TrainKey {
+  Loading { train, grain, elevator, .. } = car.trip.loading
+  TrainKey { train, grain, elevator, terminal: car.trip.ticket.terminal }
 }
 
 // Adds a car that was loaded no earlier than those before it. `latest` has each key's newest train.
-fn place(
-  edit trains: List<List<Shipment>>,
-  edit latest: Map<(Name, Name, Name), Int>,
-  car: Shipment,
-) {
+fn place(edit trains: List<List<Shipment>>, edit latest: Map<TrainKey, Int>, car: Shipment) {
   proved require is_gathered(trains, latest)
   proved require every train in trains { train.size > 0 and last_day(train) <= loading_day(car) }
   claim is_gathered(trains, latest)
@@ -115,7 +117,7 @@ spec fn last_day(train: [Shipment]) -> Int {
   if train.size > 0 { loading_day(train[train.size - 1]) } else { 0 }
 }
 
-spec fn is_gathered(trains: [List<Shipment>], latest: Map<(Name, Name, Name), Int>) -> Bool {
+spec fn is_gathered(trains: [List<Shipment>], latest: Map<TrainKey, Int>) -> Bool {
   (every train in trains { is_one_train(train) })
     and (every train in trains {
       every car in train { first_day(train) <= loading_day(car) <= last_day(train) }

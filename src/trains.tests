@@ -5,12 +5,15 @@ fn car_on(
   day: Int,
   elevator: Str = "Rosetown",
   terminal: Str = "Vancouver",
+  grain: Str = "wheat",
 ) -> Shipment {
   var shipment = samples.shipment(0)
   shipment.trip.loading.train = samples.name(train)
   shipment.trip.loading.date = samples.day(day)
   shipment.trip.loading.elevator = samples.name(elevator)
   shipment.trip.ticket.terminal = samples.name(terminal)
+  shipment.trip.loading.grain = samples.name(grain)
+  shipment.trip.ticket.grain = samples.name(grain)
   shipment
 }
 
@@ -30,4 +33,9 @@ test "cars that crossed different scales aren't compared" {
     car_on("G1", 3, terminal: "Rupert"),
   ]
   expect loading_days(shipments) == [[1], [2], [3]]
+}
+
+test "another grain doesn't bridge a gap of more than three days" {
+  shipments = [car_on("G1", 1), car_on("G1", 3, grain: "canola"), car_on("G1", 5)]
+  expect loading_days(shipments) == [[1], [3], [5]]
 }
