@@ -2,6 +2,8 @@
 import server/scenarios { run_command }
 import ./main
 
+const no_shrink = "moisture = 0\ncleaning = 0\n"
+
 const general_formulas = """
   moisture = loaded_kg * (loaded_moisture - ticket_moisture) / (100 - ticket_moisture)
   cleaning = ticket_kg * ticket_dockage / (100 - ticket_dockage)
@@ -91,6 +93,50 @@ test "sound wheat isn't compared with canola that arrived wetter" with scenarios
     Tickets with no loading: none
 
     Loadings with no ticket: none
+
+    """
+}
+
+test "the CSV marks the cars of both lists, and no car twice" with scenarios {
+  loadings = """
+    CN 1,2026-01-01,G1,Kyle,Wheat,1,100000,14,0
+    CN 2,2026-01-01,G1,Kyle,Wheat,1,100000,14,0
+    CN 3,2026-01-01,G1,Kyle,Wheat,1,100000,14,0
+    CN 4,2026-01-01,G1,Kyle,Wheat,1,100000,14,0
+    CN 5,2026-01-01,G1,Kyle,Wheat,1,100000,14,0
+    CN 6,2026-01-01,G1,Kyle,Wheat,1,100000,14,0
+    CN 7,2026-01-02,G1,Kyle,Wheat,1,100000,14,0
+    CN 8,2026-01-02,G1,Kyle,Wheat,1,100000,14,0
+    CN 9,2026-01-02,G1,Kyle,Wheat,1,100000,14,0
+    CN 10,2026-01-02,G1,Kyle,Wheat,1,100000,14,0
+    CN 11,2026-01-01,G1,Kyle,Wheat,1,100000,14,0
+    """
+  tickets = """
+    101,CN 1,2026-01-08,Vancouver,Wheat,1,99600,14,0
+    102,CN 2,2026-01-08,Vancouver,Wheat,1,99600,14,0
+    103,CN 3,2026-01-08,Vancouver,Wheat,1,99600,14,0
+    104,CN 4,2026-01-08,Vancouver,Wheat,1,99600,14,0
+    105,CN 5,2026-01-08,Vancouver,Wheat,1,99600,14,0
+    106,CN 6,2026-01-08,Vancouver,Wheat,1,99600,14,0
+    107,CN 7,2026-01-08,Vancouver,Wheat,1,99600,14,0
+    108,CN 8,2026-01-08,Vancouver,Wheat,1,99600,14,0
+    109,CN 9,2026-01-08,Vancouver,Wheat,1,94600,14,0
+    110,CN 10,2026-01-08,Vancouver,Wheat,1,90600,14,0
+    111,CN 11,2026-01-08,Vancouver,Wheat,1,98600,14,0
+    """
+  expect printed_for(loadings, tickets, no_shrink, "--csv") == """
+    car,train,loaded,terminal,ticket,unloaded,loaded_kg,ticket_kg,difference_kg,moisture_kg,cleaning_kg,scale_bias_kg,apparent_loss_kg,leaked_kg,unclear_kg
+    CN 1,G1,2026-01-01,VANCOUVER,101,2026-01-08,100000,99600,400,0,0,400,0,,
+    CN 2,G1,2026-01-01,VANCOUVER,102,2026-01-08,100000,99600,400,0,0,400,0,,
+    CN 3,G1,2026-01-01,VANCOUVER,103,2026-01-08,100000,99600,400,0,0,400,0,,
+    CN 4,G1,2026-01-01,VANCOUVER,104,2026-01-08,100000,99600,400,0,0,400,0,,
+    CN 5,G1,2026-01-01,VANCOUVER,105,2026-01-08,100000,99600,400,0,0,400,0,,
+    CN 6,G1,2026-01-01,VANCOUVER,106,2026-01-08,100000,99600,400,0,0,400,0,,
+    CN 11,G1,2026-01-01,VANCOUVER,111,2026-01-08,100000,98600,1400,0,0,400,1000,1000,
+    CN 7,G1,2026-01-02,VANCOUVER,107,2026-01-08,100000,99600,400,0,0,400,0,,
+    CN 8,G1,2026-01-02,VANCOUVER,108,2026-01-08,100000,99600,400,0,0,400,0,,
+    CN 9,G1,2026-01-02,VANCOUVER,109,2026-01-08,100000,94600,5400,0,0,400,5000,,5000
+    CN 10,G1,2026-01-02,VANCOUVER,110,2026-01-08,100000,90600,9400,0,0,400,9000,,9000
 
     """
 }
