@@ -305,6 +305,7 @@ test "whatever their days, the cars that lost tonnes are named once, and no othe
   with_files(() => {
     printed = report_on(cars)
     for at in 0..cars.size { expect printed.count("CN {at} ") == Int(at < losers.size) }
+    expect expect_lists_to_agree(printed, read_sheet()).size == losers.size
   })
 }
 
@@ -422,17 +423,46 @@ fn expect_totals_to_agree(printed: Str, sheet_rows: [List<Text>], paired: [Carlo
   }
 }
 
-fn expect_leaks_to_agree(printed: Str, sheet_rows: [List<Text>], cars: [Carload]) {
-  rows = table_rows(printed, "Cars that probably leaked")
-  in_sheet = sheet_rows.filter(row => not row[13].is_empty()).map(row => (row[0], number(row[13])))
-  expect rows.map(row => (row[0], number(row[6]))).sorted() == in_sheet.sorted()
+const leaks_title = "Cars that probably leaked"
+const unclear_title = "Large losses that can't be told from a shared difference"
+
+fn read_sheet() -> List<List<Text>> {
+  sheet_text = run_command("{arguments} --csv").stdout
+  var reader = csv.named_reader(sheet_text, ',')
+  reader.read_all()
+}
+
+// Checks both lists against the CSV's last two columns, and returns the numbers of their cars.
+fn expect_lists_to_agree(printed: Str, sheet_rows: [List<Text>]) -> List<Int> {
+  expect sheet_rows.all(row => row.size == 15)
+  var listed = expect_list_to_agree(printed, leaks_title, sheet_rows, 13)
+  if sheet_rows.all(row => row[14].is_empty()) {
+    expect not printed.contains(unclear_title)
+  } else {
+    listed += expect_list_to_agree(printed, unclear_title, sheet_rows, 14)
+  }
+
+  expect Set.of(listed).size == listed.size
+  listed
+}
+
+fn expect_list_to_agree(
+  printed: Str,
+  title: Str,
+  sheet_rows: [List<Text>],
+  column: Int,
+) -> List<Int> {
+  rows = table_rows(printed, title)
+  marked = sheet_rows.filter(row => not row[column].is_empty())
+  expect rows.map(row => (row[0], row[4], number(row[6]))).sorted()
+    == marked.map(row => (row[0], row[4], number(row[column]))).sorted()
   expect rows.map(row => -number(row[6])).is_sorted()
   expect rows.all(row => number(row[7]) == number(row[6]) * 31)
-  expect rows.all(row => row[0] == "CN {row[4]}" and cars[number(row[4])].fate != :gained)
-  if rows.is_empty() { return }
+  if rows.is_empty() { return [] }
 
-  total = total_words(printed, "Cars that probably leaked")
+  total = total_words(printed, title)
   expect (number(total[1]), number(total[4])) == (column_sum(rows, 6), column_sum(rows, 7))
+  rows.map(row => number(row[0].trim_prefix("CN ")))
 }
 
 fn expect_appeals_to_pay(printed: Str, cars: [Carload], fee_cents: Int) {
@@ -469,14 +499,13 @@ test "the report adds up, agrees with the CSV and leaves out no record" (drawn: 
 
     // A downgrade is worth more than this fee from about 95 tonnes up.
     printed = run_command("{arguments} --appeal-fee 1360").stdout
-    sheet_text = run_command("{arguments} --csv").stdout
-    var reader = csv.named_reader(sheet_text, ',')
-    sheet_rows = reader.read_all()
+    sheet_rows = read_sheet()
 
     expect_totals_to_agree(printed, sheet_rows, cars.filter(car => car.is_paired()))
-    expect_leaks_to_agree(printed, sheet_rows, cars)
+    expect expect_lists_to_agree(printed, sheet_rows).all(at => cars[at].fate != :gained)
     expect_appeals_to_pay(printed, cars, 136_000)
 
+    expect sheet_rows.all(row => row[0] == "CN {row[4]}")
     expect sheet_rows.map(row => row[0]).sorted() == numbers_where(cars, car => car.is_paired())
     expect table_rows(printed, "Tickets with no loading").map(row => row[2]).sorted()
       == numbers_where(cars, car => not car.fate.has_loading)
