@@ -17,7 +17,7 @@ It exits with 0, with 2 for a mistake in a file or an option, and with 3 if its 
 | `--max-days` | 21 | The longest trip to the port. Keep it below a car's quickest round trip plus its quickest trip to the port, or two lost records could join two trips. |
 | `--leak-kg` | 300 | The smallest loss that's listed as a leak. |
 | `--max-bias` | 2 | The largest shared difference that's put down to the scales, in percent. |
-| `--csv` | | Print a row for each paired car, in place of the report. |
+| `--csv` | | Print a row for each paired car, in place of the report. The last two columns, `leaked_kg` and `unclear_kg`, have its figure from the list of leaks or from the second list. No car has both. |
 
 ## The files
 The CSV files are UTF-8, with these columns in any order. Other columns are ignored.
@@ -54,7 +54,7 @@ result. Each is worked out exactly, and rounded once to the nearest kilogram.
   its *companions*, in case two trains had one name. Those are two groups: the cars loaded on its day,
   and the cars unloaded on its day. A group counts if it has three or more cars, and one of them has to.
 - **A large loss,** of 2,000 kg or more beyond its train, is reported even if noise or its companions
-  keep it from being called a leak. It then goes in a list of its own, and isn't a leak in the CSV.
+  keep it from being called a leak. It then goes in a list of its own.
 
 ## What's proved, and what's only tested
 These are proved, for any records that were read. "Short" means after moisture and cleaning.
@@ -99,7 +99,7 @@ tested:
   stray ticket.
 - That smaller leaks are found, that noise isn't listed as leaks, and what a leak is worth.
 - What's printed. On generated weeks of shipping, tests read back the report and the CSV. They check
-  that these add up, agree on each leak, give the right appeals, name each car that lost tonnes and
+  that these add up, agree on both lists, give the right appeals, name each car that lost tonnes and
   leave out no record.
 
 test/seasons.py checks the program on 100,000 made-up carloads with known biases and leaks. A report

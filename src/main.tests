@@ -109,11 +109,11 @@ test "a downgrade is listed if it's worth more than the fee, or has no price" wi
 }
 
 const sheet_header = "car,train,loaded,terminal,ticket,unloaded,loaded_kg,ticket_kg,difference_kg,"
-  + "moisture_kg,cleaning_kg,scale_bias_kg,apparent_loss_kg,leaked_kg\n"
+  + "moisture_kg,cleaning_kg,scale_bias_kg,apparent_loss_kg,leaked_kg,unclear_kg\n"
 
 test "--csv prints each car's account, and says if records were left out" with scenarios {
   with_files(() => {
-    row = "CN 1,G1,2026-10-05,VANCOUVER,71,2026-10-12,100000,99000,1000,100,495,0,405,\n"
+    row = "CN 1,G1,2026-10-05,VANCOUVER,71,2026-10-12,100000,99000,1000,100,495,0,405,,\n"
     expect run_command("{arguments} --csv") == CommandResult { stdout: sheet_header + row }
     expect run_command("{arguments} --csv --max-days 6") == CommandResult {
       stdout: sheet_header,

@@ -19,6 +19,7 @@ data Row {
   scale_bias_kg: Int,
   apparent_loss_kg: Int,
   leaked_kg: Int?,
+  unclear_kg: Int?,
 }
 
 Row is csv.Csv
@@ -28,6 +29,8 @@ fn row_for(account: Account) -> Row {
   claim result.difference_kg
     == result.moisture_kg + result.cleaning_kg + result.scale_bias_kg + result.apparent_loss_kg
   claim result.car == account.shipment.trip.loading.car and result.leaked_kg == account.leaked_kg
+  claim result.unclear_kg == account.unclear_kg
+  claim result.leaked_kg is none or result.unclear_kg is none
 
   loading = account.shipment.trip.loading
   ticket = account.shipment.trip.ticket
@@ -46,6 +49,7 @@ fn row_for(account: Account) -> Row {
     scale_bias_kg: account.scale_bias,
     apparent_loss_kg: account.apparent_loss,
     leaked_kg: account.leaked_kg,
+    unclear_kg: account.unclear_kg,
   }
 }
 
