@@ -140,3 +140,245 @@ test "the CSV marks the cars of both lists, and no car twice" with scenarios {
 
     """
 }
+
+test "a car that's loaded late and arrives alone is named from --leak-kg" with scenarios {
+  loadings = """
+    CN 1,2026-01-01,G1,Kyle,Wheat,1,100000,14,0
+    CN 2,2026-01-01,G1,Kyle,Wheat,1,100000,14,0
+    CN 3,2026-01-01,G1,Kyle,Wheat,1,100000,14,0
+    CN 4,2026-01-01,G1,Kyle,Wheat,1,100000,14,0
+    CN 5,2026-01-01,G1,Kyle,Wheat,1,100000,14,0
+    CN 6,2026-01-01,G1,Kyle,Wheat,1,100000,14,0
+    CN 7,2026-01-02,G1,Kyle,Wheat,1,100000,14,0
+    CN 8,2026-01-03,G1,Kyle,Wheat,1,100000,14,0
+    CN 9,2026-01-04,G1,Kyle,Wheat,1,100000,14,0
+    """
+  tickets = """
+    101,CN 1,2026-01-08,Vancouver,Wheat,1,99600,14,0
+    102,CN 2,2026-01-08,Vancouver,Wheat,1,99600,14,0
+    103,CN 3,2026-01-08,Vancouver,Wheat,1,99600,14,0
+    104,CN 4,2026-01-08,Vancouver,Wheat,1,99600,14,0
+    105,CN 5,2026-01-08,Vancouver,Wheat,1,99600,14,0
+    106,CN 6,2026-01-08,Vancouver,Wheat,1,99600,14,0
+    107,CN 7,2026-01-13,Vancouver,Wheat,1,98100,14,0
+    108,CN 8,2026-01-14,Vancouver,Wheat,1,99300,14,0
+    109,CN 9,2026-01-15,Vancouver,Wheat,1,99301,14,0
+    """
+  expect printed_for(loadings, tickets, no_shrink) == """
+    Weights of 9 paired cars
+                          kg
+    Loaded           900,000
+    Paid on          894,301
+    Difference         5,699
+      Moisture             0
+      Cleaning             0
+      Scale bias       3,600
+      Apparent loss    2,099
+
+    Trains
+    Train  Grain  Loaded      Scales             Cars  Shared  Bias kg  Loss kg  Finding
+    G1     WHEAT  2026-01-01  KYLE to VANCOUVER     9   0.40%    3,600    2,099  steady
+
+    Steady scale bias (positive is against the cooperative)
+    Scales             Trains  Median  Lowest  Highest
+    KYLE to VANCOUVER       1   0.40%   0.40%    0.40%
+
+    Cars that probably leaked: none
+
+    Losses that can't be told from a shared difference
+    Car   Train  Loaded      Terminal   Ticket  Unloaded    Lost kg    Value
+    CN 7  G1     2026-01-02  VANCOUVER  107     2026-01-13    1,500  $450.00
+    CN 8  G1     2026-01-03  VANCOUVER  108     2026-01-14      300   $90.00
+    Total: 1,800 kg, worth $540.00
+
+    Grade changes worth appealing: none
+
+    Tickets with no loading: none
+
+    Loadings with no ticket: none
+
+    """
+}
+
+test "and from five times its train's scatter" with scenarios {
+  loadings = """
+    CN 1,2026-01-01,G1,Kyle,Wheat,1,100000,14,0
+    CN 2,2026-01-01,G1,Kyle,Wheat,1,100000,14,0
+    CN 3,2026-01-01,G1,Kyle,Wheat,1,100000,14,0
+    CN 4,2026-01-01,G1,Kyle,Wheat,1,100000,14,0
+    CN 5,2026-01-01,G1,Kyle,Wheat,1,100000,14,0
+    CN 6,2026-01-01,G1,Kyle,Wheat,1,100000,14,0
+    CN 7,2026-01-01,G1,Kyle,Wheat,1,100000,14,0
+    CN 8,2026-01-02,G1,Kyle,Wheat,1,100000,14,0
+    CN 9,2026-01-03,G1,Kyle,Wheat,1,100000,14,0
+    """
+  tickets = """
+    101,CN 1,2026-01-08,Vancouver,Wheat,1,99700,14,0
+    102,CN 2,2026-01-08,Vancouver,Wheat,1,99700,14,0
+    103,CN 3,2026-01-08,Vancouver,Wheat,1,99700,14,0
+    104,CN 4,2026-01-08,Vancouver,Wheat,1,99600,14,0
+    105,CN 5,2026-01-08,Vancouver,Wheat,1,99600,14,0
+    106,CN 6,2026-01-08,Vancouver,Wheat,1,99500,14,0
+    107,CN 7,2026-01-08,Vancouver,Wheat,1,99500,14,0
+    108,CN 8,2026-01-13,Vancouver,Wheat,1,99100,14,0
+    109,CN 9,2026-01-14,Vancouver,Wheat,1,99101,14,0
+    """
+  expect printed_for(loadings, tickets, no_shrink) == """
+    Weights of 9 paired cars
+                          kg
+    Loaded           900,000
+    Paid on          895,501
+    Difference         4,499
+      Moisture             0
+      Cleaning             0
+      Scale bias       3,600
+      Apparent loss      899
+
+    Trains
+    Train  Grain  Loaded      Scales             Cars  Shared  Bias kg  Loss kg  Finding
+    G1     WHEAT  2026-01-01  KYLE to VANCOUVER     9   0.40%    3,600      899  steady
+
+    Steady scale bias (positive is against the cooperative)
+    Scales             Trains  Median  Lowest  Highest
+    KYLE to VANCOUVER       1   0.40%   0.40%    0.40%
+
+    Cars that probably leaked: none
+
+    Losses that can't be told from a shared difference
+    Car   Train  Loaded      Terminal   Ticket  Unloaded    Lost kg    Value
+    CN 8  G1     2026-01-02  VANCOUVER  108     2026-01-13      500  $150.00
+    Total: 500 kg, worth $150.00
+
+    Grade changes worth appealing: none
+
+    Tickets with no loading: none
+
+    Loadings with no ticket: none
+
+    """
+}
+
+test "a part load that's short is named, though an amount and a rate could explain it"
+    with scenarios {
+  loadings = """
+    CN 1,2026-01-01,G1,Kyle,Wheat,1,100000,14,0
+    CN 2,2026-01-01,G1,Kyle,Wheat,1,100500,14,0
+    CN 3,2026-01-01,G1,Kyle,Wheat,1,101000,14,0
+    CN 4,2026-01-01,G1,Kyle,Wheat,1,100250,14,0
+    CN 5,2026-01-01,G1,Kyle,Wheat,1,50000,14,0
+    """
+  tickets = """
+    101,CN 1,2026-01-08,Vancouver,Wheat,1,99600,14,0
+    102,CN 2,2026-01-08,Vancouver,Wheat,1,100098,14,0
+    103,CN 3,2026-01-08,Vancouver,Wheat,1,100596,14,0
+    104,CN 4,2026-01-08,Vancouver,Wheat,1,99849,14,0
+    105,CN 5,2026-01-08,Vancouver,Wheat,1,47800,14,0
+    """
+  expect printed_for(loadings, tickets, no_shrink, "--csv") == """
+    car,train,loaded,terminal,ticket,unloaded,loaded_kg,ticket_kg,difference_kg,moisture_kg,cleaning_kg,scale_bias_kg,apparent_loss_kg,leaked_kg,unclear_kg
+    CN 1,G1,2026-01-01,VANCOUVER,101,2026-01-08,100000,99600,400,0,0,400,0,,
+    CN 2,G1,2026-01-01,VANCOUVER,102,2026-01-08,100500,100098,402,0,0,402,0,,
+    CN 3,G1,2026-01-01,VANCOUVER,103,2026-01-08,101000,100596,404,0,0,404,0,,
+    CN 4,G1,2026-01-01,VANCOUVER,104,2026-01-08,100250,99849,401,0,0,401,0,,
+    CN 5,G1,2026-01-01,VANCOUVER,105,2026-01-08,50000,47800,2200,0,0,200,2000,,1798
+
+    """
+}
+
+test "on a train of one or two cars, a loss is named from two tonnes" with scenarios {
+  loadings = """
+    CN 1,2026-01-01,G1,Kyle,Wheat,1,100000,14,0
+    CN 2,2026-01-01,G1,Kyle,Wheat,1,100000,14,0
+    CN 3,2026-01-01,G1,Kyle,Wheat,1,100000,14,0
+    CN 4,2026-01-01,G1,Kyle,Canola,1,100000,14,0
+    CN 5,2026-01-01,G1,Kyle,Canola,1,100000,14,0
+    CN 6,2026-01-01,G1,Kyle,Wheat,1,100000,14,0
+    """
+  tickets = """
+    101,CN 1,2026-01-08,Vancouver,Wheat,1,99600,14,0
+    102,CN 2,2026-01-08,Vancouver,Wheat,1,99600,14,0
+    103,CN 3,2026-01-08,Vancouver,Wheat,1,99600,14,0
+    104,CN 4,2026-01-08,Vancouver,Canola,1,98000,14,0
+    105,CN 5,2026-01-08,Vancouver,Canola,1,98001,14,0
+    106,CN 6,2026-01-08,Prince Rupert,Wheat,1,79600,14,0
+    """
+  expect printed_for(loadings, tickets, no_shrink) == """
+    Weights of 6 paired cars
+                          kg
+    Loaded           600,000
+    Paid on          574,401
+    Difference        25,599
+      Moisture             0
+      Cleaning             0
+      Scale bias       1,200
+      Apparent loss   24,399
+
+    Trains
+    Train  Grain   Loaded      Scales                 Cars  Shared  Bias kg  Loss kg  Finding
+    G1     WHEAT   2026-01-01  KYLE to VANCOUVER         3   0.40%    1,200        0  steady
+    G1     CANOLA  2026-01-01  KYLE to VANCOUVER         2       -        0    3,999  too few cars to compare
+    G1     WHEAT   2026-01-01  KYLE to PRINCE RUPERT     1       -        0   20,400  too few cars to compare
+
+    Steady scale bias (positive is against the cooperative)
+    Scales             Trains  Median  Lowest  Highest
+    KYLE to VANCOUVER       1   0.40%   0.40%    0.40%
+
+    Cars that probably leaked: none
+
+    Losses that can't be told from a shared difference
+    Car   Train  Loaded      Terminal       Ticket  Unloaded    Lost kg      Value
+    CN 6  G1     2026-01-01  PRINCE RUPERT  106     2026-01-08   20,400  $6,120.00
+    CN 4  G1     2026-01-01  VANCOUVER      104     2026-01-08    2,000  $1,300.00
+    Total: 22,400 kg, worth $7,420.00
+
+    Grade changes worth appealing: none
+
+    Tickets with no loading: none
+
+    Loadings with no ticket: none
+
+    """
+}
+
+test "a train that's all short by one amount is in neither list" with scenarios {
+  loadings = """
+    CN 1,2026-01-01,G1,Kyle,Wheat,1,100000,14,0
+    CN 2,2026-01-01,G1,Kyle,Wheat,1,98000,14,0
+    CN 3,2026-01-01,G1,Kyle,Wheat,1,101000,14,0
+    CN 4,2026-01-01,G1,Kyle,Wheat,1,99000,14,0
+    CN 5,2026-01-03,G1,Kyle,Wheat,1,50000,14,0
+    """
+  tickets = """
+    101,CN 1,2026-01-08,Vancouver,Wheat,1,97000,14,0
+    102,CN 2,2026-01-08,Vancouver,Wheat,1,95000,14,0
+    103,CN 3,2026-01-08,Vancouver,Wheat,1,98000,14,0
+    104,CN 4,2026-01-08,Vancouver,Wheat,1,96000,14,0
+    105,CN 5,2026-01-13,Vancouver,Wheat,1,47000,14,0
+    """
+  expect printed_for(loadings, tickets, no_shrink) == """
+    Weights of 5 paired cars
+                          kg
+    Loaded           448,000
+    Paid on          433,000
+    Difference        15,000
+      Moisture             0
+      Cleaning             0
+      Scale bias           0
+      Apparent loss   15,000
+
+    Trains
+    Train  Grain  Loaded      Scales             Cars  Shared  Bias kg  Loss kg  Finding
+    G1     WHEAT  2026-01-01  KYLE to VANCOUVER     5   3.03%        0   15,000  too large for scale bias
+
+    Steady scale bias (positive is against the cooperative): none
+
+    Cars that probably leaked: none
+
+    Grade changes worth appealing: none
+
+    Tickets with no loading: none
+
+    Loadings with no ticket: none
+
+    """
+}
