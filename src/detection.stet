@@ -1,6 +1,6 @@
-// Proves that real leaks are found. Nothing here runs, and nothing restates how a leak is decided:
-// it describes a train as it really was, and says what its accounts then show.
-import ./accounts { Thresholds }
+// Proves that real leaks and losses are found. Nothing here runs, and nothing restates how a leak
+// is decided: it describes a train as it really was, and says what its accounts then show.
+import ./accounts { Account, Thresholds }
 import ./baselines { Baseline, share_of }
 import ./leaks { End }
 import ./shrink { Shipment }
@@ -68,19 +68,23 @@ pub proof fn a_clear_leak_is_found(
   }
 }
 
-// This asks nothing of the car's companions, and a noisy train only widens the margin.
-pub proof fn a_large_loss_is_reported(
+// The car is in just one of the two lists.
+pub spec fn is_named(account: Account) -> Bool {
+  (account.leaked_kg is none) != (account.unclear_kg is none)
+}
+
+// This asks nothing of the car's companions, and past 2,000 kg noise only widens the margin.
+pub proof fn a_clear_loss_is_named(
   train: [Shipment],
   thresholds: Thresholds,
   sound: Sound,
   at: Int,
 ) {
   require 0 <= at < train.size, sound.has_load_of(train[at]), sound.is_most_of(train)
-  require sound.lost_by(train[at]) >= max(thresholds.min_leak_kg, 2000) + sound.margin_kg()
+  require sound.lost_by(train[at])
+    >= max(thresholds.min_leak_kg, min(15 * sound.noise_kg + 10, 2000)) + sound.margin_kg()
   claim if accounts.settle(train, thresholds) returns settled {
-    if sound.ppm >= 0 or settled.verdict == :steady {
-      settled.accounts[at].leaked_kg is not none or settled.accounts[at].unclear_kg is not none
-    }
+    if sound.ppm >= 0 or settled.verdict == :steady { is_named(settled.accounts[at]) }
   }
 
   if accounts.settle(train, thresholds) returns settled {
@@ -89,6 +93,100 @@ pub proof fn a_large_loss_is_reported(
       baseline_is_close(whole, train, sound, train[at])
     }
   }
+}
+
+// Even with `kg` back, the car is as short as the other one, and by a larger share of its load.
+pub spec fn lost_more_than(other: Shipment, car: Shipment, kg: Int) -> Bool {
+  other.unexplained() <= car.unexplained() - kg
+    and other.unexplained() * car.trip.loading.kg
+      <= (car.unexplained() - kg - 1) * other.trip.loading.kg
+}
+
+// This asks nothing of anyone's days or loads. `ppm` is the middle car's share.
+pub proof fn any_load_that_lost_more_is_named(
+  train: [Shipment],
+  thresholds: Thresholds,
+  at: Int,
+  kg: Int,
+  ppm: Int,
+) {
+  require train.size >= 3, 0 <= at < train.size, kg >= thresholds.min_leak_kg
+  require 2 * train.count(other => lost_more_than(other, train[at], kg)) > train.size
+  require baselines.is_middle_rate(ppm, train)
+  require kg >= 2000 or 2 * train.count(car => 5 * baselines.distance(car, ppm) <= kg) > train.size
+  claim if accounts.settle(train, thresholds) returns settled {
+    if settled.accounts[at].apparent_loss >= kg {
+      is_named(settled.accounts[at])
+        and if settled.accounts[at].unclear_kg is some(listed) { listed >= kg }
+    }
+  }
+
+  if accounts.settle(train, thresholds) returns _ and leaks.measure(train).whole is some(whole) {
+    one_middle_rate(train, ppm, whole.ppm)
+    one_middle_rate(train, whole.ppm, ppm)
+    excess_is_at_least(whole, train, train[at], kg)
+    if kg < 2000 {
+      counts_overlap(
+        train,
+        car => 5 * baselines.distance(car, ppm) <= kg,
+        car => baselines.distance(car, whole.ppm) >= whole.scatter_kg,
+      )
+    }
+  }
+}
+
+// One or two cars have no train to be compared with, so all that they're short by counts.
+pub proof fn a_lone_loss_is_named(train: [Shipment], thresholds: Thresholds) {
+  require train.size <= 2
+  claim every account in accounts.settle(train, thresholds).accounts {
+    account.leaked_kg is none
+      and if account.shipment.unexplained() >= max(thresholds.min_leak_kg, 2000) {
+        account.unclear_kg is some(kg) and kg == account.shipment.unexplained()
+      } else {
+        account.unclear_kg is none
+      }
+  }
+}
+
+proof fn one_middle_rate(train: [Shipment], ppm: Int, other_ppm: Int) {
+  require baselines.is_middle_rate(ppm, train), baselines.is_middle_rate(other_ppm, train)
+  claim other_ppm <= ppm
+
+  counts_overlap(train, car => after_rate(car, ppm) <= 0, car => after_rate(car, other_ppm - 1) > 0)
+}
+
+proof fn excess_is_at_least(found: Baseline, train: [Shipment], car: Shipment, kg: Int) {
+  require found.is_middle_of(train)
+  require 2 * train.count(other => lost_more_than(other, car, kg)) > train.size
+  claim max(found.kg, share_of(car, found.ppm)) <= car.unexplained() - kg
+
+  counts_overlap(
+    train,
+    other => lost_more_than(other, car, kg),
+    other => other.unexplained() >= found.kg,
+  )
+  counts_overlap(
+    train,
+    other => lost_more_than(other, car, kg),
+    other => after_rate(other, found.ppm - 1) > 0,
+  )
+  if train.first_where(
+    other => lost_more_than(other, car, kg) and after_rate(other, found.ppm - 1) > 0
+  ) is some(high) {
+    rate_is_below(
+      found.ppm - 1,
+      high.unexplained(),
+      high.trip.loading.kg,
+      car.unexplained() - kg - 1,
+      car.trip.loading.kg,
+    )
+  }
+}
+
+proof fn rate_is_below(ppm: Int, low: Int, low_load: Int, high: Int, high_load: Int) {
+  require low_load > 0, high_load > 0
+  require ppm * low_load < low * 1_000_000, low * high_load <= high * low_load
+  claim ppm * high_load < high * 1_000_000
 }
 
 proof fn yardsticks_find_it(

@@ -233,8 +233,14 @@ test "a train's name can come back on the Thursday without making leaks" with sc
   })
 }
 
-// A car of 100,000 kg on train G1, with its days in October.
-data Dated { loaded: Int, unloaded: Int, short_kg: Int }
+// A car on train G1, with its days in October.
+data Dated {
+  loaded: Int,
+  unloaded: Int,
+  short_kg: Int,
+  loaded_kg: Int = 100_000,
+  terminal: Text = "Vancouver",
+}
 
 fn dated(loaded: Int, unloaded: Int, shortages: [Int]) -> List<Dated> {
   shortages.map(short_kg => Dated { loaded, unloaded, short_kg })
@@ -244,9 +250,10 @@ fn dated(loaded: Int, unloaded: Int, shortages: [Int]) -> List<Dated> {
 fn report_on(cars: [Dated]) -> Text {
   var loaded = "{loadings.cut('\n').0}\n", unloaded = "{tickets.cut('\n').0}\n"
   for number, car in cars {
-    loaded += "CN {number},2026-10-{car.loaded.zero_pad(2)},G1,Rosetown,wheat,1 CWRS,100000,14,1\n"
-    unloaded += "7{number},CN {number},2026-10-{car.unloaded},Vancouver,wheat,1 CWRS,"
-      + "{100_000 - car.short_kg},14,1\n"
+    loaded += "CN {number},2026-10-{car.loaded.zero_pad(2)},G1,Rosetown,wheat,1 CWRS,"
+      + "{car.loaded_kg},14,1\n"
+    unloaded += "7{number},CN {number},2026-10-{car.unloaded},{car.terminal},wheat,1 CWRS,"
+      + "{car.loaded_kg - car.short_kg},14,1\n"
   }
 
   write_file("loadings.csv", loaded)
@@ -306,6 +313,34 @@ test "whatever their days, the cars that lost tonnes are named once, and no othe
     printed = report_on(cars)
     for at in 0..cars.size { expect printed.count("CN {at} ") == Int(at < losers.size) }
     expect expect_lists_to_agree(printed, read_sheet()).size == losers.size
+  })
+}
+
+type AnyTonnes = Int where 20 <= it <= 110
+type LossKg = Int where 500 <= it <= 3000
+type OddLosers = List<(LoadingDay, UnloadingDay, AnyTonnes, LossKg)> where it.size <= 4
+type ShortKg = Int where -500 <= it <= 5000
+type Diverted = List<ShortKg> where it.size <= 2
+
+test "so are those that lost half a tonne of any load, or two tonnes on the way to another port" (
+  losers: OddLosers,
+  others: Others,
+  diverted: Diverted,
+) with scenarios {
+  odd_cars = losers.map(((loaded, unloaded, tonnes, kg)) => {
+    Dated { loaded, unloaded, short_kg: 400 + kg, loaded_kg: tonnes * 1000 }
+  })
+
+  cars = odd_cars
+    + diverted.map(short_kg => Dated { loaded: 5, unloaded: 12, short_kg, terminal: "Rupert" })
+    + others.map(((loaded, unloaded, kg)) => Dated { loaded, unloaded, short_kg: 400 + kg })
+    + dated(5, 12, [400; 5])
+  expected = List
+    .filled_by(losers.size + diverted.size, at => at)
+    .filter(at => at < losers.size or cars[at].short_kg >= 2000)
+  with_files(() => {
+    printed = report_on(cars)
+    expect expect_lists_to_agree(printed, read_sheet()).sorted() == expected
   })
 }
 
