@@ -14,9 +14,6 @@
   apparent loss, and leaks of under 2,000 kg can be missed. One run's cars are also listed as leaks if
   the runs share both days, or share one and have only a car or two on the other, since they look just
   like leaks. A unique name for each run cures all of that.
-- **Should a large loss be called a leak?** A late car that's 30 t short has surely leaked, but by the
-  records it could be a short train of its own. Rule 4 wins, so it's in a separate list. A second run
-  that's 2,000 kg a car shorter than the first is in that list too. The 2,000 kg is a guess.
 - **What's on the ticket of a car that arrives empty?** The formulas use its moisture like any other's.
   With the example's, a reading of 0 puts 14% of a lost load of wheat down to moisture.
 - **How steep can a shared rate be?** Four 60 t cars that are 0 kg short and a 100 t car that's 600 kg
@@ -39,6 +36,9 @@
 5. I'm never told to appeal a grade unless winning would pay more than the appeal costs.
 6. No record disappears: each is paired, listed as unpaired, or refused with its line number.
 7. One grain's weights never change another grain's bias or leaks.
+8. A car that clearly lost more than its train is named in just one list, whatever its days or its
+   load, and the CSV agrees.
+9. A train of three or more, all short by one amount or one share, is in neither list.
 
 ## Other rules
 - One mistake in a file stops the run, and no report is printed. So does a formula that's missing for
@@ -56,9 +56,8 @@
 - A leak has to stand out from its train and from its companions, and is the least of those excesses.
 - A car isn't a leak if an amount and a rate that its train could share explain it, to within a
   kilogram. The rate has to suit the train's lighter and heavier cars, give or take 300 kg.
-- A large loss also has to reach `--leak-kg`. It's measured and valued as a leak is, but from the whole
-  train alone. The list of them is printed only if there are any.
-- A train of one or two cars has no leaks or large losses. Its loss shows only in its own row.
+- The second list is ordered and valued as the leaks are, and is printed only if it has any cars.
+- A train of one or two cars has no leaks.
 - A leak is never more than the car's apparent loss, so a train's gain above `--max-bias` can hide one.
   It's valued at the loaded grade's price.
 - An appeal is valued on the ticket's weight, with no regard to deadlines or the chance of winning.

@@ -15,7 +15,7 @@ It exits with 0, with 2 for a mistake in a file or an option, and with 3 if its 
 |-|-|-|
 | `--appeal-fee` | 0 | What one appeal costs, in dollars. An appeal has to be worth more. |
 | `--max-days` | 21 | The longest trip to the port. Keep it below a car's quickest round trip plus its quickest trip to the port, or two lost records could join two trips. |
-| `--leak-kg` | 300 | The smallest loss that's listed as a leak. |
+| `--leak-kg` | 300 | The smallest loss that's named, as a leak or in the second list. |
 | `--max-bias` | 2 | The largest shared difference that's put down to the scales, in percent. |
 | `--csv` | | Print a row for each paired car, in place of the report. The last two columns, `leaked_kg` and `unclear_kg`, have its figure from the list of leaks or from the second list. No car has both. |
 
@@ -53,8 +53,13 @@ result. Each is worked out exactly, and rounded once to the nearest kilogram.
   listed if a shared amount and a shared rate together would explain it. It also has to stand out from
   its *companions*, in case two trains had one name. Those are two groups: the cars loaded on its day,
   and the cars unloaded on its day. A group counts if it has three or more cars, and one of them has to.
-- **A large loss,** of 2,000 kg or more beyond its train, is reported even if noise or its companions
-  keep it from being called a leak. It then goes in a list of its own.
+- **The second list,** "Losses that can't be told from a shared difference", has each car that isn't a
+  leak, and whose loss reaches `--leak-kg` and passes this test:
+  - On a train of three or more cars, the loss is what the car is short by beyond the whole train, and
+    at most its apparent loss. It has to reach five times the train's scatter or 2,000 kg, whichever is
+    less. Companions play no part, and nor does a mix of an amount and a rate. So an odd load in a train
+    that shares both can be in this list, and so can a second train of one name.
+  - On a train of one or two cars, the loss is the whole apparent loss, and has to reach 2,000 kg.
 
 ## What's proved, and what's only tested
 These are proved, for any records that were read. "Short" means after moisture and cleaning.
@@ -76,7 +81,7 @@ These are proved, for any records that were read. "Short" means after moisture a
   amount, by the same share of their loads, or by any amount plus a share of up to 5%, with either
   sign. A steeper share together with an amount isn't covered.
 - **That still holds if the name was used again,** as long as the car's train had its day to itself:
-  at both ends, or at one end with three or more cars. It can still be among the large losses.
+  at both ends, or at one end with three or more cars. It can still be in the second list.
 - **A listed leak is the car's own.** It's at least `--leak-kg`, and at most the apparent loss. Without
   it, the car would still be as short as most of its train and most of each group of companions, to
   within a kilogram.
@@ -86,9 +91,18 @@ These are proved, for any records that were read. "Short" means after moisture a
   is right to within the margin, if it's a margin above both `--leak-kg` and 15 times the noise plus
   10 kg. With 20 kg of noise and loads within 4 t, that's any loss of 753 kg or more. This leaves out
   loads that differ more than twofold, and a shared gain that isn't put down to the scales.
-- **A large loss is reported,** whatever the car's companions. Say that a train has three or more cars,
-  and most are sound, with the same margin and exceptions. A loss that's a margin above both 2,000 kg
-  and `--leak-kg` is then listed as a leak or as a large loss. A shared difference, as above, is neither.
+- **A clear loss is in just one list,** whatever the car's days. Say that a train has three or more cars,
+  and most are sound, with the same margin and exceptions. A loss is then named if it's a margin above
+  `--leak-kg`, and a margin above either 2,000 kg or 15 times the noise plus 10 kg.
+- **That goes for any load.** Take any train of three or more cars, and a car that could have some amount
+  back and still be as short as most of them: in kilograms, and as a share with a kilogram to spare.
+  It's named if the amount reaches `--leak-kg`, is within its apparent loss, and reaches either 2,000 kg
+  or five times the train's scatter.
+- **A train of one or two cars** has no leaks. Its second list has just the cars that are short by both
+  2,000 kg and `--leak-kg`, for all that they're short by.
+- **On a longer train, a loss in the second list is the car's own.** Without it, the car would still be
+  as short as most of its train. So if they're all short by one amount, or by exactly one share of their
+  loads, none is in either list.
 - **An appeal** is worth more than its fee, its value is right to the nearest cent, and none that
   clears the fee by a cent is missed. Looking up the prices is only tested.
 
@@ -99,8 +113,8 @@ tested:
   stray ticket.
 - That smaller leaks are found, that noise isn't listed as leaks, and what a leak is worth.
 - What's printed. On generated weeks of shipping, tests read back the report and the CSV. They check
-  that these add up, agree on both lists, give the right appeals, name each car that lost tonnes and
-  leave out no record.
+  that these add up, agree on both lists, give the right appeals, name each car that clearly lost
+  grain and leave out no record.
 
 test/seasons.py checks the program on 100,000 made-up carloads with known biases and leaks. A report
 on those takes about 2 seconds and 225 MB.

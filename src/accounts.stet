@@ -17,7 +17,7 @@ pub type Account {
   // The part of the apparent loss that the rest of the train doesn't share, if it's a leak.
   pub readonly leaked_kg: Int?,
 
-  // The same part, if it's large but can't be called a leak.
+  // A loss that's worth naming, but can't be told from a difference that the car shares.
   pub readonly unclear_kg: Int?,
 }
   claim @shipment.moisture + @shipment.cleaning + @scale_bias + @apparent_loss
@@ -31,8 +31,8 @@ fn account_for(shipment: Shipment, yardsticks: Yardsticks, thresholds: Threshold
   scale_bias = baselines.scale_bias(shipment, yardsticks.whole, thresholds.max_bias)
   apparent_loss = shipment.unexplained() - scale_bias
   leaked_kg = yardsticks.leaked_kg(shipment, apparent_loss, thresholds.min_leak_kg)
-  large_kg = yardsticks.large_loss_kg(shipment, apparent_loss, thresholds.min_leak_kg)
-  unclear_kg = if leaked_kg is none { large_kg } else { none }
+  lost_kg = yardsticks.lost_kg(shipment, apparent_loss, thresholds.min_leak_kg)
+  unclear_kg = if leaked_kg is none { lost_kg } else { none }
   Account { shipment, scale_bias, apparent_loss, leaked_kg, unclear_kg }
 }
 
@@ -50,10 +50,13 @@ pub fn settle(train: [Shipment], thresholds: Thresholds) -> Train {
   }
 
   claim every account in result.accounts {
-    if account.unclear_kg is some(kg) { leaks.is_own_loss(account.shipment, kg, train) }
+    if account.unclear_kg is some(kg) {
+      kg >= thresholds.min_leak_kg
+        and (train.size < 3 or baselines.stands_out(account.shipment, kg, train))
+    }
   }
 
-  // detection.stet shows from this that real leaks are found, and that no large loss is left out.
+  // detection.stet shows from this that real leaks are found, and that no clear loss is left out.
   claim leaks.measure(train) returns _
   claim every account in result.accounts {
     leaks.measure(train)
@@ -67,13 +70,13 @@ pub fn settle(train: [Shipment], thresholds: Thresholds) -> Train {
 
   claim every account in result.accounts {
     leaks.measure(train)
-      .large_loss_kg(account.shipment, account.apparent_loss, thresholds.min_leak_kg) returns _
+      .lost_kg(account.shipment, account.apparent_loss, thresholds.min_leak_kg) returns _
   }
 
   claim every account in result.accounts {
     account.leaked_kg is not none
       or account.unclear_kg == leaks.measure(train)
-        .large_loss_kg(account.shipment, account.apparent_loss, thresholds.min_leak_kg)
+        .lost_kg(account.shipment, account.apparent_loss, thresholds.min_leak_kg)
   }
 
   // An amount and a rate that the train shares are no leak, whichever way each of them goes.
@@ -114,7 +117,7 @@ pub fn settle(train: [Shipment], thresholds: Thresholds) -> Train {
     proof leaks.a_leak_is_own_loss(
       yardsticks, train, shipment, account.apparent_loss, thresholds.min_leak_kg,
     )
-    proof leaks.a_large_loss_is_own_loss(
+    proof leaks.a_loss_stands_out(
       yardsticks, train, shipment, account.apparent_loss, thresholds.min_leak_kg,
     )
     accounts.push(account)

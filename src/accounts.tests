@@ -181,15 +181,32 @@ test "so can one that was loaded with the rest and arrived late" {
 
 fn Train.unclear(self) -> List<Int> { @accounts.filter_map(account => account.unclear_kg) }
 
-test "a loss that isn't a leak is still reported from two tonnes, or from the threshold" {
-  cars = cars_on(5, 12, [400; 5]) + cars_on(8, 15, [2399, 2400])
-  expect settle(cars, usual).unclear() == [2000]
-  expect settle(cars, Thresholds { ..usual, min_leak_kg: 2001 }).unclear().is_empty()
+test "a loss that isn't a leak is still named from the threshold" {
+  cars = cars_on(5, 12, [400; 5]) + cars_on(8, 15, [699, 700])
+  expect settle(cars, usual).unclear() == [300]
+  expect settle(cars, Thresholds { ..usual, min_leak_kg: 301 }).unclear().is_empty()
 }
 
-test "so is one that a noisy train would hide" {
+test "however noisy its train is, a loss is named from two tonnes" {
   train = settle_shortages([0, 0, 800, 800, 1600, 1600, 3800])
   expect train.leaked().is_empty() and train.unclear() == [3000]
+  expect settle_shortages([0, 0, 800, 800, 1600, 2799, 2800]).unclear() == [2000]
+}
+
+test "an odd load in a train that shares an amount and a rate is named, but not as a leak" {
+  train = settle_loads([(60, 0), (60, 0), (60, 0), (60, 0), (100, 600)])
+  expect train.leaked().is_empty() and train.unclear() == [600]
+}
+
+test "a named loss is at most the apparent loss" {
+  cars = cars_on(5, 12, [-5000; 5]) + cars_on(8, 15, [299, 300])
+  expect settle(cars, usual).unclear() == [300]
+}
+
+test "one or two cars are named from two tonnes, or from a higher threshold" {
+  cars = [samples.shipment(2000), samples.shipment(2500)]
+  expect settle(cars, usual).unclear() == [2000, 2500]
+  expect settle(cars, Thresholds { ..usual, min_leak_kg: 2001 }).unclear() == [2500]
 }
 
 type UsualTonnes = Int where 88 <= it <= 101

@@ -8,7 +8,7 @@ import ./trends
 // errors, that's about 3.4 standard deviations.
 const scatters_per_leak = 5
 
-// A car that's this much shorter than its train is always reported, whether or not it's a leak.
+// A loss this large is named however noisy its train is, and even on a train of one or two cars.
 const large_loss_kg = 2000
 
 pub type End = loading | unloading
@@ -105,14 +105,16 @@ pub fn Yardsticks.leaked_kg(self, car: Shipment, apparent_loss: Int, min_leak_kg
   if kg < max(min_leak_kg, scatters_per_leak * scatter_kg) { none } else { kg }
 }
 
-// Returns what the car lost beyond its train, if that's large. Neither noise nor its companions can
-// hide such a loss, as they can a leak.
-pub fn Yardsticks.large_loss_kg(self, car: Shipment, apparent_loss: Int, min_leak_kg: Int) -> Int? {
-  whole = try @whole
-  if not whole.trend.is_exceeded_by(car) { return none }
+// Returns what the car lost beyond its train, if that's worth naming even where it isn't a leak.
+// Unlike a leak, it can't be hidden by companions, or by a mix of an amount and a rate.
+pub fn Yardsticks.lost_kg(self, car: Shipment, apparent_loss: Int, min_leak_kg: Int) -> Int? {
+  var kg = apparent_loss, clear_kg = large_loss_kg
+  if @whole is some(whole) {
+    kg = min(kg, whole.excess(car))
+    clear_kg = min(clear_kg, scatters_per_leak * whole.scatter_kg)
+  }
 
-  kg = min(apparent_loss, whole.excess(car))
-  if kg < max(min_leak_kg, large_loss_kg) { none } else { kg }
+  if kg < max(min_leak_kg, clear_kg) { none } else { kg }
 }
 
 proof fn excess_is_own_loss(baseline: Baseline, car: Shipment, kg: Int, cars: [Shipment]) {
@@ -152,7 +154,7 @@ pub proof fn a_leak_is_own_loss(
   }
 }
 
-pub proof fn a_large_loss_is_own_loss(
+pub proof fn a_loss_stands_out(
   yardsticks: Yardsticks,
   train: [Shipment],
   car: Shipment,
@@ -160,12 +162,12 @@ pub proof fn a_large_loss_is_own_loss(
   min_leak_kg: Int,
 ) {
   require yardsticks.describes(train), train.has(car)
-  claim if yardsticks.large_loss_kg(car, apparent_loss, min_leak_kg) is some(kg) {
-    is_own_loss(car, kg, train)
+  claim if train.size >= 3 and yardsticks.lost_kg(car, apparent_loss, min_leak_kg) is some(kg) {
+    baselines.stands_out(car, kg, train)
   }
 
-  if yardsticks.large_loss_kg(car, apparent_loss, min_leak_kg) is some(kg)
+  if yardsticks.lost_kg(car, apparent_loss, min_leak_kg) is some(kg)
       and yardsticks.whole is some(whole) {
-    excess_is_own_loss(whole, car, kg, train)
+    baselines.excess_stands_out(whole, car, kg, train)
   }
 }

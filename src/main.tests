@@ -277,7 +277,7 @@ test "a car that lost 30 tonnes is named, though it was loaded late and arrived 
       """
         Cars that probably leaked: none
 
-        Large losses that can't be told from a shared difference
+        Losses that can't be told from a shared difference
         Car   Train  Loaded      Terminal   Ticket  Unloaded    Lost kg      Value
         CN 9  G1     2026-10-06  VANCOUVER  79      2026-10-16   30,000  $9,300.00
         Total: 30,000 kg, worth $9,300.00
@@ -459,7 +459,7 @@ fn expect_totals_to_agree(printed: Str, sheet_rows: [List<Text>], paired: [Carlo
 }
 
 const leaks_title = "Cars that probably leaked"
-const unclear_title = "Large losses that can't be told from a shared difference"
+const unclear_title = "Losses that can't be told from a shared difference"
 
 fn read_sheet() -> List<List<Text>> {
   sheet_text = run_command("{arguments} --csv").stdout

@@ -175,7 +175,7 @@ fn unclear_losses(accounts: [Account], price_list: Prices) -> Text {
     accounts.filter_map(account => Leak { kg: try account.unclear_kg, trip: account.shipment.trip })
   if losses.is_empty() { return "" }
 
-  title = "Large losses that can't be told from a shared difference"
+  title = "Losses that can't be told from a shared difference"
   "\n" + leak_list(title, ">Lost kg", losses, price_list)
 }
 

@@ -1,6 +1,7 @@
 // Proves that a difference shared by a whole train is never reported as leaking cars. Nothing here
 // runs. detection.stet proves the other side, that real leaks are found.
 import ./accounts { Thresholds, settle }
+import ./baselines
 import ./leaks { End }
 import ./shrink { Shipment }
 import ./trends
@@ -26,32 +27,36 @@ pub proof fn a_shared_rate_is_no_leak(train: [Shipment], thresholds: Thresholds)
   }
 }
 
-pub proof fn a_shared_difference_is_no_large_loss(
-  train: [Shipment],
-  thresholds: Thresholds,
-  ppm: Int,
-) {
-  require are_short_alike(train, ppm)
+// With the two claims above, this keeps such a train out of both lists.
+pub proof fn a_shared_amount_or_rate_is_no_loss(train: [Shipment], thresholds: Thresholds) {
+  require train.size >= 3, share_an_amount_or_a_rate(train)
   claim every account in settle(train, thresholds).accounts { account.unclear_kg is none }
 
   prove every account in settle(train, thresholds).accounts { account.unclear_kg is none } by {
-    if account.unclear_kg is some(kg) {
-      no_own_loss_among_alike(account.shipment, kg, train, train, ppm)
-    }
+    if account.unclear_kg is some(kg) { no_sharer_stands_out(account.shipment, kg, train) }
   }
 }
 
-// The cars are all short by one amount, by one share of their loads, or by an amount and `ppm`.
-spec fn are_short_alike(cars: [Shipment], ppm: Int) -> Bool {
-  trends.share_a_difference(cars, ppm)
-    or (every a in cars {
-      every b in cars { a.unexplained() == b.unexplained() }
-    })
+proof fn no_sharer_stands_out(car: Shipment, kg: Int, train: [Shipment]) {
+  require share_an_amount_or_a_rate(train), train.has(car), kg >= 1
+  claim not baselines.stands_out(car, kg, train)
+}
+
+// The cars are all short by one amount, or by one share of their loads.
+spec fn share_an_amount_or_a_rate(cars: [Shipment]) -> Bool {
+  (every a in cars {
+    every b in cars { a.unexplained() == b.unexplained() }
+  })
     or every a in cars {
       every b in cars {
         a.unexplained() * b.trip.loading.kg == b.unexplained() * a.trip.loading.kg
       }
     }
+}
+
+// That, or they're all short by an amount and `ppm`.
+spec fn are_short_alike(cars: [Shipment], ppm: Int) -> Bool {
+  trends.share_a_difference(cars, ppm) or share_an_amount_or_a_rate(cars)
 }
 
 // No other train of the name was at this end on the car's day.
