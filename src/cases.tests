@@ -382,3 +382,51 @@ test "a train that's all short by one amount is in neither list" with scenarios 
 
     """
 }
+
+test "an empty car lost its load, and didn't dry" with scenarios {
+  loadings = """
+    CN 1,2026-01-01,G1,Kyle,Wheat,1,100000,14,0
+    CN 2,2026-01-01,G1,Kyle,Wheat,1,100000,14,0
+    CN 3,2026-01-01,G1,Kyle,Wheat,1,100000,14,0
+    CN 4,2026-01-01,G1,Kyle,Wheat,1,100000,14,0
+    CN 5,2026-01-01,G1,Kyle,Wheat,1,100000,14,0
+    """
+  tickets = """
+    101,CN 1,2026-01-08,Vancouver,Wheat,1,99600,14,0
+    102,CN 2,2026-01-08,Vancouver,Wheat,1,99600,14,0
+    103,CN 3,2026-01-08,Vancouver,Wheat,1,99600,14,0
+    104,CN 4,2026-01-08,Vancouver,Wheat,1,99600,14,0
+    105,CN 5,2026-01-08,Vancouver,Wheat,1,0,0,0
+    """
+  expect printed_for(loadings, tickets, general_formulas) == """
+    Weights of 5 paired cars
+                          kg
+    Loaded           500,000
+    Paid on          398,400
+    Difference       101,600
+      Moisture             0
+      Cleaning             0
+      Scale bias       2,000
+      Apparent loss   99,600
+
+    Trains
+    Train  Grain  Loaded      Scales             Cars  Shared  Bias kg  Loss kg  Finding
+    G1     WHEAT  2026-01-01  KYLE to VANCOUVER     5   0.40%    2,000   99,600  steady
+
+    Steady scale bias (positive is against the cooperative)
+    Scales             Trains  Median  Lowest  Highest
+    KYLE to VANCOUVER       1   0.40%   0.40%    0.40%
+
+    Cars that probably leaked
+    Car   Train  Loaded      Terminal   Ticket  Unloaded    Leaked kg       Value
+    CN 5  G1     2026-01-01  VANCOUVER  105     2026-01-08     99,600  $29,880.00
+    Total: 99,600 kg, worth $29,880.00
+
+    Grade changes worth appealing: none
+
+    Tickets with no loading: none
+
+    Loadings with no ticket: none
+
+    """
+}
