@@ -105,6 +105,9 @@ fn Formulas.amount(self, part: Part, trip: Trip, moisture_kg: ShrinkKg?) -> Shri
 pub fn Formulas.apply(self, trip: Trip) -> Shipment {
   claim if succeeds { result.trip == trip }
 
+  // The formulas never account for any of a load that didn't arrive at all.
+  claim if succeeds and trip.ticket.kg == 0 { result.moisture == 0 and result.cleaning == 0 }
+
   moisture = @amount(:moisture, trip, none)
   Shipment { trip, moisture, cleaning: @amount(:cleaning, trip, moisture) }
 }

@@ -49,3 +49,13 @@ test "an impossible amount is refused" {
   amount = each("1000001", "-1000001", "999999999 * 999999999 * 999999999")
   expect amounts("moisture = 0\ncleaning = {amount}") fails BadLine { line: 2, .. }
 }
+
+test "none of an empty car's load is explained, even by a formula that would be refused" (
+  loading: Loading,
+  ticket: Ticket,
+) {
+  amount = each("100", "loaded_kg * (loaded_moisture - ticket_moisture) / 100", "1 / ticket_kg")
+  formulas = read_formulas("moisture = {amount}\ncleaning = 2000000 + {amount}")
+  shipment = formulas.apply(Trip { loading, ticket: Ticket { ..ticket, kg: 0 } })
+  expect (shipment.moisture, shipment.cleaning, shipment.unexplained()) == (0, 0, loading.kg)
+}
