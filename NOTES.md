@@ -14,8 +14,6 @@
   apparent loss, and leaks of under 2,000 kg can be missed. One run's cars are also listed as leaks if
   the runs share both days, or share one and have only a car or two on the other, since they look just
   like leaks. A unique name for each run cures all of that.
-- **What's on the ticket of a car that arrives empty?** The formulas use its moisture like any other's.
-  With the example's, a reading of 0 puts 14% of a lost load of wheat down to moisture.
 - **How steep can a shared rate be?** Four 60 t cars that are 0 kg short and a 100 t car that's 600 kg
   short could be one leak, or a shared 1.5% less 900 kg. Rule 4 wins, for rates up to 5% either way.
   So in a train of like loads, an odd one can hide a leak of up to 5% of the difference in load. That
@@ -42,7 +40,8 @@
 
 ## Other rules
 - One mistake in a file stops the run, and no report is printed. So does a formula that's missing for
-  a paired car's grain, divides by zero or gives more than 1,000,000 kg either way.
+  a paired car's grain, divides by zero or gives more than 1,000,000 kg either way. An empty car's
+  formulas have to be there too, but aren't worked out.
 - A weight is a whole number up to 1,000,000 kg, and only a ticket's can be 0. A percentage is below
   100, a price or a fee is at most $1,000,000, and each has at most two decimal places.
 - Names ignore case and the kind and number of spaces, and are printed in capitals. A car's number also

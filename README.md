@@ -36,7 +36,8 @@ The formulas file gives `moisture =` and `cleaning =` in kilograms, as
 the general ones for that grain. A formula has numbers, `+ - * /`, parentheses, `min(a, b)`,
 `max(a, b)` and these names: `loaded_kg`, `loaded_moisture`, `loaded_dockage`, `ticket_kg`,
 `ticket_moisture` and `ticket_dockage`. Cleaning can also use `moisture_kg`, the moisture formula's
-result. Each is worked out exactly, and rounded once to the nearest kilogram.
+result. Each is worked out exactly, and rounded once to the nearest kilogram. An empty car has no
+sample, so for a ticket of 0 kg, moisture and cleaning are both 0, whatever the formulas would give.
 
 ## How it decides
 - **Pairing.** A ticket goes with its car's last loading on an earlier day. It stays unpaired if that
@@ -72,7 +73,7 @@ These are proved, for any records that were read. "Short" means after moisture a
   such cars that were loaded within three days of each other are never in different trains. A train's
   bias and leaks are worked out from its own cars alone.
 - **The parts.** For each car, and in the report's totals, the four parts add up to the weight
-  difference, in whole kilograms.
+  difference, in whole kilograms. An empty car's moisture and cleaning are 0.
 - **Scale bias** is the middle car's share of each load, to the nearest kilogram, with the share rounded
   up to a millionth. That's for a train of three or more cars, if most are within 300 kg of that share
   and it's within `--max-bias`. Otherwise it's 0. However much a minority of the cars leak, the share

@@ -95,6 +95,10 @@ fn Formulas.amount(self, part: Part, trip: Trip, moisture_kg: ShrinkKg?) -> Shri
   rule = @rules.get((some(grain), part))
     else @rules.get((none, part))
     else fail MissingFormula { part, grain }
+
+  // An empty car has no sample, so its ticket's moisture and dockage mean nothing.
+  if trip.ticket.kg == 0 { return 0 }
+
   exact = rule.formula.evaluate(input => input_value(input, trip, moisture_kg))
     else fail rule.failure("divides by zero", trip)
   if exact.rounded() is some(kg) and ShrinkKg.of(kg) is some(amount) { return amount }

@@ -59,3 +59,9 @@ test "none of an empty car's load is explained, even by a formula that would be 
   shipment = formulas.apply(Trip { loading, ticket: Ticket { ..ticket, kg: 0 } })
   expect (shipment.moisture, shipment.cleaning, shipment.unexplained()) == (0, 0, loading.kg)
 }
+
+test "an empty car's grain still needs its formulas" {
+  var empty = trip("wheat")
+  empty.ticket.kg = 0
+  expect read_formulas("moisture = 0").apply(empty) fails MissingFormula { .. }
+}
