@@ -56,7 +56,8 @@
 - A car isn't a leak if an amount and a rate that its train could share explain it, to within a
   kilogram. The rate has to suit the train's lighter and heavier cars, give or take 300 kg.
 - The second list is ordered and valued as the leaks are, and is printed only if it has any cars.
-- A train of one or two cars has no leaks.
+- Rounding counts like any other noise in the second list. So with a `--leak-kg` of a few kilograms, a
+  train whose one share was rounded to whole kilograms can have cars in it, for those few kilograms.
 - A leak is never more than the car's apparent loss, so a train's gain above `--max-bias` can hide one.
   It's valued at the loaded grade's price.
 - An appeal is valued on the ticket's weight, with no regard to deadlines or the chance of winning.

@@ -104,6 +104,9 @@ These are proved, for any records that were read. "Short" means after moisture a
 - **On a longer train, a loss in the second list is the car's own.** Without it, the car would still be
   as short as most of its train. So if they're all short by one amount, or by exactly one share of their
   loads, none is in either list.
+- **A sound car is in neither list,** if most of a train of three or more is sound, no sound load is over
+  twice another, and `--leak-kg` is above three times the noise plus 2 kg. The default allows 99 kg of
+  noise. A share that's only rounded to whole kilograms needs a `--leak-kg` of 6.
 - **An appeal** is worth more than its fee, its value is right to the nearest cent, and none that
   clears the fee by a cent is missed. Looking up the prices is only tested.
 
@@ -112,7 +115,7 @@ tested:
 - Reading the files and their line numbers, evaluating formulas, and passing the options along.
 - That the pairs are the real journeys when records are lost or doubled, and the reason given for a
   stray ticket.
-- That smaller leaks are found, that noise isn't listed as leaks, and what a leak is worth.
+- That smaller leaks are found, that greater noise isn't listed, and what a leak is worth.
 - What's printed. On generated weeks of shipping, tests read back the report and the CSV. They check
   that these add up, agree on both lists, give the right appeals, name each car that clearly lost
   grain and leave out no record.

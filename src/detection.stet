@@ -1,5 +1,5 @@
-// Proves that real leaks and losses are found. Nothing here runs, and nothing restates how a leak
-// is decided: it describes a train as it really was, and says what its accounts then show.
+// Proves that real leaks and losses are found, and that sound cars aren't named. Nothing here runs:
+// it describes a train as it really was, and says what its accounts then show.
 import ./accounts { Account, Thresholds }
 import ./baselines { Baseline, share_of }
 import ./leaks { End }
@@ -145,6 +145,24 @@ pub proof fn a_lone_loss_is_named(train: [Shipment], thresholds: Thresholds) {
       } else {
         account.unclear_kg is none
       }
+  }
+}
+
+// Noise is no loss. Rounding a shared rate to whole kilograms is at most 1 kg of noise.
+pub proof fn a_sound_car_is_not_named(
+  train: [Shipment],
+  thresholds: Thresholds,
+  sound: Sound,
+  at: Int,
+) {
+  require 0 <= at < train.size, sound.includes(train[at]), sound.is_most_of(train)
+  require thresholds.min_leak_kg > 3 * sound.noise_kg + 2
+  claim if accounts.settle(train, thresholds) returns settled {
+    settled.accounts[at].leaked_kg is none and settled.accounts[at].unclear_kg is none
+  }
+
+  if accounts.settle(train, thresholds) returns _ and leaks.measure(train).whole is some(whole) {
+    rate_is_close(whole.ppm, train, sound, train[at])
   }
 }
 

@@ -92,6 +92,7 @@ for key, row in zip(keys, rows):
     assert parts[:2] == [truth["moisture"], truth["cleaning"]], (row, truth)
     assert abs(parts[2] - truth["bias"]) <= 30, (row, truth)  # That's half of one car's noise.
     assert bool(row["leaked_kg"]) == bool(truth["leak"]), (row, truth)
+    assert not row["unclear_kg"], (row, truth)  # Every loss here is a leak, and noise is no loss.
     # A leak is off by its car's noise and its baseline's, and by the bias on a difference in load.
     assert abs(int(row["leaked_kg"] or 0) - truth["leak"]) <= 2 * 60 + 0.015 * 13_000, (row, truth)
 
