@@ -1,28 +1,5 @@
 # Notes
 
-## Open questions for the owner
-- **What form do the supplied formulas take?** The brief doesn't say. They're lines of arithmetic in a
-  file that the user names, and the program has none of its own.
-- **Which weight is on a ticket?** It's taken to be the net weight that was paid on, after dockage.
-  A terminal that prints the weight before dockage needs the formula `cleaning = 0`.
-- **Are the thresholds right for this cooperative?** 21 days in transit, 300 kg for a leak and 2% for
-  the largest believable scale bias are guesses, so each is an option.
-- **Can a car be back within two weeks?** Then 21 days is too long. If one trip's ticket and the next
-  trip's loading are both lost, the other two records are paired, and can show a false leak.
-- **Is a train's name ever used again within three days?** The runs then count as one train, with one
-  bias, so a name that runs every third day is one train all year. If their biases differ, the rest is
-  apparent loss, and leaks of under 2,000 kg can be missed. One run's cars are also listed as leaks if
-  the runs share both days, or share one and have only a car or two on the other, since they look just
-  like leaks. A unique name for each run cures all of that.
-- **How steep can a shared rate be?** Four 60 t cars that are 0 kg short and a 100 t car that's 600 kg
-  short could be one leak, or a shared 1.5% less 900 kg. Rule 4 wins, for rates up to 5% either way.
-  So in a train of like loads, an odd one can hide a leak of up to 5% of the difference in load. That
-  stays in its apparent loss. The 5% is a guess.
-- **Does a car ever have two tickets or two loadings for one trip?** They aren't added together, since
-  one may replace the other. Within three days, the whole trip stays unpaired. Further apart, they look
-  like two trips with a lost record, so the first ticket or the last loading is paired, and can show a
-  false leak or gain. The three days are a guess.
-
 ## Rules that must always hold
 1. An unload ticket pairs with only one loading, which is an earlier loading of that car, and no
    loading is paired twice.
@@ -47,19 +24,21 @@
 - Names ignore case and the kind and number of spaces, and are printed in capitals. A car's number also
   ignores spaces, hyphens and leading zeros.
 - A ticket number that one terminal uses twice is refused, and so is a second price for a grade.
+- Two tickets or two loadings for one trip are never added together. If they're more than three days
+  apart, they look like two trips with a lost record, so the first ticket or the last loading is paired.
 - Trains are in the order of their first loadings, and so are a train's cars in the CSV: by date, and
   then by line.
 - Of two middle cars or trains, the one that's shorter of weight counts as the median.
-- A train's scatter is its cars' median distance from its shared rate. Above 300 kg, its cars
-  "disagree". A leak has to be at least five times the scatter, of its train and of its companions.
+- If a train's scatter is above 300 kg, its cars "disagree". A leak has to be at least five times the
+  scatter, of its train and of its companions.
 - A leak has to stand out from its train and from its companions, and is the least of those excesses.
 - A car isn't a leak if an amount and a rate that its train could share explain it, to within a
-  kilogram. The rate has to suit the train's lighter and heavier cars, give or take 300 kg.
+  kilogram. The rate is at most 5% either way, and has to suit the train's lighter and heavier cars,
+  give or take 300 kg.
 - The second list is ordered and valued as the leaks are, and is printed only if it has any cars.
 - Rounding counts like any other noise in the second list. So with a `--leak-kg` of a few kilograms, a
   train whose one share was rounded to whole kilograms can have cars in it, for those few kilograms.
-- A leak is never more than the car's apparent loss, so a train's gain above `--max-bias` can hide one.
-  It's valued at the loaded grade's price.
+- A leak is valued at the loaded grade's price.
 - An appeal is valued on the ticket's weight, with no regard to deadlines or the chance of winning.
 - A leak or a grade change with no price is still listed, with no value.
 - Halves of a kilogram or a cent round away from zero. A negative part is a gain.

@@ -29,7 +29,8 @@ The CSV files are UTF-8, with these columns in any order. Other columns are igno
 | Prices | `grain, grade, price_per_tonne` |
 
 Dates look like 2026-10-05, and cars like CPWX 601201. Moisture and dockage are percentages. A
-loading's `kg` is all that went into the car, and a ticket's is the net weight that was paid on.
+loading's `kg` is all that went into the car, and a ticket's is the net weight that was paid on. A
+terminal that prints the weight before dockage needs the formula `cleaning = 0`.
 
 The formulas file gives `moisture =` and `cleaning =` in kilograms, as
 [example/formulas.txt](example/formulas.txt) does. Formulas under a heading such as `[Canola]` replace
@@ -57,10 +58,21 @@ sample, so for a ticket of 0 kg, moisture and cleaning are both 0, whatever the 
 - **The second list,** "Losses that can't be told from a shared difference", has each car that isn't a
   leak, and whose loss reaches `--leak-kg` and passes this test:
   - On a train of three or more cars, the loss is what the car is short by beyond the whole train, and
-    at most its apparent loss. It has to reach five times the train's scatter or 2,000 kg, whichever is
-    less. Companions play no part, and nor does a mix of an amount and a rate. So an odd load in a train
-    that shares both can be in this list, and so can a second train of one name.
+    at most its apparent loss. It has to reach 2,000 kg or five times the train's *scatter*, whichever
+    is less. That's its cars' median distance from their shared rate. Companions play no part, and nor
+    does a mix of an amount and a rate, so an odd load in a train that shares both can be in this list.
   - On a train of one or two cars, the loss is the whole apparent loss, and has to reach 2,000 kg.
+
+## Limits
+- **A name that's reused within three days makes one train,** with one bias. The cars of a run that's
+  shorter than the other can then be in the second list. They can even be listed as leaks, if the runs
+  share both days, or share one and have only a car or two on the other. A unique name for each run
+  cures that.
+- **Two lost records can join two trips, if `--max-days` is too long.** If one trip's ticket and the next
+  trip's loading are both lost, the other two records are paired, and can show a false leak.
+- **A train's gain above `--max-bias` can hide a leak,** since neither list names more than a car's
+  apparent loss.
+- **A train of one or two cars names no loss under 2,000 kg.**
 
 ## What's proved, and what's only tested
 These are proved, for any records that were read. "Short" means after moisture and cleaning.
