@@ -183,11 +183,6 @@ proof fn excess_is_at_least(found: Baseline, train: [Shipment], car: Shipment, k
     other => lost_more_than(other, car, kg),
     other => other.unexplained() >= found.kg,
   )
-  counts_overlap(
-    train,
-    other => lost_more_than(other, car, kg),
-    other => after_rate(other, found.ppm - 1) > 0,
-  )
   if train.first_where(
     other => lost_more_than(other, car, kg) and after_rate(other, found.ppm - 1) > 0
   ) is some(high) {
