@@ -114,8 +114,8 @@ These are proved, for any records that were read. "Short" means after moisture a
 - **A train of one or two cars** has no leaks. Its second list has just the cars that are short by both
   2,000 kg and `--leak-kg`, for all that they're short by.
 - **On a longer train, a loss in the second list is the car's own.** Without it, the car would still be
-  as short as most of its train. So if they're all short by one amount, or by exactly one share of their
-  loads, none is in either list.
+  as short as most of its train, to within a kilogram. If they're all short by one amount, or by exactly
+  one share of their loads, none is in either list.
 - **A sound car is in neither list,** if most of a train of three or more is sound, no sound load is over
   twice another, and `--leak-kg` is above three times the noise plus 2 kg. The default allows 99 kg of
   noise. A share that's only rounded to whole kilograms needs a `--leak-kg` of 6.
