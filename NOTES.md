@@ -6,19 +6,27 @@
 2. A lost record doesn't shift a car's other trips onto the wrong tickets. Where the records leave a
    pair in doubt, it isn't made.
 3. Moisture, cleaning, scale bias and apparent loss add up to the weight difference, in whole
-   kilograms.
+   kilograms. Their values add up to the difference's, to the cent.
 4. A difference shared by a whole train is never reported as individual leaking cars.
 5. I'm never told to appeal a grade unless winning would pay more than the appeal costs.
-6. No record disappears: each is paired, listed as unpaired, or refused with its line number.
+6. No record disappears: each is paired, listed as unpaired, or refused with its line number. With a
+   period, that's in the report for the period that it belongs to.
 7. One grain's weights never change another grain's bias or leaks.
 8. A car that clearly lost more than its train is named in just one list, whatever its days or its
    load, and the CSV agrees.
 9. A train of three or more, all short by one amount or one share, is in neither list.
+10. On the same files, back-to-back periods show each paired car and unpaired record once, with the
+    figures it has without a period. Their kilograms and dollars add up exactly to those of one long
+    period.
+11. In transit at start plus shipped equals arrived plus no ticket plus in transit at end, in cars,
+    kilograms and cents. Each period starts with what the last one ended with.
 
 ## Other rules
 - One mistake in a file stops the run, and no report is printed. So does a formula that's missing for
   a paired car's grain, divides by zero or gives more than 1,000,000 kg either way. An empty car's
   formulas have to be there too, but aren't worked out.
+- A mistake outside the period stops the run too. A mistake in the period's options is reported before
+  any file is read, and of two impossible dates only the first is named.
 - A weight is a whole number up to 1,000,000 kg, and only a ticket's can be 0. A percentage is below
   100, a price or a fee is at most $1,000,000, and each has at most two decimal places.
 - Names ignore case and the kind and number of spaces, and are printed in capitals. A car's number also
@@ -27,7 +35,12 @@
 - Two tickets or two loadings for one trip are never added together. If they're more than three days
   apart, they look like two trips with a lost record, so the first ticket or the last loading is paired.
 - Trains are in the order of their first loadings, and so are a train's cars in the CSV: by date, and
-  then by line.
+  then by line. A train that a period splits keeps the whole train's place.
+- "Loadings with no ticket" and "Cars in transit" are in the order of the loadings file.
+- The Statement's `Cars` counts loadings, so a car that's loaded twice counts twice. Two loadings of a
+  car on one day don't end each other's transit.
+- "Steady scale bias" counts a split train in each period that shows it, but values only the period's
+  cars.
 - Of two middle cars or trains, the one that's shorter of weight counts as the median.
 - If a train's scatter is above 300 kg, its cars "disagree". A leak has to be at least five times the
   scatter, of its train and of its companions.
@@ -40,6 +53,8 @@
   train whose one share was rounded to whole kilograms can have cars in it, for those few kilograms.
 - A leak is valued at the loaded grade's price.
 - An appeal is valued on the ticket's weight, with no regard to deadlines or the chance of winning.
-- A leak or a grade change with no price is still listed, with no value.
+- A leak or a grade change with no price is still listed, with no value. In a `Value as loaded` column,
+  a car with no price is worth $0.00. A price of 0 is a price, so its cars aren't counted as having none.
 - Halves of a kilogram or a cent round away from zero. A negative part is a gain.
 - Formulas for a grain that wasn't loaded get a warning, and so do unpaired records under `--csv`.
+  With a period, those are only the ones that its report lists as unpaired.
