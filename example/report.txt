@@ -1,12 +1,12 @@
 Weights of 11 paired cars
-                        kg
-Loaded           1,042,970
-Paid on          1,016,650
-Difference          26,320
-  Moisture           2,104
-  Cleaning          17,778
-  Scale bias         4,070
-  Apparent loss      2,368
+                        kg  Value as loaded
+Loaded           1,042,970      $520,302.67
+Paid on          1,016,650      $507,374.58
+Difference          26,320       $12,928.09
+  Moisture           2,104        $1,151.41
+  Cleaning          17,778        $9,030.95
+  Scale bias         4,070        $2,004.23
+  Apparent loss      2,368          $741.50
 
 Trains
 Train  Grain   Loaded      Scales                 Cars  Shared  Bias kg  Loss kg  Finding
@@ -14,8 +14,8 @@ G401   WHEAT   2026-10-05  ROSETOWN to VANCOUVER     5   0.41%    1,929    2,360
 G417   CANOLA  2026-10-29  ROSETOWN to VANCOUVER     6   0.38%    2,141        8  steady
 
 Steady scale bias (positive is against the cooperative)
-Scales                 Trains  Median  Lowest  Highest
-ROSETOWN to VANCOUVER       2   0.41%   0.38%    0.41%
+Scales                 Trains  Median  Lowest  Highest  Value as loaded
+ROSETOWN to VANCOUVER       2   0.41%   0.38%    0.41%        $2,004.23
 
 Cars that probably leaked
 Car          Train  Loaded      Terminal   Ticket  Unloaded    Leaked kg    Value

@@ -17,7 +17,13 @@ const example_formulas = general_formulas + """
 
 const arguments = "loadings.csv tickets.csv --formulas formulas.txt --prices prices.csv"
 
-fn printed_for(loadings: Str, tickets: Str, formulas: Str, options: Str = "") -> Text {
+fn printed_for(
+  loadings: Str,
+  tickets: Str,
+  formulas: Str,
+  options: Str = "",
+  prices: Str = "Wheat,1,300\nCanola,1,650",
+) -> Text {
   loadings_file = "car,date,train,elevator,grain,grade,kg,moisture,dockage\n{loadings}\n"
   tickets_file = "ticket,car,date,terminal,grain,grade,kg,moisture,dockage\n{tickets}\n"
   var printed = ""
@@ -28,7 +34,7 @@ fn printed_for(loadings: Str, tickets: Str, formulas: Str, options: Str = "") ->
       ("loadings.csv", loadings_file),
       ("tickets.csv", tickets_file),
       ("formulas.txt", formulas),
-      ("prices.csv", "grain,grade,price_per_tonne\nWheat,1,300\nCanola,1,650\n"),
+      ("prices.csv", "grain,grade,price_per_tonne\n{prices}\n"),
     ],
     () => {
       ran = run_command("{arguments} {options}")
@@ -65,14 +71,14 @@ test "sound wheat isn't compared with canola that arrived wetter" with scenarios
     """
   expect printed_for(loadings, tickets, example_formulas) == """
     Weights of 9 paired cars
-                          kg
-    Loaded           900,000
-    Paid on          901,830
-    Difference        -1,830
-      Moisture             0
-      Cleaning             0
-      Scale bias      -2,730
-      Apparent loss      900
+                          kg  Value as loaded
+    Loaded           900,000      $445,000.00
+    Paid on          901,830      $446,504.50
+    Difference        -1,830       -$1,504.50
+      Moisture             0            $0.00
+      Cleaning             0            $0.00
+      Scale bias      -2,730       -$1,774.50
+      Apparent loss      900          $270.00
 
     Trains
     Train  Grain   Loaded      Scales             Cars  Shared  Bias kg  Loss kg  Finding
@@ -80,8 +86,8 @@ test "sound wheat isn't compared with canola that arrived wetter" with scenarios
     G1     WHEAT   2026-01-01  KYLE to VANCOUVER     4   0.00%        0      900  steady
 
     Steady scale bias (positive is against the cooperative)
-    Scales             Trains  Median  Lowest  Highest
-    KYLE to VANCOUVER       2   0.00%  -0.55%    0.00%
+    Scales             Trains  Median  Lowest  Highest  Value as loaded
+    KYLE to VANCOUVER       2   0.00%  -0.55%    0.00%       -$1,774.50
 
     Cars that probably leaked
     Car   Train  Loaded      Terminal   Ticket  Unloaded    Leaked kg    Value
@@ -166,22 +172,22 @@ test "a car that's loaded late and arrives alone is named from --leak-kg" with s
     """
   expect printed_for(loadings, tickets, no_shrink) == """
     Weights of 9 paired cars
-                          kg
-    Loaded           900,000
-    Paid on          894,301
-    Difference         5,699
-      Moisture             0
-      Cleaning             0
-      Scale bias       3,600
-      Apparent loss    2,099
+                          kg  Value as loaded
+    Loaded           900,000      $270,000.00
+    Paid on          894,301      $268,290.30
+    Difference         5,699        $1,709.70
+      Moisture             0            $0.00
+      Cleaning             0            $0.00
+      Scale bias       3,600        $1,080.00
+      Apparent loss    2,099          $629.70
 
     Trains
     Train  Grain  Loaded      Scales             Cars  Shared  Bias kg  Loss kg  Finding
     G1     WHEAT  2026-01-01  KYLE to VANCOUVER     9   0.40%    3,600    2,099  steady
 
     Steady scale bias (positive is against the cooperative)
-    Scales             Trains  Median  Lowest  Highest
-    KYLE to VANCOUVER       1   0.40%   0.40%    0.40%
+    Scales             Trains  Median  Lowest  Highest  Value as loaded
+    KYLE to VANCOUVER       1   0.40%   0.40%    0.40%        $1,080.00
 
     Cars that probably leaked: none
 
@@ -225,22 +231,22 @@ test "and from five times its train's scatter" with scenarios {
     """
   expect printed_for(loadings, tickets, no_shrink) == """
     Weights of 9 paired cars
-                          kg
-    Loaded           900,000
-    Paid on          895,501
-    Difference         4,499
-      Moisture             0
-      Cleaning             0
-      Scale bias       3,600
-      Apparent loss      899
+                          kg  Value as loaded
+    Loaded           900,000      $270,000.00
+    Paid on          895,501      $268,650.30
+    Difference         4,499        $1,349.70
+      Moisture             0            $0.00
+      Cleaning             0            $0.00
+      Scale bias       3,600        $1,080.00
+      Apparent loss      899          $269.70
 
     Trains
     Train  Grain  Loaded      Scales             Cars  Shared  Bias kg  Loss kg  Finding
     G1     WHEAT  2026-01-01  KYLE to VANCOUVER     9   0.40%    3,600      899  steady
 
     Steady scale bias (positive is against the cooperative)
-    Scales             Trains  Median  Lowest  Highest
-    KYLE to VANCOUVER       1   0.40%   0.40%    0.40%
+    Scales             Trains  Median  Lowest  Highest  Value as loaded
+    KYLE to VANCOUVER       1   0.40%   0.40%    0.40%        $1,080.00
 
     Cars that probably leaked: none
 
@@ -304,14 +310,14 @@ test "on a train of one or two cars, a loss is named from two tonnes" with scena
     """
   expect printed_for(loadings, tickets, no_shrink) == """
     Weights of 6 paired cars
-                          kg
-    Loaded           600,000
-    Paid on          574,401
-    Difference        25,599
-      Moisture             0
-      Cleaning             0
-      Scale bias       1,200
-      Apparent loss   24,399
+                          kg  Value as loaded
+    Loaded           600,000      $250,000.00
+    Paid on          574,401      $240,920.65
+    Difference        25,599        $9,079.35
+      Moisture             0            $0.00
+      Cleaning             0            $0.00
+      Scale bias       1,200          $360.00
+      Apparent loss   24,399        $8,719.35
 
     Trains
     Train  Grain   Loaded      Scales                 Cars  Shared  Bias kg  Loss kg  Finding
@@ -320,8 +326,8 @@ test "on a train of one or two cars, a loss is named from two tonnes" with scena
     G1     WHEAT   2026-01-01  KYLE to PRINCE RUPERT     1       -        0   20,400  too few cars to compare
 
     Steady scale bias (positive is against the cooperative)
-    Scales             Trains  Median  Lowest  Highest
-    KYLE to VANCOUVER       1   0.40%   0.40%    0.40%
+    Scales             Trains  Median  Lowest  Highest  Value as loaded
+    KYLE to VANCOUVER       1   0.40%   0.40%    0.40%          $360.00
 
     Cars that probably leaked: none
 
@@ -357,14 +363,14 @@ test "a train that's all short by one amount is in neither list" with scenarios 
     """
   expect printed_for(loadings, tickets, no_shrink) == """
     Weights of 5 paired cars
-                          kg
-    Loaded           448,000
-    Paid on          433,000
-    Difference        15,000
-      Moisture             0
-      Cleaning             0
-      Scale bias           0
-      Apparent loss   15,000
+                          kg  Value as loaded
+    Loaded           448,000      $134,400.00
+    Paid on          433,000      $129,900.00
+    Difference        15,000        $4,500.00
+      Moisture             0            $0.00
+      Cleaning             0            $0.00
+      Scale bias           0            $0.00
+      Apparent loss   15,000        $4,500.00
 
     Trains
     Train  Grain  Loaded      Scales             Cars  Shared  Bias kg  Loss kg  Finding
@@ -400,27 +406,78 @@ test "an empty car lost its load, and didn't dry" with scenarios {
     """
   expect printed_for(loadings, tickets, general_formulas) == """
     Weights of 5 paired cars
-                          kg
-    Loaded           500,000
-    Paid on          398,400
-    Difference       101,600
-      Moisture             0
-      Cleaning             0
-      Scale bias       2,000
-      Apparent loss   99,600
+                          kg  Value as loaded
+    Loaded           500,000      $150,000.00
+    Paid on          398,400      $119,520.00
+    Difference       101,600       $30,480.00
+      Moisture             0            $0.00
+      Cleaning             0            $0.00
+      Scale bias       2,000          $600.00
+      Apparent loss   99,600       $29,880.00
 
     Trains
     Train  Grain  Loaded      Scales             Cars  Shared  Bias kg  Loss kg  Finding
     G1     WHEAT  2026-01-01  KYLE to VANCOUVER     5   0.40%    2,000   99,600  steady
 
     Steady scale bias (positive is against the cooperative)
-    Scales             Trains  Median  Lowest  Highest
-    KYLE to VANCOUVER       1   0.40%   0.40%    0.40%
+    Scales             Trains  Median  Lowest  Highest  Value as loaded
+    KYLE to VANCOUVER       1   0.40%   0.40%    0.40%          $600.00
 
     Cars that probably leaked
     Car   Train  Loaded      Terminal   Ticket  Unloaded    Leaked kg       Value
     CN 5  G1     2026-01-01  VANCOUVER  105     2026-01-08     99,600  $29,880.00
     Total: 99,600 kg, worth $29,880.00
+
+    Grade changes worth appealing: none
+
+    Tickets with no loading: none
+
+    Loadings with no ticket: none
+
+    """
+}
+
+test "each car is valued to the cent, and the apparent loss takes what's left" with scenarios {
+  loadings = """
+    CN 1,2026-01-05,G1,Kyle,Wheat,1,90001,14,0
+    CN 2,2026-01-05,G1,Kyle,Wheat,1,90001,14,0
+    CN 3,2026-01-05,G1,Kyle,Wheat,1,90001,14,0
+    CN 4,2026-01-06,G2,Kyle,Canola,1,100000,9,0
+    CN 5,2026-01-06,G2,Kyle,Canola,1,100000,9,0
+    CN 6,2026-01-06,G2,Kyle,Canola,3,100000,9,0
+    """
+  tickets = """
+    301,CN 1,2026-01-12,Vancouver,Wheat,1,89538,14,0
+    302,CN 2,2026-01-12,Vancouver,Wheat,1,89538,14,0
+    303,CN 3,2026-01-12,Vancouver,Wheat,1,89538,14,0
+    304,CN 4,2026-01-13,Prince Rupert,Canola,1,100200,9,0
+    305,CN 5,2026-01-13,Prince Rupert,Canola,1,100200,9,0
+    306,CN 6,2026-01-13,Prince Rupert,Canola,3,100200,9,0
+    """
+  formulas = "moisture = 101\ncleaning = 1\n[Canola]\nmoisture = 0\ncleaning = 0\n"
+  expect printed_for(loadings, tickets, formulas, prices: "Wheat,1,305\nCanola,1,650") == """
+    Weights of 6 paired cars
+                          kg  Value as loaded
+    Loaded           570,003      $212,350.93
+    Paid on          569,214      $212,187.27
+    Difference           789          $163.66
+      Moisture           303           $92.43
+      Cleaning             3            $0.93
+      Scale bias         483           $70.33
+      Apparent loss        0           -$0.03
+    Cars with no price, valued at $0.00: 1
+
+    Trains
+    Train  Grain   Loaded      Scales                 Cars  Shared  Bias kg  Loss kg  Finding
+    G1     WHEAT   2026-01-05  KYLE to VANCOUVER         3   0.40%    1,083        0  steady
+    G2     CANOLA  2026-01-06  KYLE to PRINCE RUPERT     3  -0.20%     -600        0  steady
+
+    Steady scale bias (positive is against the cooperative)
+    Scales                 Trains  Median  Lowest  Highest  Value as loaded
+    KYLE to VANCOUVER           1   0.40%   0.40%    0.40%          $330.33
+    KYLE to PRINCE RUPERT       1  -0.20%  -0.20%   -0.20%         -$260.00
+
+    Cars that probably leaked: none
 
     Grade changes worth appealing: none
 

@@ -42,14 +42,14 @@ test "the difference is divided by the formulas" with scenarios {
   with_files(() => {
     expect run_command(arguments).stdout.starts_with("""
       Weights of 1 paired car
-                            kg
-      Loaded           100,000
-      Paid on           99,000
-      Difference         1,000
-        Moisture           100
-        Cleaning           495
-        Scale bias           0
-        Apparent loss      405
+                            kg  Value as loaded
+      Loaded           100,000       $31,000.00
+      Paid on           99,000       $30,690.00
+      Difference         1,000          $310.00
+        Moisture           100           $31.00
+        Cleaning           495          $153.45
+        Scale bias           0            $0.00
+        Apparent loss      405          $125.55
 
       Trains
       Train  Grain  Loaded      Scales                 Cars  Shared  Bias kg  Loss kg  Finding
@@ -447,6 +447,11 @@ fn expect_totals_to_agree(printed: Str, sheet_rows: [List<Text>], paired: [Carlo
   expect totals[1] == paired.sum(car => car.ticket_kg())
   expect totals[2] == totals[0] - totals[1] and totals[2] == totals[3..].sum()
   expect totals == List.filled_by(7, at => column_sum(sheet_rows, 6 + at))
+
+  // Every car was loaded at 31 cents a kilogram.
+  cents = table_rows(printed, "Weights of").map(row => number(row[2]))
+  expect cents == totals.map(kg => kg * 31)
+  expect column_sum(table_rows(printed, "Steady scale bias"), 5) == cents[5]
 
   train_rows = table_rows(printed, "Trains")
   expect column_sum(train_rows, 4) == paired.size

@@ -6,6 +6,7 @@ import ./baselines { Verdict }
 import ./pairing { Doubt, Pairing, Trip }
 import ./prices { Prices }
 import ./stats
+import ./valuation
 import ./values { Dollars, Hundredths }
 
 // A heading that starts with ">" is for a column of numbers, which is aligned on the right.
@@ -21,7 +22,22 @@ fn section(title: Str, headings: [Str], rows: [List<Text>]) -> Text {
   "{title}\n{unicode.format_table(lines, alignments)}"
 }
 
-fn total_row(label: Str, kg: Int) -> List<Text> { [label, kg.with_commas()] }
+fn money(amount: Dollars) -> Text {
+  sign = if amount < 0 { "-" } else { "" }
+  "{sign}${amount.abs().text().with_commas()}"
+}
+
+fn unpriced_note(cars: Int) -> Text {
+  if cars == 0 {
+    ""
+  } else {
+    "Cars with no price, valued at $0.00: {cars.with_commas()}\n"
+  }
+}
+
+fn total_row(label: Str, kg: Int, value: Dollars) -> List<Text> {
+  [label, kg.with_commas(), money(value)]
+}
 
 data Totals {
   loaded: Int,
@@ -48,18 +64,22 @@ fn add_up(accounts: [Account]) -> Totals {
   }
 }
 
-fn totals(accounts: [Account]) -> Text {
+fn totals(accounts: [Account], price_list: Prices) -> Text {
   sums = add_up(accounts)
+  worth = valuation.of_weights(accounts, price_list)
   rows = [
-    total_row("Loaded", sums.loaded),
-    total_row("Paid on", sums.paid_on),
-    total_row("Difference", sums.loaded - sums.paid_on),
-    total_row("  Moisture", sums.moisture),
-    total_row("  Cleaning", sums.cleaning),
-    total_row("  Scale bias", sums.scale_bias),
-    total_row("  Apparent loss", sums.apparent_loss),
+    total_row("Loaded", sums.loaded, worth.loaded),
+    total_row("Paid on", sums.paid_on, worth.paid_on),
+    total_row("Difference", sums.loaded - sums.paid_on, worth.difference),
+    total_row("  Moisture", sums.moisture, worth.moisture),
+    total_row("  Cleaning", sums.cleaning, worth.cleaning),
+    total_row("  Scale bias", sums.scale_bias, worth.scale_bias),
+    total_row("  Apparent loss", sums.apparent_loss, worth.apparent_loss),
   ]
-  section("Weights of {accounts.size.with_noun("paired car", "paired cars")}", ["", ">kg"], rows)
+  title = "Weights of {accounts.size.with_noun("paired car", "paired cars")}"
+  unpriced =
+    accounts.count(account => not valuation.has_price(account.shipment.trip.loading, price_list))
+  section(title, ["", ">kg", ">Value as loaded"], rows) + unpriced_note(unpriced)
 }
 
 fn percent(ppm: Int) -> Text { "{Hundredths.units(ppm).div(100, :half_up)}%" }
@@ -95,31 +115,35 @@ fn train_list(settled: [Train]) -> Text {
   section("Trains", headings, settled.map(train => train_row(train)))
 }
 
+// The rates of a pair of scales' steady trains, and what their cars' bias is worth.
+data ScalesBias { ppms: List<Int> = [], value: Dollars = 0 }
+
 // A scale that's out of adjustment shows about the same bias on train after train.
-fn bias_by_scales(settled: [Train]) -> Text {
-  var rates = Map<Text, List<Int>>()
+fn bias_by_scales(settled: [Train], price_list: Prices) -> Text {
+  var biases = Map<Text, ScalesBias>()
   for train in settled {
     if train.verdict == :steady and train.baseline is some(baseline) {
-      rates.get_or_insert(scales(train.accounts[0].shipment.trip), []).push(baseline.ppm)
+      edit bias = biases.get_or_insert(scales(train.accounts[0].shipment.trip), ScalesBias {})
+      bias.ppms.push(baseline.ppm)
+      bias.value += valuation.of_bias(train.accounts, price_list)
     }
   }
 
-  rows = rates.map((name, ppms) => scales_row(name, ppms.sorted()))
-  headings = ["Scales", ">Trains", ">Median", ">Lowest", ">Highest"]
+  rows = biases.map((name, bias) => scales_row(name, bias.ppms.sorted(), bias.value))
+  headings = ["Scales", ">Trains", ">Median", ">Lowest", ">Highest", ">Value as loaded"]
   section("Steady scale bias (positive is against the cooperative)", headings, rows)
 }
 
-fn scales_row(name: Str, sorted_ppms: [Int]) -> List<Text> {
+fn scales_row(name: Str, sorted_ppms: [Int], value: Dollars) -> List<Text> {
   [
     name,
     sorted_ppms.size.with_commas(),
     percent(stats.median(sorted_ppms)),
     percent(sorted_ppms[0]),
     percent(sorted_ppms[sorted_ppms.size - 1]),
+    money(value),
   ]
 }
-
-fn money(amount: Dollars) -> Text { "${amount.text().with_commas()}" }
 
 data Leak { trip: Trip, kg: Int }
 
@@ -270,9 +294,9 @@ fn stray_loadings(pairing: Pairing) -> Text {
 pub fn render(pairing: Pairing, settled: [Train], price_list: Prices, appeal_fee: Dollars) -> Text {
   all_accounts = settled.flat_map(train => train.accounts)
   sections = [
-    totals(all_accounts),
+    totals(all_accounts, price_list),
     train_list(settled),
-    bias_by_scales(settled),
+    bias_by_scales(settled, price_list),
     leak_list("Cars that probably leaked", ">Leaked kg", leaks_among(all_accounts), price_list)
       + unclear_losses(all_accounts, price_list),
     grade_changes(pairing.trips, price_list, appeal_fee),

@@ -6,10 +6,13 @@ fn train_short_by(kg: Int) -> Train {
 }
 
 test "a pair of scales is summed up from its steady trains" {
-  expect bias_by_scales([310, 5000, -45, 290].map(kg => train_short_by(kg))) == """
+  price_list = prices.read_prices("grain,grade,price_per_tonne\nwheat,1 CWRS,300")
+  expect bias_by_scales([310, 5000, -45, 290].map(kg => train_short_by(kg)), price_list) == """
     Steady scale bias (positive is against the cooperative)
-    Scales                 Trains  Median  Lowest  Highest
-    ROSETOWN to VANCOUVER       3   0.29%  -0.05%    0.31%
+    Scales                 Trains  Median  Lowest  Highest  Value as loaded
+    ROSETOWN to VANCOUVER       3   0.29%  -0.05%    0.31%          $499.50
 
     """
 }
+
+expect money(-1234.5) == "-$1,234.50" and money(-0.03) == "-$0.03" and money(0) == "$0.00"

@@ -105,7 +105,8 @@ assert len(sections["Cars that probably leaked"]) == leak_count + 1  # The last 
 
 
 def number(cell):
-    return int(cell.replace(",", ""))
+    """Money comes back in cents."""
+    return int(cell.replace(",", "").replace("$", "").replace(".", ""))
 
 
 listed = [line.split() for line in sections["Cars that probably leaked"][:-1]]
@@ -113,6 +114,8 @@ in_report = [(f"{cells[0]} {cells[1]}", cells[3], number(cells[7])) for cells in
 in_sheet = [(row["car"], row["loaded"], int(row["leaked_kg"])) for row in rows if row["leaked_kg"]]
 assert sorted(in_report) == sorted(in_sheet), "the report and the CSV disagree about the leaks"
 
-totals = [number(line.split()[-1]) for line in sections[f"Weights of {len(rows):,} paired cars"]]
+weights = [line.split() for line in sections[f"Weights of {len(rows):,} paired cars"]]
+totals = [number(cells[-2]) for cells in weights]
 columns = "loaded ticket difference moisture cleaning scale_bias apparent_loss".split()
 assert totals == [sum(int(row[f"{column}_kg"]) for row in rows) for column in columns]
+assert [number(cells[-1]) for cells in weights] == [31 * kg for kg in totals]
