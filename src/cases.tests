@@ -487,3 +487,39 @@ test "each car is valued to the cent, and the apparent loss takes what's left" w
 
     """
 }
+
+// G1 unloads over the end of January, and G2 is never heard of again.
+const month_end_loadings = """
+  CN 1,2026-01-24,G1,Kyle,Wheat,1,100000,14,0
+  CN 2,2026-01-24,G1,Kyle,Wheat,1,100000,14,0
+  CN 3,2026-01-24,G1,Kyle,Wheat,1,100000,14,0
+  CN 4,2026-01-24,G1,Kyle,Wheat,1,100000,14,0
+  CN 5,2026-01-24,G1,Kyle,Wheat,1,100000,14,0
+  CN 6,2026-01-31,G2,Kyle,Wheat,1,90000,14,0
+  CN 7,2026-02-01,G2,Kyle,Wheat,1,80000,14,0
+  """
+
+const month_end_tickets = """
+  101,CN 1,2026-01-31,Vancouver,Wheat,2,99600,14,0
+  102,CN 2,2026-01-31,Vancouver,Wheat,1,98100,14,0
+  103,CN 3,2026-02-01,Vancouver,Wheat,1,99600,14,0
+  104,CN 4,2026-02-01,Vancouver,Wheat,2,99600,14,0
+  105,CN 5,2026-02-01,Vancouver,Wheat,1,99600,14,0
+  106,CN 9,2026-02-01,Vancouver,Wheat,1,95000,14,0
+  """
+
+const graded_prices = "Wheat,1,300\nWheat,2,290\nCanola,1,650"
+
+fn printed_at_month_end(options: Str) -> Text {
+  printed_for(month_end_loadings, month_end_tickets, no_shrink, options, graded_prices)
+}
+
+test "the CSV has only the period's cars, and no warning for those still on their way"
+    with scenarios {
+  expect printed_at_month_end("--from 2026-01-01 --to 2026-01-31 --csv") == """
+    car,train,loaded,terminal,ticket,unloaded,loaded_kg,ticket_kg,difference_kg,moisture_kg,cleaning_kg,scale_bias_kg,apparent_loss_kg,leaked_kg,unclear_kg
+    CN 1,G1,2026-01-24,VANCOUVER,101,2026-01-31,100000,99600,400,0,0,400,0,,
+    CN 2,G1,2026-01-24,VANCOUVER,102,2026-01-31,100000,98100,1900,0,0,400,1500,1500,
+
+    """
+}

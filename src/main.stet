@@ -2,13 +2,16 @@
 import cli
 import io
 import system
+import time
 import ./accounts
 import ./pairing
+import ./periods { Period }
 import ./prices
 import ./records
 import ./report
 import ./sheet
 import ./shrink
+import ./transit
 import ./values { Percent, Price }
 
 type Positive = Int where it >= 1
@@ -24,9 +27,16 @@ data Options {
   leak_kg: Positive = 300,  // the smallest loss that's listed as a leak
   max_bias: Percent = 2,    // the largest difference that scales are blamed for, in percent
   csv: Bool,                // print a row for each paired car, in place of the report
+  from: time.Date?,         // the first day of the period to show, as in 2026-06-01
+  to: time.Date?,           // the last day of that period
 }
+  where from is none or to is not none, "--to is missing, and --from needs it",
+    to is none or from is not none, "--from is missing, and --to needs it",
+    not (from is some(first) and to is some(last) and first > last), "--from is after --to"
 
 Options is cli.Cli { loadings as "LOADINGS", tickets as "TICKETS" }
+
+fn Options.period(self) -> Period? { Period { from: try @from, to: try @to } }
 
 type BadInput { message: Text }
 
@@ -53,17 +63,19 @@ fn run(options: Options) -> Text {
   }
 
   thresholds = accounts.Thresholds { max_bias: options.max_bias, min_leak_kg: options.leak_kg }
-  settled = accounts.settle_all(shipments, thresholds)
-  if not options.csv {
-    return report.render(paired, settled, price_list, options.appeal_fee)
+  var shown = periods.everything(accounts.settle_all(shipments, thresholds), paired)
+  if options.period() is some(period) {
+    shown.narrow_to(period, transit.track(loadings, tickets, options.max_days))
   }
 
-  unpaired = paired.stray_loadings.size + paired.stray_tickets.size
+  if not options.csv { return report.render(shown, price_list, options.appeal_fee) }
+
+  unpaired = shown.pairing.stray_loadings.size + shown.pairing.stray_tickets.size
   if unpaired > 0 {
     warn("unpaired records left out: {unpaired}. Run without --csv to list them")
   }
 
-  sheet.render(settled)
+  sheet.render(shown.trains)
 }
 
 fn main() -> u8 {

@@ -122,6 +122,38 @@ test "--csv prints each car's account, and says if records were left out" with s
   })
 }
 
+test "a period needs two real dates, in order" with scenarios {
+  (options, problem) = each(
+    ("--from 2026-01-01", "--to is missing, and --from needs it"),
+    ("--to 2026-01-31", "--from is missing, and --to needs it"),
+    ("--from 2026-02-01 --to 2026-01-31", "--from is after --to"),
+    ("--from 2026-02-29 --to 2026-03-31", "--from must be a date, such as 2026-01-02"),
+    ("--from 2026-06-01 --to 2026-06-31", "--to must be a date, such as 2026-01-02"),
+  )
+  with_files(() => {
+    expect run_command("{arguments} {options}") == refusal("{problem} (see --help)")
+  })
+}
+
+test "a mistake outside the period still stops the run" with scenarios {
+  with_files(() => {
+    write_file("formulas.txt", "moisture = 0")
+    expect run_command("{arguments} --from 2026-01-01 --to 2026-01-31")
+      == refusal("formulas.txt: there's no cleaning formula for WHEAT")
+  })
+}
+
+test "the CSV's warning counts each unpaired record in its own period" with scenarios {
+  // The loading's transit ends on October 11, and its ticket is a day later.
+  (from, to, count) =
+    each(("01", "10", 0), ("11", "11", 1), ("12", "12", 1), ("11", "12", 2), ("13", "31", 0))
+  warning = "railcars: unpaired records left out: {count}. Run without --csv to list them\n"
+  with_files(() => {
+    expect run_command("{arguments} --csv --max-days 5 --from 2026-10-{from} --to 2026-10-{to}")
+      == CommandResult { stdout: sheet_header, stderr: if count == 0 { "" } else { warning } }
+  })
+}
+
 test "a terminal's text can't run as a formula in the spreadsheet" with scenarios {
   with_files(() => {
     write_file("tickets.csv", tickets.replace("Vancouver", "=A1"))
@@ -247,7 +279,7 @@ fn dated(loaded: Int, unloaded: Int, shortages: [Int]) -> List<Dated> {
 }
 
 // The cars are numbered from 0, and none of their shortage is moisture or cleaning.
-fn report_on(cars: [Dated]) -> Text {
+fn report_on(cars: [Dated], options: Str = "") -> Text {
   var loaded = "{loadings.cut('\n').0}\n", unloaded = "{tickets.cut('\n').0}\n"
   for number, car in cars {
     loaded += "CN {number},2026-10-{car.loaded.zero_pad(2)},G1,Rosetown,wheat,1 CWRS,"
@@ -259,7 +291,18 @@ fn report_on(cars: [Dated]) -> Text {
   write_file("loadings.csv", loaded)
   write_file("tickets.csv", unloaded)
   write_file("formulas.txt", "moisture = 0\ncleaning = 0")
-  run_command(arguments).stdout
+  run_command("{arguments} {options}").stdout
+}
+
+test "a period shows its part of a train, which is still judged as a whole" with scenarios {
+  cars = dated(5, 12, [400; 4]) + dated(6, 15, [1400])
+  with_files(() => {
+    printed = report_on(cars, "--from 2026-10-13 --to 2026-10-31")
+    [row] = table_rows(printed, "Trains") else panic("there's one train")
+    expect row[2] == "2026-10-05" and row[4..] == ["1 of 5", "0.40%", "400", "1,000", "steady"]
+    expect table_rows(printed, unclear_title).map(cells => cells[0]) == ["CN 4"]
+    expect not report_on(cars, "--from 2026-10-01 --to 2026-10-12").contains(unclear_title)
+  })
 }
 
 test "a train's name can be used twice in a day without making leaks" with scenarios {

@@ -1,9 +1,10 @@
 // Lays out the findings for a person to read.
 import unicode
-import ./accounts { Account, Train }
+import ./accounts { Account }
 import ./appeals
 import ./baselines { Verdict }
 import ./pairing { Doubt, Pairing, Trip }
+import ./periods { Findings, TrainPart }
 import ./prices { Prices }
 import ./stats
 import ./valuation
@@ -93,14 +94,21 @@ table describe_verdict(verdict: Verdict) -> Str {
 
 fn scales(trip: Trip) -> Text { "{trip.loading.elevator} to {trip.ticket.terminal}" }
 
-fn train_row(train: Train) -> List<Text> {
+fn car_count(train: TrainPart) -> Text {
+  all_cars = train.cars.with_commas()
+  if train.accounts.size == train.cars { return all_cars }
+
+  "{train.accounts.size.with_commas()} of {all_cars}"
+}
+
+fn train_row(train: TrainPart) -> List<Text> {
   first = train.accounts[0].shipment.trip
   [
     "{first.loading.train}",
     "{first.loading.grain}",
-    "{first.loading.date}",
+    "{train.loaded}",
     scales(first),
-    train.accounts.size.with_commas(),
+    car_count(train),
     train.baseline.map(baseline => percent(baseline.ppm)) else "-",
     train.accounts.sum(account => account.scale_bias).with_commas(),
     train.accounts.sum(account => account.apparent_loss).with_commas(),
@@ -108,20 +116,20 @@ fn train_row(train: Train) -> List<Text> {
   ]
 }
 
-fn train_list(settled: [Train]) -> Text {
+fn train_list(trains: [TrainPart]) -> Text {
   headings = [
     "Train", "Grain", "Loaded", "Scales", ">Cars", ">Shared", ">Bias kg", ">Loss kg", "Finding",
   ]
-  section("Trains", headings, settled.map(train => train_row(train)))
+  section("Trains", headings, trains.map(train => train_row(train)))
 }
 
 // The rates of a pair of scales' steady trains, and what their cars' bias is worth.
 data ScalesBias { ppms: List<Int> = [], value: Dollars = 0 }
 
 // A scale that's out of adjustment shows about the same bias on train after train.
-fn bias_by_scales(settled: [Train], price_list: Prices) -> Text {
+fn bias_by_scales(trains: [TrainPart], price_list: Prices) -> Text {
   var biases = Map<Text, ScalesBias>()
-  for train in settled {
+  for train in trains {
     if train.verdict == :steady and train.baseline is some(baseline) {
       edit bias = biases.get_or_insert(scales(train.accounts[0].shipment.trip), ScalesBias {})
       bias.ppms.push(baseline.ppm)
@@ -291,12 +299,13 @@ fn stray_loadings(pairing: Pairing) -> Text {
   section("Loadings with no ticket", [">Line", "Car", "Loaded", "Train", ">kg"], rows)
 }
 
-pub fn render(pairing: Pairing, settled: [Train], price_list: Prices, appeal_fee: Dollars) -> Text {
-  all_accounts = settled.flat_map(train => train.accounts)
+pub fn render(shown: Findings, price_list: Prices, appeal_fee: Dollars) -> Text {
+  Findings { trains, pairing } = shown
+  all_accounts = trains.flat_map(train => train.accounts)
   sections = [
     totals(all_accounts, price_list),
-    train_list(settled),
-    bias_by_scales(settled, price_list),
+    train_list(trains),
+    bias_by_scales(trains, price_list),
     leak_list("Cars that probably leaked", ">Leaked kg", leaks_among(all_accounts), price_list)
       + unclear_losses(all_accounts, price_list),
     grade_changes(pairing.trips, price_list, appeal_fee),

@@ -1,8 +1,8 @@
 import ./samples
 
-fn train_short_by(kg: Int) -> Train {
+fn train_short_by(kg: Int) -> TrainPart {
   thresholds = accounts.Thresholds { max_bias: 2, min_leak_kg: 300 }
-  accounts.settle(List.filled(3, samples.shipment(kg)), thresholds)
+  periods.whole_train(accounts.settle(List.filled(3, samples.shipment(kg)), thresholds))
 }
 
 test "a pair of scales is summed up from its steady trains" {

@@ -1,7 +1,8 @@
 // Writes each paired car's account as a row of CSV, for a spreadsheet.
 import csv
 import time
-import ./accounts { Account, Train }
+import ./accounts { Account }
+import ./periods { TrainPart }
 import ./values { Car, Name }
 
 data Row {
@@ -53,10 +54,10 @@ fn row_for(account: Account) -> Row {
   }
 }
 
-pub fn render(settled: [Train]) -> Text {
+pub fn render(trains: [TrainPart]) -> Text {
   var writer = csv.Writer.for_people(',', line_ending: :lf)
   writer.write_header<Row>()
-  for train in settled {
+  for train in trains {
     for account in train.accounts {
       writer.write_record(row_for(account)) catch _ { panic("a row fits its own header") }
     }
