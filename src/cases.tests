@@ -523,3 +523,206 @@ test "the CSV has only the period's cars, and no warning for those still on thei
 
     """
 }
+
+test "January has the cars that were unloaded in it, and the rest are in transit" with scenarios {
+  expect printed_at_month_end("--from 2026-01-01 --to 2026-01-31") == """
+    Statement for 2026-01-01 to 2026-01-31
+                         Cars       kg  Value as loaded
+    In transit at start     0        0            $0.00
+    Shipped                 6  590,000      $177,000.00
+    Arrived                 2  200,000       $60,000.00
+    No ticket               0        0            $0.00
+    In transit at end       4  390,000      $117,000.00
+
+    Weights of 2 paired cars
+                          kg  Value as loaded
+    Loaded           200,000       $60,000.00
+    Paid on          197,700       $59,310.00
+    Difference         2,300          $690.00
+      Moisture             0            $0.00
+      Cleaning             0            $0.00
+      Scale bias         800          $240.00
+      Apparent loss    1,500          $450.00
+
+    Trains
+    Train  Grain  Loaded      Scales               Cars  Shared  Bias kg  Loss kg  Finding
+    G1     WHEAT  2026-01-24  KYLE to VANCOUVER  2 of 5   0.40%      800    1,500  steady
+
+    Steady scale bias (positive is against the cooperative)
+    Scales             Trains  Median  Lowest  Highest  Value as loaded
+    KYLE to VANCOUVER       1   0.40%   0.40%    0.40%          $240.00
+
+    Cars that probably leaked
+    Car   Train  Loaded      Terminal   Ticket  Unloaded    Leaked kg    Value
+    CN 2  G1     2026-01-24  VANCOUVER  102     2026-01-31      1,500  $450.00
+    Total: 1,500 kg, worth $450.00
+
+    Grade changes worth appealing
+    Car   Terminal   Ticket  Unloaded    Grain  Grade       kg    Value
+    CN 1  VANCOUVER  101     2026-01-31  WHEAT  1 to 2  99,600  $996.00
+    Total: $996.00, before fees of $0.00
+
+    Tickets with no loading: none
+
+    Loadings with no ticket: none
+
+    Cars in transit
+    Line  Car   Loaded      Train       kg
+       4  CN 3  2026-01-24  G1     100,000
+       5  CN 4  2026-01-24  G1     100,000
+       6  CN 5  2026-01-24  G1     100,000
+       7  CN 6  2026-01-31  G2      90,000
+
+    """
+}
+
+test "February starts with January's cars in transit, and gives up on two" with scenarios {
+  expect printed_at_month_end("--from 2026-02-01 --to 2026-02-28") == """
+    Statement for 2026-02-01 to 2026-02-28
+                         Cars       kg  Value as loaded
+    In transit at start     4  390,000      $117,000.00
+    Shipped                 1   80,000       $24,000.00
+    Arrived                 3  300,000       $90,000.00
+    No ticket               2  170,000       $51,000.00
+    In transit at end       0        0            $0.00
+
+    Weights of 3 paired cars
+                          kg  Value as loaded
+    Loaded           300,000       $90,000.00
+    Paid on          298,800       $89,640.00
+    Difference         1,200          $360.00
+      Moisture             0            $0.00
+      Cleaning             0            $0.00
+      Scale bias       1,200          $360.00
+      Apparent loss        0            $0.00
+
+    Trains
+    Train  Grain  Loaded      Scales               Cars  Shared  Bias kg  Loss kg  Finding
+    G1     WHEAT  2026-01-24  KYLE to VANCOUVER  3 of 5   0.40%    1,200        0  steady
+
+    Steady scale bias (positive is against the cooperative)
+    Scales             Trains  Median  Lowest  Highest  Value as loaded
+    KYLE to VANCOUVER       1   0.40%   0.40%    0.40%          $360.00
+
+    Cars that probably leaked: none
+
+    Grade changes worth appealing
+    Car   Terminal   Ticket  Unloaded    Grain  Grade       kg    Value
+    CN 4  VANCOUVER  104     2026-02-01  WHEAT  1 to 2  99,600  $996.00
+    Total: $996.00, before fees of $0.00
+
+    Tickets with no loading
+    Line  Ticket  Car   Unloaded        kg  Why
+       7  106     CN 9  2026-02-01  95,000  no earlier loading of this car
+
+    Loadings with no ticket
+    Line  Car   Loaded      Train      kg
+       7  CN 6  2026-01-31  G2     90,000
+       8  CN 7  2026-02-01  G2     80,000
+
+    Cars in transit: none
+
+    """
+}
+
+test "a quiet month's statement has all five rows" with scenarios {
+  expect printed_at_month_end("--from 2026-03-01 --to 2026-03-31") == """
+    Statement for 2026-03-01 to 2026-03-31
+                         Cars  kg  Value as loaded
+    In transit at start     0   0            $0.00
+    Shipped                 0   0            $0.00
+    Arrived                 0   0            $0.00
+    No ticket               0   0            $0.00
+    In transit at end       0   0            $0.00
+
+    Weights of 0 paired cars
+                     kg  Value as loaded
+    Loaded            0            $0.00
+    Paid on           0            $0.00
+    Difference        0            $0.00
+      Moisture        0            $0.00
+      Cleaning        0            $0.00
+      Scale bias      0            $0.00
+      Apparent loss   0            $0.00
+
+    Trains: none
+
+    Steady scale bias (positive is against the cooperative): none
+
+    Cars that probably leaked: none
+
+    Grade changes worth appealing: none
+
+    Tickets with no loading: none
+
+    Loadings with no ticket: none
+
+    Cars in transit: none
+
+    """
+}
+
+test "a transit ends on the car's next record, or when --max-days has run out" with scenarios {
+  loadings = """
+    CN 1,2026-01-01,A,Kyle,Wheat,1,91000,14,0
+    CN 2,2026-01-02,A,Kyle,Wheat,1,92000,14,0
+    CN 3,2026-01-10,B,Kyle,Wheat,1,93000,14,0
+    CN 3,2026-01-23,C,Kyle,Wheat,1,94000,14,0
+    CN 4,2026-01-15,B,Kyle,Wheat,1,95000,14,0
+    CN 5,2026-01-15,B,Kyle,Wheat,Feed,96000,14,0
+    CN 6,2026-01-14,B,Kyle,Wheat,1,97000,14,0
+    CN 7,2026-01-24,C,Kyle,Wheat,1,98000,14,0
+    """
+  tickets = """
+    201,CN 4,2026-01-23,Vancouver,Wheat,1,50000,14,0
+    202,CN 4,2026-01-24,Vancouver,Wheat,1,44000,14,0
+    203,CN 5,2026-01-24,Vancouver,Wheat,Feed,96000,14,0
+    204,CN 6,2026-01-22,Vancouver,Wheat,1,97000,14,0
+    """
+  one_day = "--from 2026-01-23 --to 2026-01-23"
+  expect printed_for(loadings, tickets, no_shrink, one_day, graded_prices) == """
+    Statement for 2026-01-23 to 2026-01-23
+                         Cars       kg  Value as loaded
+    In transit at start     5  467,000      $111,300.00
+    Shipped                 1   94,000       $28,200.00
+    Arrived                 0        0            $0.00
+    No ticket               3  279,000       $83,700.00
+    In transit at end       3  282,000       $55,800.00
+    Cars with no price, valued at $0.00: 1
+
+    Weights of 0 paired cars
+                     kg  Value as loaded
+    Loaded            0            $0.00
+    Paid on           0            $0.00
+    Difference        0            $0.00
+      Moisture        0            $0.00
+      Cleaning        0            $0.00
+      Scale bias      0            $0.00
+      Apparent loss   0            $0.00
+
+    Trains: none
+
+    Steady scale bias (positive is against the cooperative): none
+
+    Cars that probably leaked: none
+
+    Grade changes worth appealing: none
+
+    Tickets with no loading
+    Line  Ticket  Car   Unloaded        kg  Why
+       2  201     CN 4  2026-01-23  50,000  another ticket also follows the loading on 2026-01-15
+
+    Loadings with no ticket
+    Line  Car   Loaded      Train      kg
+       2  CN 1  2026-01-01  A      91,000
+       4  CN 3  2026-01-10  B      93,000
+       6  CN 4  2026-01-15  B      95,000
+
+    Cars in transit
+    Line  Car   Loaded      Train      kg
+       3  CN 2  2026-01-02  A      92,000
+       5  CN 3  2026-01-23  C      94,000
+       7  CN 5  2026-01-15  B      96,000
+
+    """
+}

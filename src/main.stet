@@ -11,6 +11,7 @@ import ./records
 import ./report
 import ./sheet
 import ./shrink
+import ./statement { Statement }
 import ./transit
 import ./values { Percent, Price }
 
@@ -64,11 +65,16 @@ fn run(options: Options) -> Text {
 
   thresholds = accounts.Thresholds { max_bias: options.max_bias, min_leak_kg: options.leak_kg }
   var shown = periods.everything(accounts.settle_all(shipments, thresholds), paired)
+  var books: Statement? = none
   if options.period() is some(period) {
-    shown.narrow_to(period, transit.track(loadings, tickets, options.max_days))
+    transits = transit.track(loadings, tickets, options.max_days)
+    shown.narrow_to(period, transits)
+    books = statement.draw_up(period, loadings, shown.pairing, transits)
   }
 
-  if not options.csv { return report.render(shown, price_list, options.appeal_fee) }
+  if not options.csv {
+    return report.render(shown, books, price_list, options.appeal_fee)
+  }
 
   unpaired = shown.pairing.stray_loadings.size + shown.pairing.stray_tickets.size
   if unpaired > 0 {

@@ -6,6 +6,8 @@ import ./baselines { Verdict }
 import ./pairing { Doubt, Pairing, Trip }
 import ./periods { Findings, TrainPart }
 import ./prices { Prices }
+import ./records { Loading }
+import ./statement { Statement }
 import ./stats
 import ./valuation
 import ./values { Dollars, Hundredths }
@@ -38,6 +40,24 @@ fn unpriced_note(cars: Int) -> Text {
 
 fn total_row(label: Str, kg: Int, value: Dollars) -> List<Text> {
   [label, kg.with_commas(), money(value)]
+}
+
+fn statement_row(label: Str, loadings: [Loading], price_list: Prices) -> List<Text> {
+  sums = statement.tally(loadings, price_list)
+  [label, sums.cars.with_commas(), sums.kg.with_commas(), money(sums.value)]
+}
+
+fn statement_table(books: Statement, price_list: Prices) -> Text {
+  rows = [
+    statement_row("In transit at start", books.at_start, price_list),
+    statement_row("Shipped", books.shipped, price_list),
+    statement_row("Arrived", books.arrived, price_list),
+    statement_row("No ticket", books.no_ticket, price_list),
+    statement_row("In transit at end", books.at_end, price_list),
+  ]
+  title = "Statement for {books.period.from} to {books.period.to}"
+  section(title, ["", ">Cars", ">kg", ">Value as loaded"], rows)
+    + unpriced_note(books.unpriced_cars(price_list))
 }
 
 data Totals {
@@ -284,8 +304,8 @@ fn stray_tickets(pairing: Pairing) -> Text {
   section("Tickets with no loading", [">Line", "Ticket", "Car", "Unloaded", ">kg", "Why"], rows)
 }
 
-fn stray_loadings(pairing: Pairing) -> Text {
-  rows = pairing.stray_loadings.map(loading => {
+fn loading_list(title: Str, loadings: [Loading]) -> Text {
+  rows = loadings.map(loading => {
     row: List<Text> = [
       "{loading.line}",
       "{loading.car}",
@@ -296,13 +316,13 @@ fn stray_loadings(pairing: Pairing) -> Text {
     row
   })
 
-  section("Loadings with no ticket", [">Line", "Car", "Loaded", "Train", ">kg"], rows)
+  section(title, [">Line", "Car", "Loaded", "Train", ">kg"], rows)
 }
 
-pub fn render(shown: Findings, price_list: Prices, appeal_fee: Dollars) -> Text {
+pub fn render(shown: Findings, books: Statement?, price_list: Prices, appeal_fee: Dollars) -> Text {
   Findings { trains, pairing } = shown
   all_accounts = trains.flat_map(train => train.accounts)
-  sections = [
+  var sections: List<Text> = [
     totals(all_accounts, price_list),
     train_list(trains),
     bias_by_scales(trains, price_list),
@@ -310,7 +330,12 @@ pub fn render(shown: Findings, price_list: Prices, appeal_fee: Dollars) -> Text 
       + unclear_losses(all_accounts, price_list),
     grade_changes(pairing.trips, price_list, appeal_fee),
     stray_tickets(pairing),
-    stray_loadings(pairing),
+    loading_list("Loadings with no ticket", pairing.stray_loadings),
   ]
+  if books is some(drawn_up) {
+    sections.insert(0, statement_table(drawn_up, price_list))
+    sections.push(loading_list("Cars in transit", drawn_up.at_end))
+  }
+
   sections.join("\n")
 }
