@@ -596,3 +596,192 @@ test "the report adds up, agrees with the CSV and leaves out no record" (drawn: 
       == numbers_where(cars, car => not car.fate.has_ticket)
   })
 }
+
+// What follows makes up a few weeks in which cars come back at any time, and closes them in parts.
+type FleetNumber = Int where 1 <= it <= 8
+type StartDay = Int where 1 <= it <= 14
+type TripDays = Int where 0 <= it <= 7
+type OddKg = Int where 0 <= it <= 99
+type CutDay = Int where 1 <= it <= 22
+
+data Journey {
+  car: FleetNumber,
+  day: StartDay,
+  days: TripDays,
+  odd_kg: OddKg,
+  fate: Fate,
+  has_price: Bool,
+  graded: Grade,
+}
+
+type Journeys = List<Journey> where it.size <= 16
+
+const short_limit = 6
+
+fn october(day: Int) -> Text { "2026-10-{day.zero_pad(2)}" }
+
+fn Journey.kg(self) -> Int { 95_000 + @odd_kg }
+
+// At $295.50 a tonne, most weights have to be rounded.
+fn Journey.cents(self) -> Int {
+  if @has_price { (@kg() * 29_550 + 500) / 1000 } else { 0 }
+}
+
+fn write_journeys(journeys: [Journey]) {
+  var loaded = "{loadings.cut('\n').0}\n", unloaded = "{tickets.cut('\n').0}\n"
+  for number, trip in journeys {
+    grade = if trip.has_price { "2 CWRS" } else { "Feed" }
+    if trip.fate.has_loading {
+      loaded += "CN {trip.car},{october(trip.day)},G1,Rosetown,wheat,{grade},{trip.kg()},14,1\n"
+    }
+
+    if trip.fate.has_ticket {
+      unloaded += "{number},CN {trip.car},{october(trip.day + trip.days)},Vancouver,wheat,"
+        + "{trip.graded.text},{trip.kg() - 1001 - trip.fate.lost_kg},14,1\n"
+    }
+  }
+
+  write_file("loadings.csv", loaded)
+  write_file("tickets.csv", unloaded)
+}
+
+// The ticket's words: the car's next later-dated record, or the day after --max-days runs out.
+fn transit_end(trip: Journey, journeys: [Journey]) -> Int {
+  var ends: List<Int> = [trip.day + short_limit + 1]
+  for other in journeys.filter(other => other.car == trip.car) {
+    if other.fate.has_loading { ends.push(other.day) }
+    if other.fate.has_ticket { ends.push(other.day + other.days) }
+  }
+
+  ends.filter(day => day > trip.day).min() else panic("the limit is later")
+}
+
+fn printed_between(from: Int, to: Int, options: Str = "") -> Text {
+  period = "--from {october(from)} --to {october(to)}"
+  run_command("{arguments} --max-days {short_limit} {period} {options}").stdout
+}
+
+fn figures(printed: Str, title: Str) -> List<List<Int>> {
+  table_rows(printed, title).map(row => row[1..].map(cell => number(cell)))
+}
+
+fn lines_listed(printed: Str, title: Str) -> List<Int> {
+  table_rows(printed, title).map(row => number(row[0]))
+}
+
+fn unpriced_count(printed: Str, title: Str) -> Int {
+  note = section_lines(printed, title).first_where(line => line.contains("no price")) else return 0
+  number(note.trim_prefix("Cars with no price, valued at $0.00: "))
+}
+
+test "a statement is what the ticket's words make of each loading, and balances" (
+  journeys: Journeys,
+  one_day: CutDay,
+  another_day: CutDay,
+) with scenarios {
+  (from, to) = (min(one_day, another_day), max(one_day, another_day))
+  loaded = journeys.filter(trip => trip.fate.has_loading)
+  lines = List.filled_by(loaded.size, at => at + 2)
+  starts = loaded.map(trip => Int(trip.day))
+  ends = loaded.map(trip => transit_end(trip, journeys))
+  with_files(() => {
+    write_journeys(journeys)
+    plain = run_command("{arguments} --max-days {short_limit}").stdout
+    unpaired = lines_listed(plain, "Loadings with no ticket")
+    rows = [
+      lines.filter(line => starts[line - 2] < from <= ends[line - 2]),
+      lines.filter(line => from <= starts[line - 2] <= to),
+      lines.filter(line => from <= ends[line - 2] <= to and not unpaired.has(line)),
+      lines.filter(line => from <= ends[line - 2] <= to and unpaired.has(line)),
+      lines.filter(line => starts[line - 2] <= to < ends[line - 2]),
+    ]
+
+    printed = printed_between(from, to)
+    table_figures = figures(printed, "Statement")
+    for at, row in rows {
+      cars = row.map(line => loaded[line - 2])
+      expect table_figures[at]
+        == [cars.size, cars.sum(car => car.kg()), cars.sum(car => car.cents())]
+    }
+
+    for column in 0..3 {
+      expect table_figures[..2].sum(row => row[column])
+        == table_figures[2..].sum(row => row[column])
+    }
+
+    expect figures(printed, "Weights")[0] == table_figures[2][1..]
+    expect lines_listed(printed, "Loadings with no ticket") == rows[3]
+    expect lines_listed(printed, "Cars in transit") == rows[4]
+
+    unpriced = lines.filter(line => not loaded[line - 2].has_price)
+    expect unpriced_count(printed, "Statement")
+      == unpriced.count(line => rows.any(row => row.has(line)))
+    expect unpriced_count(printed, "Weights") == unpriced.count(line => rows[2].has(line))
+  })
+}
+
+fn sorted_rows(reports: [Text], title: Str) -> List<List<Text>> {
+  reports
+    .filter(printed => printed.contains(title))
+    .flat_map(printed => table_rows(printed, title))
+    .sorted()
+}
+
+test "back-to-back periods show everything once, and add up to the report with no period" (
+  drawn: Journeys,
+  cut: CutDay,
+) with scenarios {
+  // These make it likely that there's a steady train to split.
+  journeys = drawn + List.filled_by(8, at => Journey {
+    car: at + 1,
+    day: 7,
+    days: 1 + at % short_limit,
+    odd_kg: at,
+    fate: :sound,
+    has_price: true,
+    graded: :first,
+  })
+
+  with_files(() => {
+    write_journeys(journeys)
+    plain = run_command("{arguments} --max-days {short_limit}").stdout
+    parts = [printed_between(1, cut), printed_between(cut + 1, 31)]
+    for title in [
+      leaks_title,
+      unclear_title,
+      "Grade changes worth appealing",
+      "Grade changes that can't be valued",
+      "Tickets with no loading",
+      "Loadings with no ticket",
+    ] {
+      expect sorted_rows(parts, title) == sorted_rows([plain], title)
+    }
+
+    (earlier, later) = (figures(parts[0], "Weights"), figures(parts[1], "Weights"))
+    for at, row in figures(plain, "Weights") {
+      expect row == [earlier[at][0] + later[at][0], earlier[at][1] + later[at][1]]
+    }
+
+    for printed in parts {
+      cents = figures(printed, "Weights").map(row => row[1])
+      expect cents[2] == cents[0] - cents[1] and cents[2] == cents[3..].sum()
+      expect column_sum(table_rows(printed, "Steady scale bias"), 5) == cents[5]
+    }
+
+    expect figures(parts[0], "Statement")[4] == figures(parts[1], "Statement")[0]
+
+    sheet_text = run_command("{arguments} --max-days {short_limit} --csv").stdout
+    sheets = [printed_between(1, cut, "--csv"), printed_between(cut + 1, 31, "--csv")]
+    expect (sheets[0] + sheets[1].trim_prefix(sheet_header)).lines().sorted()
+      == sheet_text.lines().sorted()
+  })
+}
+
+test "a period can reach both ends of the calendar, with any --max-days" with scenarios {
+  with_files(() => {
+    write_file("tickets.csv", tickets.replace("CN 1", "CN 2"))
+    options = "--from 0000-01-01 --to 9999-12-31 --max-days {Int.max_value()}"
+    printed = run_command("{arguments} {options}").stdout
+    expect figures(printed, "Statement").map(row => row[0]) == [0, 1, 0, 0, 1]
+  })
+}

@@ -96,7 +96,12 @@ for key, row in zip(keys, rows):
     # A leak is off by its car's noise and its baseline's, and by the bias on a difference in load.
     assert abs(int(row["leaked_kg"] or 0) - truth["leak"]) <= 2 * 60 + 0.015 * 13_000, (row, truth)
 
-sections = {text.split("\n")[0]: text.splitlines()[2:] for text in run().split("\n\n")}
+
+def report(*options):
+    return {text.split("\n")[0]: text.splitlines()[2:] for text in run(*options).split("\n\n")}
+
+
+sections = report()
 assert len(sections["Trains"]) == ROUNDS * TRAIN_SETS
 assert len(sections["Tickets with no loading"]) == len(tickets) - len(truths)
 assert len(sections["Loadings with no ticket"]) == len(loadings) - len(truths)
@@ -119,3 +124,31 @@ totals = [number(cells[-2]) for cells in weights]
 columns = "loaded ticket difference moisture cleaning scale_bias apparent_loss".split()
 assert totals == [sum(int(row[f"{column}_kg"]) for row in rows) for column in columns]
 assert [number(cells[-1]) for cells in weights] == [31 * kg for kg in totals]
+
+
+def figures(printed, title, columns):
+    [lines] = [lines for heading, lines in printed.items() if heading.startswith(title)]
+    return [[number(cell) for cell in line.split()[-columns:]] for line in lines]
+
+
+def added(*table_rows):
+    return [sum(column) for column in zip(*table_rows)]
+
+
+# The years are closed in two parts, on a day when trains are unloading.
+cut = datetime.date(2020, 1, 1) + datetime.timedelta(ROUNDS // 2 * 24 + 8)
+parts = [
+    report("--from", "2020-01-01", "--to", str(cut)),
+    report("--from", str(cut + datetime.timedelta(1)), "--to", "9999-12-31"),
+]
+first, second = [figures(part, "Statement", 3) for part in parts]
+assert first[0] == second[4] == [0, 0, 0] and first[4] == second[0] != [0, 0, 0]
+assert first[2][0] == sum(1 for _, _, unloaded in truths if unloaded <= str(cut))
+for statement in first, second:
+    assert added(*statement[:2]) == added(*statement[2:])
+
+both = zip(*[figures(part, "Weights", 2) for part in parts])
+assert [added(*pair) for pair in both] == figures(sections, "Weights", 2)
+for title in "Tickets with no loading", "Loadings with no ticket":
+    in_parts = [line.split() for part in parts for line in part[title]]
+    assert sorted(in_parts) == sorted(line.split() for line in sections[title])
