@@ -8,8 +8,17 @@ pub fn has_price(loading: Loading, price_list: Prices) -> Bool {
   price_list.per_tonne(loading.grain, loading.grade) is not none
 }
 
+// What that much of the load is worth, to the nearest cent, with halves away from zero.
+pub spec fn cents(kg: Int, loading: Loading, price_list: Prices) -> Int {
+  per_tonne = price_list.per_tonne(loading.grain, loading.grade) else return 0
+  exact = kg * per_tonne.units
+  if exact >= 0 { (exact + 500) / 1000 } else { -((500 - exact) / 1000) }
+}
+
 // A car with no price is worth nothing here, and the report says how many of those there are.
 pub fn as_loaded(kg: Int, loading: Loading, price_list: Prices) -> Dollars {
+  claim result.units == cents(kg, loading, price_list)
+
   per_tonne = price_list.per_tonne(loading.grain, loading.grade) else return 0
   prices.value_of(kg, per_tonne)
 }
@@ -30,11 +39,32 @@ fn total(accounts: [Account], price_list: Prices, kg: fn(Account) -> Int) -> Dol
   accounts.sum(account => as_loaded(kg(account), account.shipment.trip.loading, price_list))
 }
 
+spec fn total_cents(accounts: [Account], price_list: Prices, kg: fn(Account) -> Int) -> Int {
+  accounts.sum(account => cents(kg(account), account.shipment.trip.loading, price_list))
+}
+
 pub fn of_bias(accounts: [Account], price_list: Prices) -> Dollars {
+  claim result.units == total_cents(accounts, price_list, account => account.scale_bias)
+
   total(accounts, price_list, account => account.scale_bias)
 }
 
 pub fn of_weights(accounts: [Account], price_list: Prices) -> Worth {
+  claim result.loaded.units
+    == total_cents(accounts, price_list, account => account.shipment.trip.loading.kg)
+  claim result.paid_on.units
+    == total_cents(accounts, price_list, account => account.shipment.trip.ticket.kg)
+  claim result.moisture.units
+    == total_cents(accounts, price_list, account => account.shipment.moisture)
+  claim result.cleaning.units
+    == total_cents(accounts, price_list, account => account.shipment.cleaning)
+  claim result.scale_bias.units == total_cents(accounts, price_list, account => account.scale_bias)
+
+  // No cent is lost to rounding.
+  claim result.difference == result.loaded - result.paid_on
+  claim result.moisture + result.cleaning + result.scale_bias + result.apparent_loss
+    == result.difference
+
   loaded = total(accounts, price_list, account => account.shipment.trip.loading.kg)
   paid_on = total(accounts, price_list, account => account.shipment.trip.ticket.kg)
   moisture = total(accounts, price_list, account => account.shipment.moisture)
