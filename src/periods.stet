@@ -10,11 +10,23 @@ import ./transit { Transits }
 // Both days are included.
 pub data Period { from: time.Date, to: time.Date } where from <= to
 
-pub fn Period.has(self, date: time.Date) -> Bool { @from <= date <= @to }
+pub fn Period.day_before(self) -> Int {
+  claim result == time.epoch_day(@from) - 1
 
-pub fn Period.day_before(self) -> Int { @from.day_number() - 1 }
+  @from.day_number() - 1
+}
 
-pub fn Period.last_day(self) -> Int { @to.day_number() }
+pub fn Period.last_day(self) -> Int {
+  claim result == time.epoch_day(@to)
+
+  @to.day_number()
+}
+
+pub fn Period.has(self, date: time.Date) -> Bool {
+  claim result == (@day_before() < time.epoch_day(date) <= @last_day())
+
+  @from <= date <= @to
+}
 
 // The accounts that are shown of one train. The other fields are about the whole train.
 pub data TrainPart {
@@ -28,6 +40,22 @@ pub data TrainPart {
 // What the report or the CSV shows.
 pub data Findings { trains: List<TrainPart>, pairing: Pairing }
 
+pub spec fn Findings.all_accounts(self) -> [Account] { @trains.flat_map(train => train.accounts) }
+
+pub spec fn unloaded_in(accounts: [Account], period: Period) -> [Account] {
+  accounts.filter(account => period.has(account.shipment.trip.ticket.date))
+}
+
+// These are the period's pairs and unpaired records, out of `all`.
+pub spec fn is_share_of(shown: Pairing, all: Pairing, period: Period, transits: Transits) -> Bool {
+  shown.trips == all.trips.filter(trip => period.has(trip.ticket.date))
+    and shown.stray_tickets == all.stray_tickets.filter(stray => period.has(stray.ticket.date))
+    and shown.stray_loadings == all.stray_loadings.filter(
+      loading => transits.is_ended(loading, period.last_day())
+        and not transits.is_ended(loading, period.day_before())
+    )
+}
+
 pub fn whole_train(take train: Train) -> TrainPart {
   Train { baseline, verdict, accounts } = take train
   loaded = accounts[0].shipment.trip.loading.date
@@ -35,6 +63,9 @@ pub fn whole_train(take train: Train) -> TrainPart {
 }
 
 pub fn everything(take settled: List<Train>, take pairing: Pairing) -> Findings {
+  claim result.all_accounts() == (old settled).flat_map(train => train.accounts)
+  claim result.pairing == old pairing
+
   var trains = List<TrainPart>()
   for train in take settled { trains.push(whole_train(train)) }
   Findings { trains, pairing }
@@ -45,13 +76,67 @@ fn ends_within(loading: Loading, period: Period, transits: Transits) -> Bool {
     and not transits.has_ended(loading, period.day_before())
 }
 
-pub fn Findings.narrow_to(edit self, period: Period, transits: Transits) {
-  for edit train in @trains {
-    train.accounts.retain(account => period.has(account.shipment.trip.ticket.date))
+fn parts_within(trains: [TrainPart], period: Period) -> List<TrainPart> {
+  claim result.flat_map(train => train.accounts)
+    == unloaded_in(trains.flat_map(train => train.accounts), period)
+  claim every train in result { train.accounts.size > 0 }
+
+  var kept = List<TrainPart>()
+  for at, train in trains {
+    invariant kept.flat_map(part => part.accounts)
+      == unloaded_in(trains[..at].flat_map(part => part.accounts), period)
+
+    accounts = train.accounts.filter(account => period.has(account.shipment.trip.ticket.date))
+    if not accounts.is_empty() { kept.push(TrainPart { ..train, accounts }) }
   }
 
-  @trains.retain(train => not train.accounts.is_empty())
+  kept
+}
+
+pub fn Findings.narrow_to(edit self, period: Period, transits: Transits) {
+  claim @all_accounts() == unloaded_in((old self).all_accounts(), period)
+  claim is_share_of(@pairing, old @pairing, period, transits)
+
+  @trains = parts_within(@trains, period)
   @pairing.trips.retain(trip => period.has(trip.ticket.date))
   @pairing.stray_tickets.retain(stray => period.has(stray.ticket.date))
   @pairing.stray_loadings.retain(loading => ends_within(loading, period, transits))
+}
+
+// `whole` is `first` and then `second`, with no day between them.
+pub spec fn are_back_to_back(first: Period, second: Period, whole: Period) -> Bool {
+  second.day_before() == first.last_day() and whole.from == first.from and whole.to == second.to
+}
+
+// The figure can be a weight or a value. One that's 1 for a single account shows that none is
+// repeated or left out.
+pub proof fn accounts_add_up(
+  accounts: [Account],
+  first: Period,
+  second: Period,
+  whole: Period,
+  figure: fn(Account) -> Int,
+) {
+  require are_back_to_back(first, second, whole)
+  claim unloaded_in(accounts, first).sum(figure) + unloaded_in(accounts, second).sum(figure)
+    == unloaded_in(accounts, whole).sum(figure)
+}
+
+pub proof fn records_are_shown_once(
+  all: Pairing,
+  transits: Transits,
+  first: Period,
+  second: Period,
+  whole: Period,
+  in_first: Pairing,
+  in_second: Pairing,
+  in_whole: Pairing,
+) {
+  require are_back_to_back(first, second, whole)
+  require is_share_of(in_first, all, first, transits)
+  require is_share_of(in_second, all, second, transits)
+  require is_share_of(in_whole, all, whole, transits)
+  claim is_permutation(in_first.trips + in_second.trips, in_whole.trips)
+  claim is_permutation(in_first.stray_tickets + in_second.stray_tickets, in_whole.stray_tickets)
+  claim is_permutation(in_first.stray_loadings + in_second.stray_loadings, in_whole.stray_loadings)
 }
