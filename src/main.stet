@@ -12,7 +12,6 @@ import ./report
 import ./sheet
 import ./shrink
 import ./statement { Statement }
-import ./transit
 import ./values { Percent, Price }
 
 type Positive = Int where it >= 1
@@ -67,9 +66,7 @@ fn run(options: Options) -> Text {
   var shown = periods.everything(accounts.settle_all(shipments, thresholds), paired)
   var books: Statement? = none
   if options.period() is some(period) {
-    transits = transit.track(loadings, tickets, options.max_days)
-    shown.narrow_to(period, transits)
-    books = statement.draw_up(period, loadings, shown.pairing, transits)
+    books = statement.close(edit shown, period, loadings, tickets, options.max_days)
   }
 
   if not options.csv {

@@ -36,7 +36,7 @@ spec fn falls_within(other: Ticket, loading: Loading, ticket: Ticket) -> Bool {
 // The ticket is for the same car and grain, it's later but not too late, and nothing else was
 // recorded for that car in between. Nor was it loaded in the three days before, or unloaded in the
 // three days after.
-spec fn is_one_trip(
+pub spec fn is_one_trip(
   loading: Loading,
   ticket: Ticket,
   loadings: [Loading],
