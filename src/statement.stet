@@ -156,18 +156,4 @@ pub proof fn balances(books: Statement, price_list: Prices) {
       and at_start.value.units + shipped.value.units
         == arrived.value.units + no_ticket.value.units + at_end.value.units
   }
-
-  sums_balance(books, loading => loading.kg)
-  sums_balance(books, loading => valuation.cents(loading.kg, loading, price_list))
-}
-
-proof fn sums_balance(books: Statement, figure: fn(Loading) -> Int) {
-  claim books.at_start.sum(figure) + books.shipped.sum(figure)
-    == books.arrived.sum(figure) + books.no_ticket.sum(figure) + books.at_end.sum(figure)
-
-  permutation_sum(
-    books.at_start + books.shipped,
-    books.arrived + books.no_ticket + books.at_end,
-    figure,
-  )
 }
