@@ -57,28 +57,32 @@ fn run(options: Options) -> Text {
     warn("{options.formulas.text()} has formulas for {grain}, but no car was loaded with it")
   }
 
-  paired = pairing.pair(loadings, tickets, options.max_days)
+  var paired = pairing.pair(loadings, tickets, options.max_days)
   shipments = paired.trips.map(trip => formulas.apply(trip)) catch e {
     fail BadInput { message: "{options.formulas.text()}: {e}" }
   }
 
-  thresholds = accounts.Thresholds { max_bias: options.max_bias, min_leak_kg: options.leak_kg }
-  var shown = periods.everything(accounts.settle_all(shipments, thresholds), paired)
+  // This comes before the trains are settled, so that the records' memory is free by then.
   var books: Statement? = none
   if options.period() is some(period) {
-    books = statement.close(edit shown, period, loadings, tickets, options.max_days)
+    books = statement.close(edit paired, period, loadings, tickets, options.max_days)
   }
+
+  // `shipments` has every paired car, so each train is judged whole.
+  thresholds = accounts.Thresholds { max_bias: options.max_bias, min_leak_kg: options.leak_kg }
+  var trains = periods.whole_trains(accounts.settle_all(shipments, thresholds))
+  if options.period() is some(period) { trains = periods.parts_within(trains, period) }
 
   if not options.csv {
-    return report.render(shown, books, price_list, options.appeal_fee)
+    return report.render(paired, trains, books, price_list, options.appeal_fee)
   }
 
-  unpaired = shown.pairing.stray_loadings.size + shown.pairing.stray_tickets.size
+  unpaired = paired.stray_loadings.size + paired.stray_tickets.size
   if unpaired > 0 {
     warn("unpaired records left out: {unpaired}. Run without --csv to list them")
   }
 
-  sheet.render(shown.trains)
+  sheet.render(trains)
 }
 
 fn main() -> u8 {

@@ -37,11 +37,6 @@ pub data TrainPart {
   accounts: List<Account>,
 }
 
-// What the report or the CSV shows.
-pub data Findings { trains: List<TrainPart>, pairing: Pairing }
-
-pub spec fn Findings.all_accounts(self) -> [Account] { @trains.flat_map(train => train.accounts) }
-
 pub spec fn unloaded_in(accounts: [Account], period: Period) -> [Account] {
   accounts.filter(account => period.has(account.shipment.trip.ticket.date))
 }
@@ -62,21 +57,15 @@ pub fn whole_train(take train: Train) -> TrainPart {
   TrainPart { loaded, cars: accounts.size, baseline, verdict, accounts }
 }
 
-pub fn everything(take settled: List<Train>, take pairing: Pairing) -> Findings {
-  claim result.all_accounts() == (old settled).flat_map(train => train.accounts)
-  claim result.pairing == old pairing
+pub fn whole_trains(take settled: List<Train>) -> List<TrainPart> {
+  claim result.flat_map(train => train.accounts) == (old settled).flat_map(train => train.accounts)
 
   var trains = List<TrainPart>()
   for train in take settled { trains.push(whole_train(train)) }
-  Findings { trains, pairing }
+  trains
 }
 
-fn ends_within(loading: Loading, period: Period, transits: Transits) -> Bool {
-  transits.has_ended(loading, period.last_day())
-    and not transits.has_ended(loading, period.day_before())
-}
-
-fn parts_within(trains: [TrainPart], period: Period) -> List<TrainPart> {
+pub fn parts_within(trains: [TrainPart], period: Period) -> List<TrainPart> {
   claim result.flat_map(train => train.accounts)
     == unloaded_in(trains.flat_map(train => train.accounts), period)
   claim every train in result { train.accounts.size > 0 }
@@ -93,14 +82,17 @@ fn parts_within(trains: [TrainPart], period: Period) -> List<TrainPart> {
   kept
 }
 
-pub fn Findings.narrow_to(edit self, period: Period, transits: Transits) {
-  claim @all_accounts() == unloaded_in((old self).all_accounts(), period)
-  claim is_share_of(@pairing, old @pairing, period, transits)
+fn ends_within(loading: Loading, period: Period, transits: Transits) -> Bool {
+  transits.has_ended(loading, period.last_day())
+    and not transits.has_ended(loading, period.day_before())
+}
 
-  @trains = parts_within(@trains, period)
-  @pairing.trips.retain(trip => period.has(trip.ticket.date))
-  @pairing.stray_tickets.retain(stray => period.has(stray.ticket.date))
-  @pairing.stray_loadings.retain(loading => ends_within(loading, period, transits))
+pub fn narrow(edit shown: Pairing, period: Period, transits: Transits) {
+  claim is_share_of(shown, old shown, period, transits)
+
+  shown.trips.retain(trip => period.has(trip.ticket.date))
+  shown.stray_tickets.retain(stray => period.has(stray.ticket.date))
+  shown.stray_loadings.retain(loading => ends_within(loading, period, transits))
 }
 
 // `whole` is `first` and then `second`, with no day between them.

@@ -4,7 +4,7 @@ import ./accounts { Account }
 import ./appeals
 import ./baselines { Verdict }
 import ./pairing { Doubt, Pairing, Trip }
-import ./periods { Findings, TrainPart }
+import ./periods { TrainPart }
 import ./prices { Prices }
 import ./records { Loading }
 import ./statement { Statement }
@@ -319,8 +319,13 @@ fn loading_list(title: Str, loadings: [Loading]) -> Text {
   section(title, [">Line", "Car", "Loaded", "Train", ">kg"], rows)
 }
 
-pub fn render(shown: Findings, books: Statement?, price_list: Prices, appeal_fee: Dollars) -> Text {
-  Findings { trains, pairing } = shown
+pub fn render(
+  pairing: Pairing,
+  trains: [TrainPart],
+  books: Statement?,
+  price_list: Prices,
+  appeal_fee: Dollars,
+) -> Text {
   all_accounts = trains.flat_map(train => train.accounts)
   var sections: List<Text> = [
     totals(all_accounts, price_list),

@@ -1,7 +1,7 @@
 // Accounts for a period's loadings: what was on its way, what was shipped, and what became of them.
 import time
-import ./pairing { Trip }
-import ./periods { Findings, Period }
+import ./pairing { Pairing, Trip }
+import ./periods { Period }
 import ./prices { Prices }
 import ./records { Loading, Ticket }
 import ./transit
@@ -51,34 +51,28 @@ proof fn arrivals_count(trips: [Trip], loading: Loading, period: Period, has_arr
     == if has_arrived { trips.count(trip => trip.loading == loading) } else { 0 }
 }
 
-// Narrows the findings of all the records to the period, and returns its statement.
+// Narrows the pairing of all the records to the period, and returns its statement.
 pub fn close(
-  edit shown: Findings,
+  edit shown: Pairing,
   period: Period,
   loadings: [Loading],
   tickets: [Ticket],
   max_days: Int,
 ) -> Statement {
   require max_days >= 0
-  proved require every trip in shown.pairing.trips {
+  proved require every trip in shown.trips {
     tickets.has(trip.ticket)
       and pairing.is_one_trip(trip.loading, trip.ticket, loadings, tickets, max_days)
   }
 
   proved require every loading: Loading {
-    shown.pairing.trips.count(trip => trip.loading == loading)
-        + shown.pairing.stray_loadings.count(other => other == loading)
+    shown.trips.count(trip => trip.loading == loading)
+        + shown.stray_loadings.count(other => other == loading)
       == loadings.count(other => other == loading)
   }
 
-  claim shown.all_accounts() == periods.unloaded_in((old shown).all_accounts(), period)
   claim transit.track(loadings, tickets, max_days) returns _
-  claim periods.is_share_of(
-    shown.pairing,
-    (old shown).pairing,
-    period,
-    transit.track(loadings, tickets, max_days),
-  )
+  claim periods.is_share_of(shown, old shown, period, transit.track(loadings, tickets, max_days))
 
   // These two depend only on the day, so each period starts with what the last one ended with.
   claim result.at_start == in_transit(period.day_before(), loadings, tickets, max_days)
@@ -86,16 +80,16 @@ pub fn close(
 
   claim result.period == period
   claim result.shipped == loadings.filter(loading => period.has(loading.date))
-  claim result.arrived == shown.pairing.trips.map(trip => trip.loading)
-  claim result.no_ticket == shown.pairing.stray_loadings
+  claim result.arrived == shown.trips.map(trip => trip.loading)
+  claim result.no_ticket == shown.stray_loadings
 
-  spec all = shown.pairing
+  spec all = shown
   transits = transit.track(loadings, tickets, max_days)
-  shown.narrow_to(period, transits)
+  periods.narrow(edit shown, period, transits)
   at_start = loadings.filter(loading => transits.is_under_way(loading, period.day_before()))
   shipped = loadings.filter(loading => period.has(loading.date))
-  arrived = shown.pairing.trips.map(trip => trip.loading)
-  no_ticket = shown.pairing.stray_loadings
+  arrived = shown.trips.map(trip => trip.loading)
+  no_ticket = shown.stray_loadings
   at_end = loadings.filter(loading => transits.is_under_way(loading, period.last_day()))
 
   prove every trip in all.trips {
@@ -107,6 +101,7 @@ pub fn close(
     transit_ends_on_arrival(trip, period.last_day(), loadings, tickets, max_days)
   }
 
+  // Both sides have the loadings that are still in transit, and those whose transit ended.
   prove every loading: Loading {
     at_start.count_of(loading) + shipped.count_of(loading)
       == arrived.count_of(loading) + no_ticket.count_of(loading) + at_end.count_of(loading)
