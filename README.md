@@ -2,7 +2,8 @@
 
 Pairs a grain cooperative's loading records with terminal unload tickets, and divides the
 differences into moisture, cleaning, scale bias and apparent loss. It lists the cars that probably
-leaked and the grade changes worth appealing, with their value.
+leaked and the grade changes worth appealing, with their value. Given a period, it closes that
+period with a statement.
 
     stet release -o out/railcars
     cd example
@@ -18,6 +19,7 @@ It exits with 0, with 2 for a mistake in a file or an option, and with 3 if its 
 | `--leak-kg` | 300 | The smallest loss that's named, as a leak or in the second list. |
 | `--max-bias` | 2 | The largest shared difference that's put down to the scales, in percent. |
 | `--csv` | | Print a row for each paired car, in place of the report. The last two columns, `leaked_kg` and `unclear_kg`, have its figure from the list of leaks or from the second list. No car has both. |
+| `--from`, `--to` | | The first and last days of a period to show, as in `--from 2026-10-01 --to 2026-10-31`. Give both or neither. |
 
 ## The files
 The CSV files are UTF-8, with these columns in any order. Other columns are ignored.
@@ -62,6 +64,34 @@ sample, so for a ticket of 0 kg, moisture and cleaning are both 0, whatever the 
     is less. That's its cars' median distance from their shared rate. Companions play no part, and nor
     does a mix of an amount and a rate, so an odd load in a train that shares both can be in this list.
   - On a train of one or two cars, the loss is the whole apparent loss, and has to reach 2,000 kg.
+- **Value as loaded** is at the price of each car's loaded grade. A car's loaded weight, ticket weight,
+  moisture, cleaning and scale bias are each rounded to the cent, and then summed. The difference and the
+  apparent loss take what's left, so the apparent loss can be a few cents where it's 0 kg. A pair of
+  scales shows the value of its cars' bias. A car with no price is worth $0.00, and a line under the
+  Statement or Weights table counts those loadings.
+
+## Closing a period
+Give it the whole season's files, with `--from` and `--to`. All the records are still checked, paired and
+judged, and the period only chooses what's shown.
+
+**Later records can change a statement while a train is still unloading.** A train's bias and losses are
+worked out from all of its paired cars, so each new ticket can move the figures of cars that have already
+arrived. A second ticket within three days can also undo a pair. Periods are only sure to add up if
+they're run on the same files.
+
+- **A paired car or an unpaired ticket** belongs to the period of the ticket's date. The totals, both lists
+  of losses, the grade changes and the CSV have only the period's cars. The CSV's warning counts only the
+  unpaired records that the period's report lists.
+- **A train** is shown if it has such a car. `Loaded`, `Shared` and `Finding` are the whole train's, the
+  kilograms are the period's, and a split train's `Cars` reads like `3 of 5`. Steady scale bias covers the
+  trains shown.
+- **A loading is in transit** from its date until its car's next later-dated loading or ticket, paired or
+  not, or the day after `--max-days` runs out, whichever is first. So by default, a car that's loaded on
+  January 1 is in transit at the close of January 22, but not of January 23. An unpaired loading is under
+  "Loadings with no ticket" only in the period when its transit ends.
+- **The statement** opens the report. It has the cars, loaded kilograms and value that were in transit at
+  the close of the day before `--from`, were shipped, arrived, ended with no ticket, and were in transit
+  at the close of `--to`. "Cars in transit" ends the report, and lists that last row's loadings.
 
 ## Limits
 - **A name that's reused within three days makes one train,** with one bias. The cars of a run that's
@@ -121,6 +151,15 @@ These are proved, for any records that were read. "Short" means after moisture a
   noise. A share that's only rounded to whole kilograms needs a `--leak-kg` of 6.
 - **An appeal** is worth more than its fee, its value is right to the nearest cent, and none that
   clears the fee by a cent is missed. Looking up the prices is only tested.
+- **The dollars.** Each car's five figures are valued to the nearest cent, and the totals are their sums.
+  The four parts' values add up to the difference's, to the cent.
+- **In transit** at a statement's start and end are just the loadings that the rule above gives for those
+  days, so each period starts with what the last one ended with.
+- **A statement balances.** In transit at start and shipped hold the same loadings as arrived, no ticket
+  and in transit at end. So the two sides are equal in cars, kilograms and cents.
+- **Back-to-back periods** choose the same paired cars and unpaired records as one long period, each
+  once. Choosing doesn't change a car's account, so any figure that's summed over the cars adds up to the
+  long period's.
 
 The proofs start from the records and end at the figures, and don't rule out a panic. These are only
 tested:
@@ -128,9 +167,12 @@ tested:
 - That the pairs are the real journeys when records are lost or doubled, and the reason given for a
   stray ticket.
 - That smaller leaks are found, that greater noise isn't listed, and what a leak is worth.
+- A split train's row, the value of each pair of scales' bias, and the counts of cars with no price.
+- That the report and the CSV show what the period chose. On generated weeks with returning cars and lost
+  records, tests compare each statement with a plain model, and two periods with the report that has none.
 - What's printed. On generated weeks of shipping, tests read back the report and the CSV. They check
   that these add up, agree on both lists, give the right appeals, name each car that clearly lost
   grain and leave out no record.
 
 test/seasons.py checks the program on 100,000 made-up carloads with known biases and leaks. A report
-on those takes about 2 seconds and 225 MB.
+on those takes about 2 seconds and 220 MB, or 270 MB with a period that covers them all.
