@@ -152,7 +152,7 @@ These are proved, for any records that were read. "Short" means after moisture a
 - **An appeal** is worth more than its fee, its value is right to the nearest cent, and none that
   clears the fee by a cent is missed. Looking up the prices is only tested.
 - **The dollars.** Each car's five figures are valued to the nearest cent, and the totals are their sums.
-  The four parts' values add up to the difference's, to the cent.
+  The four parts' values add up to the difference's, to the cent. Here too, the lookup is only tested.
 - **In transit** at a statement's start and end are just the loadings that the rule above gives for those
   days, so each period starts with what the last one ended with.
 - **A statement balances.** In transit at start and shipped hold the same loadings as arrived, no ticket
