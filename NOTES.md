@@ -1,5 +1,12 @@
 # Notes
 
+## Open question
+**Should a short train borrow from another grain?** The ticket asks for the last steady train with the
+same elevator and terminal, and doesn't mention grain. But rule 7 says that one grain's weights never
+change another's bias, and a steady rate includes whatever that grain's formulas leave unexplained. So
+a short train borrows only from its own grain, and passes over steady trains of any other. A car of
+canola among wheat trains keeps a bias of 0. To change that, rule 7 has to be relaxed.
+
 ## Rules that must always hold
 1. An unload ticket pairs with only one loading, which is an earlier loading of that car, and no
    loading is paired twice.
@@ -20,6 +27,8 @@
     period.
 11. In transit at start plus shipped equals arrived plus no ticket plus in transit at end, in cars,
     kilograms and cents. Each period starts with what the last one ended with.
+12. Borrowing changes no figure for a train of three or more cars, steady or not.
+13. The values in Steady scale bias add up to the Weights table's scale bias, to the cent.
 
 ## Other rules
 - One mistake in a file stops the run, and no report is printed. So does a formula that's missing for
@@ -39,8 +48,11 @@
 - "Loadings with no ticket" and "Cars in transit" are in the order of the loadings file.
 - The Statement's `Cars` counts loadings, so a car that's loaded twice counts twice. Two loadings of a
   car on one day don't end each other's transit.
-- "Steady scale bias" counts a split train in each period that shows it, but values only the period's
-  cars.
+- "Steady scale bias" counts a split steady train in each period that shows it, but values only the
+  period's cars. Its rows are in the order of their first train shown that's steady or borrows.
+- A train is short if it has one or two paired cars in all, however many were loaded and however many a
+  period shows. So a long train borrows until its third car is paired.
+- A steady rate of 0 is borrowed like any other.
 - Of two middle cars or trains, the one that's shorter of weight counts as the median.
 - If a train's scatter is above 300 kg, its cars "disagree". A leak has to be at least five times the
   scatter, of its train and of its companions.
