@@ -1,6 +1,6 @@
 // Divides each car's weight difference into its four parts, and finds the cars that probably
 // leaked.
-import ./baselines { Baseline, Verdict }
+import ./baselines { Baseline, Lender, Verdict }
 import ./leaks { End, Yardsticks }
 import ./shrink { Shipment }
 import ./trains
@@ -27,8 +27,12 @@ pub type Account {
 
 pub data Train { baseline: Baseline?, verdict: Verdict, accounts: List<Account> }
 
-fn account_for(shipment: Shipment, yardsticks: Yardsticks, thresholds: Thresholds) -> Account {
-  scale_bias = baselines.scale_bias(shipment, yardsticks.whole, thresholds.max_bias)
+fn account_for(
+  shipment: Shipment,
+  scale_bias: Int,
+  yardsticks: Yardsticks,
+  thresholds: Thresholds,
+) -> Account {
   apparent_loss = shipment.unexplained() - scale_bias
   leaked_kg = yardsticks.leaked_kg(shipment, apparent_loss, thresholds.min_leak_kg)
   lost_kg = yardsticks.lost_kg(shipment, apparent_loss, thresholds.min_leak_kg)
@@ -36,6 +40,7 @@ fn account_for(shipment: Shipment, yardsticks: Yardsticks, thresholds: Threshold
   Account { shipment, scale_bias, apparent_loss, leaked_kg, unclear_kg }
 }
 
+// Settles a train from its own cars alone.
 pub fn settle(train: [Shipment], thresholds: Thresholds) -> Train {
   claim result.accounts.size == train.size
   claim every at, account in result.accounts { account.shipment == train[at] }
@@ -113,7 +118,8 @@ pub fn settle(train: [Shipment], thresholds: Thresholds) -> Train {
   yardsticks = leaks.measure(train)
   var accounts = List<Account>()
   for shipment in train {
-    account = account_for(shipment, yardsticks, thresholds)
+    scale_bias = baselines.scale_bias(shipment, yardsticks.whole, thresholds.max_bias)
+    account = account_for(shipment, scale_bias, yardsticks, thresholds)
     proof leaks.a_leak_is_own_loss(
       yardsticks, train, shipment, account.apparent_loss, thresholds.min_leak_kg,
     )
@@ -134,6 +140,18 @@ pub fn settle(train: [Shipment], thresholds: Thresholds) -> Train {
   }
 
   Train { baseline, verdict: baselines.verdict(baseline, thresholds.max_bias), accounts }
+}
+
+// Settles a train of one or two cars at a steady train's rate.
+pub fn settle_borrowing(train: [Shipment], lender: Lender, thresholds: Thresholds) -> Train {
+  require train.size <= 2
+
+  yardsticks = leaks.measure(train)
+  accounts = train.map(shipment => {
+    account_for(shipment, baselines.kg_at_rate(shipment, lender.ppm), yardsticks, thresholds)
+  })
+
+  Train { baseline: none, verdict: :borrowed(lender), accounts }
 }
 
 pub fn settle_all(shipments: [Shipment], thresholds: Thresholds) -> List<Train> {

@@ -209,6 +209,28 @@ test "one or two cars are named from two tonnes, or from a higher threshold" {
   expect settle(cars, Thresholds { ..usual, min_leak_kg: 2001 }).unclear() == [2500]
 }
 
+fn borrow_rate(ppm: Int, cars: [Shipment], thresholds: Thresholds = usual) -> Train {
+  settle_borrowing(
+    cars,
+    Lender { train: samples.name("G0"), loaded: samples.day(1), ppm },
+    thresholds,
+  )
+}
+
+test "a borrowed rate is a share of each load, and half a kilogram rounds away from zero" {
+  sign = each(1, -1)
+  train = borrow_rate(4000 * sign, [samples.shipment(0, 50_124), samples.shipment(0, 50_125)])
+  expect train.biases() == [200 * sign, 201 * sign] and train.losses() == [-200 * sign, -201 * sign]
+}
+
+test "a car that borrows is named for what the bias leaves, and never as a leak" {
+  ppm = each(4000, -4000)
+  cars = [samples.shipment(1999 + ppm / 10), samples.shipment(2000 + ppm / 10)]
+  train = borrow_rate(ppm, cars)
+  expect train.leaked().is_empty() and train.unclear() == [2000]
+  expect borrow_rate(ppm, cars, Thresholds { ..usual, min_leak_kg: 2001 }).unclear().is_empty()
+}
+
 type UsualTonnes = Int where 88 <= it <= 101
 type NoiseKg = Int where -30 <= it <= 30
 type BiasPerTonne = Int where -15 <= it <= 15

@@ -1,8 +1,9 @@
 // Estimates what the cars of a train have in common, and how far one of them stands out from that.
+import time
 import ./shrink { Shipment }
 import ./stats { median }
 import ./trends { Trend, after_rate }
-import ./values { Percent }
+import ./values { Name, Percent }
 
 // With fewer cars, one leak can't be told from a difference that the train shares.
 const min_cars = 3
@@ -29,7 +30,7 @@ pub spec fn distance(car: Shipment, ppm: Int) -> Int {
   (car.unexplained() - share_of(car, ppm)).abs()
 }
 
-fn kg_at_rate(shipment: Shipment, ppm: Int) -> Int {
+pub fn kg_at_rate(shipment: Shipment, ppm: Int) -> Int {
   claim result == share_of(shipment, ppm)
 
   ppm.mul_div(shipment.trip.loading.kg, million, :half_up) else panic("a car's rate was given")
@@ -109,8 +110,11 @@ pub fn Baseline.excess(self, shipment: Shipment) -> Int {
   shipment.unexplained() - max(@kg, kg_at_rate(shipment, @ppm))
 }
 
+// A steady train, whose rate a train of one or two cars can borrow.
+pub data Lender { train: Name, loaded: time.Date, ppm: Int }
+
 // Whether the scales are to blame for what a train shares. If not, it stays in the apparent loss.
-pub type Verdict = steady | too_few_cars | unsteady | too_large
+pub type Verdict = steady | borrowed(Lender) | too_few_cars | unsteady | too_large
 
 // The rate is believable for a scale, and most cars are within 300 kg of it.
 pub spec fn is_steady(ppm: Int, train: [Shipment], max_bias: Percent) -> Bool {

@@ -105,11 +105,18 @@ fn totals(accounts: [Account], price_list: Prices) -> Text {
 
 fn percent(ppm: Int) -> Text { "{Hundredths.units(ppm).div(100, :half_up)}%" }
 
-table describe_verdict(verdict: Verdict) -> Str {
-  :steady       => "steady"
-  :too_few_cars => "too few cars to compare"
-  :unsteady     => "cars disagree"
-  :too_large    => "too large for scale bias"
+fn describe_verdict(verdict: Verdict) -> Text {
+  match verdict {
+    :steady => "steady"
+    :borrowed(lender) => "bias from {lender.train} of {lender.loaded}"
+    :too_few_cars => "too few cars to compare"
+    :unsteady => "cars disagree"
+    :too_large => "too large for scale bias"
+  }
+}
+
+fn shared_ppm(train: TrainPart) -> Int? {
+  if train.verdict is :borrowed(lender) { lender.ppm } else { train.baseline?.ppm }
 }
 
 fn scales(trip: Trip) -> Text { "{trip.loading.elevator} to {trip.ticket.terminal}" }
@@ -129,7 +136,7 @@ fn train_row(train: TrainPart) -> List<Text> {
     "{train.loaded}",
     scales(first),
     car_count(train),
-    train.baseline.map(baseline => percent(baseline.ppm)) else "-",
+    shared_ppm(train).map(ppm => percent(ppm)) else "-",
     train.accounts.sum(account => account.scale_bias).with_commas(),
     train.accounts.sum(account => account.apparent_loss).with_commas(),
     describe_verdict(train.verdict),
@@ -143,16 +150,16 @@ fn train_list(trains: [TrainPart]) -> Text {
   section("Trains", headings, trains.map(train => train_row(train)))
 }
 
-// The rates of a pair of scales' steady trains, and what their cars' bias is worth.
+// The rates of a pair of scales' steady trains, and what its bias is worth, borrowed or not.
 data ScalesBias { ppms: List<Int> = [], value: Dollars = 0 }
 
 // A scale that's out of adjustment shows about the same bias on train after train.
 fn bias_by_scales(trains: [TrainPart], price_list: Prices) -> Text {
   var biases = Map<Text, ScalesBias>()
   for train in trains {
-    if train.verdict == :steady and train.baseline is some(baseline) {
+    if train.verdict is :steady | :borrowed(_) {
       edit bias = biases.get_or_insert(scales(train.accounts[0].shipment.trip), ScalesBias {})
-      bias.ppms.push(baseline.ppm)
+      if train.verdict == :steady and train.baseline is some(own) { bias.ppms.push(own.ppm) }
       bias.value += valuation.of_bias(train.accounts, price_list)
     }
   }
@@ -163,6 +170,8 @@ fn bias_by_scales(trains: [TrainPart], price_list: Prices) -> Text {
 }
 
 fn scales_row(name: Str, sorted_ppms: [Int], value: Dollars) -> List<Text> {
+  if sorted_ppms.is_empty() { return [name, "0", "-", "-", "-", money(value)] }
+
   [
     name,
     sorted_ppms.size.with_commas(),

@@ -1,7 +1,8 @@
 import ./samples
 
+const thresholds = accounts.Thresholds { max_bias: 2, min_leak_kg: 300 }
+
 fn train_short_by(kg: Int) -> TrainPart {
-  thresholds = accounts.Thresholds { max_bias: 2, min_leak_kg: 300 }
   periods.whole_train(accounts.settle(List.filled(3, samples.shipment(kg)), thresholds))
 }
 
@@ -11,6 +12,28 @@ test "a pair of scales is summed up from its steady trains" {
     Steady scale bias (positive is against the cooperative)
     Scales                 Trains  Median  Lowest  Highest  Value as loaded
     ROSETOWN to VANCOUVER       3   0.29%  -0.05%    0.31%          $499.50
+
+    """
+}
+
+fn car_that_borrows(ppm: Int, terminal: Str = "Vancouver") -> TrainPart {
+  var car = samples.shipment(500)
+  car.trip.ticket.terminal = samples.name(terminal)
+  lender = baselines.Lender { train: samples.name("G0"), loaded: samples.day(-9), ppm }
+  periods.whole_train(accounts.settle_borrowing([car], lender, thresholds))
+}
+
+expect train_row(car_that_borrows(4040))[5..]
+  == ["0.40%", "404", "96", "bias from G0 of 2026-09-21"]
+
+test "a borrowed bias adds to its scales' value, but not to their count or their rates" {
+  price_list = prices.read_prices("grain,grade,price_per_tonne\nwheat,1 CWRS,300")
+  trains = [car_that_borrows(-2000, "Rupert"), train_short_by(310), car_that_borrows(9000)]
+  expect bias_by_scales(trains, price_list) == """
+    Steady scale bias (positive is against the cooperative)
+    Scales                 Trains  Median  Lowest  Highest  Value as loaded
+    ROSETOWN to RUPERT          0       -       -        -          -$60.00
+    ROSETOWN to VANCOUVER       1   0.31%   0.31%    0.31%          $549.00
 
     """
 }
