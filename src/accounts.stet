@@ -2,6 +2,7 @@
 // leaked.
 import ./baselines { Baseline, Lender, Verdict }
 import ./leaks { End, Yardsticks }
+import ./lenders
 import ./shrink { Shipment }
 import ./trains
 import ./trends
@@ -154,7 +155,7 @@ pub fn settle_borrowing(train: [Shipment], lender: Lender, thresholds: Threshold
   Train { baseline: none, verdict: :borrowed(lender), accounts }
 }
 
-pub fn settle_all(shipments: [Shipment], thresholds: Thresholds) -> List<Train> {
+fn settle_each(shipments: [Shipment], thresholds: Thresholds) -> List<Train> {
   // Each paired car has just one account.
   claim every car: Shipment {
     result.sum(train => train.accounts.count(account => account.shipment == car))
@@ -178,6 +179,19 @@ pub fn settle_all(shipments: [Shipment], thresholds: Thresholds) -> List<Train> 
     }
 
     settled.push(settle(train, thresholds))
+  }
+
+  settled
+}
+
+// Every train is settled from its own cars first, since one can lend to an earlier one of its day.
+pub fn settle_all(shipments: [Shipment], thresholds: Thresholds) -> List<Train> {
+  var settled = settle_each(shipments, thresholds)
+  steady = lenders.among(settled)
+  for edit train in settled {
+    if train.verdict == :too_few_cars and steady.last_for(train) is some(lender) {
+      train = settle_borrowing(train.accounts.map(account => account.shipment), lender, thresholds)
+    }
   }
 
   settled

@@ -726,3 +726,318 @@ test "a transit ends on the car's next record, or when --max-days has run out" w
 
     """
 }
+
+const short_train_loadings = """
+  CN 1,2026-01-01,G1,Kyle,Wheat,1,100000,14,0
+  CN 2,2026-01-01,G1,Kyle,Wheat,1,100000,14,0
+  CN 3,2026-01-01,G1,Kyle,Wheat,1,100000,14,0
+  CN 4,2026-01-10,S1,Kyle,Wheat,1,100000,14,0
+  CN 5,2026-01-31,S2,Kyle,Wheat,1,90000,14,0
+  CN 6,2026-01-31,S2,Kyle,Wheat,1,100000,14,0
+  """
+
+const short_train_tickets = """
+  101,CN 1,2026-01-08,Vancouver,Wheat,1,99596,14,0
+  102,CN 2,2026-01-08,Vancouver,Wheat,1,99596,14,0
+  103,CN 3,2026-01-08,Vancouver,Wheat,1,99586,14,0
+  104,CN 4,2026-01-17,Vancouver,Wheat,1,99570,14,0
+  105,CN 5,2026-02-07,Vancouver,Wheat,1,87636,14,0
+  106,CN 6,2026-02-07,Vancouver,Wheat,1,97597,14,0
+  """
+
+fn printed_for_short_trains(options: Str = "") -> Text {
+  printed_for(short_train_loadings, short_train_tickets, general_formulas, options)
+}
+
+test "a short train borrows the exact rate of the last steady one" with scenarios {
+  expect printed_for_short_trains() == """
+    Weights of 6 paired cars
+                          kg  Value as loaded
+    Loaded           590,000      $177,000.00
+    Paid on          583,581      $175,074.30
+    Difference         6,419        $1,925.70
+      Moisture             0            $0.00
+      Cleaning             0            $0.00
+      Scale bias       2,384          $715.20
+      Apparent loss    4,035        $1,210.50
+
+    Trains
+    Train  Grain  Loaded      Scales             Cars  Shared  Bias kg  Loss kg  Finding
+    G1     WHEAT  2026-01-01  KYLE to VANCOUVER     3   0.40%    1,212       10  steady
+    S1     WHEAT  2026-01-10  KYLE to VANCOUVER     1   0.40%      404       26  bias from G1 of 2026-01-01
+    S2     WHEAT  2026-01-31  KYLE to VANCOUVER     2   0.40%      768    3,999  bias from G1 of 2026-01-01
+
+    Steady scale bias (positive is against the cooperative)
+    Scales             Trains  Median  Lowest  Highest  Value as loaded
+    KYLE to VANCOUVER       1   0.40%   0.40%    0.40%          $715.20
+
+    Cars that probably leaked: none
+
+    Losses that can't be told from a shared difference
+    Car   Train  Loaded      Terminal   Ticket  Unloaded    Lost kg    Value
+    CN 5  S2     2026-01-31  VANCOUVER  105     2026-02-07    2,000  $600.00
+    Total: 2,000 kg, worth $600.00
+
+    Grade changes worth appealing: none
+
+    Tickets with no loading: none
+
+    Loadings with no ticket: none
+
+    """
+}
+
+test "the CSV has a short train's borrowed bias" with scenarios {
+  expect printed_for_short_trains("--csv") == """
+    car,train,loaded,terminal,ticket,unloaded,loaded_kg,ticket_kg,difference_kg,moisture_kg,cleaning_kg,scale_bias_kg,apparent_loss_kg,leaked_kg,unclear_kg
+    CN 1,G1,2026-01-01,VANCOUVER,101,2026-01-08,100000,99596,404,0,0,404,0,,
+    CN 2,G1,2026-01-01,VANCOUVER,102,2026-01-08,100000,99596,404,0,0,404,0,,
+    CN 3,G1,2026-01-01,VANCOUVER,103,2026-01-08,100000,99586,414,0,0,404,10,,
+    CN 4,S1,2026-01-10,VANCOUVER,104,2026-01-17,100000,99570,430,0,0,404,26,,
+    CN 5,S2,2026-01-31,VANCOUVER,105,2026-02-07,90000,87636,2364,0,0,364,2000,,2000
+    CN 6,S2,2026-01-31,VANCOUVER,106,2026-02-07,100000,97597,2403,0,0,404,1999,,
+
+    """
+}
+
+test "a train can borrow from one that's outside the period" with scenarios {
+  expect printed_for_short_trains("--from 2026-02-01 --to 2026-02-28") == """
+    Statement for 2026-02-01 to 2026-02-28
+                         Cars       kg  Value as loaded
+    In transit at start     2  190,000       $57,000.00
+    Shipped                 0        0            $0.00
+    Arrived                 2  190,000       $57,000.00
+    No ticket               0        0            $0.00
+    In transit at end       0        0            $0.00
+
+    Weights of 2 paired cars
+                          kg  Value as loaded
+    Loaded           190,000       $57,000.00
+    Paid on          185,233       $55,569.90
+    Difference         4,767        $1,430.10
+      Moisture             0            $0.00
+      Cleaning             0            $0.00
+      Scale bias         768          $230.40
+      Apparent loss    3,999        $1,199.70
+
+    Trains
+    Train  Grain  Loaded      Scales             Cars  Shared  Bias kg  Loss kg  Finding
+    S2     WHEAT  2026-01-31  KYLE to VANCOUVER     2   0.40%      768    3,999  bias from G1 of 2026-01-01
+
+    Steady scale bias (positive is against the cooperative)
+    Scales             Trains  Median  Lowest  Highest  Value as loaded
+    KYLE to VANCOUVER       0       -       -        -          $230.40
+
+    Cars that probably leaked: none
+
+    Losses that can't be told from a shared difference
+    Car   Train  Loaded      Terminal   Ticket  Unloaded    Lost kg    Value
+    CN 5  S2     2026-01-31  VANCOUVER  105     2026-02-07    2,000  $600.00
+    Total: 2,000 kg, worth $600.00
+
+    Grade changes worth appealing: none
+
+    Tickets with no loading: none
+
+    Loadings with no ticket: none
+
+    Cars in transit: none
+
+    """
+}
+
+test "a steady train lends on its own scales, from its own day to 60 days later" with scenarios {
+  loadings = """
+    CN 1,2026-01-01,S1,Kyle,Wheat,1,100000,14,0
+    CN 2,2026-01-02,S2,Kyle,Wheat,1,100000,14,0
+    CN 3,2026-01-02,G1,Kyle,Wheat,1,100000,14,0
+    CN 4,2026-01-02,G1,Kyle,Wheat,1,100000,14,0
+    CN 5,2026-01-02,G1,Kyle,Wheat,1,100000,14,0
+    CN 6,2026-01-11,S3,Kyle,Wheat,1,100000,14,0
+    CN 7,2026-01-11,S4,Eston,Wheat,1,100000,14,0
+    CN 8,2026-03-03,S5,Kyle,Wheat,1,100000,14,0
+    CN 9,2026-03-04,S6,Kyle,Wheat,1,100000,14,0
+    """
+  tickets = """
+    101,CN 1,2026-01-08,Vancouver,Wheat,1,99600,14,0
+    102,CN 2,2026-01-09,Vancouver,Wheat,1,99600,14,0
+    103,CN 3,2026-01-09,Vancouver,Wheat,1,99600,14,0
+    104,CN 4,2026-01-09,Vancouver,Wheat,1,99600,14,0
+    105,CN 5,2026-01-09,Vancouver,Wheat,1,99600,14,0
+    106,CN 6,2026-01-18,Prince Rupert,Wheat,1,99600,14,0
+    107,CN 7,2026-01-18,Vancouver,Wheat,1,99600,14,0
+    108,CN 8,2026-03-10,Vancouver,Wheat,1,99600,14,0
+    109,CN 9,2026-03-11,Vancouver,Wheat,1,99600,14,0
+    """
+  expect printed_for(loadings, tickets, general_formulas) == """
+    Weights of 9 paired cars
+                          kg  Value as loaded
+    Loaded           900,000      $270,000.00
+    Paid on          896,400      $268,920.00
+    Difference         3,600        $1,080.00
+      Moisture             0            $0.00
+      Cleaning             0            $0.00
+      Scale bias       2,000          $600.00
+      Apparent loss    1,600          $480.00
+
+    Trains
+    Train  Grain  Loaded      Scales                 Cars  Shared  Bias kg  Loss kg  Finding
+    S1     WHEAT  2026-01-01  KYLE to VANCOUVER         1       -        0      400  too few cars to compare
+    S2     WHEAT  2026-01-02  KYLE to VANCOUVER         1   0.40%      400        0  bias from G1 of 2026-01-02
+    G1     WHEAT  2026-01-02  KYLE to VANCOUVER         3   0.40%    1,200        0  steady
+    S3     WHEAT  2026-01-11  KYLE to PRINCE RUPERT     1       -        0      400  too few cars to compare
+    S4     WHEAT  2026-01-11  ESTON to VANCOUVER        1       -        0      400  too few cars to compare
+    S5     WHEAT  2026-03-03  KYLE to VANCOUVER         1   0.40%      400        0  bias from G1 of 2026-01-02
+    S6     WHEAT  2026-03-04  KYLE to VANCOUVER         1       -        0      400  too few cars to compare
+
+    Steady scale bias (positive is against the cooperative)
+    Scales             Trains  Median  Lowest  Highest  Value as loaded
+    KYLE to VANCOUVER       1   0.40%   0.40%    0.40%          $600.00
+
+    Cars that probably leaked: none
+
+    Grade changes worth appealing: none
+
+    Tickets with no loading: none
+
+    Loadings with no ticket: none
+
+    """
+}
+
+test "the last steady train lends, and the later of two on one date" with scenarios {
+  loadings = """
+    CN 1,2026-01-01,G1,Kyle,Wheat,1,100000,14,0
+    CN 2,2026-01-01,G1,Kyle,Wheat,1,100000,14,0
+    CN 3,2026-01-01,G1,Kyle,Wheat,1,100000,14,0
+    CN 4,2026-01-11,G2,Kyle,Wheat,1,100000,14,0
+    CN 5,2026-01-11,G2,Kyle,Wheat,1,100000,14,0
+    CN 6,2026-01-11,G2,Kyle,Wheat,1,100000,14,0
+    CN 7,2026-01-11,G3,Kyle,Wheat,1,100000,14,0
+    CN 8,2026-01-11,G3,Kyle,Wheat,1,100000,14,0
+    CN 9,2026-01-11,G3,Kyle,Wheat,1,100000,14,0
+    CN 10,2026-01-06,S1,Kyle,Wheat,1,100000,14,0
+    CN 11,2026-01-16,G4,Kyle,Wheat,1,100000,14,0
+    CN 12,2026-01-16,G4,Kyle,Wheat,1,100000,14,0
+    CN 13,2026-01-16,G4,Kyle,Wheat,1,100000,14,0
+    CN 14,2026-01-17,G5,Kyle,Wheat,1,100000,14,0
+    CN 15,2026-01-17,G5,Kyle,Wheat,1,100000,14,0
+    CN 16,2026-01-17,G5,Kyle,Wheat,1,100000,14,0
+    CN 17,2026-01-21,S2,Kyle,Wheat,1,100000,14,0
+    CN 18,2026-01-21,S2,Kyle,Wheat,1,100000,14,0
+    """
+  tickets = """
+    101,CN 1,2026-01-08,Vancouver,Wheat,1,99600,14,0
+    102,CN 2,2026-01-08,Vancouver,Wheat,1,99600,14,0
+    103,CN 3,2026-01-08,Vancouver,Wheat,1,99600,14,0
+    104,CN 4,2026-01-18,Vancouver,Wheat,1,99700,14,0
+    105,CN 5,2026-01-18,Vancouver,Wheat,1,99700,14,0
+    106,CN 6,2026-01-18,Vancouver,Wheat,1,99700,14,0
+    107,CN 7,2026-01-18,Vancouver,Wheat,1,99500,14,0
+    108,CN 8,2026-01-18,Vancouver,Wheat,1,99500,14,0
+    109,CN 9,2026-01-18,Vancouver,Wheat,1,99500,14,0
+    110,CN 10,2026-01-13,Vancouver,Wheat,1,99600,14,0
+    111,CN 11,2026-01-23,Vancouver,Wheat,1,100000,14,0
+    112,CN 12,2026-01-23,Vancouver,Wheat,1,99000,14,0
+    113,CN 13,2026-01-23,Vancouver,Wheat,1,98000,14,0
+    114,CN 14,2026-01-24,Vancouver,Wheat,1,97000,14,0
+    115,CN 15,2026-01-24,Vancouver,Wheat,1,97000,14,0
+    116,CN 16,2026-01-24,Vancouver,Wheat,1,97000,14,0
+    117,CN 17,2026-01-28,Vancouver,Wheat,1,99500,14,0
+    118,CN 18,2026-01-28,Vancouver,Wheat,1,99400,14,0
+    """
+  expect printed_for(loadings, tickets, general_formulas) == """
+    Weights of 18 paired cars
+                            kg  Value as loaded
+    Loaded           1,800,000      $540,000.00
+    Paid on          1,782,900      $534,870.00
+    Difference          17,100        $5,130.00
+      Moisture               0            $0.00
+      Cleaning               0            $0.00
+      Scale bias         5,000        $1,500.00
+      Apparent loss     12,100        $3,630.00
+
+    Trains
+    Train  Grain  Loaded      Scales             Cars  Shared  Bias kg  Loss kg  Finding
+    G1     WHEAT  2026-01-01  KYLE to VANCOUVER     3   0.40%    1,200        0  steady
+    S1     WHEAT  2026-01-06  KYLE to VANCOUVER     1   0.40%      400        0  bias from G1 of 2026-01-01
+    G2     WHEAT  2026-01-11  KYLE to VANCOUVER     3   0.30%      900        0  steady
+    G3     WHEAT  2026-01-11  KYLE to VANCOUVER     3   0.50%    1,500        0  steady
+    G4     WHEAT  2026-01-16  KYLE to VANCOUVER     3   1.00%        0    3,000  cars disagree
+    G5     WHEAT  2026-01-17  KYLE to VANCOUVER     3   3.00%        0    9,000  too large for scale bias
+    S2     WHEAT  2026-01-21  KYLE to VANCOUVER     2   0.50%    1,000      100  bias from G3 of 2026-01-11
+
+    Steady scale bias (positive is against the cooperative)
+    Scales             Trains  Median  Lowest  Highest  Value as loaded
+    KYLE to VANCOUVER       3   0.40%   0.30%    0.50%        $1,500.00
+
+    Cars that probably leaked: none
+
+    Grade changes worth appealing: none
+
+    Tickets with no loading: none
+
+    Loadings with no ticket: none
+
+    """
+}
+
+test "a short train can borrow a gain, and can put its scales first" with scenarios {
+  loadings = """
+    CN 1,2026-01-01,S1,Kyle,Wheat,1,100000,14,0
+    CN 2,2026-01-01,G1,Kyle,Wheat,1,100000,14,0
+    CN 3,2026-01-01,G1,Kyle,Wheat,1,100000,14,0
+    CN 4,2026-01-01,G1,Kyle,Wheat,1,100000,14,0
+    CN 5,2026-01-01,G2,Kyle,Wheat,1,100000,14,0
+    CN 6,2026-01-01,G2,Kyle,Wheat,1,100000,14,0
+    CN 7,2026-01-01,G2,Kyle,Wheat,1,100000,14,0
+    CN 8,2026-01-06,S2,Kyle,Wheat,1,50125,14,0
+    """
+  tickets = """
+    101,CN 1,2026-01-08,Prince Rupert,Wheat,1,98200,14,0
+    102,CN 2,2026-01-08,Vancouver,Wheat,1,99600,14,0
+    103,CN 3,2026-01-08,Vancouver,Wheat,1,99600,14,0
+    104,CN 4,2026-01-08,Vancouver,Wheat,1,99600,14,0
+    105,CN 5,2026-01-08,Prince Rupert,Wheat,1,100200,14,0
+    106,CN 6,2026-01-08,Prince Rupert,Wheat,1,100200,14,0
+    107,CN 7,2026-01-08,Prince Rupert,Wheat,1,100200,14,0
+    108,CN 8,2026-01-13,Vancouver,Wheat,1,49924,14,0
+    """
+  expect printed_for(loadings, tickets, general_formulas) == """
+    Weights of 8 paired cars
+                          kg  Value as loaded
+    Loaded           750,125      $225,037.50
+    Paid on          747,524      $224,257.20
+    Difference         2,601          $780.30
+      Moisture             0            $0.00
+      Cleaning             0            $0.00
+      Scale bias         601          $180.30
+      Apparent loss    2,000          $600.00
+
+    Trains
+    Train  Grain  Loaded      Scales                 Cars  Shared  Bias kg  Loss kg  Finding
+    S1     WHEAT  2026-01-01  KYLE to PRINCE RUPERT     1  -0.20%     -200    2,000  bias from G2 of 2026-01-01
+    G1     WHEAT  2026-01-01  KYLE to VANCOUVER         3   0.40%    1,200        0  steady
+    G2     WHEAT  2026-01-01  KYLE to PRINCE RUPERT     3  -0.20%     -600        0  steady
+    S2     WHEAT  2026-01-06  KYLE to VANCOUVER         1   0.40%      201        0  bias from G1 of 2026-01-01
+
+    Steady scale bias (positive is against the cooperative)
+    Scales                 Trains  Median  Lowest  Highest  Value as loaded
+    KYLE to PRINCE RUPERT       1  -0.20%  -0.20%   -0.20%         -$240.00
+    KYLE to VANCOUVER           1   0.40%   0.40%    0.40%          $420.30
+
+    Cars that probably leaked: none
+
+    Losses that can't be told from a shared difference
+    Car   Train  Loaded      Terminal       Ticket  Unloaded    Lost kg    Value
+    CN 1  S1     2026-01-01  PRINCE RUPERT  101     2026-01-08    2,000  $600.00
+    Total: 2,000 kg, worth $600.00
+
+    Grade changes worth appealing: none
+
+    Tickets with no loading: none
+
+    Loadings with no ticket: none
+
+    """
+}
