@@ -1,6 +1,7 @@
 // These tests run the real main on a simulated machine.
 import csv
 import server/scenarios { CommandResult, run_command, write_file }
+import ./samples
 
 const loadings = """
   car,date,train,elevator,grain,grade,kg,moisture,dockage
@@ -783,5 +784,149 @@ test "a period can reach both ends of the calendar, with any --max-days" with sc
     options = "--from 0000-01-01 --to 9999-12-31 --max-days {Int.max_value()}"
     printed = run_command("{arguments} {options}").stdout
     expect figures(printed, "Statement").map(row => row[0]) == [0, 1, 0, 0, 1]
+  })
+}
+
+// What follows makes up two months of long and short trains, and checks which of them borrow.
+table Lane     | elevator: Str | terminal: Str | grain: Str {
+  usual        | "KYLE"        | "VANCOUVER"   | "WHEAT"
+  other_grain  | "KYLE"        | "VANCOUVER"   | "CANOLA"
+  other_origin | "ESTON"       | "VANCOUVER"   | "WHEAT"
+  other_port   | "KYLE"        | "RUPERT"      | "WHEAT"
+}
+
+// These make ties likely, and gaps of 59 to 62 days.
+table Departure | day: Int {
+  first         | 1
+  second        | 2
+  late          | 61
+  later         | 62
+  last          | 63
+}
+
+table Makeup | cars: Int | extra_kg: Int | spread_kg: Int {
+  one_car    | 1         | 0             | 0
+  two_cars   | 2         | 0             | 2000
+  steady     | 3         | 0             | 0
+  unsteady   | 3         | 0             | 400
+  too_large  | 3         | 3000          | 0
+}
+
+type SharedKg = Int where -900 <= it <= 900
+
+data Run { lane: Lane, leaves: Departure, makeup: Makeup, shared_kg: SharedKg, odd_kg: OddKg }
+
+type Runs = List<Run> where it.size <= 12
+
+// A long train's loads are round, so that its rate is `shared_kg` in 100,000.
+fn Run.load_kg(self) -> Int {
+  if @makeup.cars < 3 { 90_000 + 7 * @odd_kg } else { 100_000 }
+}
+
+fn Run.short_kg(self, car: Int) -> Int { @shared_kg + @makeup.extra_kg + car * @makeup.spread_kg }
+
+// Each run is named for its place in the list, and its cars arrive a day apart.
+fn write_runs(runs: [Run], min_cars: Int = 1) {
+  var loaded = "{loadings.cut('\n').0}\n", unloaded = "{tickets.cut('\n').0}\n"
+  for at, run in runs {
+    if run.makeup.cars < min_cars { continue }
+    for car in 0..run.makeup.cars {
+      loaded += "CN {at * 3 + car},{samples.day(run.leaves.day)},T{at},{run.lane.elevator},"
+        + "{run.lane.grain},2 CWRS,{run.load_kg()},14,1\n"
+      unloaded += "{at * 3 + car},CN {at * 3 + car},{samples.day(run.leaves.day + 7 + car)},"
+        + "{run.lane.terminal},{run.lane.grain},2 CWRS,{run.load_kg() - run.short_kg(car)},14,1\n"
+    }
+  }
+
+  write_file("loadings.csv", loaded)
+  write_file("tickets.csv", unloaded)
+  write_file("formulas.txt", "moisture = 0\ncleaning = 0")
+  write_file("prices.csv", "{price_text}canola,2 CWRS,651.37\n")
+}
+
+// The ticket's words, within one grain. Of one day's trains, the table has the file's order.
+fn lender_to(short: Run, runs: [Run]) -> Int? {
+  if short.makeup.cars >= 3 { return none }
+
+  List
+    .filled_by(runs.size, at => at)
+    .filter(at => runs[at].makeup == :steady and runs[at].lane == short.lane)
+    .filter(at => 0 <= short.leaves.day - runs[at].leaves.day <= 60)
+    .max_by(at => (runs[at].leaves.day, at))
+}
+
+fn expect_short_train(run: Run, lender: Run?, sheet_rows: [List<Text>]) {
+  exact = (lender.map(steady => Int(steady.shared_kg)) else 0) * run.load_kg()
+  bias = exact.sign() * ((exact.abs() + 50_000) / 100_000)
+  expect sheet_rows.size == run.makeup.cars
+  for car, row in sheet_rows {
+    loss = run.short_kg(car) - bias
+    expect row[11..] == ["{bias}", "{loss}", "", if loss >= 2000 { "{loss}" } else { "" }]
+  }
+}
+
+fn expect_scales_to_add_up(printed: Str) {
+  shown = table_rows(printed, "Trains")
+  with_bias = shown.filter(row => row[8] == "steady" or row[8].starts_with("bias from"))
+  rows = table_rows(printed, "Steady scale bias")
+  expect rows.map(row => row[0]) == Set.of(with_bias.map(row => row[3])).keys()
+  for row in rows {
+    steady = shown.count(train => train[3] == row[0] and train[8] == "steady")
+    expect number(row[1]) == steady and (row[2..5] == ["-", "-", "-"]) == (steady == 0)
+  }
+
+  expect column_sum(rows, 5) == figures(printed, "Weights")[5][1]
+}
+
+test "short trains borrow as the ticket's words say, and long trains don't notice" (runs: Runs)
+    with scenarios {
+  with_files(() => {
+    write_runs(runs)
+    printed = run_command(arguments).stdout
+    train_rows = table_rows(printed, "Trains")
+    sheet_rows = read_sheet()
+    for at, run in runs {
+      if run.makeup.cars >= 3 { continue }
+      lender = lender_to(run, runs)
+      own_rows = sheet_rows.filter(row => row[1] == "T{at}")
+      expect_short_train(run, lender.map(from => runs[from]), own_rows)
+
+      [row] = train_rows.filter(row => row[0] == "T{at}") else panic("a run is one train")
+      if lender is some(from) {
+        expect row[8] == "bias from T{from} of {samples.day(runs[from].leaves.day)}"
+        expect train_rows.any(steady => steady[0] == "T{from}" and steady[5] == row[5])
+      } else {
+        expect row[5] == "-" and row[8] == "too few cars to compare"
+      }
+    }
+
+    expect_scales_to_add_up(printed)
+
+    write_runs(runs, min_cars: 3)
+    long_rows = train_rows.filter(row => row[4] == "3")
+    expect table_rows(run_command(arguments).stdout, "Trains") == long_rows
+    expect read_sheet() == sheet_rows.filter(row => long_rows.any(train => train[0] == row[1]))
+  })
+}
+
+test "a period doesn't change what's borrowed, and its scales' values add up" (
+  runs: Runs,
+  cut: Departure,
+) with scenarios {
+  // This is when the first car of that departure arrives, so its trains are split.
+  day = cut.day + 7
+  halves = [
+    "--from {samples.day(1)} --to {samples.day(day)}",
+    "--from {samples.day(day + 1)} --to {samples.day(99)}",
+  ]
+  with_files(() => {
+    write_runs(runs)
+    for period in halves {
+      expect_scales_to_add_up(run_command("{arguments} {period}").stdout)
+    }
+
+    sheets = halves.map(period => run_command("{arguments} {period} --csv").stdout)
+    expect (sheets[0] + sheets[1].trim_prefix(sheet_header)).lines().sorted()
+      == run_command("{arguments} --csv").stdout.lines().sorted()
   })
 }
