@@ -1,8 +1,8 @@
 // Divides each car's weight difference into its four parts, and finds the cars that probably
 // leaked.
 import ./baselines { Baseline, Lender, Verdict }
+import ./borrowing { borrows_by_the_rule, shipments_of, is_on_its_own }
 import ./leaks { End, Yardsticks }
-import ./lenders
 import ./shrink { Shipment }
 import ./trains
 import ./trends
@@ -45,6 +45,7 @@ fn account_for(
 pub fn settle(train: [Shipment], thresholds: Thresholds) -> Train {
   claim result.accounts.size == train.size
   claim every at, account in result.accounts { account.shipment == train[at] }
+  claim result.verdict is not :borrowed(_) and (result.verdict == :too_few_cars) == (train.size < 3)
   claim every account in result.accounts {
     if account.leaked_kg is some(kg) {
       kg >= thresholds.min_leak_kg
@@ -143,9 +144,26 @@ pub fn settle(train: [Shipment], thresholds: Thresholds) -> Train {
   Train { baseline, verdict: baselines.verdict(baseline, thresholds.max_bias), accounts }
 }
 
+// Each car's bias is the lender's share of its load. There are no leaks, and the second list has
+// the whole of a large apparent loss.
+pub spec fn is_settled_at(train: Train, lender: Lender, thresholds: Thresholds) -> Bool {
+  every account in train.accounts {
+    account.scale_bias == baselines.share_of(account.shipment, lender.ppm)
+      and account.leaked_kg is none
+      and if account.apparent_loss >= max(thresholds.min_leak_kg, 2000) {
+        account.unclear_kg == account.apparent_loss
+      } else {
+        account.unclear_kg is none
+      }
+  }
+}
+
 // Settles a train of one or two cars at a steady train's rate.
 pub fn settle_borrowing(train: [Shipment], lender: Lender, thresholds: Thresholds) -> Train {
   require train.size <= 2
+  claim result.verdict == :borrowed(lender) and result.accounts.size == train.size
+  claim every at, account in result.accounts { account.shipment == train[at] }
+  claim is_settled_at(result, lender, thresholds)
 
   yardsticks = leaks.measure(train)
   accounts = train.map(shipment => {
@@ -153,6 +171,17 @@ pub fn settle_borrowing(train: [Shipment], lender: Lender, thresholds: Threshold
   })
 
   Train { baseline: none, verdict: :borrowed(lender), accounts }
+}
+
+// A steady train's rate is within --max-bias, and so is each car's bias, to the nearest kilogram.
+pub spec fn is_within_max_bias(train: Train, thresholds: Thresholds) -> Bool {
+  (if train.verdict == :steady and train.baseline is some(shared) {
+    shared.ppm.abs() <= thresholds.max_bias.units * 100
+  })
+    and every account in train.accounts {
+      account.scale_bias.abs() * 10_000
+        <= thresholds.max_bias.units * account.shipment.trip.loading.kg + 5000
+    }
 }
 
 fn settle_each(shipments: [Shipment], thresholds: Thresholds) -> List<Train> {
@@ -167,6 +196,11 @@ fn settle_each(shipments: [Shipment], thresholds: Thresholds) -> List<Train> {
   claim result.size == trains.gather(shipments).size
   claim every at, cars in trains.gather(shipments) {
     settle(cars, thresholds) returns _ and result[at] == settle(cars, thresholds)
+  }
+
+  claim every at, cars in trains.gather(shipments) { shipments_of(result[at]) == cars }
+  claim every train in result {
+    is_on_its_own(train) and is_within_max_bias(train, thresholds)
   }
 
   gathered = trains.gather(shipments)
@@ -186,12 +220,40 @@ fn settle_each(shipments: [Shipment], thresholds: Thresholds) -> List<Train> {
 
 // Every train is settled from its own cars first, since one can lend to an earlier one of its day.
 pub fn settle_all(shipments: [Shipment], thresholds: Thresholds) -> List<Train> {
-  var settled = settle_each(shipments, thresholds)
-  steady = lenders.among(settled)
-  for edit train in settled {
-    if train.verdict == :too_few_cars and steady.last_for(train) is some(lender) {
-      train = settle_borrowing(train.accounts.map(account => account.shipment), lender, thresholds)
+  // Each paired car has just one account.
+  claim every car: Shipment {
+    result.sum(train => train.accounts.count(account => account.shipment == car))
+      == shipments.count(other => other == car)
+  }
+
+  // The trains are the ones that were gathered.
+  claim trains.gather(shipments) returns _
+  claim result.size == trains.gather(shipments).size
+  claim every at, cars in trains.gather(shipments) { shipments_of(result[at]) == cars }
+  claim every train in result {
+    borrows_by_the_rule(train.verdict, shipments_of(train), result)
+  }
+
+  claim every train in result {
+    if train.verdict is :borrowed(lender) { is_settled_at(train, lender, thresholds) }
+  }
+
+  // Any train that doesn't borrow, and so any of three or more cars, is settled from its own alone.
+  claim every at, cars in trains.gather(shipments) {
+    if cars.size >= 3 or result[at].verdict is not :borrowed(_) {
+      settle(cars, thresholds) returns _ and result[at] == settle(cars, thresholds)
     }
+  }
+
+  // Borrowed or not, no more of a load than --max-bias is written off to the scales.
+  claim every train in result { is_within_max_bias(train, thresholds) }
+
+  var settled = settle_each(shipments, thresholds)
+  spec own = settled
+  borrowing.borrow_rates(edit settled, thresholds)
+  proof borrowing.only_short_trains_changed(settled, own, thresholds)
+  prove every at, train in settled { is_within_max_bias(train, thresholds) } by {
+    borrowing.a_borrowed_bias_has_the_limit(train, own, at, thresholds)
   }
 
   settled

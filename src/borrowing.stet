@@ -1,0 +1,151 @@
+// Gives each train of one or two cars a steady train's rate, and leaves the other trains alone.
+import ./accounts { Thresholds, Train, is_settled_at, is_within_max_bias }
+import ./baselines { Verdict }
+import ./lenders { Lenders }
+import ./shrink { Shipment }
+
+pub spec fn shipments_of(train: Train) -> [Shipment] {
+  train.accounts.map(account => account.shipment)
+}
+
+// A train of one or two cars borrows from the last in `all` that may lend, if any may. No other
+// does.
+pub spec fn borrows_by_the_rule(verdict: Verdict, cars: [Shipment], all: [Train]) -> Bool {
+  cars.size > 0
+    and if verdict is :borrowed(lender) {
+      cars.size <= 2 and lenders.is_last_lender(lender, cars[0], all)
+    } else {
+      cars.size >= 3 or every other in all { not lenders.may_lend(other, cars[0]) }
+    }
+}
+
+// It was settled from its own cars, and hasn't borrowed yet.
+pub spec fn is_on_its_own(train: Train) -> Bool {
+  train.accounts.size > 0
+    and train.verdict is not :borrowed(_)
+    and (train.verdict == :too_few_cars) == (train.accounts.size <= 2)
+}
+
+fn borrow_if_short(edit train: Train, steady: Lenders, thresholds: Thresholds) {
+  proved require is_on_its_own(train)
+  claim shipments_of(train) == shipments_of(old train)
+  claim every car: Shipment {
+    train.accounts.count(account => account.shipment == car)
+      == (old train).accounts.count(account => account.shipment == car)
+  }
+
+  claim every all: List<Train> {
+    if steady.describes(all) { borrows_by_the_rule(train.verdict, shipments_of(train), all) }
+  }
+
+  claim if train.verdict is :borrowed(lender) {
+    is_settled_at(train, lender, thresholds)
+  } else {
+    train == old train
+  }
+
+  if train.verdict != :too_few_cars { return }
+
+  cars = train.accounts.map(account => account.shipment)
+  found = steady.last_for(cars[0])
+  if found is some(lender) { train = accounts.settle_borrowing(cars, lender, thresholds) }
+  prove every all: List<Train> {
+    if steady.describes(all) { borrows_by_the_rule(train.verdict, shipments_of(train), all) }
+  } by {
+    if steady.describes(all) { lenders.the_last_is_found(steady, all, found, cars[0]) }
+  }
+}
+
+pub fn borrow_rates(edit settled: List<Train>, thresholds: Thresholds) {
+  proved require every train in settled { is_on_its_own(train) }
+  claim settled.size == (old settled).size
+  claim every car: Shipment {
+    settled.sum(train => train.accounts.count(account => account.shipment == car))
+      == (old settled).sum(train => train.accounts.count(account => account.shipment == car))
+  }
+
+  claim every at, train in settled {
+    is_made_from(train, (old settled)[at], old settled, thresholds)
+  }
+
+  steady = lenders.among(settled)
+  for at in 0..settled.size {
+    invariant settled.size == (old settled).size
+    invariant every later in at..settled.size { settled[later] == (old settled)[later] }
+    invariant every done in 0..at {
+      is_made_from(settled[done], (old settled)[done], old settled, thresholds)
+    }
+
+    invariant every car: Shipment {
+      settled.sum(train => train.accounts.count(account => account.shipment == car))
+        == (old settled).sum(train => train.accounts.count(account => account.shipment == car))
+    }
+
+    borrow_if_short(edit settled[at], steady, thresholds)
+  }
+}
+
+// `train` is what became of `own`, which is one of `all`.
+pub spec fn is_made_from(train: Train, own: Train, all: [Train], thresholds: Thresholds) -> Bool {
+  shipments_of(train) == shipments_of(own)
+    and borrows_by_the_rule(train.verdict, shipments_of(train), all)
+    and if train.verdict is :borrowed(lender) {
+      is_settled_at(train, lender, thresholds)
+    } else {
+      train == own
+    }
+}
+
+// The steady trains are as they were, so the rule holds among the trains that are reported too.
+pub proof fn only_short_trains_changed(settled: [Train], own: [Train], thresholds: Thresholds) {
+  require settled.size == own.size, every train in own { is_on_its_own(train) }
+  require every at, train in settled { is_made_from(train, own[at], own, thresholds) }
+  claim every train in settled {
+    borrows_by_the_rule(train.verdict, shipments_of(train), settled)
+  }
+
+  prove every at, train in settled {
+    if train.verdict == :steady or own[at].verdict == :steady { train == own[at] }
+  }
+
+  prove every train in settled {
+    borrows_by_the_rule(train.verdict, shipments_of(train), settled)
+  } by {
+    same_lenders(train.verdict, shipments_of(train), settled, own)
+  }
+}
+
+proof fn same_lenders(verdict: Verdict, cars: [Shipment], settled: [Train], own: [Train]) {
+  require settled.size == own.size, borrows_by_the_rule(verdict, cars, own)
+  require every at, train in settled {
+    if train.verdict == :steady or own[at].verdict == :steady { train == own[at] }
+  }
+
+  claim borrows_by_the_rule(verdict, cars, settled)
+}
+
+pub proof fn a_borrowed_bias_has_the_limit(
+  train: Train,
+  own: [Train],
+  at: Int,
+  thresholds: Thresholds,
+) {
+  require 0 <= at < own.size, is_made_from(train, own[at], own, thresholds)
+  require every other in own { is_within_max_bias(other, thresholds) }
+  claim is_within_max_bias(train, thresholds)
+
+  if train.verdict is :borrowed(lender) {
+    prove lender.ppm.abs() <= thresholds.max_bias.units * 100
+    prove every account in train.accounts {
+      account.scale_bias.abs() * 10_000
+        <= thresholds.max_bias.units * account.shipment.trip.loading.kg + 5000
+    } by {
+      a_share_has_the_limit(account.shipment, lender.ppm, thresholds.max_bias.units)
+    }
+  }
+}
+
+proof fn a_share_has_the_limit(car: Shipment, ppm: Int, limit: Int) {
+  require ppm.abs() <= limit * 100
+  claim baselines.share_of(car, ppm).abs() * 10_000 <= limit * car.trip.loading.kg + 5000
+}
