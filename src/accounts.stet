@@ -184,6 +184,11 @@ pub spec fn is_within_max_bias(train: Train, thresholds: Thresholds) -> Bool {
     }
 }
 
+// A train's cars have a bias only if it's steady or borrows.
+pub spec fn has_no_stray_bias(verdict: Verdict, accounts: [Account]) -> Bool {
+  verdict is :steady | :borrowed(_) or every account in accounts { account.scale_bias == 0 }
+}
+
 fn settle_each(shipments: [Shipment], thresholds: Thresholds) -> List<Train> {
   // Each paired car has just one account.
   claim every car: Shipment {
@@ -202,6 +207,8 @@ fn settle_each(shipments: [Shipment], thresholds: Thresholds) -> List<Train> {
   claim every train in result {
     is_on_its_own(train) and is_within_max_bias(train, thresholds)
   }
+
+  claim every train in result { has_no_stray_bias(train.verdict, train.accounts) }
 
   gathered = trains.gather(shipments)
   var settled = List<Train>()
@@ -247,6 +254,7 @@ pub fn settle_all(shipments: [Shipment], thresholds: Thresholds) -> List<Train> 
 
   // Borrowed or not, no more of a load than --max-bias is written off to the scales.
   claim every train in result { is_within_max_bias(train, thresholds) }
+  claim every train in result { has_no_stray_bias(train.verdict, train.accounts) }
 
   var settled = settle_each(shipments, thresholds)
   spec own = settled

@@ -1,7 +1,7 @@
 // Chooses what a period shows. That comes after all the records are paired and judged, so a car has
 // the same figures in its period as it has without one.
 import time
-import ./accounts { Account, Train }
+import ./accounts { Account, Train, has_no_stray_bias }
 import ./baselines { Baseline, Verdict }
 import ./pairing { Pairing }
 import ./records { Loading }
@@ -37,6 +37,10 @@ pub data TrainPart {
   accounts: List<Account>,
 }
 
+pub spec fn have_no_stray_bias(trains: [TrainPart]) -> Bool {
+  every train in trains { has_no_stray_bias(train.verdict, train.accounts) }
+}
+
 pub spec fn unloaded_in(accounts: [Account], period: Period) -> [Account] {
   accounts.filter(account => period.has(account.shipment.trip.ticket.date))
 }
@@ -59,6 +63,9 @@ pub fn whole_train(take train: Train) -> TrainPart {
 
 pub fn whole_trains(take settled: List<Train>) -> List<TrainPart> {
   claim result.flat_map(train => train.accounts) == (old settled).flat_map(train => train.accounts)
+  claim if (every train in old settled { has_no_stray_bias(train.verdict, train.accounts) }) {
+    have_no_stray_bias(result)
+  }
 
   var trains = List<TrainPart>()
   for train in take settled { trains.push(whole_train(train)) }
@@ -69,6 +76,7 @@ pub fn parts_within(trains: [TrainPart], period: Period) -> List<TrainPart> {
   claim result.flat_map(train => train.accounts)
     == unloaded_in(trains.flat_map(train => train.accounts), period)
   claim every train in result { train.accounts.size > 0 }
+  claim if have_no_stray_bias(trains) { have_no_stray_bias(result) }
 
   var kept = List<TrainPart>()
   for at, train in trains {

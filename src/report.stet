@@ -153,10 +153,24 @@ fn train_list(trains: [TrainPart]) -> Text {
 // The rates of a pair of scales' steady trains, and what its bias is worth, borrowed or not.
 data ScalesBias { ppms: List<Int> = [], value: Dollars = 0 }
 
-// A scale that's out of adjustment shows about the same bias on train after train.
-fn bias_by_scales(trains: [TrainPart], price_list: Prices) -> Text {
+fn add_up_by_scales(trains: [TrainPart], price_list: Prices) -> Map<Text, ScalesBias> {
+  proved require periods.have_no_stray_bias(trains)
+
+  // The values add up to the Weights table's scale bias.
+  claim result.values().sum(bias => bias.value.units) == valuation.total_cents(
+    trains.flat_map(train => train.accounts),
+    price_list,
+    account => account.scale_bias,
+  )
+
   var biases = Map<Text, ScalesBias>()
-  for train in trains {
+  for done, train in trains {
+    invariant biases.values().sum(bias => bias.value.units) == valuation.total_cents(
+      trains[..done].flat_map(part => part.accounts),
+      price_list,
+      account => account.scale_bias,
+    )
+
     if train.verdict is :steady | :borrowed(_) {
       edit bias = biases.get_or_insert(scales(train.accounts[0].shipment.trip), ScalesBias {})
       if train.verdict == :steady and train.baseline is some(own) { bias.ppms.push(own.ppm) }
@@ -164,6 +178,14 @@ fn bias_by_scales(trains: [TrainPart], price_list: Prices) -> Text {
     }
   }
 
+  biases
+}
+
+// A scale that's out of adjustment shows about the same bias on train after train.
+fn bias_by_scales(trains: [TrainPart], price_list: Prices) -> Text {
+  proved require periods.have_no_stray_bias(trains)
+
+  biases = add_up_by_scales(trains, price_list)
   rows = biases.map((name, bias) => scales_row(name, bias.ppms.sorted(), bias.value))
   headings = ["Scales", ">Trains", ">Median", ">Lowest", ">Highest", ">Value as loaded"]
   section("Steady scale bias (positive is against the cooperative)", headings, rows)
@@ -335,6 +357,8 @@ pub fn render(
   price_list: Prices,
   appeal_fee: Dollars,
 ) -> Text {
+  proved require periods.have_no_stray_bias(trains)
+
   all_accounts = trains.flat_map(train => train.accounts)
   var sections: List<Text> = [
     totals(all_accounts, price_list),

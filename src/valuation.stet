@@ -39,7 +39,7 @@ fn total(accounts: [Account], price_list: Prices, kg: fn(Account) -> Int) -> Dol
   accounts.sum(account => as_loaded(kg(account), account.shipment.trip.loading, price_list))
 }
 
-spec fn total_cents(accounts: [Account], price_list: Prices, kg: fn(Account) -> Int) -> Int {
+pub spec fn total_cents(accounts: [Account], price_list: Prices, kg: fn(Account) -> Int) -> Int {
   accounts.sum(account => cents(kg(account), account.shipment.trip.loading, price_list))
 }
 
