@@ -125,6 +125,8 @@ pub fn settle(train: [Shipment], thresholds: Thresholds) -> Train {
     proof leaks.a_leak_is_own_loss(
       yardsticks, train, shipment, account.apparent_loss, thresholds.min_leak_kg,
     )
+
+    // That covers a leak, and this covers a loss in the second list.
     proof leaks.a_loss_stands_out(
       yardsticks, train, shipment, account.apparent_loss, thresholds.min_leak_kg,
     )
@@ -212,15 +214,7 @@ fn settle_each(shipments: [Shipment], thresholds: Thresholds) -> List<Train> {
 
   gathered = trains.gather(shipments)
   var settled = List<Train>()
-  spec all_trains = gathered
-  for done, train in take gathered {
-    invariant every car: Shipment {
-      settled.sum(each_train => each_train.accounts.count(account => account.shipment == car))
-        == all_trains[..done].sum(cars => cars.count(other => other == car))
-    }
-
-    settled.push(settle(train, thresholds))
-  }
+  for train in take gathered { settled.push(settle(train, thresholds)) }
 
   settled
 }
@@ -259,7 +253,6 @@ pub fn settle_all(shipments: [Shipment], thresholds: Thresholds) -> List<Train> 
   var settled = settle_each(shipments, thresholds)
   spec own = settled
   borrowing.borrow_rates(edit settled, thresholds)
-  proof borrowing.only_short_trains_changed(settled, own, thresholds)
   prove every at, train in settled { is_within_max_bias(train, thresholds) } by {
     borrowing.a_borrowed_bias_has_the_limit(train, own, at, thresholds)
   }

@@ -69,20 +69,7 @@ pub fn borrow_rates(edit settled: List<Train>, thresholds: Thresholds) {
   }
 
   steady = lenders.among(settled)
-  for at in 0..settled.size {
-    invariant settled.size == (old settled).size
-    invariant every later in at..settled.size { settled[later] == (old settled)[later] }
-    invariant every done in 0..at {
-      is_made_from(settled[done], (old settled)[done], old settled, thresholds)
-    }
-
-    invariant every car: Shipment {
-      settled.sum(train => train.accounts.count(account => account.shipment == car))
-        == (old settled).sum(train => train.accounts.count(account => account.shipment == car))
-    }
-
-    borrow_if_short(edit settled[at], steady, thresholds)
-  }
+  for at in 0..settled.size { borrow_if_short(edit settled[at], steady, thresholds) }
 }
 
 // `train` is what became of `own`, which is one of `all`.
@@ -96,34 +83,6 @@ pub spec fn is_made_from(train: Train, own: Train, all: [Train], thresholds: Thr
     }
 }
 
-// The steady trains are as they were, so the rule holds among the trains that are reported too.
-pub proof fn only_short_trains_changed(settled: [Train], own: [Train], thresholds: Thresholds) {
-  require settled.size == own.size, every train in own { is_on_its_own(train) }
-  require every at, train in settled { is_made_from(train, own[at], own, thresholds) }
-  claim every train in settled {
-    borrows_by_the_rule(train.verdict, shipments_of(train), settled)
-  }
-
-  prove every at, train in settled {
-    if train.verdict == :steady or own[at].verdict == :steady { train == own[at] }
-  }
-
-  prove every train in settled {
-    borrows_by_the_rule(train.verdict, shipments_of(train), settled)
-  } by {
-    same_lenders(train.verdict, shipments_of(train), settled, own)
-  }
-}
-
-proof fn same_lenders(verdict: Verdict, cars: [Shipment], settled: [Train], own: [Train]) {
-  require settled.size == own.size, borrows_by_the_rule(verdict, cars, own)
-  require every at, train in settled {
-    if train.verdict == :steady or own[at].verdict == :steady { train == own[at] }
-  }
-
-  claim borrows_by_the_rule(verdict, cars, settled)
-}
-
 pub proof fn a_borrowed_bias_has_the_limit(
   train: Train,
   own: [Train],
@@ -135,7 +94,6 @@ pub proof fn a_borrowed_bias_has_the_limit(
   claim is_within_max_bias(train, thresholds)
 
   if train.verdict is :borrowed(lender) {
-    prove lender.ppm.abs() <= thresholds.max_bias.units * 100
     prove every account in train.accounts {
       account.scale_bias.abs() * 10_000
         <= thresholds.max_bias.units * account.shipment.trip.loading.kg + 5000

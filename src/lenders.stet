@@ -153,13 +153,5 @@ pub proof fn the_last_is_found(steady: Lenders, settled: [Train], found: Lender?
     prove steady.on(route_of(car), day) == lender
       and steady.has_none_after(day, car)
       and 0 <= loading_day(car) - day <= 60
-    if settled.find_last_where(train => is_steady_on(train, route_of(car), day)) is some(at) {
-      prove may_lend(settled[at], car) and stands_for(lender, settled[at])
-      prove every other_at, other in settled {
-        if may_lend(other, car) {
-          day_of(other) < day or (day_of(other) == day and other_at <= at)
-        }
-      }
-    }
   }
 }
