@@ -50,8 +50,15 @@ sample, so for a ticket of 0 kg, moisture and cleaning are both 0, whatever the 
   three days between their loadings starts a new one. So each grain in a mixed train has its own row,
   and counts as a train everywhere.
 - **Scale bias** is the share of its load that a train's middle car is short by, after moisture and
-  cleaning. If the train has fewer than three cars, its cars disagree or the share is too large, the
-  report says so, and the difference stays in the apparent loss.
+  cleaning. Such a train is *steady*. If its cars disagree, the share is too large, or it has fewer than
+  three cars and can't borrow, the report says so, and the difference stays in the apparent loss.
+- **A train of one or two cars borrows** the rate of the last steady train with the same elevator, terminal
+  and grain. That train's `Loaded` date has to be the same as its own, or at most 60 days earlier. Of two
+  on one date, the later in the Trains table is the last.
+  - Each car's bias is the exact rate's share of its load, to the nearest kilogram, and its apparent loss
+    is what's left. `Shared` shows the rate, and `Finding` reads like `bias from G1 of 2026-01-01`.
+  - A train that borrows isn't steady, so it doesn't lend. In Steady scale bias, it adds to `Value as
+    loaded`, but not to the count or the three rates.
 - **A leak** is what a car lost beyond the rest of its train, both in kilograms and as a share of its
   load. If half of a train or more is short alike, that shows as the train's difference. A car isn't
   listed if a shared amount and a shared rate together would explain it. It also has to stand out from
@@ -63,7 +70,8 @@ sample, so for a ticket of 0 kg, moisture and cleaning are both 0, whatever the 
     at most its apparent loss. It has to reach 2,000 kg or five times the train's *scatter*, whichever
     is less. That's its cars' median distance from their shared rate. Companions play no part, and nor
     does a mix of an amount and a rate, so an odd load in a train that shares both can be in this list.
-  - On a train of one or two cars, the loss is the whole apparent loss, and has to reach 2,000 kg.
+  - On a train of one or two cars, the loss is the whole apparent loss, after any borrowed bias, and has to
+    reach 2,000 kg.
 - **Value as loaded** is at the price of each car's loaded grade. A car's loaded weight, ticket weight,
   moisture, cleaning and scale bias are each rounded to the cent, and then summed. The difference and the
   apparent loss take what's left, so the apparent loss can be a few cents where it's 0 kg. A pair of
@@ -76,8 +84,8 @@ judged, and the period only chooses what's shown.
 
 **Later records can change a statement while a train is still unloading.** A train's bias and losses are
 worked out from all of its paired cars, so each new ticket can move the figures of cars that have already
-arrived. A second ticket within three days can also undo a pair. Periods are only sure to add up if
-they're run on the same files.
+arrived, and of short trains that borrow from it. A second ticket within three days can also undo a pair.
+Periods are only sure to add up if they're run on the same files.
 
 - **A paired car or an unpaired ticket** belongs to the period of the ticket's date. The totals, both lists
   of losses, the grade changes and the CSV have only the period's cars. The CSV's warning counts only the
@@ -85,6 +93,8 @@ they're run on the same files.
 - **A train** is shown if it has such a car. `Loaded`, `Shared` and `Finding` are the whole train's, the
   kilograms are the period's, and a split train's `Cars` reads like `3 of 5`. Steady scale bias covers the
   trains shown.
+- **A short train can borrow from outside the period.** If a pair of scales shows only trains that borrow,
+  its row in Steady scale bias has 0 trains, and `-` for each rate.
 - **A loading is in transit** from its date until its car's next later-dated loading or ticket, paired or
   not, or the day after `--max-days` runs out, whichever is first. So by default, a car that's loaded on
   January 1 is in transit at the close of January 22, but not of January 23. An unpaired loading is under
@@ -103,6 +113,8 @@ they're run on the same files.
 - **A train's gain above `--max-bias` can hide a leak,** since neither list names more than a car's
   apparent loss.
 - **A train of one or two cars names no loss under 2,000 kg.**
+- **A short train doesn't borrow from another grain,** since a steady rate includes whatever its grain's
+  formulas leave unexplained. So a car of canola among trains of wheat has no scale bias.
 
 ## What's proved, and what's only tested
 These are proved, for any records that were read. "Short" means after moisture and cleaning.
@@ -112,14 +124,17 @@ These are proved, for any records that were read. "Short" means after moisture a
   a loading is paired. Every loading and every ticket is either paired or left over, just once.
 - **Trains.** Each paired car is in just one train, and has one account. A train's cars have one train
   name, elevator, terminal and grain, with no gap of more than three days between their loadings. Two
-  such cars that were loaded within three days of each other are never in different trains. A train's
-  bias and leaks are worked out from its own cars alone.
+  such cars that were loaded within three days of each other are never in different trains. A train of
+  three or more cars is worked out from its own cars alone, so borrowing changes none of its figures.
 - **The parts.** For each car, and in the report's totals, the four parts add up to the weight
   difference, in whole kilograms. An empty car's moisture and cleaning are 0.
 - **Scale bias** is the middle car's share of each load, to the nearest kilogram, with the share rounded
   up to a millionth. That's for a train of three or more cars, if most are within 300 kg of that share
-  and it's within `--max-bias`. Otherwise it's 0. However much a minority of the cars leak, the share
-  stays among those of the rest.
+  and it's within `--max-bias`. Otherwise it's 0, unless it's borrowed. However much a minority of the
+  cars leak, the share stays among those of the rest.
+- **Borrowing.** A train of one or two cars borrows whenever a steady train of its grain and scales was
+  loaded on its day or in the 60 before, and only then. It takes the last one's exact rate, and each car's
+  bias is that share of its load, to the nearest kilogram. That's never more than `--max-bias` allows.
 - **A shared difference is no leak.** None of a train's cars is a leak if they're all short by the same
   amount, by the same share of their loads, or by any amount plus a share of up to 5%, with either
   sign. A steeper share together with an amount isn't covered.
@@ -141,8 +156,8 @@ These are proved, for any records that were read. "Short" means after moisture a
   back and still be as short as most of them: in kilograms, and as a share with a kilogram to spare.
   It's named if the amount reaches `--leak-kg`, is within its apparent loss, and reaches either 2,000 kg
   or five times the train's scatter.
-- **A train of one or two cars** has no leaks. Its second list has just the cars that are short by both
-  2,000 kg and `--leak-kg`, for all that they're short by.
+- **A train of one or two cars** has no leaks. Its second list has just the cars whose apparent loss
+  reaches both 2,000 kg and `--leak-kg`, for all of that loss.
 - **On a longer train, a loss in the second list is the car's own.** Without it, the car would still be
   as short as most of its train, to within a kilogram. If they're all short by one amount, or by exactly
   one share of their loads, none is in either list.
@@ -152,7 +167,8 @@ These are proved, for any records that were read. "Short" means after moisture a
 - **An appeal** is worth more than its fee, its value is right to the nearest cent, and none that
   clears the fee by a cent is missed. Looking up the prices is only tested.
 - **The dollars.** Each car's five figures are valued to the nearest cent, and the totals are their sums.
-  The four parts' values add up to the difference's, to the cent. Here too, the lookup is only tested.
+  The four parts' values add up to the difference's, to the cent. So do the values in Steady scale bias to
+  the Weights table's scale bias, with or without a period. Here too, the lookup is only tested.
 - **In transit** at a statement's start and end are just the loadings that the rule above gives for those
   days, so each period starts with what the last one ended with.
 - **A statement balances.** In transit at start and shipped hold the same loadings as arrived, no ticket
@@ -167,12 +183,15 @@ tested:
 - That the pairs are the real journeys when records are lost or doubled, and the reason given for a
   stray ticket.
 - That smaller leaks are found, that greater noise isn't listed, and what a leak is worth.
-- A split train's row, the value of each pair of scales' bias, and the counts of cars with no price.
+- A split train's row, the order of the trains, and the counts of cars with no price.
+- Each row of Steady scale bias: its place, its count, its rates and its part of the value.
 - That the report and the CSV show what the period chose. On generated weeks with returning cars and lost
   records, tests compare each statement with a plain model, and two periods with the report that has none.
 - What's printed. On generated weeks of shipping, tests read back the report and the CSV. They check
   that these add up, agree on both lists, give the right appeals, name each car that clearly lost
-  grain and leave out no record.
+  grain and leave out no record. On generated months of long and short trains, they compare what's
+  borrowed with a plain model.
 
 test/seasons.py checks the program on 100,000 made-up carloads with known biases and leaks. A report
 on those takes about 2 seconds and 220 MB, or 270 MB with a period that covers them all.
+test/short_trains.py checks it on 100,000 trains of one car, which take about 300 MB.
