@@ -117,72 +117,86 @@ Periods are only sure to add up if they're run on the same files.
   formulas leave unexplained. So a car of canola among trains of wheat has no scale bias.
 
 ## What's proved, and what's only tested
-These are proved, for any records that were read. "Short" means after moisture and cleaning.
+These are proved, for any records that were read. A train's cars are its paired ones, and what a car is
+"short" by is counted after moisture and cleaning.
+
+**Pairs and weights**
 - **Pairing.** A ticket pairs only with an earlier loading of the same car and grain, within the days
-  allowed. The car has no other record between them, no other loading on the loading's day or the
-  three before, and no other ticket on the ticket's day or the three after. Every ticket that has such
+  allowed. The car has no other record on the days between them, no other loading on the loading's day or
+  the three before, and no other ticket on the ticket's day or the three after. Every ticket that has such
   a loading is paired. Every loading and every ticket is either paired or left over, just once.
-- **Trains.** Each paired car is in just one train, and has one account. A train's cars have one train
-  name, elevator, terminal and grain, with no gap of more than three days between their loadings. Two
-  such cars that were loaded within three days of each other are never in different trains. A train of
-  three or more cars is worked out from its own cars alone, so borrowing changes none of its figures.
+- **Trains.** Each paired car is counted once, in one train. A train's cars have one train name, elevator,
+  terminal and grain, with no gap of more than three days between their loadings. Two such cars that were
+  loaded within three days of each other are never in different trains.
 - **The parts.** For each car, and in the report's totals, the four parts add up to the weight
   difference, in whole kilograms. An empty car's moisture and cleaning are 0.
-- **Scale bias** is the middle car's share of each load, to the nearest kilogram, with the share rounded
-  up to a millionth. That's for a train of three or more cars, if most are within 300 kg of that share
-  and it's within `--max-bias`. Otherwise it's 0, unless it's borrowed. However much a minority of the
-  cars leak, the share stays among those of the rest.
-- **Borrowing.** A train of one or two cars borrows whenever a steady train of its grain and scales was
-  loaded on its day or in the 60 before, and only then. It takes the last one's exact rate, and each car's
-  bias is that share of its load, to the nearest kilogram. That's never more than `--max-bias` allows.
-- **A shared difference is no leak.** None of a train's cars is a leak if they're all short by the same
-  amount, by the same share of their loads, or by any amount plus a share of up to 5%, with either
-  sign. A steeper share together with an amount isn't covered.
-- **That still holds if the name was used again,** as long as the car's train had its day to itself:
-  at both ends, or at one end with three or more cars. It can still be in the second list.
-- **A listed leak is the car's own.** It's at least `--leak-kg`, and at most the apparent loss. Without
-  it, the car would still be as short as most of its train and most of each group of companions, to
-  within a kilogram.
-- **A clear leak is listed.** Say that a car has companions, and that most of its train and most of
-  each group are sound: within some noise of one share of up to 5%. Let the margin be twice the
-  noise, plus a tenth of the range of their loads and the car's, plus 3 kg. A loss is then listed, and
-  is right to within the margin, if it's a margin above both `--leak-kg` and 15 times the noise plus
-  10 kg. With 20 kg of noise and loads within 4 t, that's any loss of 753 kg or more. This leaves out
-  loads that differ more than twofold, and a shared gain that isn't put down to the scales.
-- **A clear loss is in just one list,** whatever the car's days. Say that a train has three or more cars,
-  and most are sound, with the same margin and exceptions. A loss is then named if it's a margin above
-  `--leak-kg`, and a margin above either 2,000 kg or 15 times the noise plus 10 kg.
-- **That goes for any load.** Take any train of three or more cars, and a car that could have some amount
-  back and still be as short as most of them: in kilograms, and as a share with a kilogram to spare.
-  It's named if the amount reaches `--leak-kg`, is within its apparent loss, and reaches either 2,000 kg
-  or five times the train's scatter.
+- **Scale bias.** A train of three or more cars has its middle car's rate, rounded up to a millionth. It's
+  steady if that rate is within `--max-bias` and most cars are within 300 kg of it. Each car's bias is then
+  that share of its load, to the nearest kilogram, and otherwise 0. If fewer than half of the cars leak, the
+  rate stays among those of the rest, though the train may no longer be steady.
+- **Borrowing.** A train of one or two cars borrows if a steady train of its grain and scales has the same
+  `Loaded` date, or one up to 60 days earlier. It takes the last one's rate, and each car's bias is that
+  share of its load, to the nearest kilogram. That's never more than `--max-bias` allows. With no such train,
+  its bias is 0. Borrowing changes no figure for a longer train.
+
+**Cars that aren't named by mistake**
+
+Here and below, a train's cars are *sound* if they're short by one share of their loads, of up to 5% either
+way, give or take some kilograms of *noise*. No sound car's load is over twice another's.
+- **A shared difference is no leak.** None of a train's cars is a leak if they're all short by exactly one
+  amount, or exactly one share of their loads. On a train of three or more, none is in the second list either.
+- **Nor is an amount plus a share** of up to 5%, either of which can be a gain, if every car fits that to the
+  nearest kilogram. Such a car can still be in the second list.
+- **A reused name makes no leaks** in a run that's short in one of those ways, if the run had its days to
+  itself: at both ends, or at one end with three or more cars a day. Its cars can still be in the second list.
+- **A sound car is in neither list,** if most of a train of three or more is sound, and `--leak-kg` is above
+  three times the noise plus 2 kg. The default allows 99 kg of noise.
+- **A named loss** is at least `--leak-kg`, and at most the car's apparent loss. No car is in both lists.
+- **On a train of three or more, a named car stands out.** With its loss given back, it would still be as
+  short as most of its train, to within a kilogram. A leak stands out from each group of companions too.
+
+**Losses that are named**
 - **A train of one or two cars** has no leaks. Its second list has just the cars whose apparent loss
   reaches both 2,000 kg and `--leak-kg`, for all of that loss.
-- **On a longer train, a loss in the second list is the car's own.** Without it, the car would still be
-  as short as most of its train, to within a kilogram. If they're all short by one amount, or by exactly
-  one share of their loads, none is in either list.
-- **A sound car is in neither list,** if most of a train of three or more is sound, no sound load is over
-  twice another, and `--leak-kg` is above three times the noise plus 2 kg. The default allows 99 kg of
-  noise. A share that's only rounded to whole kilograms needs a `--leak-kg` of 6.
-- **An appeal** is worth more than its fee, its value is right to the nearest cent, and none that
-  clears the fee by a cent is missed. Looking up the prices is only tested.
-- **The dollars.** Each car's five figures are valued to the nearest cent, and the totals are their sums.
-  The four parts' values add up to the difference's, to the cent. So do the values in Steady scale bias to
-  the Weights table's scale bias, with or without a period. Here too, the lookup is only tested.
-- **In transit** at a statement's start and end are just the loadings that the rule above gives for those
-  days, so each period starts with what the last one ended with.
-- **A statement balances.** In transit at start and shipped hold the same loadings as arrived, no ticket
-  and in transit at end. So the two sides are equal in cars, kilograms and cents.
-- **Back-to-back periods** choose the same paired cars and unpaired records as one long period, each
-  once. Choosing doesn't change a car's account, so any figure that's summed over the cars adds up to the
-  long period's.
+- **On a longer train, a car that lost more than most of the cars is named,** whatever its days or its load.
+  Its loss is what it could be given back and still be as short as they are, both in kilograms and as a share
+  of its load, with a kilogram to spare. That counts only up to its apparent loss. It has to reach
+  `--leak-kg`, and either 2,000 kg or five times the train's scatter.
+- **Among mostly sound cars, a clear loss is named.** With 20 kg of noise, loads within 4 t of each other and
+  the default `--leak-kg`, that's any loss of 753 kg or more beyond the sound cars' share.
+  - In general, it has to be a *margin* above `--leak-kg`, and a margin above either 2,000 kg or 15 times the
+    noise plus 10 kg. The margin is twice the noise, plus a tenth of the range of the sound cars' loads and
+    its own, plus 3 kg.
+  - This is for trains of three or more. It leaves out loads that differ more than twofold, and a shared gain
+    that isn't put down to the scales.
+- **That loss is listed as a leak,** and is right to within the margin, if the car has companions and most of
+  each group are sound too. Here 2,000 kg isn't enough: it has to be a margin above 15 times the noise plus
+  10 kg.
 
-The proofs start from the records and end at the figures, and don't rule out a panic. These are only
+None of this promises to name a car if half or more of a longer train lost grain. Two empty cars in a train
+of four are in neither list, and show only in the apparent loss.
+
+**Dollars and periods**
+- **An appeal** is worth more than its fee, and its value is right to the nearest cent. None that clears the
+  fee by a cent is missed, if the car is paired and both grades have a price.
+- **The dollars.** Each car's loaded weight, ticket weight, moisture, cleaning and scale bias are valued to
+  the nearest cent, and the totals are their sums. The four parts' values add up to the difference's. The
+  values in Steady scale bias add up to the Weights table's scale bias, with or without a period.
+- **In transit** at a statement's start and end are just the loadings that the rule in "Closing a period"
+  gives for those days. So on the same files, each period starts with what the last one ended with.
+- **A statement balances.** In transit at start plus shipped equals arrived plus no ticket plus in transit at
+  end, in cars, kilograms and cents. The two sides hold the same loadings.
+- **Back-to-back periods** on the same files choose the same paired cars and unpaired records as one long
+  period, each once. A car's figures don't depend on the period, so their sums add up to the long period's.
+
+The proofs start from the records and end at the figures, and don't rule out a crash. These are only
 tested:
-- Reading the files and their line numbers, evaluating formulas, and passing the options along.
+- Reading the files and their line numbers, telling that two spellings are one name or car, evaluating
+  formulas, and looking up prices.
+- That the command hands each step your options, and all that the step before it found.
 - That the pairs are the real journeys when records are lost or doubled, and the reason given for a
   stray ticket.
-- That smaller leaks are found, that greater noise isn't listed, and what a leak is worth.
+- That smaller leaks are found, that greater noise isn't listed, and what a named loss is worth.
 - A split train's row, the order of the trains, and the counts of cars with no price.
 - Each row of Steady scale bias: its place, its count, its rates and its part of the value.
 - That the report and the CSV show what the period chose. On generated weeks with returning cars and lost
