@@ -58,3 +58,76 @@ The limits that the owner has already accepted were tried too, and are as README
 - A train's gain of 2.5% hides a leak of 2,400 kg.
 - A lone car's loss of 1,999 kg isn't named.
 - A train that's short by 9,000 kg less 8% of each load has its half load listed as a leak of 4,000 kg.
+
+## 2027-01-07, at 29240dd
+**One small bug was found.** This review looked where the one above didn't, and its cases are written the
+same way: 100,000 kg of wheat a car at $312 a tonne, shared days and formulas of 0, unless it says otherwise.
+
+### The bug: sorting the loadings file changes which cars leaked
+**Input.** One train is loaded on January 1 and unloaded on January 8. Every car is 0.4% short, and CPWX 1
+has lost 2,000 kg more.
+
+| Car | Loaded kg | Ticket kg |
+|-|-|-|
+| CPWX 1 | 100,000 | 97,600 |
+| CPWX 2 | 100,000 | 99,600 |
+| CPWX 3 | 100,000 | 99,600 |
+| CPWX 4 | 50,000 | 49,800 |
+| CPWX 5 | 50,000 | 49,800 |
+
+Run it with the loadings in that order, and again in the order 2, 3, 1, 4, 5.
+
+**The right answer** is the same both times. README.md and NOTES.md decide a leak from the cars' weights and
+days, and the order of the rows says nothing about a car. It should be a leak of 2,000 kg, since the other
+four fit one share exactly, at both loads.
+
+**What it did.** The first run says "Cars that probably leaked: none", and has CPWX 1 in the second list. The
+second run lists it as a leak of 2,000 kg. The CSV's two columns switch in the same way.
+
+The amount can change too. Give those five cars tickets of 97,600, 98,600, 98,600, 49,300 and 49,300 kg on
+January 12, and add 95 full cars that are 400 kg short on January 8. In the first order, CPWX 1 is in the
+second list for 2,000 kg. In the other, it's a leak of 1,000 kg.
+
+With cars loaded to 90 or 100 t, shuffling the rows moved 26 of 9,910 named cars to the other list. With loads
+spread over 8 t, it moved none. No car dropped out of both lists, and no bias changed.
+
+### What else was tried
+- 6,000 random formulas files against exact fractions, with headings, comments and both line endings. All
+  matched, and 1,293 were rightly refused. A formula of 60 tiers takes 2 s on 100,000 carloads.
+- 2,500 respellings of the example's CSV files, with moved and extra columns, line breaks in cells and headings,
+  blank rows and byte-order marks. The report never changed, and every line number was right, in errors too.
+- Other ways to write dates, weights, prices and options, and the program's own CSV as input. None was misread.
+- 600,000 carloads with known leaks and noise, on trains of 3 to 100 cars. With 20 kg of noise, each leak of
+  1,000 kg was named, and no train without one showed a leak. Case 5 has what more noise does.
+
+### For the owner to decide
+1. **The car that lost the most can be named for the least.** A 100-car train is 400 kg a car short. Three of its
+   cars arrive four days late, and are 10,400, 10,400 and 10,900 kg short. The first two are in the second list
+   for 10,000 kg ($3,120) each. The third is a leak of 500 kg ($156), and its other 10,000 kg is in neither list,
+   nor in `leaked_kg` or `unclear_kg`. Had it lost 500 kg less, it would be named for 10,000 kg. This follows from
+   two rules: a leak is the least of its excesses, and no car is in both lists. README.md's proved rule about a
+   car that "lost more than most" reads as if it promised the amount, but for a leak it promises only that the car
+   is named. Should such a car be named for all that it lost beyond its train?
+2. **A gain within `--max-bias` can hide a leak too.** The limit that you accepted is for gains above it. Of nine
+   cars, three gain 1,100 kg, two 1,500 and three 1,900, and the last is 1,500 kg short. The "cars disagree", and
+   none is named. With gains of 1,200, 1,500 and 1,800 kg, the last is a leak of 3,000 kg. Is that accepted too?
+3. **A figure that can't be right gets no warning.** Each of these is on a steady train of five.
+   - A ticket of 94,620 kg that's typed as 946,200 makes the apparent loss -$265,692.96, and values the car's
+     downgrade at $29,332.20. The same slip in a loading gives a leak of 851,580 kg.
+   - With the example's formulas, a ticket's moisture of 1.4 in place of 14 hides a leak of 10,000 kg.
+   - If the tickets of a 92 t and a 100 t car have each other's car numbers, one is a leak of 7,983 kg. The other's
+     matching gain is nowhere in the report.
+
+   Should the report list the cars that gained far more than their trains?
+4. **A second copy of a ticket can take the car's next trip.** A car is loaded with 90,000 kg on January 1, and its
+   ticket of January 8 is issued again on January 22, with a new number and date. The car was reloaded on January 21,
+   so the copy is paired with that, for a false loss of 10,400 kg. The real ticket, of January 28, is left unpaired.
+   Should there be a shortest trip, as there's a longest?
+5. **Errors in moisture readings make false leaks on small trains, and hide real ones.** With the example's
+   formulas, and readings that are off by about 0.2 points at each end, one in ten sound trains of three or five cars
+   showed a leak, of up to 1,506 kg. At any size of train, fewer than half of the real 1,000 kg leaks were named. At
+   0.1 points, it was one in twenty of those trains, and 55% to 100% were named. How good are your readings?
+6. **A lost ticket or a stray space can split a train.** Every car here is 2,500 kg short, so a whole train is in
+   neither list. Cars are loaded on January 1, 4, 7, 7 and 7, and the ticket for January 4 is lost. The first car is
+   then a train by itself, and is named for 2,500 kg. So are two cars of G401 whose train is typed as `G 401`. Should
+   an unpaired loading hold its train together?
