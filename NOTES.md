@@ -1,12 +1,5 @@
 # Notes
 
-## Open question
-**Should a short train borrow from another grain?** The ticket asks for the last steady train with the
-same elevator and terminal, and doesn't mention grain. But rule 7 says that one grain's weights never
-change another's bias, and a steady rate includes whatever that grain's formulas leave unexplained. So
-a short train borrows only from its own grain, and passes over steady trains of any other. A car of
-canola among wheat trains keeps a bias of 0. To change that, rule 7 has to be relaxed.
-
 ## Rules that must always hold
 1. An unload ticket pairs with only one loading, which is an earlier loading of that car, and no
    loading is paired twice.
