@@ -15,6 +15,8 @@ const example_formulas = general_formulas + """
   moisture = max(0, loaded_kg * (loaded_moisture - ticket_moisture) / (100 - ticket_moisture))
   """
 
+const wheat_at_312 = "Wheat,1,312"
+
 const arguments = "loadings.csv tickets.csv --formulas formulas.txt --prices prices.csv"
 
 fn printed_for(
@@ -1032,6 +1034,70 @@ test "a short train can borrow a gain, and can put its scales first" with scenar
     Car   Train  Loaded      Terminal       Ticket  Unloaded    Lost kg    Value
     CN 1  S1     2026-01-01  PRINCE RUPERT  101     2026-01-08    2,000  $600.00
     Total: 2,000 kg, worth $600.00
+
+    Grade changes worth appealing: none
+
+    Tickets with no loading: none
+
+    Loadings with no ticket: none
+
+    """
+}
+
+test "a leak is named for all that it lost beyond its train" with scenarios {
+  loadings = """
+    CN 1,2026-01-01,G1,Kyle,Wheat,1,100000,14,0
+    CN 2,2026-01-01,G1,Kyle,Wheat,1,100000,14,0
+    CN 3,2026-01-01,G1,Kyle,Wheat,1,100000,14,0
+    CN 4,2026-01-01,G1,Kyle,Wheat,1,100000,14,0
+    CN 5,2026-01-01,G1,Kyle,Wheat,1,100000,14,0
+    CN 6,2026-01-01,G1,Kyle,Wheat,1,100000,14,0
+    CN 7,2026-01-01,G1,Kyle,Wheat,1,100000,14,0
+    CN 8,2026-01-01,G1,Kyle,Wheat,1,100000,14,0
+    CN 9,2026-01-01,G1,Kyle,Wheat,1,100000,14,0
+    CN 10,2026-01-01,G1,Kyle,Wheat,1,100000,14,0
+    """
+  tickets = """
+    101,CN 1,2026-01-08,Vancouver,Wheat,1,99600,14,0
+    102,CN 2,2026-01-08,Vancouver,Wheat,1,99600,14,0
+    103,CN 3,2026-01-08,Vancouver,Wheat,1,99600,14,0
+    104,CN 4,2026-01-08,Vancouver,Wheat,1,99600,14,0
+    105,CN 5,2026-01-08,Vancouver,Wheat,1,99600,14,0
+    106,CN 6,2026-01-08,Vancouver,Wheat,1,99600,14,0
+    107,CN 7,2026-01-08,Vancouver,Wheat,1,99600,14,0
+    108,CN 8,2026-01-12,Vancouver,Wheat,1,89600,14,0
+    109,CN 9,2026-01-12,Vancouver,Wheat,1,89600,14,0
+    110,CN 10,2026-01-12,Vancouver,Wheat,1,89100,14,0
+    """
+  expect printed_for(loadings, tickets, no_shrink, prices: wheat_at_312) == """
+    Weights of 10 paired cars
+                            kg  Value as loaded
+    Loaded           1,000,000      $312,000.00
+    Paid on            965,500      $301,236.00
+    Difference          34,500       $10,764.00
+      Moisture               0            $0.00
+      Cleaning               0            $0.00
+      Scale bias         4,000        $1,248.00
+      Apparent loss     30,500        $9,516.00
+
+    Trains
+    Train  Grain  Loaded      Scales             Cars  Shared  Bias kg  Loss kg  Finding
+    G1     WHEAT  2026-01-01  KYLE to VANCOUVER    10   0.40%    4,000   30,500  steady
+
+    Steady scale bias (positive is against the cooperative)
+    Scales             Trains  Median  Lowest  Highest  Value as loaded
+    KYLE to VANCOUVER       1   0.40%   0.40%    0.40%        $1,248.00
+
+    Cars that probably leaked
+    Car    Train  Loaded      Terminal   Ticket  Unloaded    Leaked kg      Value
+    CN 10  G1     2026-01-01  VANCOUVER  110     2026-01-12     10,500  $3,276.00
+    Total: 10,500 kg, worth $3,276.00
+
+    Losses that can't be told from a shared difference
+    Car   Train  Loaded      Terminal   Ticket  Unloaded    Lost kg      Value
+    CN 8  G1     2026-01-01  VANCOUVER  108     2026-01-12   10,000  $3,120.00
+    CN 9  G1     2026-01-01  VANCOUVER  109     2026-01-12   10,000  $3,120.00
+    Total: 20,000 kg, worth $6,240.00
 
     Grade changes worth appealing: none
 
