@@ -73,6 +73,11 @@ pub spec fn is_named(account: Account) -> Bool {
   (account.leaked_kg is none) != (account.unclear_kg is none)
 }
 
+// It's named for at least this much, whichever list it's in.
+pub spec fn is_named_for(account: Account, kg: Int) -> Bool {
+  is_named(account) and (account.leaked_kg else account.unclear_kg) is some(named) and named >= kg
+}
+
 // This asks nothing of the car's companions, and past 2,000 kg noise only widens the margin.
 pub proof fn a_clear_loss_is_named(
   train: [Shipment],
@@ -115,10 +120,7 @@ pub proof fn any_load_that_lost_more_is_named(
   require baselines.is_middle_rate(ppm, train)
   require kg >= 2000 or 2 * train.count(car => 5 * baselines.distance(car, ppm) <= kg) > train.size
   claim if accounts.settle(train, thresholds) returns settled {
-    if settled.accounts[at].apparent_loss >= kg {
-      is_named(settled.accounts[at])
-        and if settled.accounts[at].unclear_kg is some(listed) { listed >= kg }
-    }
+    if settled.accounts[at].apparent_loss >= kg { is_named_for(settled.accounts[at], kg) }
   }
 
   if accounts.settle(train, thresholds) returns _ and leaks.measure(train).whole is some(whole) {
