@@ -12,8 +12,8 @@
 6. No record disappears: each is paired, listed as unpaired, or refused with its line number. With a
    period, that's in the report for the period that it belongs to.
 7. One grain's weights never change another grain's bias or leaks.
-8. A car that clearly lost more than its train is named in just one list, whatever its days or its
-   load, and the CSV agrees.
+8. A car that clearly lost more than its train is named in just one list, for all of that, up to its
+   apparent loss. That's whatever its days or its load, and the CSV agrees.
 9. A train of three or more, all short by one amount or one share, is in neither list.
 10. On the same files, back-to-back periods show each paired car and unpaired record once, with the
     figures it has without a period. Their kilograms and dollars add up exactly to those of one long
@@ -49,7 +49,8 @@
 - Of two middle cars or trains, the one that's shorter of weight counts as the median.
 - If a train's scatter is above 300 kg, its cars "disagree". A leak has to be at least five times the
   scatter, of its train and of its companions.
-- A leak has to stand out from its train and from its companions, and is the least of those excesses.
+- A car is a leak only if its apparent loss, and its excesses over its train and over its companions, all
+  reach `--leak-kg` and five times the scatter.
 - A car isn't a leak if an amount and a rate that its train could share explain it, to within a
   kilogram. The rate is at most 5% either way, and has to suit the train's lighter and heavier cars,
   give or take 300 kg.

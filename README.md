@@ -64,6 +64,7 @@ sample, so for a ticket of 0 kg, moisture and cleaning are both 0, whatever the 
   listed if a shared amount and a shared rate together would explain it. It also has to stand out from
   its *companions*, in case two trains had one name. Those are two groups: the cars loaded on its day,
   and the cars unloaded on its day. A group counts if it has three or more cars, and one of them has to.
+  Companions only decide whether a car is a leak. Its figure is measured as the second list's is.
 - **The second list,** "Losses that can't be told from a shared difference", has each car that isn't a
   leak, and whose loss reaches `--leak-kg` and passes this test:
   - On a train of three or more cars, the loss is what the car is short by beyond the whole train, and
@@ -153,15 +154,16 @@ way, give or take some kilograms of *noise*. No sound car's load is over twice a
   three times the noise plus 2 kg. The default allows 99 kg of noise.
 - **A named loss** is at least `--leak-kg`, and at most the car's apparent loss. No car is in both lists.
 - **On a train of three or more, a named car stands out.** With its loss given back, it would still be as
-  short as most of its train, to within a kilogram. A leak stands out from each group of companions too.
+  short as most of its train, to within a kilogram. A leak stands out from each group of companions too,
+  by at least `--leak-kg`.
 
 **Losses that are named**
 - **A train of one or two cars** has no leaks. Its second list has just the cars whose apparent loss
   reaches both 2,000 kg and `--leak-kg`, for all of that loss.
-- **On a longer train, a car that lost more than most of the cars is named,** whatever its days or its load.
-  Its loss is what it could be given back and still be as short as they are, both in kilograms and as a share
-  of its load, with a kilogram to spare. That counts only up to its apparent loss. It has to reach
-  `--leak-kg`, and either 2,000 kg or five times the train's scatter.
+- **On a longer train, a car that lost more than most of the cars is named for all of that,** whatever its
+  days, its load or its list. Its loss is what it could be given back and still be as short as they are, both
+  in kilograms and as a share of its load, with a kilogram to spare. That counts only up to its apparent loss.
+  It has to reach `--leak-kg`, and either 2,000 kg or five times the train's scatter.
 - **Among mostly sound cars, a clear loss is named.** With 20 kg of noise, loads within 4 t of each other and
   the default `--leak-kg`, that's any loss of 753 kg or more beyond the sound cars' share.
   - In general, it has to be a *margin* above `--leak-kg`, and a margin above either 2,000 kg or 15 times the

@@ -26,6 +26,9 @@ pub type Account {
   claim if @leaked_kg is some(kg) { 1 <= kg <= @apparent_loss }
   claim if @unclear_kg is some(kg) { @leaked_kg is none and 1 <= kg <= @apparent_loss }
 
+// The car's figure, in whichever list it is.
+pub spec fn Account.named_kg(self) -> Int? { @leaked_kg else @unclear_kg }
+
 pub data Train { baseline: Baseline?, verdict: Verdict, accounts: List<Account> }
 
 fn account_for(
@@ -35,9 +38,10 @@ fn account_for(
   thresholds: Thresholds,
 ) -> Account {
   apparent_loss = shipment.unexplained() - scale_bias
-  leaked_kg = yardsticks.leaked_kg(shipment, apparent_loss, thresholds.min_leak_kg)
+  is_leak = yardsticks.is_leak(shipment, apparent_loss, thresholds.min_leak_kg)
   lost_kg = yardsticks.lost_kg(shipment, apparent_loss, thresholds.min_leak_kg)
-  unclear_kg = if leaked_kg is none { lost_kg } else { none }
+  leaked_kg = if is_leak { lost_kg } else { none }
+  unclear_kg = if is_leak { none } else { lost_kg }
   Account { shipment, scale_bias, apparent_loss, leaked_kg, unclear_kg }
 }
 
@@ -47,17 +51,19 @@ pub fn settle(train: [Shipment], thresholds: Thresholds) -> Train {
   claim every at, account in result.accounts { account.shipment == train[at] }
   claim result.verdict is not :borrowed(_) and (result.verdict == :too_few_cars) == (train.size < 3)
   claim every account in result.accounts {
-    if account.leaked_kg is some(kg) {
-      kg >= thresholds.min_leak_kg
-        and leaks.is_own_loss(account.shipment, kg, train)
-        and every end: End {
-          leaks.is_own_loss(account.shipment, kg, leaks.companions(account.shipment, train, end))
-        }
+    if account.leaked_kg is not none {
+      leaks.is_own_loss(account.shipment, thresholds.min_leak_kg, train) and every end: End {
+        leaks.is_own_loss(
+          account.shipment,
+          thresholds.min_leak_kg,
+          leaks.companions(account.shipment, train, end),
+        )
+      }
     }
   }
 
   claim every account in result.accounts {
-    if account.unclear_kg is some(kg) {
+    if account.named_kg() is some(kg) {
       kg >= thresholds.min_leak_kg
         and (train.size < 3 or baselines.stands_out(account.shipment, kg, train))
     }
@@ -67,12 +73,12 @@ pub fn settle(train: [Shipment], thresholds: Thresholds) -> Train {
   claim leaks.measure(train) returns _
   claim every account in result.accounts {
     leaks.measure(train)
-      .leaked_kg(account.shipment, account.apparent_loss, thresholds.min_leak_kg) returns _
+      .is_leak(account.shipment, account.apparent_loss, thresholds.min_leak_kg) returns _
   }
 
   claim every account in result.accounts {
-    account.leaked_kg == leaks.measure(train)
-      .leaked_kg(account.shipment, account.apparent_loss, thresholds.min_leak_kg)
+    (account.leaked_kg is not none) == leaks.measure(train)
+      .is_leak(account.shipment, account.apparent_loss, thresholds.min_leak_kg)
   }
 
   claim every account in result.accounts {
@@ -81,9 +87,8 @@ pub fn settle(train: [Shipment], thresholds: Thresholds) -> Train {
   }
 
   claim every account in result.accounts {
-    account.leaked_kg is not none
-      or account.unclear_kg == leaks.measure(train)
-        .lost_kg(account.shipment, account.apparent_loss, thresholds.min_leak_kg)
+    account.named_kg() == leaks.measure(train)
+      .lost_kg(account.shipment, account.apparent_loss, thresholds.min_leak_kg)
   }
 
   // An amount and a rate that the train shares are no leak, whichever way each of them goes.
@@ -126,7 +131,7 @@ pub fn settle(train: [Shipment], thresholds: Thresholds) -> Train {
       yardsticks, train, shipment, account.apparent_loss, thresholds.min_leak_kg,
     )
 
-    // That covers a leak, and this covers a loss in the second list.
+    // That covers which cars are leaks, and this covers the figures in both lists.
     proof leaks.a_loss_stands_out(
       yardsticks, train, shipment, account.apparent_loss, thresholds.min_leak_kg,
     )

@@ -146,12 +146,14 @@ test "nor is a short one that arrives on its own day" {
   expect leaked_after_monday(cars_on(7, 15, [1000; 2]) + cars_on(8, 15, [1000; 2])).is_empty()
 }
 
-test "a leak on the second train is measured from that train" {
-  expect leaked_after_monday(cars_on(8, 15, [1000, 1000, 3000, 1000])) == [2000]
+test "a leak on the second train has to stand out from that, but is measured from the whole" {
+  expect leaked_after_monday(cars_on(8, 15, [1000, 1000, 3000, 1000])) == [2600]
+  expect leaked_after_monday(cars_on(8, 15, [1000, 1000, 1300, 1000])) == [900]
+  expect leaked_after_monday(cars_on(8, 15, [1000, 1000, 1299, 1000])).is_empty()
 }
 
 test "that goes for one that was loaded on the same day, too" {
-  expect leaked_after_monday(cars_on(5, 15, [1000, 1000, 3000, 1000])) == [2000]
+  expect leaked_after_monday(cars_on(5, 15, [1000, 1000, 3000, 1000])) == [2600]
 }
 
 test "cars that arrive together and are all tonnes short are still reported" {

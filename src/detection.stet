@@ -75,7 +75,7 @@ pub spec fn is_named(account: Account) -> Bool {
 
 // It's named for at least this much, whichever list it's in.
 pub spec fn is_named_for(account: Account, kg: Int) -> Bool {
-  is_named(account) and (account.leaked_kg else account.unclear_kg) is some(named) and named >= kg
+  is_named(account) and account.named_kg() is some(named) and named >= kg
 }
 
 // This asks nothing of the car's companions, and past 2,000 kg noise only widens the margin.
@@ -217,7 +217,8 @@ proof fn yardsticks_find_it(
   require every end: End { sound.is_most_of(leaks.companions(car, train, end)) }
   require sound.lost_by(car) >= max(min_leak_kg, 15 * sound.noise_kg + 10) + sound.margin_kg()
   require apparent_loss >= sound.lost_by(car) - sound.margin_kg()
-  claim yardsticks.leaked_kg(car, apparent_loss, min_leak_kg) is some(kg)
+  claim yardsticks.is_leak(car, apparent_loss, min_leak_kg)
+  claim yardsticks.lost_kg(car, apparent_loss, min_leak_kg) is some(kg)
     and (kg - sound.lost_by(car)).abs() <= sound.margin_kg()
 
   if yardsticks.whole is some(whole)

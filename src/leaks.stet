@@ -89,24 +89,23 @@ pub fn measure(train: [Shipment]) -> Yardsticks {
   }
 }
 
-// Returns what the car leaked, which is at most its apparent loss, or none if it isn't a leak.
-pub fn Yardsticks.leaked_kg(self, car: Shipment, apparent_loss: Int, min_leak_kg: Int) -> Int? {
-  whole = try @whole
-  loaded = try @for_companions(car, :loading)
-  unloaded = try @for_companions(car, :unloading)
+// This only chooses the car's list. Its figure is `lost_kg`, in either one.
+pub fn Yardsticks.is_leak(self, car: Shipment, apparent_loss: Int, min_leak_kg: Int) -> Bool {
+  whole = @whole else return false
+  loaded = @for_companions(car, :loading) else return false
+  unloaded = @for_companions(car, :unloading) else return false
   exceeds_trends = whole.trend.is_exceeded_by(car)
     and loaded.trend.is_exceeded_by(car)
     and unloaded.trend.is_exceeded_by(car)
-  if not exceeds_trends { return none }
+  if not exceeds_trends { return false }
 
   excess = min(whole.excess(car), min(loaded.excess(car), unloaded.excess(car)))
-  kg = min(apparent_loss, excess)
   scatter_kg = max(whole.scatter_kg, max(loaded.scatter_kg, unloaded.scatter_kg))
-  if kg < max(min_leak_kg, scatters_per_leak * scatter_kg) { none } else { kg }
+  min(apparent_loss, excess) >= max(min_leak_kg, scatters_per_leak * scatter_kg)
 }
 
-// Returns what the car lost beyond its train, if that's worth naming even where it isn't a leak.
-// Unlike a leak, it can't be hidden by companions, or by a mix of an amount and a rate.
+// Returns what the car lost beyond its train, if that's worth naming, as a leak's loss always is.
+// It can't be hidden by companions, or by a mix of an amount and a rate.
 pub fn Yardsticks.lost_kg(self, car: Shipment, apparent_loss: Int, min_leak_kg: Int) -> Int? {
   var kg = apparent_loss, clear_kg = large_loss_kg
   if @whole is some(whole) {
@@ -138,17 +137,16 @@ pub proof fn a_leak_is_own_loss(
   min_leak_kg: Int,
 ) {
   require yardsticks.describes(train), train.has(car)
-  claim if yardsticks.leaked_kg(car, apparent_loss, min_leak_kg) is some(kg) {
-    is_own_loss(car, kg, train)
-      and every end: End { is_own_loss(car, kg, companions(car, train, end)) }
+  claim if yardsticks.is_leak(car, apparent_loss, min_leak_kg) {
+    is_own_loss(car, min_leak_kg, train)
+      and every end: End { is_own_loss(car, min_leak_kg, companions(car, train, end)) }
   }
 
-  if yardsticks.leaked_kg(car, apparent_loss, min_leak_kg) is some(kg)
-      and yardsticks.whole is some(whole) {
-    excess_is_own_loss(whole, car, kg, train)
-    prove every end: End { is_own_loss(car, kg, companions(car, train, end)) } by {
+  if yardsticks.is_leak(car, apparent_loss, min_leak_kg) and yardsticks.whole is some(whole) {
+    excess_is_own_loss(whole, car, min_leak_kg, train)
+    prove every end: End { is_own_loss(car, min_leak_kg, companions(car, train, end)) } by {
       if yardsticks.for_companions(car, end) is some(near) {
-        excess_is_own_loss(near, car, kg, companions(car, train, end))
+        excess_is_own_loss(near, car, min_leak_kg, companions(car, train, end))
       }
     }
   }

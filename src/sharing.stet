@@ -21,8 +21,8 @@ pub proof fn a_shared_rate_is_no_leak(train: [Shipment], thresholds: Thresholds)
   claim every account in settle(train, thresholds).accounts { account.leaked_kg is none }
 
   prove every account in settle(train, thresholds).accounts { account.leaked_kg is none } by {
-    if account.leaked_kg is some(kg) {
-      no_own_loss_among_alike(account.shipment, kg, train, train, 0)
+    if account.leaked_kg is not none {
+      no_own_loss_among_alike(account.shipment, thresholds.min_leak_kg, train, train, 0)
     }
   }
 }
@@ -88,7 +88,7 @@ pub proof fn a_reused_name_makes_no_leaks(
   prove every account in settle(gathered, thresholds).accounts {
     if real.has(account.shipment) { account.leaked_kg is none }
   } by {
-    if account.leaked_kg is some(kg) {
+    if account.leaked_kg is not none {
       car = account.shipment
       companions_are_real(car, real, gathered)
       end: End = if has_real_companions(car, :loading, real, gathered) {
@@ -97,7 +97,13 @@ pub proof fn a_reused_name_makes_no_leaks(
         :unloading
       }
 
-      no_own_loss_among_alike(car, kg, leaks.companions(car, gathered, end), real, ppm)
+      no_own_loss_among_alike(
+        car,
+        thresholds.min_leak_kg,
+        leaks.companions(car, gathered, end),
+        real,
+        ppm,
+      )
     }
   }
 }
