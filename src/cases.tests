@@ -1107,3 +1107,148 @@ test "a leak is named for all that it lost beyond its train" with scenarios {
 
     """
 }
+
+test "cars that lost tonnes are named, even if half of their train did" with scenarios {
+  loadings = """
+    CN 1,2026-01-01,G1,Kyle,Wheat,1,100000,14,0
+    CN 2,2026-01-01,G1,Kyle,Wheat,1,100000,14,0
+    CN 3,2026-01-01,G1,Kyle,Wheat,1,100000,14,0
+    CN 4,2026-01-01,G1,Kyle,Wheat,1,100000,14,0
+    CN 5,2026-01-01,G2,Kyle,Wheat,1,100000,14,0
+    CN 6,2026-01-01,G2,Kyle,Wheat,1,100000,14,0
+    CN 7,2026-01-01,G2,Kyle,Wheat,1,100000,14,0
+    """
+  tickets = """
+    101,CN 1,2026-01-08,Vancouver,Wheat,1,99600,14,0
+    102,CN 2,2026-01-08,Vancouver,Wheat,1,99600,14,0
+    103,CN 3,2026-01-08,Vancouver,Wheat,1,0,14,0
+    104,CN 4,2026-01-08,Vancouver,Wheat,1,0,14,0
+    105,CN 5,2026-01-08,Vancouver,Wheat,1,99600,14,0
+    106,CN 6,2026-01-08,Vancouver,Wheat,1,89600,14,0
+    107,CN 7,2026-01-08,Vancouver,Wheat,1,69600,14,0
+    """
+  expect printed_for(loadings, tickets, no_shrink, prices: wheat_at_312) == """
+    Weights of 7 paired cars
+                          kg  Value as loaded
+    Loaded           700,000      $218,400.00
+    Paid on          458,000      $142,896.00
+    Difference       242,000       $75,504.00
+      Moisture             0            $0.00
+      Cleaning             0            $0.00
+      Scale bias           0            $0.00
+      Apparent loss  242,000       $75,504.00
+
+    Trains
+    Train  Grain  Loaded      Scales             Cars   Shared  Bias kg  Loss kg  Finding
+    G1     WHEAT  2026-01-01  KYLE to VANCOUVER     4  100.00%        0  200,800  cars disagree
+    G2     WHEAT  2026-01-01  KYLE to VANCOUVER     3   10.40%        0   41,200  cars disagree
+
+    Steady scale bias (positive is against the cooperative): none
+
+    Cars that probably leaked: none
+
+    Losses that can't be told from a shared difference
+    Car   Train  Loaded      Terminal   Ticket  Unloaded    Lost kg       Value
+    CN 3  G1     2026-01-01  VANCOUVER  103     2026-01-08   99,600  $31,075.20
+    CN 4  G1     2026-01-01  VANCOUVER  104     2026-01-08   99,600  $31,075.20
+    CN 7  G2     2026-01-01  VANCOUVER  107     2026-01-08   30,000   $9,360.00
+    CN 6  G2     2026-01-01  VANCOUVER  106     2026-01-08   10,000   $3,120.00
+    Total: 239,200 kg, worth $74,630.40
+
+    Grade changes worth appealing: none
+
+    Tickets with no loading: none
+
+    Loadings with no ticket: none
+
+    """
+}
+
+test "above 5%, cars are measured from the smallest shortage and the smallest rate" with scenarios {
+  loadings = """
+    CN 1,2026-01-01,G1,Kyle,Wheat,1,100000,14,0
+    CN 2,2026-01-01,G1,Kyle,Wheat,1,100000,14,0
+    CN 3,2026-01-01,G1,Kyle,Wheat,1,100000,14,0
+    CN 4,2026-01-01,G2,Kyle,Wheat,1,100000,14,0
+    CN 5,2026-01-01,G2,Kyle,Wheat,1,100000,14,0
+    CN 6,2026-01-01,G2,Kyle,Wheat,1,100000,14,0
+    CN 7,2026-01-01,G3,Kyle,Wheat,1,100000,14,0
+    CN 8,2026-01-01,G3,Kyle,Wheat,1,100000,14,0
+    CN 9,2026-01-01,G3,Kyle,Wheat,1,100000,14,0
+    CN 10,2026-01-01,G4,Kyle,Wheat,1,100000,14,0
+    CN 11,2026-01-01,G4,Kyle,Wheat,1,100000,14,0
+    CN 12,2026-01-01,G4,Kyle,Wheat,1,50000,14,0
+    CN 13,2026-01-01,G5,Kyle,Wheat,1,100000,14,0
+    CN 14,2026-01-01,G5,Kyle,Wheat,1,100000,14,0
+    CN 15,2026-01-01,G5,Kyle,Wheat,1,50000,14,0
+    CN 16,2026-01-01,G6,Kyle,Wheat,1,100000,14,0
+    CN 17,2026-01-01,G6,Kyle,Wheat,1,100000,14,0
+    CN 18,2026-01-01,G6,Kyle,Wheat,1,100000,14,0
+    CN 19,2026-01-01,G6,Kyle,Wheat,1,100000,14,0
+    CN 20,2026-01-01,G6,Kyle,Wheat,1,100000,14,0
+    CN 21,2026-01-01,G7,Kyle,Wheat,1,50000,14,0
+    CN 22,2026-01-01,G7,Kyle,Wheat,1,100000,14,0
+    CN 23,2026-01-01,G7,Kyle,Wheat,1,100000,14,0
+    CN 24,2026-01-01,G8,Kyle,Wheat,1,100000,14,0
+    CN 25,2026-01-01,G8,Kyle,Wheat,1,100000,14,0
+    CN 26,2026-01-01,G8,Kyle,Wheat,1,100000,14,0
+    """
+  tickets = """
+    101,CN 1,2026-01-08,Vancouver,Wheat,1,99600,14,0
+    102,CN 2,2026-01-08,Vancouver,Wheat,1,95000,14,0
+    103,CN 3,2026-01-08,Vancouver,Wheat,1,95000,14,0
+    104,CN 4,2026-01-08,Vancouver,Wheat,1,96999,14,0
+    105,CN 5,2026-01-08,Vancouver,Wheat,1,94999,14,0
+    106,CN 6,2026-01-08,Vancouver,Wheat,1,94999,14,0
+    107,CN 7,2026-01-08,Vancouver,Wheat,1,96998,14,0
+    108,CN 8,2026-01-08,Vancouver,Wheat,1,94999,14,0
+    109,CN 9,2026-01-08,Vancouver,Wheat,1,94999,14,0
+    110,CN 10,2026-01-08,Vancouver,Wheat,1,94000,14,0
+    111,CN 11,2026-01-08,Vancouver,Wheat,1,94000,14,0
+    112,CN 12,2026-01-08,Vancouver,Wheat,1,44000,14,0
+    113,CN 13,2026-01-08,Vancouver,Wheat,1,94000,14,0
+    114,CN 14,2026-01-08,Vancouver,Wheat,1,94000,14,0
+    115,CN 15,2026-01-08,Vancouver,Wheat,1,47000,14,0
+    116,CN 16,2026-01-08,Vancouver,Wheat,1,99600,14,0
+    117,CN 17,2026-01-08,Vancouver,Wheat,1,94000,14,0
+    118,CN 18,2026-01-08,Vancouver,Wheat,1,94000,14,0
+    119,CN 19,2026-01-08,Vancouver,Wheat,1,94000,14,0
+    120,CN 20,2026-01-08,Vancouver,Wheat,1,93000,14,0
+    121,CN 21,2026-01-08,Vancouver,Wheat,1,49800,14,0
+    122,CN 22,2026-01-08,Vancouver,Wheat,1,89600,14,0
+    123,CN 23,2026-01-08,Vancouver,Wheat,1,89600,14,0
+    124,CN 24,2026-01-08,Vancouver,Wheat,1,100600,14,0
+    125,CN 25,2026-01-08,Vancouver,Wheat,1,89600,14,0
+    126,CN 26,2026-01-08,Vancouver,Wheat,1,89600,14,0
+    """
+  expect printed_for(loadings, tickets, no_shrink, "--csv", wheat_at_312) == """
+    car,train,loaded,terminal,ticket,unloaded,loaded_kg,ticket_kg,difference_kg,moisture_kg,cleaning_kg,scale_bias_kg,apparent_loss_kg,leaked_kg,unclear_kg
+    CN 1,G1,2026-01-01,VANCOUVER,101,2026-01-08,100000,99600,400,0,0,0,400,,
+    CN 2,G1,2026-01-01,VANCOUVER,102,2026-01-08,100000,95000,5000,0,0,0,5000,,
+    CN 3,G1,2026-01-01,VANCOUVER,103,2026-01-08,100000,95000,5000,0,0,0,5000,,
+    CN 4,G2,2026-01-01,VANCOUVER,104,2026-01-08,100000,96999,3001,0,0,0,3001,,
+    CN 5,G2,2026-01-01,VANCOUVER,105,2026-01-08,100000,94999,5001,0,0,0,5001,,2000
+    CN 6,G2,2026-01-01,VANCOUVER,106,2026-01-08,100000,94999,5001,0,0,0,5001,,2000
+    CN 7,G3,2026-01-01,VANCOUVER,107,2026-01-08,100000,96998,3002,0,0,0,3002,,
+    CN 8,G3,2026-01-01,VANCOUVER,108,2026-01-08,100000,94999,5001,0,0,0,5001,,
+    CN 9,G3,2026-01-01,VANCOUVER,109,2026-01-08,100000,94999,5001,0,0,0,5001,,
+    CN 10,G4,2026-01-01,VANCOUVER,110,2026-01-08,100000,94000,6000,0,0,0,6000,,
+    CN 11,G4,2026-01-01,VANCOUVER,111,2026-01-08,100000,94000,6000,0,0,0,6000,,
+    CN 12,G4,2026-01-01,VANCOUVER,112,2026-01-08,50000,44000,6000,0,0,0,6000,,
+    CN 13,G5,2026-01-01,VANCOUVER,113,2026-01-08,100000,94000,6000,0,0,0,6000,,
+    CN 14,G5,2026-01-01,VANCOUVER,114,2026-01-08,100000,94000,6000,0,0,0,6000,,
+    CN 15,G5,2026-01-01,VANCOUVER,115,2026-01-08,50000,47000,3000,0,0,0,3000,,
+    CN 16,G6,2026-01-01,VANCOUVER,116,2026-01-08,100000,99600,400,0,0,0,400,,
+    CN 17,G6,2026-01-01,VANCOUVER,117,2026-01-08,100000,94000,6000,0,0,0,6000,,5600
+    CN 18,G6,2026-01-01,VANCOUVER,118,2026-01-08,100000,94000,6000,0,0,0,6000,,5600
+    CN 19,G6,2026-01-01,VANCOUVER,119,2026-01-08,100000,94000,6000,0,0,0,6000,,5600
+    CN 20,G6,2026-01-01,VANCOUVER,120,2026-01-08,100000,93000,7000,0,0,0,7000,6600,
+    CN 21,G7,2026-01-01,VANCOUVER,121,2026-01-08,50000,49800,200,0,0,0,200,,
+    CN 22,G7,2026-01-01,VANCOUVER,122,2026-01-08,100000,89600,10400,0,0,0,10400,,10000
+    CN 23,G7,2026-01-01,VANCOUVER,123,2026-01-08,100000,89600,10400,0,0,0,10400,,10000
+    "CN 24","G8","2026-01-01","VANCOUVER","124","2026-01-08","100000","100600","-600","0","0","0","-600","",""
+    CN 25,G8,2026-01-01,VANCOUVER,125,2026-01-08,100000,89600,10400,0,0,0,10400,,10400
+    CN 26,G8,2026-01-01,VANCOUVER,126,2026-01-08,100000,89600,10400,0,0,0,10400,,10400
+
+    """
+}
