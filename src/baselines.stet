@@ -56,6 +56,11 @@ pub spec fn is_middle_rate(ppm: Int, train: [Shipment]) -> Bool {
     and 2 * train.count(car => after_rate(car, ppm - 1) > 0) >= train.size
 }
 
+// The train's rate is above 5%: at least half of its cars are short by more than that.
+pub spec fn is_badly_short(train: [Shipment]) -> Bool {
+  2 * train.count(car => after_rate(car, 50_000) > 0) >= train.size
+}
+
 pub spec fn Baseline.is_middle_of(self, train: [Shipment]) -> Bool {
   is_middle_rate(@ppm, train)
     and 2 * train.count(car => car.unexplained() >= @kg) >= train.size

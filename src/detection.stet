@@ -137,6 +137,22 @@ pub proof fn any_load_that_lost_more_is_named(
   }
 }
 
+// However many cars lost grain, one that didn't is enough to measure them from.
+pub proof fn a_badly_short_train_hides_no_loss(
+  train: [Shipment],
+  thresholds: Thresholds,
+  at: Int,
+  other: Shipment,
+  kg: Int,
+) {
+  require train.size >= 3, 0 <= at < train.size, baselines.is_badly_short(train)
+  require train.has(other), lost_more_than(other, train[at], kg)
+  require kg >= max(thresholds.min_leak_kg, 2000)
+  claim if accounts.settle(train, thresholds) returns settled {
+    if settled.accounts[at].apparent_loss >= kg { is_named_for(settled.accounts[at], kg) }
+  }
+}
+
 // One or two cars have no train to be compared with, so all that they're short by counts.
 pub proof fn a_lone_loss_is_named(train: [Shipment], thresholds: Thresholds) {
   require train.size <= 2
