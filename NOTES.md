@@ -54,6 +54,8 @@
 - A car isn't a leak if an amount and a rate that its train could share explain it, to within a
   kilogram. The rate is at most 5% either way, and has to suit the train's lighter and heavier cars,
   give or take 300 kg.
+- Whether a train's rate is above 5% goes by its exact rate, so a train that shows `5.00%` can be. Its
+  smallest rate is rounded up to a millionth, and can be a gain.
 - The second list is ordered and valued as the leaks are, and is printed only if it has any cars.
 - Rounding counts like any other noise in the second list. So with a `--leak-kg` of a few kilograms, a
   train whose one share was rounded to whole kilograms can have cars in it, for those few kilograms.

@@ -73,6 +73,10 @@ sample, so for a ticket of 0 kg, moisture and cleaning are both 0, whatever the 
     does a mix of an amount and a rate, so an odd load in a train that shares both can be in this list.
   - On a train of one or two cars, the loss is the whole apparent loss, after any borrowed bias, and has to
     reach 2,000 kg.
+- **A train of three or more is *badly short*** if its rate is above 5%, as when half of its cars are empty.
+  Each car is then also measured from the train's smallest shortage in kilograms, and from its smallest rate.
+  The lesser excess counts, up to the apparent loss. If that reaches both 2,000 kg and `--leak-kg`, it's the
+  car's figure, in the second list unless the car is a leak.
 - **Value as loaded** is at the price of each car's loaded grade. A car's loaded weight, ticket weight,
   moisture, cleaning and scale bias are each rounded to the cent, and then summed. The difference and the
   apparent loss take what's left, so the apparent loss can be a few cents where it's 0 kg. A pair of
@@ -113,6 +117,10 @@ Periods are only sure to add up if they're run on the same files.
   trip's loading are both lost, the other two records are paired, and can show a false leak.
 - **A train's gain above `--max-bias` can hide a leak,** since neither list names more than a car's
   apparent loss.
+- **At a rate of 5% or less, half a train's losses can still go unnamed.** Of three full cars that are 400,
+  5,000 and 5,000 kg short, none is in either list.
+- **On a train that's badly short, one odd ticket can put the other cars in the second list,** since they're
+  measured from the car that's least short.
 - **A train of one or two cars names no loss under 2,000 kg.**
 - **A short train doesn't borrow from another grain,** since a steady rate includes whatever its grain's
   formulas leave unexplained. So a car of canola among trains of wheat has no scale bias.
@@ -151,11 +159,13 @@ way, give or take some kilograms of *noise*. No sound car's load is over twice a
 - **A reused name makes no leaks** in a run that's short in one of those ways, if the run had its days to
   itself: at both ends, or at one end with three or more cars a day. Its cars can still be in the second list.
 - **A sound car is in neither list,** if most of a train of three or more is sound, and `--leak-kg` is above
-  three times the noise plus 2 kg. The default allows 99 kg of noise.
+  three times the noise plus 2 kg. The default allows 99 kg of noise. On a train that's badly short, this only
+  promises that it's no leak.
 - **A named loss** is at least `--leak-kg`, and at most the car's apparent loss. No car is in both lists.
 - **On a train of three or more, a named car stands out.** With its loss given back, it would still be as
-  short as most of its train, to within a kilogram. A leak stands out from each group of companions too,
-  by at least `--leak-kg`.
+  short as most of its train, to within a kilogram. On a train that's badly short, a loss of 2,000 kg or more
+  only has to leave it at the smallest shortage and the smallest rate, or above. On any train, a leak stands
+  out by at least `--leak-kg` from most of the train, and from each group of companions.
 
 **Losses that are named**
 - **A train of one or two cars** has no leaks. Its second list has just the cars whose apparent loss
@@ -164,6 +174,8 @@ way, give or take some kilograms of *noise*. No sound car's load is over twice a
   days, its load or its list. Its loss is what it could be given back and still be as short as they are, both
   in kilograms and as a share of its load, with a kilogram to spare. That counts only up to its apparent loss.
   It has to reach `--leak-kg`, and either 2,000 kg or five times the train's scatter.
+- **On a train that's badly short, it's enough to have lost more than any one other car.** That loss is counted
+  in the same way, and has to reach both `--leak-kg` and 2,000 kg. The car is named for all of it.
 - **Among mostly sound cars, a clear loss is named.** With 20 kg of noise, loads within 4 t of each other and
   the default `--leak-kg`, that's any loss of 753 kg or more beyond the sound cars' share.
   - In general, it has to be a *margin* above `--leak-kg`, and a margin above either 2,000 kg or 15 times the
@@ -173,10 +185,9 @@ way, give or take some kilograms of *noise*. No sound car's load is over twice a
     that isn't put down to the scales.
 - **That loss is listed as a leak,** and is right to within the margin, if the car has companions and most of
   each group are sound too. Here 2,000 kg isn't enough: it has to be a margin above 15 times the noise plus
-  10 kg.
+  10 kg. On a train that's badly short, the figure can be too high by more than the margin.
 
-None of this promises to name a car if half or more of a longer train lost grain. Two empty cars in a train
-of four are in neither list, and show only in the apparent loss.
+None of this promises to name a car if half or more of a longer train lost grain, and its rate is 5% or less.
 
 **Dollars and periods**
 - **An appeal** is worth more than its fee, and its value is right to the nearest cent. None that clears the

@@ -65,7 +65,7 @@ pub fn settle(train: [Shipment], thresholds: Thresholds) -> Train {
   claim every account in result.accounts {
     if account.named_kg() is some(kg) {
       kg >= thresholds.min_leak_kg
-        and (train.size < 3 or baselines.stands_out(account.shipment, kg, train))
+        and (train.size < 3 or leaks.is_beyond_train(account.shipment, kg, train))
     }
   }
 

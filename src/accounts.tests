@@ -211,6 +211,32 @@ test "one or two cars are named from two tonnes, or from a higher threshold" {
   expect settle(cars, Thresholds { ..usual, min_leak_kg: 2001 }).unclear() == [2500]
 }
 
+test "above 5%, a loss is also measured from the train's least, from two tonnes" {
+  expect settle_shortages([400, 5000, 5000]).unclear().is_empty()
+  expect settle_shortages([400, 2399, 2400, 5001, 5001, 5001]).unclear() == [2000, 4601, 4601, 4601]
+
+  cars = [400, 9400, 9400].map(kg => samples.shipment(kg))
+  expect settle(cars, Thresholds { ..usual, min_leak_kg: 9000 }).unclear() == [9000, 9000]
+  expect settle(cars, Thresholds { ..usual, min_leak_kg: 9001 }).unclear().is_empty()
+}
+
+test "the smallest shortage and the smallest rate can be two cars', and the lesser excess counts" {
+  // The first car has the smallest shortage, and the second the smallest rate.
+  train = settle_loads([(10, 1000), (100, 3000), (100, 20_000), (20, 20_000)])
+  expect train.unclear() == [17_000, 19_000]
+}
+
+test "the smallest rate is rounded up to a millionth, and its share to the nearest kilogram" {
+  // That's 3,333.3 millionths, and 3,334 of 250 tonnes is 833.5 kg.
+  expect settle_loads([(30, 100), (250, 25_000), (250, 25_000)]).unclear() == [24_166, 24_166]
+}
+
+test "a bias that's above 5% is still no part of a named loss" {
+  cars = [400, 6000, 6000, 9000].map(kg => samples.shipment(kg))
+  train = settle(cars + [samples.shipment(6000)], Thresholds { ..usual, max_bias: 10 })
+  expect train.leaked() == [3000] and train.unclear().is_empty()
+}
+
 fn borrow_rate(ppm: Int, cars: [Shipment], thresholds: Thresholds = usual) -> Train {
   settle_borrowing(
     cars,

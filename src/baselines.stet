@@ -14,7 +14,7 @@ const max_steady_scatter_kg = 300
 const million = 1_000_000
 
 // The unexplained weight in parts per million of the load.
-fn unexplained_ppm(shipment: Shipment) -> Int {
+pub fn unexplained_ppm(shipment: Shipment) -> Int {
   claim after_rate(shipment, result) <= 0 < after_rate(shipment, result - 1)
 
   (shipment.unexplained() * million).ceil_div(shipment.trip.loading.kg)
@@ -172,7 +172,7 @@ pub spec fn has_lower_share(other: Shipment, car: Shipment, kg: Int) -> Bool {
   other.unexplained() * car.trip.loading.kg < (car.unexplained() - kg + 1) * other.trip.loading.kg
 }
 
-proof fn rate_between(low: Int, low_load: Int, ppm: Int, high: Int, high_load: Int) {
+pub proof fn rate_between(low: Int, low_load: Int, ppm: Int, high: Int, high_load: Int) {
   require low_load > 0, high_load > 0
   require low * million <= ppm * low_load, ppm * high_load < high * million
   claim low * high_load < high * low_load

@@ -2,6 +2,7 @@
 // it describes a train as it really was, and says what its accounts then show.
 import ./accounts { Account, Thresholds }
 import ./baselines { Baseline, share_of }
+import ./floors
 import ./leaks { End }
 import ./shrink { Shipment }
 import ./trends { after_rate }
@@ -30,6 +31,12 @@ pub spec fn Sound.lost_by(self, car: Shipment) -> Int { car.unexplained() - shar
 
 pub spec fn Sound.margin_kg(self) -> Int { 2 * @noise_kg + (@heaviest - @lightest) / 10 + 3 }
 
+// On a train that's badly short, the figure can also take in what the sound cars share.
+pub spec fn Sound.is_right(self, kg: Int, car: Shipment, train: [Shipment]) -> Bool {
+  kg >= @lost_by(car) - @margin_kg()
+    and (kg <= @lost_by(car) + @margin_kg() or baselines.is_badly_short(train))
+}
+
 pub proof fn a_clear_leak_is_found(
   train: [Shipment],
   thresholds: Thresholds,
@@ -46,8 +53,7 @@ pub proof fn a_clear_leak_is_found(
   // leak.
   claim if accounts.settle(train, thresholds) returns settled {
     if sound.ppm >= 0 or settled.verdict == :steady {
-      settled.accounts[at].leaked_kg is some(kg)
-        and (kg - sound.lost_by(train[at])).abs() <= sound.margin_kg()
+      settled.accounts[at].leaked_kg is some(kg) and sound.is_right(kg, train[at], train)
     }
   }
 
@@ -127,6 +133,10 @@ pub proof fn any_load_that_lost_more_is_named(
     one_middle_rate(train, ppm, whole.ppm)
     one_middle_rate(train, whole.ppm, ppm)
     excess_is_at_least(whole, train, train[at], kg)
+    if leaks.measure(train).floor is some(floor) {
+      floors.is_under_the_middle(floor, whole, train, train[at])
+    }
+
     if kg < 2000 {
       counts_overlap(
         train,
@@ -150,6 +160,17 @@ pub proof fn a_badly_short_train_hides_no_loss(
   require kg >= max(thresholds.min_leak_kg, 2000)
   claim if accounts.settle(train, thresholds) returns settled {
     if settled.accounts[at].apparent_loss >= kg { is_named_for(settled.accounts[at], kg) }
+  }
+
+  if accounts.settle(train, thresholds) returns _ and leaks.measure(train).floor is some(floor) {
+    car = train[at]
+    rate_is_below(
+      floor.ppm - 1,
+      other.unexplained(),
+      other.trip.loading.kg,
+      car.unexplained() - kg - 1,
+      car.trip.loading.kg,
+    )
   }
 }
 
@@ -176,7 +197,8 @@ pub proof fn a_sound_car_is_not_named(
   require 0 <= at < train.size, sound.includes(train[at]), sound.is_most_of(train)
   require thresholds.min_leak_kg > 3 * sound.noise_kg + 2
   claim if accounts.settle(train, thresholds) returns settled {
-    settled.accounts[at].leaked_kg is none and settled.accounts[at].unclear_kg is none
+    settled.accounts[at].leaked_kg is none
+      and (settled.accounts[at].unclear_kg is none or baselines.is_badly_short(train))
   }
 
   if accounts.settle(train, thresholds) returns _ and leaks.measure(train).whole is some(whole) {
@@ -235,12 +257,13 @@ proof fn yardsticks_find_it(
   require apparent_loss >= sound.lost_by(car) - sound.margin_kg()
   claim yardsticks.is_leak(car, apparent_loss, min_leak_kg)
   claim yardsticks.lost_kg(car, apparent_loss, min_leak_kg) is some(kg)
-    and (kg - sound.lost_by(car)).abs() <= sound.margin_kg()
+    and sound.is_right(kg, car, train)
 
   if yardsticks.whole is some(whole)
       and yardsticks.for_companions(car, :loading) is some(loaded)
       and yardsticks.for_companions(car, :unloading) is some(unloaded) {
     baseline_is_close(whole, train, sound, car)
+    if yardsticks.floor is some(floor) { floors.is_under_the_middle(floor, whole, train, car) }
     baseline_is_close(loaded, leaks.companions(car, train, :loading), sound, car)
     baseline_is_close(unloaded, leaks.companions(car, train, :unloading), sound, car)
   }

@@ -1,6 +1,7 @@
 // Decides whether a car leaked, by comparing it with the cars that it traveled with.
 import time
 import ./baselines { Baseline }
+import ./floors { Floor }
 import ./shrink { Shipment }
 import ./trends
 
@@ -39,16 +40,19 @@ pub spec fn is_own_loss(car: Shipment, kg: Int, cars: [Shipment]) -> Bool {
 // The baselines of a train, and of each of its days that has enough cars for one.
 pub data Yardsticks {
   whole: Baseline?,
+  floor: Floor?,
   by_loading_day: Map<time.Date, Baseline>,
   by_unloading_day: Map<time.Date, Baseline>,
 }
 
 pub spec fn Yardsticks.describes(self, train: [Shipment]) -> Bool {
-  baselines.is_baseline_of(@whole, train) and every car in train {
-    every end: End {
-      baselines.is_baseline_of(@for_companions(car, end), companions(car, train, end))
+  baselines.is_baseline_of(@whole, train)
+    and floors.is_floor_of(@floor, train)
+    and every car in train {
+      every end: End {
+        baselines.is_baseline_of(@for_companions(car, end), companions(car, train, end))
+      }
     }
-  }
 }
 
 pub fn Yardsticks.for_companions(self, car: Shipment, end: End) -> Baseline? {
@@ -82,8 +86,10 @@ fn by_day(train: [Shipment], end: End) -> Map<time.Date, Baseline> {
 pub fn measure(train: [Shipment]) -> Yardsticks {
   claim result.describes(train)
 
+  whole = baselines.baseline(train)
   Yardsticks {
-    whole: baselines.baseline(train),
+    whole,
+    floor: floors.floor(train, whole),
     by_loading_day: by_day(train, :loading),
     by_unloading_day: by_day(train, :unloading),
   }
@@ -107,6 +113,11 @@ pub fn Yardsticks.is_leak(self, car: Shipment, apparent_loss: Int, min_leak_kg: 
 // Returns what the car lost beyond its train, if that's worth naming, as a leak's loss always is.
 // It can't be hidden by companions, or by a mix of an amount and a rate.
 pub fn Yardsticks.lost_kg(self, car: Shipment, apparent_loss: Int, min_leak_kg: Int) -> Int? {
+  if @floor is some(floor) {
+    above_floor = min(apparent_loss, floor.excess(car))
+    if above_floor >= max(min_leak_kg, large_loss_kg) { return above_floor }
+  }
+
   var kg = apparent_loss, clear_kg = large_loss_kg
   if @whole is some(whole) {
     kg = min(kg, whole.excess(car))
@@ -152,6 +163,14 @@ pub proof fn a_leak_is_own_loss(
   }
 }
 
+// The loss stands out from most of the train, or is a large one on a train that's badly short.
+pub spec fn is_beyond_train(car: Shipment, kg: Int, train: [Shipment]) -> Bool {
+  baselines.stands_out(car, kg, train)
+    or (baselines.is_badly_short(train)
+      and kg >= 2000
+      and floors.is_above_the_least(car, kg, train))
+}
+
 pub proof fn a_loss_stands_out(
   yardsticks: Yardsticks,
   train: [Shipment],
@@ -161,11 +180,15 @@ pub proof fn a_loss_stands_out(
 ) {
   require yardsticks.describes(train), train.has(car)
   claim if train.size >= 3 and yardsticks.lost_kg(car, apparent_loss, min_leak_kg) is some(kg) {
-    baselines.stands_out(car, kg, train)
+    is_beyond_train(car, kg, train)
   }
 
   if yardsticks.lost_kg(car, apparent_loss, min_leak_kg) is some(kg)
       and yardsticks.whole is some(whole) {
-    baselines.excess_stands_out(whole, car, kg, train)
+    if yardsticks.floor is some(floor) and 2000 <= kg <= floor.excess(car) {
+      floors.excess_is_above_the_least(floor, car, kg, train)
+    } else {
+      baselines.excess_stands_out(whole, car, kg, train)
+    }
   }
 }

@@ -1,7 +1,6 @@
 // Proves that a difference shared by a whole train is never reported as leaking cars. Nothing here
 // runs. detection.stet proves the other side, that real leaks are found.
 import ./accounts { Thresholds, settle }
-import ./baselines
 import ./leaks { End }
 import ./shrink { Shipment }
 import ./trends
@@ -39,7 +38,7 @@ pub proof fn a_shared_amount_or_rate_is_no_loss(train: [Shipment], thresholds: T
 
 proof fn no_sharer_stands_out(car: Shipment, kg: Int, train: [Shipment]) {
   require share_an_amount_or_a_rate(train), train.has(car), kg >= 1
-  claim not baselines.stands_out(car, kg, train)
+  claim not leaks.is_beyond_train(car, kg, train)
 }
 
 // The cars are all short by one amount, or by one share of their loads.
