@@ -298,3 +298,59 @@ test "a grain is settled as if it had traveled alone" (wheat_loads: Loads, canol
   with_wheat = mixed.filter(train => train.accounts.any(account => wheat.has(account.shipment)))
   expect with_wheat == settle_all(wheat, usual)
 }
+
+// What follows works out each car's figure from README.md's words, on trains where any number of
+// cars can be tonnes short.
+type ShortPercent = Int where -3 <= it <= 12
+type OddKg = Int where 0 <= it <= 400
+type MixedCars = List<(Day, Tonnes, ShortPercent, OddKg)> where 3 <= it.size <= 9
+
+fn mixed_train(cars: MixedCars) -> List<Shipment> {
+  cars.map(((day, tonnes, percent, odd_kg)) => {
+    var car = samples.shipment(tonnes * percent * 10 + odd_kg, tonnes * 1000)
+    car.trip.ticket.date = samples.day(8 + day % 2)
+    car
+  })
+}
+
+fn plain_share(car: Shipment, ppm: Int) -> Int {
+  ppm.sign() * ((ppm.abs() * car.trip.loading.kg + 500_000) / 1_000_000)
+}
+
+fn plain_figure(account: Account, train: [Shipment], min_leak_kg: Int) -> Int? {
+  shortages = train.map(car => car.unexplained()).sorted()
+  rates = train.map(car => (car.unexplained() * 1_000_000).ceil_div(car.trip.loading.kg)).sorted()
+  middle = train.size / 2
+  [beyond_least, beyond_middle] = [0, middle].map(at => {
+    shared = max(shortages[at], plain_share(account.shipment, rates[at]))
+    min(account.shipment.unexplained() - shared, account.apparent_loss)
+  }) else panic("there are two")
+
+  if rates[middle] > 50_000 and beyond_least >= max(2000, min_leak_kg) { return beyond_least }
+
+  distances = train.map(car => (car.unexplained() - plain_share(car, rates[middle])).abs()).sorted()
+  clear_kg = max(min_leak_kg, min(2000, 5 * distances[middle]))
+  if beyond_middle >= clear_kg { beyond_middle } else { none }
+}
+
+test "a car's figure is what it lost beyond its train, whichever list it's in" (cars: MixedCars) {
+  train = mixed_train(cars)
+  for min_leak_kg in [300, 4000] {
+    for account in settle(train, Thresholds { ..usual, min_leak_kg }).accounts {
+      expect (account.leaked_kg else account.unclear_kg)
+        == plain_figure(account, train, min_leak_kg)
+    }
+  }
+}
+
+type AnyLoadKg = Int where 10_000 <= it <= 110_000
+type LongTrain = List<AnyLoadKg> where it.size >= 3
+type HighPpm = Int where 40_000 <= it <= 1_000_000
+
+test "a large share that's rounded to whole kilograms is in neither list" (
+  loads: LongTrain,
+  ppm: HighPpm,
+) {
+  train = settle(loads.map(kg => samples.shipment((kg * ppm + 500_000) / 1_000_000, kg)), usual)
+  expect train.leaked().is_empty() and train.unclear().is_empty()
+}
