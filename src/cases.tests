@@ -1,5 +1,5 @@
 // The owner's own cases, each with all that the command has to print for it.
-import server/scenarios { run_command }
+import server/scenarios { CommandResult, run_command }
 import ./main
 
 const no_shrink = "moisture = 0\ncleaning = 0\n"
@@ -19,16 +19,10 @@ const wheat_at_312 = "Wheat,1,312"
 
 const arguments = "loadings.csv tickets.csv --formulas formulas.txt --prices prices.csv"
 
-fn printed_for(
-  loadings: Str,
-  tickets: Str,
-  formulas: Str,
-  options: Str = "",
-  prices: Str = "Wheat,1,300\nCanola,1,650",
-) -> Text {
+fn run_on(loadings: Str, tickets: Str, formulas: Str, options: Str, prices: Str) -> CommandResult {
   loadings_file = "car,date,train,elevator,grain,grade,kg,moisture,dockage\n{loadings}\n"
   tickets_file = "ticket,car,date,terminal,grain,grade,kg,moisture,dockage\n{tickets}\n"
-  var printed = ""
+  var ran = CommandResult {}
   scenarios.run(
     main.main,
     autostart: false,
@@ -38,14 +32,22 @@ fn printed_for(
       ("formulas.txt", formulas),
       ("prices.csv", "grain,grade,price_per_tonne\n{prices}\n"),
     ],
-    () => {
-      ran = run_command("{arguments} {options}")
-      expect ran.exit_code == 0 and ran.stderr.is_empty()
-      printed = ran.stdout
-    },
+    () => { ran = run_command("{arguments} {options}") },
   )
 
-  printed
+  ran
+}
+
+fn printed_for(
+  loadings: Str,
+  tickets: Str,
+  formulas: Str,
+  options: Str = "",
+  prices: Str = "Wheat,1,300\nCanola,1,650",
+) -> Text {
+  ran = run_on(loadings, tickets, formulas, options, prices)
+  expect ran.exit_code == 0 and ran.stderr.is_empty()
+  ran.stdout
 }
 
 test "sound wheat isn't compared with canola that arrived wetter" with scenarios {
@@ -1249,6 +1251,85 @@ test "above 5%, cars are measured from the smallest shortage and the smallest ra
     "CN 24","G8","2026-01-01","VANCOUVER","124","2026-01-08","100000","100600","-600","0","0","0","-600","",""
     CN 25,G8,2026-01-01,VANCOUVER,125,2026-01-08,100000,89600,10400,0,0,0,10400,,10400
     CN 26,G8,2026-01-01,VANCOUVER,126,2026-01-08,100000,89600,10400,0,0,0,10400,,10400
+
+    """
+}
+
+const mistyped_loadings = """
+  CN 1,2026-01-01,G1,Kyle,Wheat,1,100000,14,0
+  CN 2,2026-01-01,G1,Kyle,Wheat,1,100000,14,0
+  CN 3,2026-01-01,G1,Kyle,Wheat,1,100000,14,0
+  CN 4,2026-01-01,G1,Kyle,Wheat,1,100000,14,0
+  CN 5,2026-01-01,G1,Kyle,Wheat,1,95000,14,0
+  CN 6,2026-01-01,G1,Kyle,Wheat,1,100000,14,0
+  CN 7,2026-01-01,G1,Kyle,Wheat,1,100000,14,0
+  CN 8,2026-01-10,S1,Kyle,Wheat,1,90000,14,0
+  """
+
+const mistyped_tickets = """
+  101,CN 1,2026-01-08,Vancouver,Wheat,1,99600,14,0
+  102,CN 2,2026-01-08,Vancouver,Wheat,1,99600,14,0
+  103,CN 3,2026-01-08,Vancouver,Wheat,1,99600,14,0
+  104,CN 4,2026-01-08,Vancouver,Wheat,1,99600,14,0
+  105,CN 5,2026-01-08,Vancouver,Wheat,1,946200,14,0
+  106,CN 6,2026-01-08,Vancouver,Wheat,1,101600,14,0
+  107,CN 7,2026-01-08,Vancouver,Wheat,1,101599,14,0
+  108,CN 8,2026-01-17,Vancouver,Wheat,1,92640,14,0
+  """
+
+test "a mistyped ticket is listed among the gains to check" with scenarios {
+  expect printed_for(mistyped_loadings, mistyped_tickets, no_shrink, prices: wheat_at_312) == """
+    Weights of 8 paired cars
+                            kg  Value as loaded
+    Loaded             785,000      $244,920.00
+    Paid on          1,640,439      $511,816.97
+    Difference        -855,439     -$266,896.97
+      Moisture               0            $0.00
+      Cleaning               0            $0.00
+      Scale bias         3,140          $979.68
+      Apparent loss   -858,579     -$267,876.65
+
+    Trains
+    Train  Grain  Loaded      Scales             Cars  Shared  Bias kg   Loss kg  Finding
+    G1     WHEAT  2026-01-01  KYLE to VANCOUVER     7   0.40%    2,780  -855,579  steady
+    S1     WHEAT  2026-01-10  KYLE to VANCOUVER     1   0.40%      360    -3,000  bias from G1 of 2026-01-01
+
+    Steady scale bias (positive is against the cooperative)
+    Scales             Trains  Median  Lowest  Highest  Value as loaded
+    KYLE to VANCOUVER       1   0.40%   0.40%    0.40%          $979.68
+
+    Cars that probably leaked: none
+
+    Gains to check
+    Car   Train  Loaded      Terminal   Ticket  Unloaded    Gained kg        Value
+    CN 5  G1     2026-01-01  VANCOUVER  105     2026-01-08    851,580  $265,692.96
+    CN 8  S1     2026-01-10  VANCOUVER  108     2026-01-17      3,000      $936.00
+    CN 6  G1     2026-01-01  VANCOUVER  106     2026-01-08      2,000      $624.00
+    Total: 856,580 kg, worth $267,252.96
+
+    Grade changes worth appealing: none
+
+    Tickets with no loading: none
+
+    Loadings with no ticket: none
+
+    """
+}
+
+test "the CSV warns of the period's gains" with scenarios {
+  options = "--csv --from 2026-01-01 --to 2026-01-15"
+  ran = run_on(mistyped_loadings, mistyped_tickets, no_shrink, options, wheat_at_312)
+  expect ran.exit_code == 0
+  expect ran.stderr == "railcars: gains to check: 2. Run without --csv to list them\n"
+  expect ran.stdout == """
+    car,train,loaded,terminal,ticket,unloaded,loaded_kg,ticket_kg,difference_kg,moisture_kg,cleaning_kg,scale_bias_kg,apparent_loss_kg,leaked_kg,unclear_kg
+    CN 1,G1,2026-01-01,VANCOUVER,101,2026-01-08,100000,99600,400,0,0,400,0,,
+    CN 2,G1,2026-01-01,VANCOUVER,102,2026-01-08,100000,99600,400,0,0,400,0,,
+    CN 3,G1,2026-01-01,VANCOUVER,103,2026-01-08,100000,99600,400,0,0,400,0,,
+    CN 4,G1,2026-01-01,VANCOUVER,104,2026-01-08,100000,99600,400,0,0,400,0,,
+    "CN 5","G1","2026-01-01","VANCOUVER","105","2026-01-08","95000","946200","-851200","0","0","380","-851580","",""
+    "CN 6","G1","2026-01-01","VANCOUVER","106","2026-01-08","100000","101600","-1600","0","0","400","-2000","",""
+    "CN 7","G1","2026-01-01","VANCOUVER","107","2026-01-08","100000","101599","-1599","0","0","400","-1999","",""
 
     """
 }
