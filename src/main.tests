@@ -388,6 +388,39 @@ test "so are those that lost half a tonne of any load, or two tonnes on the way 
   })
 }
 
+const gains_title = "Gains to check"
+
+// A car is 400 kg short, less what its ticket is out by. That's near the limit, or far beyond it.
+type SlipKg = Int where -3000 <= it <= 3000 or 890_000 <= it <= 900_000
+type Slips = List<(UnloadingDay, SlipKg, Bool)> where it.size <= 8
+
+test "every gain of two tonnes in the period's totals is pointed out, and no other" (
+  slips: Slips,
+  last_day: UnloadingDay,
+) with scenarios {
+  cars = dated(5, 12, [400; 3]) + slips.map(((unloaded, kg, is_diverted)) => {
+    terminal = if is_diverted { "Rupert" } else { "Vancouver" }
+    Dated { loaded: 5, unloaded, short_kg: 400 - kg, terminal }
+  })
+
+  with_files(() => {
+    for period in ["", "--from 2026-10-01 --to 2026-10-{last_day}"] {
+      printed = report_on(cars, period)
+      ran = run_command("{arguments} {period} --csv")
+      var reader = csv.named_reader(ran.stdout, ',')
+      gains = reader.read_all().filter(row => number(row[12]) <= -2000)
+      if gains.is_empty() {
+        expect not printed.contains(gains_title) and ran.stderr.is_empty()
+      } else {
+        with_gains = gains.map(row => row + ["{-number(row[12])}"])
+        _ = expect_list_to_agree(printed, gains_title, with_gains, 15)
+        expect ran.stderr
+          == "railcars: gains to check: {gains.size}. Run without --csv to list them\n"
+      }
+    }
+  })
+}
+
 test "a train that shows no steady bias says why" with scenarios {
   (kgs, finding) = each(
     ([99_000, 98_000, 97_000], "cars disagree"),
