@@ -60,9 +60,11 @@
 - Rounding counts like any other noise in the second list. So with a `--leak-kg` of a few kilograms, a
   train whose one share was rounded to whole kilograms can have cars in it, for those few kilograms.
 - A leak is valued at the loaded grade's price.
+- `--leak-kg` has no effect on which gains are listed.
 - An appeal is valued on the ticket's weight, with no regard to deadlines or the chance of winning.
 - A leak or a grade change with no price is still listed, with no value. In a `Value as loaded` column,
   a car with no price is worth $0.00. A price of 0 is a price, so its cars aren't counted as having none.
 - Halves of a kilogram or a cent round away from zero. A negative part is a gain.
 - Formulas for a grain that wasn't loaded get a warning, and so do unpaired records under `--csv`.
-  With a period, those are only the ones that its report lists as unpaired.
+  With a period, those are only the ones that its report lists as unpaired. The warning about gains
+  comes last, and none of these changes the exit code.

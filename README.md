@@ -18,7 +18,7 @@ It exits with 0, with 2 for a mistake in a file or an option, and with 3 if its 
 | `--max-days` | 21 | The longest trip to the port. Keep it below a car's quickest round trip plus its quickest trip to the port, or two lost records could join two trips. |
 | `--leak-kg` | 300 | The smallest loss that's named, as a leak or in the second list. |
 | `--max-bias` | 2 | The largest shared difference that's put down to the scales, in percent. |
-| `--csv` | | Print a row for each paired car, in place of the report. The last two columns, `leaked_kg` and `unclear_kg`, have its figure from the list of leaks or from the second list. No car has both. |
+| `--csv` | | Print a row for each paired car, in place of the report. The last two columns, `leaked_kg` and `unclear_kg`, have its figure from the list of leaks or from the second list. No car has both. A warning counts any gains to check. |
 | `--from`, `--to` | | The first and last days of a period to show, as in `--from 2026-10-01 --to 2026-10-31`. Give both or neither. |
 
 ## The files
@@ -77,6 +77,9 @@ sample, so for a ticket of 0 kg, moisture and cleaning are both 0, whatever the 
   Each car is then also measured from the train's smallest shortage in kilograms, and from its smallest rate.
   The lesser excess counts, up to the apparent loss. If that reaches both 2,000 kg and `--leak-kg`, it's the
   car's figure, in the second list unless the car is a leak.
+- **Gains to check** follows the lists of losses, if any car's apparent loss is -2,000 kg or lower, as after a
+  typing slip. It has each such car's whole gain, ordered and valued as the leaks are. The gain stays in the
+  totals.
 - **Value as loaded** is at the price of each car's loaded grade. A car's loaded weight, ticket weight,
   moisture, cleaning and scale bias are each rounded to the cent, and then summed. The difference and the
   apparent loss take what's left, so the apparent loss can be a few cents where it's 0 kg. A pair of
@@ -93,8 +96,8 @@ arrived, and of short trains that borrow from it. A second ticket within three d
 Periods are only sure to add up if they're run on the same files.
 
 - **A paired car or an unpaired ticket** belongs to the period of the ticket's date. The totals, both lists
-  of losses, the grade changes and the CSV have only the period's cars. The CSV's warning counts only the
-  unpaired records that the period's report lists.
+  of losses, the gains, the grade changes and the CSV have only the period's cars. The CSV's warnings count
+  only the unpaired records and the gains that the period's report lists.
 - **A train** is shown if it has such a car. `Loaded`, `Shared` and `Finding` are the whole train's, the
   kilograms are the period's, and a split train's `Cars` reads like `3 of 5`. Steady scale bias covers the
   trains shown.
@@ -210,6 +213,7 @@ tested:
 - That the pairs are the real journeys when records are lost or doubled, and the reason given for a
   stray ticket.
 - That smaller leaks are found, that greater noise isn't listed, and what a named loss is worth.
+- Which cars are gains to check, and the warning that counts them.
 - A split train's row, the order of the trains, and the counts of cars with no price.
 - Each row of Steady scale bias: its place, its count, its rates and its part of the value.
 - That the report and the CSV show what the period chose. On generated weeks with returning cars and lost

@@ -8,6 +8,9 @@ import ./trains
 import ./trends
 import ./values { Percent }
 
+// A gain this large is more likely a mistake in a record.
+const large_gain_kg = 2000
+
 pub data Thresholds { max_bias: Percent, min_leak_kg: Int } where min_leak_kg >= 1
 
 pub type Account {
@@ -28,6 +31,11 @@ pub type Account {
 
 // The car's figure, in whichever list it is.
 pub spec fn Account.named_kg(self) -> Int? { @leaked_kg else @unclear_kg }
+
+// Returns the car's whole gain, if that's large enough to check.
+pub fn Account.gained_kg(self) -> Int? {
+  if @apparent_loss <= -large_gain_kg { -@apparent_loss } else { none }
+}
 
 pub data Train { baseline: Baseline?, verdict: Verdict, accounts: List<Account> }
 

@@ -204,6 +204,7 @@ fn scales_row(name: Str, sorted_ppms: [Int], value: Dollars) -> List<Text> {
   ]
 }
 
+// A row of the leaks, or of another list that's laid out like theirs.
 data Leak { trip: Trip, kg: Int }
 
 fn leaks_among(accounts: [Account]) -> List<Leak> {
@@ -260,6 +261,17 @@ fn unclear_losses(accounts: [Account], price_list: Prices) -> Text {
 
   title = "Losses that can't be told from a shared difference"
   "\n" + leak_list(title, ">Lost kg", losses, price_list)
+}
+
+fn gains_to_check(accounts: [Account], price_list: Prices) -> Text {
+  gains = accounts.filter_map(account => Leak {
+    kg: try account.gained_kg(),
+    trip: account.shipment.trip,
+  })
+
+  if gains.is_empty() { return "" }
+
+  "\n" + leak_list("Gains to check", ">Gained kg", gains, price_list)
 }
 
 fn grade_row(trip: Trip, last_cell: Str) -> List<Text> {
@@ -365,7 +377,8 @@ pub fn render(
     train_list(trains),
     bias_by_scales(trains, price_list),
     leak_list("Cars that probably leaked", ">Leaked kg", leaks_among(all_accounts), price_list)
-      + unclear_losses(all_accounts, price_list),
+      + unclear_losses(all_accounts, price_list)
+      + gains_to_check(all_accounts, price_list),
     grade_changes(pairing.trips, price_list, appeal_fee),
     stray_tickets(pairing),
     loading_list("Loadings with no ticket", pairing.stray_loadings),
