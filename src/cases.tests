@@ -1333,3 +1333,63 @@ test "the CSV warns of the period's gains" with scenarios {
 
     """
 }
+
+test "a car that's unloaded in two parts isn't paired, up to --max-days" with scenarios {
+  loadings = """
+    CN 1,2026-01-01,S1,Kyle,Wheat,1,100000,14,0
+    CN 2,2026-01-01,S2,Kyle,Wheat,1,100000,14,0
+    CN 3,2026-01-01,S3,Kyle,Wheat,1,100000,14,0
+    CN 4,2026-01-01,S4,Kyle,Wheat,1,90000,14,0
+    CN 4,2026-01-21,S5,Kyle,Wheat,1,100000,14,0
+    """
+  tickets = """
+    101,CN 1,2026-01-08,Vancouver,Wheat,1,60000,14,0
+    102,CN 1,2026-01-12,Vancouver,Wheat,1,39600,14,0
+    103,CN 2,2026-01-08,Vancouver,Wheat,1,99600,14,0
+    104,CN 2,2026-01-22,Vancouver,Wheat,1,99500,14,0
+    105,CN 3,2026-01-08,Vancouver,Wheat,1,99600,14,0
+    106,CN 3,2026-01-23,Vancouver,Wheat,1,99500,14,0
+    107,CN 4,2026-01-08,Vancouver,Wheat,1,89600,14,0
+    108,CN 4,2026-01-22,Vancouver,Wheat,1,89600,14,0
+    109,CN 4,2026-01-28,Vancouver,Wheat,1,99600,14,0
+    """
+  expect printed_for(loadings, tickets, no_shrink, prices: wheat_at_312) == """
+    Weights of 2 paired cars
+                          kg  Value as loaded
+    Loaded           190,000       $59,280.00
+    Paid on          189,200       $59,030.40
+    Difference           800          $249.60
+      Moisture             0            $0.00
+      Cleaning             0            $0.00
+      Scale bias           0            $0.00
+      Apparent loss      800          $249.60
+
+    Trains
+    Train  Grain  Loaded      Scales             Cars  Shared  Bias kg  Loss kg  Finding
+    S3     WHEAT  2026-01-01  KYLE to VANCOUVER     1       -        0      400  too few cars to compare
+    S4     WHEAT  2026-01-01  KYLE to VANCOUVER     1       -        0      400  too few cars to compare
+
+    Steady scale bias (positive is against the cooperative): none
+
+    Cars that probably leaked: none
+
+    Grade changes worth appealing: none
+
+    Tickets with no loading
+    Line  Ticket  Car   Unloaded        kg  Why
+       2  101     CN 1  2026-01-08  60,000  another ticket also follows the loading on 2026-01-01
+       3  102     CN 1  2026-01-12  39,600  another ticket also follows the loading on 2026-01-01
+       4  103     CN 2  2026-01-08  99,600  another ticket also follows the loading on 2026-01-01
+       5  104     CN 2  2026-01-22  99,500  another ticket also follows the loading on 2026-01-01
+       7  106     CN 3  2026-01-23  99,500  last loaded on 2026-01-01, too long before
+       9  108     CN 4  2026-01-22  89,600  another ticket also follows the loading on 2026-01-21
+      10  109     CN 4  2026-01-28  99,600  another ticket also follows the loading on 2026-01-21
+
+    Loadings with no ticket
+    Line  Car   Loaded      Train       kg
+       2  CN 1  2026-01-01  S1     100,000
+       3  CN 2  2026-01-01  S2     100,000
+       6  CN 4  2026-01-21  S5     100,000
+
+    """
+}
