@@ -33,9 +33,19 @@ spec fn falls_within(other: Ticket, loading: Loading, ticket: Ticket) -> Bool {
     and time.days_between(ticket.date, other.date) <= 3
 }
 
+// The ticket could be for some of this load: it's in time, and the car wasn't loaded again first.
+spec fn could_unload(ticket: Ticket, loading: Loading, loadings: [Loading], max_days: Int) -> Bool {
+  ticket.car == loading.car
+    and loading.date < ticket.date
+    and time.days_between(loading.date, ticket.date) <= max_days
+    and every other in loadings {
+      other.car != loading.car or not (loading.date < other.date < ticket.date)
+    }
+}
+
 // The ticket is for the same car and grain, it's later but not too late, and nothing else was
 // recorded for that car in between. Nor was it loaded in the three days before, or unloaded in the
-// three days after.
+// three days after, and no later ticket could be for the same load.
 pub spec fn is_one_trip(
   loading: Loading,
   ticket: Ticket,
@@ -54,6 +64,9 @@ pub spec fn is_one_trip(
         and other.date < ticket.date
     ) == 1
     and tickets.count(other => falls_within(other, loading, ticket)) == 1
+    and every other in tickets {
+      other.date <= ticket.date or not could_unload(other, loading, loadings, max_days)
+    }
 }
 
 // `loadings` and `tickets` are all those of the ticket's car, so `tickets` includes this one.
@@ -192,6 +205,13 @@ pub fn pair(loadings: [Loading], tickets: [Ticket], max_days: Int) -> Pairing {
   claim every stray in result.stray_tickets {
     every loading in loadings {
       not is_one_trip(loading, stray.ticket, loadings, tickets, max_days)
+    }
+  }
+
+  // No load is judged by just a part of it, while the rest could be on another ticket.
+  claim every trip in result.trips {
+    every ticket in tickets {
+      if could_unload(ticket, trip.loading, loadings, max_days) { ticket == trip.ticket }
     }
   }
 

@@ -107,7 +107,8 @@ test "whatever records are lost, the pairs are the journeys that kept both" (
 // An office writes a second record for one end of a journey, as when a car is topped up, its
 // unloading is finished later or a ticket is issued again. A car comes back every two weeks.
 type DaysApart = Int where 0 <= it <= 3
-type Doubled = neither | loading(DaysApart) | ticket(DaysApart)
+type UpToAWeek = Int where 0 <= it <= 7
+type Doubled = neither | loading(DaysApart) | ticket(UpToAWeek)
 type WeekOrSo = Int where 5 <= it <= 7
 
 test "a journey with two records for one end is never paired, and the others are" (
