@@ -34,8 +34,9 @@
 - Names ignore case and the kind and number of spaces, and are printed in capitals. A car's number also
   ignores spaces, hyphens and leading zeros.
 - A ticket number that one terminal uses twice is refused, and so is a second price for a grade.
-- Two tickets or two loadings for one trip are never added together. If they're more than three days
-  apart, they look like two trips with a lost record, so the first ticket or the last loading is paired.
+- Two tickets or two loadings for one trip are never added together. Two loadings that are more than
+  three days apart look like two trips with a lost ticket, so the last is paired.
+- A second ticket leaves the first unpaired whatever its grain, terminal or weight.
 - Trains are in the order of their first loadings, and so are a train's cars in the CSV: by date, and
   then by line. A train that a period splits keeps the whole train's place.
 - "Loadings with no ticket" and "Cars in transit" are in the order of the loadings file.

@@ -15,7 +15,7 @@ It exits with 0, with 2 for a mistake in a file or an option, and with 3 if its 
 | Option | Default | Meaning |
 |-|-|-|
 | `--appeal-fee` | 0 | What one appeal costs, in dollars. An appeal has to be worth more. |
-| `--max-days` | 21 | The longest trip to the port. Keep it below a car's quickest round trip plus its quickest trip to the port, or two lost records could join two trips. |
+| `--max-days` | 21 | The longest trip to the port. Keep it below a car's quickest round trip plus its quickest trip to the port, or a lost loading could cost the trip before it its pair, and two lost records could join two trips. |
 | `--leak-kg` | 300 | The smallest loss that's named, as a leak or in the second list. |
 | `--max-bias` | 2 | The largest shared difference that's put down to the scales, in percent. |
 | `--csv` | | Print a row for each paired car, in place of the report. The last two columns, `leaked_kg` and `unclear_kg`, have its figure from the list of leaks or from the second list. No car has both. A warning counts any gains to check. |
@@ -45,7 +45,8 @@ sample, so for a ticket of 0 kg, moisture and cleaning are both 0, whatever the 
 ## How it decides
 - **Pairing.** A ticket goes with its car's last loading on an earlier day. It stays unpaired if that
   loading is too old, is for another grain or has another in the three days before it, or if another
-  ticket got there first or follows within three days.
+  ticket got there first or follows within three days. It also stays unpaired if a later ticket has the same
+  last loading, and is within `--max-days` of that, as when a car is unloaded in two parts.
 - **A train** is the paired cars with one train name, elevator, terminal and grain. A gap of more than
   three days between their loadings starts a new one. So each grain in a mixed train has its own row,
   and counts as a train everywhere.
@@ -92,7 +93,8 @@ judged, and the period only chooses what's shown.
 
 **Later records can change a statement while a train is still unloading.** A train's bias and losses are
 worked out from all of its paired cars, so each new ticket can move the figures of cars that have already
-arrived, and of short trains that borrow from it. A second ticket within three days can also undo a pair.
+arrived, and of short trains that borrow from it. A second ticket can also undo a pair, if it's within
+three days of the first or within `--max-days` of the loading.
 Periods are only sure to add up if they're run on the same files.
 
 - **A paired car or an unpaired ticket** belongs to the period of the ticket's date. The totals, both lists
@@ -118,6 +120,8 @@ Periods are only sure to add up if they're run on the same files.
   cures that.
 - **Two lost records can join two trips, if `--max-days` is too long.** If one trip's ticket and the next
   trip's loading are both lost, the other two records are paired, and can show a false leak.
+- **With too long a `--max-days`, a lost loading leaves the trip before it unpaired too,** since its ticket
+  looks like a second part of that trip.
 - **A train's gain above `--max-bias` can hide a leak,** since neither list names more than a car's
   apparent loss.
 - **At a rate of 5% or less, half a train's losses can still go unnamed.** Of three full cars that are 400,
@@ -135,7 +139,8 @@ These are proved, for any records that were read. A train's cars are its paired 
 **Pairs and weights**
 - **Pairing.** A ticket pairs only with an earlier loading of the same car and grain, within the days
   allowed. The car has no other record on the days between them, no other loading on the loading's day or
-  the three before, and no other ticket on the ticket's day or the three after. Every ticket that has such
+  the three before, and no other ticket on the ticket's day or the three after. Nor has it another
+  ticket within the days allowed, unless it was loaded again on a day before that. Every ticket that has such
   a loading is paired. Every loading and every ticket is either paired or left over, just once.
 - **Trains.** Each paired car is counted once, in one train. A train's cars have one train name, elevator,
   terminal and grain, with no gap of more than three days between their loadings. Two such cars that were

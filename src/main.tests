@@ -233,6 +233,7 @@ test "each unpaired ticket is listed with its reason" with scenarios {
     expect run_command(arguments).stdout.ends_with("""
       Tickets with no loading
       Line  Ticket  Car   Unloaded        kg  Why
+         2  71      CN 1  2026-10-12  99,000  another ticket also follows the loading on 2026-10-05
          3  72      CN 1  2026-10-16  99,000  another ticket also follows the loading on 2026-10-05
          4  73      CN 2  2026-10-12  99,000  more than one loading on or just before 2026-10-05
          5  74      CN 3  2026-10-12  99,000  loaded with OATS on 2026-10-05
@@ -240,6 +241,7 @@ test "each unpaired ticket is listed with its reason" with scenarios {
 
       Loadings with no ticket
       Line  Car   Loaded      Train       kg
+         2  CN 1  2026-10-05  G1     100,000
          3  CN 2  2026-10-05  G1     100,000
          4  CN 2  2026-10-05  G1     100,000
          5  CN 3  2026-10-05  G1     100,000

@@ -69,6 +69,29 @@ pub spec fn is_one_trip(
     }
 }
 
+// Whether a ticket after this one could be for the rest of the load. The records are all one car's.
+fn has_later_ticket(
+  loading: Loading,
+  ticket: Ticket,
+  loadings: [Loading],
+  tickets: [Ticket],
+  max_days: Int,
+) -> Bool {
+  proved require every other in loadings { other.car == loading.car }
+  proved require every other in tickets { other.car == loading.car }
+  proved require loading.date < ticket.date
+  claim result == any other in tickets {
+    ticket.date < other.date and could_unload(other, loading, loadings, max_days)
+  }
+
+  reloaded = loadings.map(other => other.date).filter(date => date > loading.date).min()
+  tickets.any(
+    other => ticket.date < other.date
+      and time.days_between(loading.date, other.date) <= max_days
+      and not (reloaded is some(date) and date < other.date)
+  )
+}
+
 // `loadings` and `tickets` are all those of the ticket's car, so `tickets` includes this one.
 fn find_loading(ticket: Ticket, loadings: [Loading], tickets: [Ticket], max_days: Int) -> Outcome {
   proved require every loading in loadings { loading.car == ticket.car }
@@ -93,7 +116,7 @@ fn find_loading(ticket: Ticket, loadings: [Loading], tickets: [Ticket], max_days
     :unpaired(:too_long_ago(last))
   } else if possible_loadings != 1 {
     :unpaired(:loaded_twice(last))
-  } else if possible_tickets != 1 {
+  } else if possible_tickets != 1 or has_later_ticket(last, ticket, loadings, tickets, max_days) {
     :unpaired(:other_ticket(last))
   } else if last.grain != ticket.grain {
     :unpaired(:other_grain(last))

@@ -25,9 +25,20 @@ test "a lost ticket doesn't shift the later pairs" {
 }
 
 test "a lost loading leaves its ticket unpaired" {
-  pairing = pair_days([1], [9, 4])
+  pairing = pair_days([1], [12, 4])
   expect pairing.days() == [(1, 4)]
-  expect pairing.stray_tickets is [StrayTicket { doubt: :other_ticket(_), .. }]
+  expect pairing.stray_tickets is [StrayTicket { doubt: :too_long_ago(_), .. }]
+}
+
+test "and the trip before it, if both tickets are within the limit" {
+  pairing = pair_days([1], [each(9, 11), 4])
+  expect pairing.days().is_empty() and pairing.stray_tickets.size == 2
+  expect pairing.stray_tickets.all(stray => stray.doubt is :other_ticket(_))
+}
+
+test "a later ticket is for another trip only if the car was loaded on a day before it" {
+  expect pair_days([1, each(5, 8)], [5, 9]).days().has((1, 5))
+  expect pair_days([1, 9], [5, 9]).days().is_empty()
 }
 
 test "a loading on the ticket's own day isn't earlier" {
@@ -51,7 +62,9 @@ test "a car that was unloaded or loaded over two days isn't paired with half of 
 }
 
 test "records that are four days apart can be for two trips" {
-  expect pair_days([1], [5, 8]).days().is_empty() and pair_days([1], [5, 9]).days() == [(1, 5)]
+  expect pair_days([1], [9, 12]).days().is_empty() and pair_days([1], [9, 13]).days() == [(1, 9)]
+  expect pair_days([1, 6], [5, 8]).days() == [(6, 8)]
+  expect pair_days([1, 6], [5, 9]).days() == [(1, 5), (6, 9)]
   expect pair_days([1, 4], [9]).days().is_empty() and pair_days([1, 5], [9]).days() == [(5, 9)]
 }
 
