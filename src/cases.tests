@@ -1393,3 +1393,75 @@ test "a car that's unloaded in two parts isn't paired, up to --max-days" with sc
 
     """
 }
+
+test "a leak is the same in any order of the loadings" with scenarios {
+  loadings = """
+    CN 1,2026-01-01,G1,Kyle,Wheat,1,100000,14,0
+    CN 2,2026-01-01,G1,Kyle,Wheat,1,100000,14,0
+    CN 3,2026-01-01,G1,Kyle,Wheat,1,100000,14,0
+    CN 4,2026-01-01,G1,Kyle,Wheat,1,50000,14,0
+    CN 5,2026-01-01,G1,Kyle,Wheat,1,50000,14,0
+    CN 12,2026-01-01,G2,Kyle,Wheat,1,100000,14,0
+    CN 13,2026-01-01,G2,Kyle,Wheat,1,100000,14,0
+    CN 11,2026-01-01,G2,Kyle,Wheat,1,100000,14,0
+    CN 14,2026-01-01,G2,Kyle,Wheat,1,50000,14,0
+    CN 15,2026-01-01,G2,Kyle,Wheat,1,50000,14,0
+    CN 25,2026-01-01,G3,Kyle,Wheat,1,50000,14,0
+    CN 22,2026-01-01,G3,Kyle,Wheat,1,100000,14,0
+    CN 21,2026-01-01,G3,Kyle,Wheat,1,100000,14,0
+    CN 24,2026-01-01,G3,Kyle,Wheat,1,50000,14,0
+    CN 23,2026-01-01,G3,Kyle,Wheat,1,100000,14,0
+    """
+  tickets = """
+    101,CN 1,2026-01-08,Vancouver,Wheat,1,97600,14,0
+    102,CN 2,2026-01-08,Vancouver,Wheat,1,99600,14,0
+    103,CN 3,2026-01-08,Vancouver,Wheat,1,99600,14,0
+    104,CN 4,2026-01-08,Vancouver,Wheat,1,49800,14,0
+    105,CN 5,2026-01-08,Vancouver,Wheat,1,49800,14,0
+    106,CN 11,2026-01-08,Vancouver,Wheat,1,97600,14,0
+    107,CN 12,2026-01-08,Vancouver,Wheat,1,99600,14,0
+    108,CN 13,2026-01-08,Vancouver,Wheat,1,99600,14,0
+    109,CN 14,2026-01-08,Vancouver,Wheat,1,49800,14,0
+    110,CN 15,2026-01-08,Vancouver,Wheat,1,49800,14,0
+    111,CN 21,2026-01-08,Vancouver,Wheat,1,97600,14,0
+    112,CN 22,2026-01-08,Vancouver,Wheat,1,99600,14,0
+    113,CN 23,2026-01-08,Vancouver,Wheat,1,99600,14,0
+    114,CN 24,2026-01-08,Vancouver,Wheat,1,49800,14,0
+    115,CN 25,2026-01-08,Vancouver,Wheat,1,49800,14,0
+    """
+  expect printed_for(loadings, tickets, no_shrink, prices: wheat_at_312) == """
+    Weights of 15 paired cars
+                            kg  Value as loaded
+    Loaded           1,200,000      $374,400.00
+    Paid on          1,189,200      $371,030.40
+    Difference          10,800        $3,369.60
+      Moisture               0            $0.00
+      Cleaning               0            $0.00
+      Scale bias         4,800        $1,497.60
+      Apparent loss      6,000        $1,872.00
+
+    Trains
+    Train  Grain  Loaded      Scales             Cars  Shared  Bias kg  Loss kg  Finding
+    G1     WHEAT  2026-01-01  KYLE to VANCOUVER     5   0.40%    1,600    2,000  steady
+    G2     WHEAT  2026-01-01  KYLE to VANCOUVER     5   0.40%    1,600    2,000  steady
+    G3     WHEAT  2026-01-01  KYLE to VANCOUVER     5   0.40%    1,600    2,000  steady
+
+    Steady scale bias (positive is against the cooperative)
+    Scales             Trains  Median  Lowest  Highest  Value as loaded
+    KYLE to VANCOUVER       3   0.40%   0.40%    0.40%        $1,497.60
+
+    Cars that probably leaked
+    Car    Train  Loaded      Terminal   Ticket  Unloaded    Leaked kg    Value
+    CN 1   G1     2026-01-01  VANCOUVER  101     2026-01-08      2,000  $624.00
+    CN 11  G2     2026-01-01  VANCOUVER  106     2026-01-08      2,000  $624.00
+    CN 21  G3     2026-01-01  VANCOUVER  111     2026-01-08      2,000  $624.00
+    Total: 6,000 kg, worth $1,872.00
+
+    Grade changes worth appealing: none
+
+    Tickets with no loading: none
+
+    Loadings with no ticket: none
+
+    """
+}
