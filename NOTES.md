@@ -22,6 +22,8 @@
     kilograms and cents. Each period starts with what the last one ended with.
 12. Borrowing changes no figure for a train of three or more cars, steady or not.
 13. The values in Steady scale bias add up to the Weights table's scale bias, to the cent.
+14. The order of the rows never changes a car's figures or its list, except by choosing between two
+    lenders of one date.
 
 ## Other rules
 - One mistake in a file stops the run, and no report is printed. So does a formula that's missing for
@@ -54,7 +56,7 @@
   reach `--leak-kg` and five times the scatter.
 - A car isn't a leak if an amount and a rate that its train could share explain it, to within a
   kilogram. The rate is at most 5% either way, and has to suit the train's lighter and heavier cars,
-  give or take 300 kg.
+  give or take 300 kg. Of two cars with one load, the one that's shorter of weight counts as the heavier.
 - Whether a train's rate is above 5% goes by its exact rate, so a train that shows `5.00%` can be. Its
   smallest rate is rounded up to a millionth, and can be a gain.
 - The second list is ordered and valued as the leaks are, and is printed only if it has any cars.

@@ -218,6 +218,8 @@ tested:
 - That the pairs are the real journeys when records are lost or doubled, and the reason given for a
   stray ticket.
 - That smaller leaks are found, that greater noise isn't listed, and what a named loss is worth.
+- That the order of the rows never changes a car's figures or its list, except by choosing between two
+  lenders of one date.
 - Which cars are gains to check, and the warning that counts them.
 - A split train's row, the order of the trains, and the counts of cars with no price.
 - Each row of Steady scale bias: its place, its count, its rates and its part of the value.

@@ -109,7 +109,10 @@ pub fn trend(train: [Shipment]) -> Trend {
   require train.size >= 2
   claim result.describes(train)
 
-  by_load = List.filled_by(train.size, at => at).sorted_by(at => train[at].trip.loading.kg)
+  // Cars that tie on both of these are alike here, so the order of the rows can't matter.
+  by_load = List
+    .filled_by(train.size, at => at)
+    .sorted_by(at => (train[at].trip.loading.kg, train[at].unexplained()))
   Trend {
     lowest: middle_line(train, -steepest_rate(train, by_load, :gain)),
     highest: middle_line(train, steepest_rate(train, by_load, :loss)),
