@@ -39,7 +39,6 @@ proof fn the_middle_rate_decides(ppm: Int, train: [Shipment]) {
   require baselines.is_middle_rate(ppm, train)
   claim baselines.is_badly_short(train) == (ppm > 50_000)
 
-  counts_overlap(train, car => after_rate(car, ppm) <= 0, car => after_rate(car, 50_000) > 0)
   prove every car in train {
     ppm <= 50_000 or after_rate(car, ppm - 1) <= after_rate(car, 50_000)
   }
