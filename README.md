@@ -94,8 +94,8 @@ judged, and the period only chooses what's shown.
 **Later records can change a statement while a train is still unloading.** A train's bias and losses are
 worked out from all of its paired cars, so each new ticket can move the figures of cars that have already
 arrived, and of short trains that borrow from it. A second ticket can also undo a pair, if it's within
-three days of the first or within `--max-days` of the loading.
-Periods are only sure to add up if they're run on the same files.
+three days of the first or within `--max-days` of the loading. Periods are only sure to add up if they're
+run on the same files.
 
 - **A paired car or an unpaired ticket** belongs to the period of the ticket's date. The totals, both lists
   of losses, the gains, the grade changes and the CSV have only the period's cars. The CSV's warnings count
@@ -116,8 +116,8 @@ Periods are only sure to add up if they're run on the same files.
 ## Limits
 - **A name that's reused within three days makes one train,** with one bias. The cars of a run that's
   shorter than the other can then be in the second list. They can even be listed as leaks, if the runs
-  share both days, or share one and have only a car or two on the other. A unique name for each run
-  cures that.
+  share both days, or share one and have only a car or two on the other. A real leak is measured from both
+  runs together, so its figure can include the difference between them. A unique name for each run cures that.
 - **Two lost records can join two trips, if `--max-days` is too long.** If one trip's ticket and the next
   trip's loading are both lost, the other two records are paired, and can show a false leak.
 - **With too long a `--max-days`, a lost loading leaves the trip before it unpaired too,** since its ticket
@@ -139,9 +139,9 @@ These are proved, for any records that were read. A train's cars are its paired 
 **Pairs and weights**
 - **Pairing.** A ticket pairs only with an earlier loading of the same car and grain, within the days
   allowed. The car has no other record on the days between them, no other loading on the loading's day or
-  the three before, and no other ticket on the ticket's day or the three after. Nor has it another
-  ticket within the days allowed, unless it was loaded again on a day before that. Every ticket that has such
-  a loading is paired. Every loading and every ticket is either paired or left over, just once.
+  the three before, and no other ticket on the ticket's day or the three after. Nor is that loading
+  the last before another ticket that's within the days allowed. Every ticket that has such a loading is
+  paired. Every loading and every ticket is either paired or left over, just once.
 - **Trains.** Each paired car is counted once, in one train. A train's cars have one train name, elevator,
   terminal and grain, with no gap of more than three days between their loadings. Two such cars that were
   loaded within three days of each other are never in different trains.
@@ -217,7 +217,8 @@ tested:
 - That the command hands each step your options, and all that the step before it found.
 - That the pairs are the real journeys when records are lost or doubled, and the reason given for a
   stray ticket.
-- That smaller leaks are found, that greater noise isn't listed, and what a named loss is worth.
+- That smaller leaks are found, that greater noise isn't listed, and what a named loss is worth. On
+  generated trains, each car's exact figure is compared with a plain model.
 - That the order of the rows never changes a car's figures or its list, except by choosing between two
   lenders of one date.
 - Which cars are gains to check, and the warning that counts them.
