@@ -2,28 +2,25 @@
 
 ## Rules that must always hold
 1. An unload ticket pairs with only one loading, which is an earlier loading of that car, and no
-   loading is paired twice.
-2. A lost record doesn't shift a car's other trips onto the wrong tickets. Where the records leave a
-   pair in doubt, it isn't made.
-3. Moisture, cleaning, scale bias and apparent loss add up to the weight difference, in whole
-   kilograms. Their values add up to the difference's, to the cent.
-4. A difference shared by a whole train is never reported as individual leaking cars.
-5. I'm never told to appeal a grade unless winning would pay more than the appeal costs.
-6. No record disappears: each is paired, listed as unpaired, or refused with its line number. With a
-   period, that's in the report for the period that it belongs to.
-7. One grain's weights never change another grain's bias or leaks.
-8. A car that clearly lost more than its train is named in just one list, for all of that, up to its
+   loading is paired twice. Where the records leave a pair in doubt, it isn't made, so a lost record
+   doesn't shift a car's other trips onto the wrong tickets.
+2. Moisture, cleaning, scale bias and apparent loss add up to the weight difference, in whole
+   kilograms. Their values add up to the difference's, and the values in Steady scale bias add up to
+   the scale bias's, to the cent.
+3. A difference shared by a whole train is never reported as individual leaking cars. A train of three
+   or more, all short by one amount or one share, is in neither list of losses.
+4. A car that clearly lost more than its train is named in just one list, for all of that, up to its
    apparent loss. That's whatever its days or its load, and the CSV agrees.
-9. A train of three or more, all short by one amount or one share, is in neither list.
-10. On the same files, back-to-back periods show each paired car and unpaired record once, with the
-    figures it has without a period. Their kilograms and dollars add up exactly to those of one long
-    period.
-11. In transit at start plus shipped equals arrived plus no ticket plus in transit at end, in cars,
-    kilograms and cents. Each period starts with what the last one ended with.
-12. Borrowing changes no figure for a train of three or more cars, steady or not.
-13. The values in Steady scale bias add up to the Weights table's scale bias, to the cent.
-14. The order of the rows never changes a car's figures or its list, except by choosing between two
-    lenders of one date.
+5. No appeal is advised unless winning would pay more than the appeal costs.
+6. No record disappears: each is paired, listed as unpaired, or refused with its line number. On the
+   same files, back-to-back periods show each paired car and unpaired record once, in the period that it
+   belongs to, with the figures it has without a period. Their kilograms and dollars add up exactly to
+   those of one long period.
+7. In transit at start plus shipped equals arrived plus no ticket plus in transit at end, in cars,
+   kilograms and cents. Each period starts with what the last one ended with.
+8. One grain's weights never change another grain's bias or leaks.
+9. The order of the rows never changes a car's figures or its list, except by choosing between two
+   lenders of one date.
 
 ## Other rules
 - One mistake in a file stops the run, and no report is printed. So does a formula that's missing for
