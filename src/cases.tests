@@ -1465,3 +1465,293 @@ test "a leak is the same in any order of the loadings" with scenarios {
 
     """
 }
+
+test "an appeal has to clear its fee by a cent, and needs both prices" with scenarios {
+  loadings = """
+    CN 1,2026-01-01,G1,Kyle,Wheat,1,100000,14,0
+    CN 2,2026-01-01,G1,Kyle,Wheat,1,100000,14,0
+    CN 3,2026-01-01,G1,Kyle,Wheat,2,100000,14,0
+    CN 4,2026-01-01,G1,Kyle,Wheat,1,100000,14,0
+    CN 5,2026-01-01,G1,Kyle,Wheat,1,100000,14,0
+    """
+  tickets = """
+    101,CN 1,2026-01-08,Vancouver,Wheat,2,99600,14,0
+    102,CN 2,2026-01-08,Vancouver,Wheat,2,99601,14,0
+    103,CN 3,2026-01-08,Vancouver,Wheat,1,99600,14,0
+    104,CN 4,2026-01-08,Vancouver,Wheat,Feed,99600,14,0
+    105,CN 5,2026-01-08,Vancouver,Wheat,3,99600,14,0
+    """
+  prices = "Wheat,1,312\nWheat,2,302\nWheat,3,281.25"
+  expect printed_for(loadings, tickets, no_shrink, "--appeal-fee 996", prices) == """
+    Weights of 5 paired cars
+                          kg  Value as loaded
+    Loaded           500,000      $155,000.00
+    Paid on          498,001      $154,380.31
+    Difference         1,999          $619.69
+      Moisture             0            $0.00
+      Cleaning             0            $0.00
+      Scale bias       2,000          $620.00
+      Apparent loss       -1           -$0.31
+
+    Trains
+    Train  Grain  Loaded      Scales             Cars  Shared  Bias kg  Loss kg  Finding
+    G1     WHEAT  2026-01-01  KYLE to VANCOUVER     5   0.40%    2,000       -1  steady
+
+    Steady scale bias (positive is against the cooperative)
+    Scales             Trains  Median  Lowest  Highest  Value as loaded
+    KYLE to VANCOUVER       1   0.40%   0.40%    0.40%          $620.00
+
+    Cars that probably leaked: none
+
+    Grade changes worth appealing
+    Car   Terminal   Ticket  Unloaded    Grain  Grade       kg      Value
+    CN 5  VANCOUVER  105     2026-01-08  WHEAT  1 to 3  99,600  $3,062.70
+    CN 2  VANCOUVER  102     2026-01-08  WHEAT  1 to 2  99,601    $996.01
+    Total: $4,058.71, before fees of $1,992.00
+    Upgrades, and changes worth no more than the fee: 2
+
+    Grade changes that can't be valued
+    Car   Terminal   Ticket  Unloaded    Grain  Grade          kg  No price for
+    CN 4  VANCOUVER  104     2026-01-08  WHEAT  1 to FEED  99,600  FEED
+
+    Tickets with no loading: none
+
+    Loadings with no ticket: none
+
+    """
+}
+
+test "a ticket isn't paired with a doubled loading, another grain or its own day" with scenarios {
+  loadings = """
+    CN 1,2026-01-01,G1,Kyle,Wheat,1,100000,14,0
+    CN 1,2026-01-04,G1,Kyle,Wheat,1,100000,14,0
+    CN 2,2026-01-01,G1,Kyle,Wheat,1,100000,14,0
+    CN 2,2026-01-05,G1,Kyle,Wheat,1,100000,14,0
+    CN 3,2026-01-01,G1,Kyle,Oats,1,100000,14,0
+    CN 4,2026-01-08,G1,Kyle,Wheat,1,100000,14,0
+    """
+  tickets = """
+    101,CN 1,2026-01-11,Vancouver,Wheat,1,99600,14,0
+    102,CN 2,2026-01-11,Vancouver,Wheat,1,99600,14,0
+    103,CN 3,2026-01-08,Vancouver,Wheat,1,99600,14,0
+    104,CN 4,2026-01-08,Vancouver,Wheat,1,99600,14,0
+    """
+  expect printed_for(loadings, tickets, no_shrink, prices: wheat_at_312) == """
+    Weights of 1 paired car
+                          kg  Value as loaded
+    Loaded           100,000       $31,200.00
+    Paid on           99,600       $31,075.20
+    Difference           400          $124.80
+      Moisture             0            $0.00
+      Cleaning             0            $0.00
+      Scale bias           0            $0.00
+      Apparent loss      400          $124.80
+
+    Trains
+    Train  Grain  Loaded      Scales             Cars  Shared  Bias kg  Loss kg  Finding
+    G1     WHEAT  2026-01-05  KYLE to VANCOUVER     1       -        0      400  too few cars to compare
+
+    Steady scale bias (positive is against the cooperative): none
+
+    Cars that probably leaked: none
+
+    Grade changes worth appealing: none
+
+    Tickets with no loading
+    Line  Ticket  Car   Unloaded        kg  Why
+       2  101     CN 1  2026-01-11  99,600  more than one loading on or just before 2026-01-04
+       4  103     CN 3  2026-01-08  99,600  loaded with OATS on 2026-01-01
+       5  104     CN 4  2026-01-08  99,600  no earlier loading of this car
+
+    Loadings with no ticket
+    Line  Car   Loaded      Train       kg
+       2  CN 1  2026-01-01  G1     100,000
+       3  CN 1  2026-01-04  G1     100,000
+       4  CN 2  2026-01-01  G1     100,000
+       6  CN 3  2026-01-01  G1     100,000
+       7  CN 4  2026-01-08  G1     100,000
+
+    """
+}
+
+test "the CSV follows each grain's formulas, and guards a ticket's leading zeros" with scenarios {
+  loadings = """
+    CN 1,2026-01-01,G1,Kyle,Wheat,1,100000,15,0
+    CN 2,2026-01-01,G1,Kyle,Canola,1,100000,9,0
+    """
+  tickets = """
+    101,CN 1,2026-01-08,Vancouver,Wheat,1,96000,14,3
+    0088101,CN 2,2026-01-08,Vancouver,Canola,1,97000,8.5,1.5
+    """
+  formulas = """
+    moisture = loaded_kg * (loaded_moisture - ticket_moisture) / (100 - ticket_moisture)
+    cleaning = (loaded_kg - moisture_kg) * min(ticket_dockage, 2.5) / 100
+    [Canola]
+    moisture = loaded_kg * (loaded_moisture - ticket_moisture) * 1.001 / 100
+    """
+  expect printed_for(loadings, tickets, formulas, "--csv", wheat_at_312) == """
+    car,train,loaded,terminal,ticket,unloaded,loaded_kg,ticket_kg,difference_kg,moisture_kg,cleaning_kg,scale_bias_kg,apparent_loss_kg,leaked_kg,unclear_kg
+    CN 1,G1,2026-01-01,VANCOUVER,101,2026-01-08,100000,96000,4000,1163,2471,0,366,,
+    "CN 2","G1","2026-01-01","VANCOUVER","'0088101","2026-01-08","100000","97000","3000","501","1492","0","1007","",""
+
+    """
+}
+
+test "leaks, other losses and gains are each listed largest first, priced or not" with scenarios {
+  loadings = """
+    CN 1,2026-01-01,G1,Kyle,Wheat,1,100000,14,0
+    CN 2,2026-01-01,G1,Kyle,Wheat,1,100000,14,0
+    CN 3,2026-01-01,G1,Kyle,Wheat,1,100000,14,0
+    CN 4,2026-01-01,G1,Kyle,Wheat,1,100000,14,0
+    CN 5,2026-01-01,G1,Kyle,Wheat,1,100000,14,0
+    CN 12,2026-01-01,G1,Kyle,Wheat,1,100000,14,0
+    CN 13,2026-01-01,G1,Kyle,Wheat,1,100000,14,0
+    CN 6,2026-01-01,G1,Kyle,Wheat,1,100000,14,0
+    CN 7,2026-01-01,G1,Kyle,Wheat,Feed,100000,14,0
+    CN 8,2026-01-02,G1,Kyle,Wheat,1,100000,14,0
+    CN 9,2026-01-02,G1,Kyle,Wheat,Feed,100000,14,0
+    CN 10,2026-01-01,G1,Kyle,Wheat,1,100000,14,0
+    CN 11,2026-01-01,G1,Kyle,Wheat,Feed,100000,14,0
+    """
+  tickets = """
+    101,CN 1,2026-01-08,Vancouver,Wheat,1,99600,14,0
+    102,CN 2,2026-01-08,Vancouver,Wheat,1,99600,14,0
+    103,CN 3,2026-01-08,Vancouver,Wheat,1,99600,14,0
+    104,CN 4,2026-01-08,Vancouver,Wheat,1,99600,14,0
+    105,CN 5,2026-01-08,Vancouver,Wheat,1,99600,14,0
+    112,CN 12,2026-01-08,Vancouver,Wheat,1,99600,14,0
+    113,CN 13,2026-01-08,Vancouver,Wheat,1,99600,14,0
+    106,CN 6,2026-01-08,Vancouver,Wheat,1,98600,14,0
+    107,CN 7,2026-01-08,Vancouver,Wheat,Feed,96600,14,0
+    108,CN 8,2026-01-12,Vancouver,Wheat,1,94600,14,0
+    109,CN 9,2026-01-12,Vancouver,Wheat,Feed,98900,14,0
+    110,CN 10,2026-01-08,Vancouver,Wheat,1,101600,14,0
+    111,CN 11,2026-01-08,Vancouver,Wheat,Feed,103600,14,0
+    """
+  expect printed_for(loadings, tickets, no_shrink, prices: wheat_at_312) == """
+    Weights of 13 paired cars
+                            kg  Value as loaded
+    Loaded           1,300,000      $312,000.00
+    Paid on          1,291,100      $309,504.00
+    Difference           8,900        $2,496.00
+      Moisture               0            $0.00
+      Cleaning               0            $0.00
+      Scale bias         5,200        $1,248.00
+      Apparent loss      3,700        $1,248.00
+    Cars with no price, valued at $0.00: 3
+
+    Trains
+    Train  Grain  Loaded      Scales             Cars  Shared  Bias kg  Loss kg  Finding
+    G1     WHEAT  2026-01-01  KYLE to VANCOUVER    13   0.40%    5,200    3,700  steady
+
+    Steady scale bias (positive is against the cooperative)
+    Scales             Trains  Median  Lowest  Highest  Value as loaded
+    KYLE to VANCOUVER       1   0.40%   0.40%    0.40%        $1,248.00
+
+    Cars that probably leaked
+    Car   Train  Loaded      Terminal   Ticket  Unloaded    Leaked kg     Value
+    CN 7  G1     2026-01-01  VANCOUVER  107     2026-01-08      3,000  no price
+    CN 6  G1     2026-01-01  VANCOUVER  106     2026-01-08      1,000   $312.00
+    Total: 4,000 kg, of which the priced cars are worth $312.00
+
+    Losses that can't be told from a shared difference
+    Car   Train  Loaded      Terminal   Ticket  Unloaded    Lost kg      Value
+    CN 8  G1     2026-01-02  VANCOUVER  108     2026-01-12    5,000  $1,560.00
+    CN 9  G1     2026-01-02  VANCOUVER  109     2026-01-12      700   no price
+    Total: 5,700 kg, of which the priced cars are worth $1,560.00
+
+    Gains to check
+    Car    Train  Loaded      Terminal   Ticket  Unloaded    Gained kg     Value
+    CN 11  G1     2026-01-01  VANCOUVER  111     2026-01-08      4,000  no price
+    CN 10  G1     2026-01-01  VANCOUVER  110     2026-01-08      2,000   $624.00
+    Total: 6,000 kg, of which the priced cars are worth $624.00
+
+    Grade changes worth appealing: none
+
+    Tickets with no loading: none
+
+    Loadings with no ticket: none
+
+    """
+}
+
+test "a train at exactly --max-bias lends, and one just above it doesn't" with scenarios {
+  loadings = """
+    CN 1,2026-01-01,G1,Kyle,Wheat,1,100000,14,0
+    CN 2,2026-01-01,G1,Kyle,Wheat,1,100000,14,0
+    CN 3,2026-01-01,G1,Kyle,Wheat,1,100000,14,0
+    CN 4,2026-01-02,G2,Kyle,Wheat,1,100000,14,0
+    CN 5,2026-01-02,G2,Kyle,Wheat,1,100000,14,0
+    CN 6,2026-01-02,G2,Kyle,Wheat,1,100000,14,0
+    CN 7,2026-01-03,S1,Kyle,Wheat,1,50125,14,0
+    """
+  tickets = """
+    101,CN 1,2026-01-08,Vancouver,Wheat,1,99600,14,0
+    102,CN 2,2026-01-08,Vancouver,Wheat,1,99600,14,0
+    103,CN 3,2026-01-08,Vancouver,Wheat,1,99600,14,0
+    104,CN 4,2026-01-08,Vancouver,Wheat,1,99599,14,0
+    105,CN 5,2026-01-08,Vancouver,Wheat,1,99599,14,0
+    106,CN 6,2026-01-08,Vancouver,Wheat,1,99599,14,0
+    107,CN 7,2026-01-08,Vancouver,Wheat,1,47924,14,0
+    """
+  expect printed_for(loadings, tickets, no_shrink, "--max-bias 0.4", wheat_at_312) == """
+    Weights of 7 paired cars
+                          kg  Value as loaded
+    Loaded           650,125      $202,839.00
+    Paid on          645,521      $201,402.56
+    Difference         4,604        $1,436.44
+      Moisture             0            $0.00
+      Cleaning             0            $0.00
+      Scale bias       1,401          $437.11
+      Apparent loss    3,203          $999.33
+
+    Trains
+    Train  Grain  Loaded      Scales             Cars  Shared  Bias kg  Loss kg  Finding
+    G1     WHEAT  2026-01-01  KYLE to VANCOUVER     3   0.40%    1,200        0  steady
+    G2     WHEAT  2026-01-02  KYLE to VANCOUVER     3   0.40%        0    1,203  too large for scale bias
+    S1     WHEAT  2026-01-03  KYLE to VANCOUVER     1   0.40%      201    2,000  bias from G1 of 2026-01-01
+
+    Steady scale bias (positive is against the cooperative)
+    Scales             Trains  Median  Lowest  Highest  Value as loaded
+    KYLE to VANCOUVER       1   0.40%   0.40%    0.40%          $437.11
+
+    Cars that probably leaked: none
+
+    Losses that can't be told from a shared difference
+    Car   Train  Loaded      Terminal   Ticket  Unloaded    Lost kg    Value
+    CN 7  S1     2026-01-03  VANCOUVER  107     2026-01-08    2,000  $624.00
+    Total: 2,000 kg, worth $624.00
+
+    Grade changes worth appealing: none
+
+    Tickets with no loading: none
+
+    Loadings with no ticket: none
+
+    """
+}
+
+test "a ticket number that a terminal uses twice stops the run" with scenarios {
+  loadings = """
+    CN 1,2026-01-01,G1,Kyle,Wheat,1,100000,14,0
+    CN 2,2026-01-01,G1,Kyle,Wheat,1,100000,14,0
+    """
+  tickets = """
+    101,CN 1,2026-01-08,Vancouver,Wheat,1,99600,14,0
+    101,CN 2,2026-01-08,Vancouver,Wheat,1,99600,14,0
+    """
+  expect run_on(loadings, tickets, no_shrink, "", wheat_at_312) == CommandResult {
+    exit_code: 2,
+    stderr: "railcars: tickets.csv: line 3: ticket 101 from VANCOUVER is also on line 2\n",
+  }
+}
+
+test "a formula that divides by a dockage of zero stops the run" with scenarios {
+  loadings = "CN 1,2026-01-01,G1,Kyle,Wheat,1,100000,14,0"
+  tickets = "101,CN 1,2026-01-08,Vancouver,Wheat,1,99600,14,0"
+  formulas = "moisture = 0\ncleaning = ticket_kg / ticket_dockage\n"
+  expect run_on(loadings, tickets, formulas, "", wheat_at_312) == CommandResult {
+    exit_code: 2,
+    stderr: "railcars: formulas.txt: line 2: the formula divides by zero for CN 1, ticket 101\n",
+  }
+}
