@@ -1,40 +1,9 @@
 // These tests run the real main on a simulated machine.
 import csv
 import random
-import server/scenarios { CommandResult, run_command, write_file }
+import server/scenarios { CommandResult, write_file }
+import ./end_to_end/command { no_shrink, one_loading, one_ticket, railcars, with_files }
 import ./samples
-
-const loadings = """
-  car,date,train,elevator,grain,grade,kg,moisture,dockage
-  CN 1,2026-10-05,G1,Rosetown,wheat,1 CWRS,100000,14,1
-
-  """
-
-const tickets = """
-  ticket,car,date,terminal,grain,grade,kg,moisture,dockage
-  71,CN 1,2026-10-12,Vancouver,wheat,1 CWRS,99000,14,1
-
-  """
-
-const formulas = "moisture = 100\ncleaning = ticket_kg * ticket_dockage / 200\n"
-
-const price_text = "grain,grade,price_per_tonne\nwheat,1 CWRS,310\nwheat,2 CWRS,295.50\n"
-
-const arguments = "loadings.csv tickets.csv --formulas formulas.txt --prices prices.csv"
-
-fn with_files(scene: fn()) {
-  scenarios.run(
-    main,
-    autostart: false,
-    files: [
-      ("loadings.csv", loadings),
-      ("tickets.csv", tickets),
-      ("formulas.txt", formulas),
-      ("prices.csv", price_text),
-    ],
-    scene,
-  )
-}
 
 fn refusal(message: Str) -> CommandResult {
   CommandResult { exit_code: 2, stderr: "railcars: {message}\n" }
@@ -42,7 +11,7 @@ fn refusal(message: Str) -> CommandResult {
 
 test "the difference is divided by the formulas" with scenarios {
   with_files(() => {
-    expect run_command(arguments).stdout.starts_with("""
+    expect railcars().stdout.starts_with("""
       Weights of 1 paired car
                             kg  Value as loaded
       Loaded           100,000       $31,000.00
@@ -62,7 +31,7 @@ test "the difference is divided by the formulas" with scenarios {
 }
 
 test "leaks are listed largest first, even without a price" with scenarios {
-  var more_loadings = Text(loadings), more_tickets = Text(tickets)
+  var more_loadings = Text(one_loading), more_tickets = Text(one_ticket)
   for (car, grade, kg) in [
     (2, "1 CWRS", 99_000),
     (3, "1 CWRS", 99_000),
@@ -76,33 +45,33 @@ test "leaks are listed largest first, even without a price" with scenarios {
   with_files(() => {
     write_file("loadings.csv", more_loadings)
     write_file("tickets.csv", more_tickets)
-    expect run_command(arguments).stdout.contains("""
+    expect railcars().stdout.contains("""
       Cars that probably leaked
       Car   Train  Loaded      Terminal   Ticket  Unloaded    Leaked kg     Value
       CN 5  G1     2026-10-05  VANCOUVER  75      2026-10-12      2,010  no price
       CN 4  G1     2026-10-05  VANCOUVER  74      2026-10-12        502   $155.62
       Total: 2,512 kg, of which the priced cars are worth $155.62
       """)
-    expect run_command("{arguments} --leak-kg 2011").stdout.contains("probably leaked: none")
+    expect railcars("--leak-kg 2011").stdout.contains("probably leaked: none")
   })
 }
 
 test "a downgrade is listed if it's worth more than the fee, or has no price" with scenarios {
   with_files(() => {
-    write_file("tickets.csv", tickets.replace("1 CWRS", "2 CWRS"))
-    expect run_command("{arguments} --appeal-fee 60").stdout.contains("""
+    write_file("tickets.csv", one_ticket.replace("1 CWRS", "2 CWRS"))
+    expect railcars("--appeal-fee 60").stdout.contains("""
       Grade changes worth appealing
       Car   Terminal   Ticket  Unloaded    Grain  Grade                 kg      Value
       CN 1  VANCOUVER  71      2026-10-12  WHEAT  1 CWRS to 2 CWRS  99,000  $1,435.50
       Total: $1,435.50, before fees of $60.00
       """)
-    expect run_command("{arguments} --appeal-fee 1500").stdout.contains("""
+    expect railcars("--appeal-fee 1500").stdout.contains("""
       Grade changes worth appealing: none
       Upgrades, and changes worth no more than the fee: 1
       """)
 
-    write_file("tickets.csv", tickets.replace("1 CWRS", "Feed"))
-    expect run_command(arguments).stdout.contains("""
+    write_file("tickets.csv", one_ticket.replace("1 CWRS", "Feed"))
+    expect railcars().stdout.contains("""
       Grade changes that can't be valued
       Car   Terminal   Ticket  Unloaded    Grain  Grade               kg  No price for
       CN 1  VANCOUVER  71      2026-10-12  WHEAT  1 CWRS to FEED  99,000  FEED
@@ -116,8 +85,8 @@ const sheet_header = "car,train,loaded,terminal,ticket,unloaded,loaded_kg,ticket
 test "--csv prints each car's account, and says if records were left out" with scenarios {
   with_files(() => {
     row = "CN 1,G1,2026-10-05,VANCOUVER,71,2026-10-12,100000,99000,1000,100,495,0,405,,\n"
-    expect run_command("{arguments} --csv") == CommandResult { stdout: sheet_header + row }
-    expect run_command("{arguments} --csv --max-days 6") == CommandResult {
+    expect railcars("--csv") == CommandResult { stdout: sheet_header + row }
+    expect railcars("--csv --max-days 6") == CommandResult {
       stdout: sheet_header,
       stderr: "railcars: unpaired records left out: 2. Run without --csv to list them\n",
     }
@@ -133,14 +102,14 @@ test "a period needs two real dates, in order" with scenarios {
     ("--from 2026-06-01 --to 2026-06-31", "--to must be a date, such as 2026-01-02"),
   )
   with_files(() => {
-    expect run_command("{arguments} {options}") == refusal("{problem} (see --help)")
+    expect railcars(options) == refusal("{problem} (see --help)")
   })
 }
 
 test "a mistake outside the period still stops the run" with scenarios {
   with_files(() => {
     write_file("formulas.txt", "moisture = 0")
-    expect run_command("{arguments} --from 2026-01-01 --to 2026-01-31")
+    expect railcars("--from 2026-01-01 --to 2026-01-31")
       == refusal("formulas.txt: there's no cleaning formula for WHEAT")
   })
 }
@@ -151,15 +120,15 @@ test "the CSV's warning counts each unpaired record in its own period" with scen
     each(("01", "10", 0), ("11", "11", 1), ("12", "12", 1), ("11", "12", 2), ("13", "31", 0))
   warning = "railcars: unpaired records left out: {count}. Run without --csv to list them\n"
   with_files(() => {
-    expect run_command("{arguments} --csv --max-days 5 --from 2026-10-{from} --to 2026-10-{to}")
+    expect railcars("--csv --max-days 5 --from 2026-10-{from} --to 2026-10-{to}")
       == CommandResult { stdout: sheet_header, stderr: if count == 0 { "" } else { warning } }
   })
 }
 
 test "a terminal's text can't run as a formula in the spreadsheet" with scenarios {
   with_files(() => {
-    write_file("tickets.csv", tickets.replace("Vancouver", "=A1"))
-    expect run_command("{arguments} --csv").stdout.contains("'=A1")
+    write_file("tickets.csv", one_ticket.replace("Vancouver", "=A1"))
+    expect railcars("--csv").stdout.contains("'=A1")
   })
 }
 
@@ -167,9 +136,9 @@ test "formulas for a grain that wasn't loaded get a warning" with scenarios {
   with_files(() => {
     write_file(
       "formulas.txt",
-      "{formulas}[wheat]\nmoisture = 0\n[wheet]\nmoisture = 1\ncleaning = 1",
+      "{command.usual_formulas}[wheat]\nmoisture = 0\n[wheet]\nmoisture = 1\ncleaning = 1",
     )
-    ran = run_command(arguments)
+    ran = railcars()
     expect ran.exit_code == 0
     expect ran.stderr
       == "railcars: formulas.txt has formulas for WHEET, but no car was loaded with it\n"
@@ -179,17 +148,17 @@ test "formulas for a grain that wasn't loaded get a warning" with scenarios {
 test "a formula that fails stops the run" with scenarios {
   with_files(() => {
     write_file("formulas.txt", "moisture = 0\ncleaning = 1 / (ticket_dockage - 1)")
-    expect run_command(arguments)
+    expect railcars()
       == refusal("formulas.txt: line 2: the formula divides by zero for CN 1, ticket 71")
 
     write_file("formulas.txt", "moisture = 0")
-    expect run_command(arguments) == refusal("formulas.txt: there's no cleaning formula for WHEAT")
+    expect railcars() == refusal("formulas.txt: there's no cleaning formula for WHEAT")
   })
 }
 
 test "records that can't be paired are listed" with scenarios {
   with_files(() => {
-    expect run_command("{arguments} --max-days 6").stdout.ends_with("""
+    expect railcars("--max-days 6").stdout.ends_with("""
       Tickets with no loading
       Line  Ticket  Car   Unloaded        kg  Why
          2  71      CN 1  2026-10-12  99,000  last loaded on 2026-10-05, too long before
@@ -204,11 +173,10 @@ test "records that can't be paired are listed" with scenarios {
 
 test "a bad file is named, and nothing else is printed" with scenarios {
   with_files(() => {
-    expect run_command(arguments.replace("loadings", "absent"))
-      == refusal("absent.csv: no such file or folder")
+    expect railcars(loadings_file: "absent.csv") == refusal("absent.csv: no such file or folder")
 
-    write_file("tickets.csv", tickets.replace("99000", "99 t"))
-    expect run_command(arguments) == refusal("tickets.csv: kg: must be a whole number, on line 2")
+    write_file("tickets.csv", one_ticket.replace("99000", "99 t"))
+    expect railcars() == refusal("tickets.csv: kg: must be a whole number, on line 2")
   })
 }
 
@@ -216,7 +184,7 @@ test "each unpaired ticket is listed with its reason" with scenarios {
   with_files(() => {
     write_file(
       "loadings.csv",
-      loadings + """
+      one_loading + """
         CN 2,2026-10-05,G1,Rosetown,wheat,1 CWRS,100000,14,1
         CN 2,2026-10-05,G1,Rosetown,wheat,1 CWRS,100000,14,1
         CN 3,2026-10-05,G1,Rosetown,oats,1 CWRS,100000,14,1
@@ -224,14 +192,14 @@ test "each unpaired ticket is listed with its reason" with scenarios {
     )
     write_file(
       "tickets.csv",
-      tickets + """
+      one_ticket + """
         72,CN 1,2026-10-16,Vancouver,wheat,1 CWRS,99000,14,1
         73,CN 2,2026-10-12,Vancouver,wheat,1 CWRS,99000,14,1
         74,CN 3,2026-10-12,Vancouver,wheat,1 CWRS,99000,14,1
         75,CN 4,2026-10-12,Vancouver,wheat,1 CWRS,99000,14,1
         """,
     )
-    expect run_command(arguments).stdout.ends_with("""
+    expect railcars().stdout.ends_with("""
       Tickets with no loading
       Line  Ticket  Car   Unloaded        kg  Why
          2  71      CN 1  2026-10-12  99,000  another ticket also follows the loading on 2026-10-05
@@ -252,7 +220,7 @@ test "each unpaired ticket is listed with its reason" with scenarios {
 }
 
 test "a train's name can come back on the Thursday without making leaks" with scenarios {
-  var all_loadings = "{loadings.cut('\n').0}\n", all_tickets = "{tickets.cut('\n').0}\n"
+  var all_loadings = Text(command.loadings_header), all_tickets = Text(command.tickets_header)
   for car in 1..=9 {
     (loaded, unloaded, kg) = if car <= 5 { ("05", 12, 99_600) } else { ("08", 15, 99_000) }
     all_loadings += "CN {car},2026-10-{loaded},G1,Rosetown,wheat,1 CWRS,100000,14,1\n"
@@ -262,8 +230,8 @@ test "a train's name can come back on the Thursday without making leaks" with sc
   with_files(() => {
     write_file("loadings.csv", all_loadings)
     write_file("tickets.csv", all_tickets)
-    write_file("formulas.txt", "moisture = 0\ncleaning = 0")
-    printed = run_command(arguments).stdout
+    write_file("formulas.txt", no_shrink)
+    printed = railcars().stdout
     expect printed.starts_with("Weights of 9 paired cars")
     expect printed.contains("Cars that probably leaked: none")
   })
@@ -284,7 +252,7 @@ fn dated(loaded: Int, unloaded: Int, shortages: [Int]) -> List<Dated> {
 
 // The cars are numbered from 0, and none of their shortage is moisture or cleaning.
 fn report_on(cars: [Dated], options: Str = "") -> Text {
-  var loaded = "{loadings.cut('\n').0}\n", unloaded = "{tickets.cut('\n').0}\n"
+  var loaded = Text(command.loadings_header), unloaded = Text(command.tickets_header)
   for number, car in cars {
     loaded += "CN {number},2026-10-{car.loaded.zero_pad(2)},G1,Rosetown,wheat,1 CWRS,"
       + "{car.loaded_kg},14,1\n"
@@ -294,8 +262,8 @@ fn report_on(cars: [Dated], options: Str = "") -> Text {
 
   write_file("loadings.csv", loaded)
   write_file("tickets.csv", unloaded)
-  write_file("formulas.txt", "moisture = 0\ncleaning = 0")
-  run_command("{arguments} {options}").stdout
+  write_file("formulas.txt", no_shrink)
+  railcars(options).stdout
 }
 
 test "a period shows its part of a train, which is still judged as a whole" with scenarios {
@@ -409,7 +377,7 @@ test "every gain of two tonnes in the period's totals is pointed out, and no oth
   with_files(() => {
     for period in ["", "--from 2026-10-01 --to 2026-10-{last_day}"] {
       printed = report_on(cars, period)
-      ran = run_command("{arguments} {period} --csv")
+      ran = railcars("{period} --csv")
       var reader = csv.named_reader(ran.stdout, ',')
       gains = reader.read_all().filter(row => number(row[12]) <= -2000)
       if gains.is_empty() {
@@ -429,7 +397,7 @@ test "a train that shows no steady bias says why" with scenarios {
     ([99_000, 98_000, 97_000], "cars disagree"),
     ([95_000, 95_000, 95_000], "too large for scale bias"),
   )
-  var all_loadings = Text(loadings), all_tickets = tickets.replace("99000", "{kgs[0]}")
+  var all_loadings = Text(one_loading), all_tickets = one_ticket.replace("99000", "{kgs[0]}")
   for car in 2..=3 {
     all_loadings += "CN {car},2026-10-05,G1,Rosetown,wheat,1 CWRS,100000,14,1\n"
     all_tickets += "7{car},CN {car},2026-10-12,Vancouver,wheat,1 CWRS,{kgs[car - 1]},14,1\n"
@@ -438,11 +406,11 @@ test "a train that shows no steady bias says why" with scenarios {
   with_files(() => {
     write_file("loadings.csv", all_loadings)
     write_file("tickets.csv", all_tickets)
-    [row] = table_rows(run_command(arguments).stdout, "Trains") else panic("there's one train")
+    [row] = table_rows(railcars().stdout, "Trains") else panic("there's one train")
     expect row[6] == "0" and row[8] == finding
 
     // The larger limit makes the second train's 4.4% believable.
-    lenient = run_command("{arguments} --max-bias 4.5").stdout
+    lenient = railcars("--max-bias 4.5").stdout
     expect not lenient.contains("too large")
   })
 }
@@ -476,7 +444,7 @@ fn Carload.is_paired(self) -> Bool { @fate.has_loading and @fate.has_ticket }
 fn Carload.ticket_kg(self) -> Int { @tonnes * (992 - 2 * @train) - @noise - @fate.lost_kg }
 
 fn write_records(cars: [Carload]) {
-  var loaded = "{loadings.cut('\n').0}\n", unloaded = "{tickets.cut('\n').0}\n"
+  var loaded = Text(command.loadings_header), unloaded = Text(command.tickets_header)
   for number, car in cars {
     if car.fate.has_loading {
       loaded += "CN {number},2026-10-0{5 + car.day},G{car.train},Rosetown,wheat,1 CWRS,"
@@ -547,7 +515,7 @@ const leaks_title = "Cars that probably leaked"
 const unclear_title = "Losses that can't be told from a shared difference"
 
 fn read_sheet() -> List<List<Text>> {
-  sheet_text = run_command("{arguments} --csv").stdout
+  sheet_text = railcars("--csv").stdout
   var reader = csv.named_reader(sheet_text, ',')
   reader.read_all()
 }
@@ -618,7 +586,7 @@ test "the report adds up, agrees with the CSV and leaves out no record" (drawn: 
     write_records(cars)
 
     // A downgrade is worth more than this fee from about 95 tonnes up.
-    printed = run_command("{arguments} --appeal-fee 1360").stdout
+    printed = railcars("--appeal-fee 1360").stdout
     sheet_rows = read_sheet()
 
     expect_totals_to_agree(printed, sheet_rows, cars.filter(car => car.is_paired()))
@@ -665,7 +633,7 @@ fn Journey.cents(self) -> Int {
 }
 
 fn write_journeys(journeys: [Journey]) {
-  var loaded = "{loadings.cut('\n').0}\n", unloaded = "{tickets.cut('\n').0}\n"
+  var loaded = Text(command.loadings_header), unloaded = Text(command.tickets_header)
   for number, trip in journeys {
     grade = if trip.has_price { "2 CWRS" } else { "Feed" }
     if trip.fate.has_loading {
@@ -695,7 +663,7 @@ fn transit_end(trip: Journey, journeys: [Journey]) -> Int {
 
 fn printed_between(from: Int, to: Int, options: Str = "") -> Text {
   period = "--from {october(from)} --to {october(to)}"
-  run_command("{arguments} --max-days {short_limit} {period} {options}").stdout
+  railcars("--max-days {short_limit} {period} {options}").stdout
 }
 
 fn figures(printed: Str, title: Str) -> List<List<Int>> {
@@ -723,7 +691,7 @@ test "a statement is what the ticket's words make of each loading, and balances"
   ends = loaded.map(trip => transit_end(trip, journeys))
   with_files(() => {
     write_journeys(journeys)
-    plain = run_command("{arguments} --max-days {short_limit}").stdout
+    plain = railcars("--max-days {short_limit}").stdout
     unpaired = lines_listed(plain, "Loadings with no ticket")
     rows = [
       lines.filter(line => starts[line - 2] < from <= ends[line - 2]),
@@ -781,7 +749,7 @@ test "back-to-back periods show everything once, and add up to the report with n
 
   with_files(() => {
     write_journeys(journeys)
-    plain = run_command("{arguments} --max-days {short_limit}").stdout
+    plain = railcars("--max-days {short_limit}").stdout
     parts = [printed_between(1, cut), printed_between(cut + 1, 31)]
     for title in [
       leaks_title,
@@ -807,7 +775,7 @@ test "back-to-back periods show everything once, and add up to the report with n
 
     expect figures(parts[0], "Statement")[4] == figures(parts[1], "Statement")[0]
 
-    sheet_text = run_command("{arguments} --max-days {short_limit} --csv").stdout
+    sheet_text = railcars("--max-days {short_limit} --csv").stdout
     sheets = [printed_between(1, cut, "--csv"), printed_between(cut + 1, 31, "--csv")]
     expect (sheets[0] + sheets[1].trim_prefix(sheet_header)).lines().sorted()
       == sheet_text.lines().sorted()
@@ -816,9 +784,9 @@ test "back-to-back periods show everything once, and add up to the report with n
 
 test "a period can reach both ends of the calendar, with any --max-days" with scenarios {
   with_files(() => {
-    write_file("tickets.csv", tickets.replace("CN 1", "CN 2"))
+    write_file("tickets.csv", one_ticket.replace("CN 1", "CN 2"))
     options = "--from 0000-01-01 --to 9999-12-31 --max-days {Int.max_value()}"
-    printed = run_command("{arguments} {options}").stdout
+    printed = railcars(options).stdout
     expect figures(printed, "Statement").map(row => row[0]) == [0, 1, 0, 0, 1]
   })
 }
@@ -863,7 +831,7 @@ fn Run.short_kg(self, car: Int) -> Int { @shared_kg + @makeup.extra_kg + car * @
 
 // Each run is named for its place in the list, and its cars arrive a day apart.
 fn write_runs(runs: [Run], min_cars: Int = 1) {
-  var loaded = "{loadings.cut('\n').0}\n", unloaded = "{tickets.cut('\n').0}\n"
+  var loaded = Text(command.loadings_header), unloaded = Text(command.tickets_header)
   for at, run in runs {
     if run.makeup.cars < min_cars { continue }
     for car in 0..run.makeup.cars {
@@ -876,8 +844,8 @@ fn write_runs(runs: [Run], min_cars: Int = 1) {
 
   write_file("loadings.csv", loaded)
   write_file("tickets.csv", unloaded)
-  write_file("formulas.txt", "moisture = 0\ncleaning = 0")
-  write_file("prices.csv", "{price_text}canola,2 CWRS,651.37\n")
+  write_file("formulas.txt", no_shrink)
+  write_file("prices.csv", "{command.usual_prices}canola,2 CWRS,651.37\n")
 }
 
 // The ticket's words, within one grain. Of one day's trains, the table has the file's order.
@@ -918,7 +886,7 @@ test "short trains borrow as the ticket's words say, and long trains don't notic
     with scenarios {
   with_files(() => {
     write_runs(runs)
-    printed = run_command(arguments).stdout
+    printed = railcars().stdout
     train_rows = table_rows(printed, "Trains")
     sheet_rows = read_sheet()
     for at, run in runs {
@@ -940,7 +908,7 @@ test "short trains borrow as the ticket's words say, and long trains don't notic
 
     write_runs(runs, min_cars: 3)
     long_rows = train_rows.filter(row => row[4] == "3")
-    expect table_rows(run_command(arguments).stdout, "Trains") == long_rows
+    expect table_rows(railcars().stdout, "Trains") == long_rows
     expect read_sheet() == sheet_rows.filter(row => long_rows.any(train => train[0] == row[1]))
   })
 }
@@ -957,13 +925,11 @@ test "a period doesn't change what's borrowed, and its scales' values add up" (
   ]
   with_files(() => {
     write_runs(runs)
-    for period in halves {
-      expect_scales_to_add_up(run_command("{arguments} {period}").stdout)
-    }
+    for period in halves { expect_scales_to_add_up(railcars(period).stdout) }
 
-    sheets = halves.map(period => run_command("{arguments} {period} --csv").stdout)
+    sheets = halves.map(period => railcars("{period} --csv").stdout)
     expect (sheets[0] + sheets[1].trim_prefix(sheet_header)).lines().sorted()
-      == run_command("{arguments} --csv").stdout.lines().sorted()
+      == railcars("--csv").stdout.lines().sorted()
   })
 }
 

@@ -1,8 +1,6 @@
 // The owner's own cases, each with all that the command has to print for it.
-import server/scenarios { CommandResult, run_command }
-import ./main
-
-const no_shrink = "moisture = 0\ncleaning = 0\n"
+import server/scenarios { CommandResult, write_file }
+import ./command { no_shrink, railcars, with_files }
 
 const general_formulas = """
   moisture = loaded_kg * (loaded_moisture - ticket_moisture) / (100 - ticket_moisture)
@@ -17,23 +15,20 @@ const example_formulas = general_formulas + """
 
 const wheat_at_312 = "Wheat,1,312"
 
-const arguments = "loadings.csv tickets.csv --formulas formulas.txt --prices prices.csv"
+// A case gives the rows of its CSV files without their headers.
+fn write_case(loadings: Str, tickets: Str, formulas: Str, prices: Str) {
+  write_file("loadings.csv", "{command.loadings_header}{loadings}\n")
+  write_file("tickets.csv", "{command.tickets_header}{tickets}\n")
+  write_file("formulas.txt", formulas)
+  write_file("prices.csv", "{command.prices_header}{prices}\n")
+}
 
 fn run_on(loadings: Str, tickets: Str, formulas: Str, options: Str, prices: Str) -> CommandResult {
-  loadings_file = "car,date,train,elevator,grain,grade,kg,moisture,dockage\n{loadings}\n"
-  tickets_file = "ticket,car,date,terminal,grain,grade,kg,moisture,dockage\n{tickets}\n"
   var ran = CommandResult {}
-  scenarios.run(
-    main.main,
-    autostart: false,
-    files: [
-      ("loadings.csv", loadings_file),
-      ("tickets.csv", tickets_file),
-      ("formulas.txt", formulas),
-      ("prices.csv", "grain,grade,price_per_tonne\n{prices}\n"),
-    ],
-    () => { ran = run_command("{arguments} {options}") },
-  )
+  with_files(() => {
+    write_case(loadings, tickets, formulas, prices)
+    ran = railcars(options)
+  })
 
   ran
 }
@@ -1754,4 +1749,59 @@ test "a formula that divides by a dockage of zero stops the run" with scenarios 
     exit_code: 2,
     stderr: "railcars: formulas.txt: line 2: the formula divides by zero for CN 1, ticket 101\n",
   }
+}
+
+test "a spreadsheet's export is read as it is, and keeps its line numbers" with scenarios {
+  exported_rows = [
+    "\u{feff}KG,Car,Date,Train,Elevator,Grain,Grade,Moisture,Dockage,Note",
+    "100000,cn-0001,2026-01-01,g1,kyle,WHEAT,1,14,0,",
+    ",,,,,,,,,",
+    "100000,CN2,2026-01-01,G1, Kyle ,wheat,1,14,0,\"new seal,\nnorth gate\"",
+    "100000,CN 003,2026-01-01,G1,KYLE,Wheat,1,14,0,",
+    "100000,CN 4,2026-01-01,G1,Kyle,Wheat,1,14,0,",
+  ]
+  tickets = """
+    101,CN 1,2026-01-08,Vancouver,Wheat,1,99600,14,0
+    102,CN 2,2026-01-08,Vancouver,Wheat,1,99600,14,0
+    103,CN 3,2026-01-08,Vancouver,Wheat,1,98600,14,0
+    """
+  with_files(() => {
+    write_case("", tickets, no_shrink, wheat_at_312)
+    write_file("loadings.csv", exported_rows.join("\r\n") + "\r\n")
+    ran = railcars()
+    expect ran.exit_code == 0 and ran.stderr.is_empty()
+    expect ran.stdout == """
+      Weights of 3 paired cars
+                            kg  Value as loaded
+      Loaded           300,000       $93,600.00
+      Paid on          297,800       $92,913.60
+      Difference         2,200          $686.40
+        Moisture             0            $0.00
+        Cleaning             0            $0.00
+        Scale bias       1,200          $374.40
+        Apparent loss    1,000          $312.00
+
+      Trains
+      Train  Grain  Loaded      Scales             Cars  Shared  Bias kg  Loss kg  Finding
+      G1     WHEAT  2026-01-01  KYLE to VANCOUVER     3   0.40%    1,200    1,000  steady
+
+      Steady scale bias (positive is against the cooperative)
+      Scales             Trains  Median  Lowest  Highest  Value as loaded
+      KYLE to VANCOUVER       1   0.40%   0.40%    0.40%          $374.40
+
+      Cars that probably leaked
+      Car   Train  Loaded      Terminal   Ticket  Unloaded    Leaked kg    Value
+      CN 3  G1     2026-01-01  VANCOUVER  103     2026-01-08      1,000  $312.00
+      Total: 1,000 kg, worth $312.00
+
+      Grade changes worth appealing: none
+
+      Tickets with no loading: none
+
+      Loadings with no ticket
+      Line  Car   Loaded      Train       kg
+         7  CN 4  2026-01-01  G1     100,000
+
+      """
+  })
 }
