@@ -2,7 +2,10 @@
 import csv
 import random
 import server/scenarios { CommandResult, write_file }
-import ./end_to_end/command { no_shrink, one_loading, one_ticket, railcars, with_files }
+import ./end_to_end/carloads { Carload, car_at, dated, write_carloads }
+import ./end_to_end/command {
+  no_shrink, one_loading, one_ticket, railcars, usual_formulas, with_files,
+}
 import ./samples
 
 fn refusal(message: Str) -> CommandResult {
@@ -31,20 +34,10 @@ test "the difference is divided by the formulas" with scenarios {
 }
 
 test "leaks are listed largest first, even without a price" with scenarios {
-  var more_loadings = Text(one_loading), more_tickets = Text(one_ticket)
-  for (car, grade, kg) in [
-    (2, "1 CWRS", 99_000),
-    (3, "1 CWRS", 99_000),
-    (4, "1 CWRS", 98_500),
-    (5, "3 CWRS", 97_000),
-  ] {
-    more_loadings += "CN {car},2026-10-05,G1,Rosetown,wheat,{grade},100000,14,1\n"
-    more_tickets += "7{car},CN {car},2026-10-12,Vancouver,wheat,{grade},{kg},14,1\n"
-  }
-
+  cars = dated(5, 12, [1000, 1000, 1000, 1500])
+    + [Carload { short_kg: 3000, loaded_grade: "3 CWRS", ticket_grade: "3 CWRS" }]
   with_files(() => {
-    write_file("loadings.csv", more_loadings)
-    write_file("tickets.csv", more_tickets)
+    write_carloads(cars, usual_formulas)
     expect railcars().stdout.contains("""
       Cars that probably leaked
       Car   Train  Loaded      Terminal   Ticket  Unloaded    Leaked kg     Value
@@ -136,7 +129,7 @@ test "formulas for a grain that wasn't loaded get a warning" with scenarios {
   with_files(() => {
     write_file(
       "formulas.txt",
-      "{command.usual_formulas}[wheat]\nmoisture = 0\n[wheet]\nmoisture = 1\ncleaning = 1",
+      "{usual_formulas}[wheat]\nmoisture = 0\n[wheet]\nmoisture = 1\ncleaning = 1",
     )
     ran = railcars()
     expect ran.exit_code == 0
@@ -181,24 +174,18 @@ test "a bad file is named, and nothing else is printed" with scenarios {
 }
 
 test "each unpaired ticket is listed with its reason" with scenarios {
+  usual = Carload { short_kg: 1000 }
+  loads = [
+    Carload { ..usual, car: 1 },
+    Carload { ..usual, car: 1, unloaded: 16, has_loading: false },
+    Carload { ..usual, car: 2 },
+    Carload { ..usual, car: 3, has_loading: false },
+    Carload { ..usual, car: 4, has_loading: false },
+    Carload { ..usual, car: 2, has_ticket: false },
+    Carload { ..usual, car: 3, grain: "oats", has_ticket: false },
+  ]
   with_files(() => {
-    write_file(
-      "loadings.csv",
-      one_loading + """
-        CN 2,2026-10-05,G1,Rosetown,wheat,1 CWRS,100000,14,1
-        CN 2,2026-10-05,G1,Rosetown,wheat,1 CWRS,100000,14,1
-        CN 3,2026-10-05,G1,Rosetown,oats,1 CWRS,100000,14,1
-        """,
-    )
-    write_file(
-      "tickets.csv",
-      one_ticket + """
-        72,CN 1,2026-10-16,Vancouver,wheat,1 CWRS,99000,14,1
-        73,CN 2,2026-10-12,Vancouver,wheat,1 CWRS,99000,14,1
-        74,CN 3,2026-10-12,Vancouver,wheat,1 CWRS,99000,14,1
-        75,CN 4,2026-10-12,Vancouver,wheat,1 CWRS,99000,14,1
-        """,
-    )
+    write_carloads(loads, usual_formulas)
     expect railcars().stdout.ends_with("""
       Tickets with no loading
       Line  Ticket  Car   Unloaded        kg  Why
@@ -220,67 +207,31 @@ test "each unpaired ticket is listed with its reason" with scenarios {
 }
 
 test "a train's name can come back on the Thursday without making leaks" with scenarios {
-  var all_loadings = Text(command.loadings_header), all_tickets = Text(command.tickets_header)
-  for car in 1..=9 {
-    (loaded, unloaded, kg) = if car <= 5 { ("05", 12, 99_600) } else { ("08", 15, 99_000) }
-    all_loadings += "CN {car},2026-10-{loaded},G1,Rosetown,wheat,1 CWRS,100000,14,1\n"
-    all_tickets += "7{car},CN {car},2026-10-{unloaded},Vancouver,wheat,1 CWRS,{kg},14,1\n"
-  }
-
   with_files(() => {
-    write_file("loadings.csv", all_loadings)
-    write_file("tickets.csv", all_tickets)
-    write_file("formulas.txt", no_shrink)
+    write_carloads(dated(5, 12, [400; 5]) + dated(8, 15, [1000; 4]), no_shrink)
     printed = railcars().stdout
     expect printed.starts_with("Weights of 9 paired cars")
     expect printed.contains("Cars that probably leaked: none")
   })
 }
 
-// A car on train G1, with its days in October.
-data Dated {
-  loaded: Int,
-  unloaded: Int,
-  short_kg: Int,
-  loaded_kg: Int = 100_000,
-  terminal: Text = "Vancouver",
-}
-
-fn dated(loaded: Int, unloaded: Int, shortages: [Int]) -> List<Dated> {
-  shortages.map(short_kg => Dated { loaded, unloaded, short_kg })
-}
-
-// The cars are numbered from 0, and none of their shortage is moisture or cleaning.
-fn report_on(cars: [Dated], options: Str = "") -> Text {
-  var loaded = Text(command.loadings_header), unloaded = Text(command.tickets_header)
-  for number, car in cars {
-    loaded += "CN {number},2026-10-{car.loaded.zero_pad(2)},G1,Rosetown,wheat,1 CWRS,"
-      + "{car.loaded_kg},14,1\n"
-    unloaded += "7{number},CN {number},2026-10-{car.unloaded},{car.terminal},wheat,1 CWRS,"
-      + "{car.loaded_kg - car.short_kg},14,1\n"
-  }
-
-  write_file("loadings.csv", loaded)
-  write_file("tickets.csv", unloaded)
-  write_file("formulas.txt", no_shrink)
-  railcars(options).stdout
-}
-
 test "a period shows its part of a train, which is still judged as a whole" with scenarios {
   cars = dated(5, 12, [400; 4]) + dated(6, 15, [1400])
   with_files(() => {
-    printed = report_on(cars, "--from 2026-10-13 --to 2026-10-31")
+    write_carloads(cars, no_shrink)
+    printed = railcars("--from 2026-10-13 --to 2026-10-31").stdout
     [row] = table_rows(printed, "Trains") else panic("there's one train")
     expect row[2] == "2026-10-05" and row[4..] == ["1 of 5", "0.40%", "400", "1,000", "steady"]
-    expect table_rows(printed, unclear_title).map(cells => cells[0]) == ["CN 4"]
-    expect not report_on(cars, "--from 2026-10-01 --to 2026-10-12").contains(unclear_title)
+    expect table_rows(printed, unclear_title).map(cells => cells[0]) == ["CN 5"]
+    expect not railcars("--from 2026-10-01 --to 2026-10-12").stdout.contains(unclear_title)
   })
 }
 
 test "a train's name can be used twice in a day without making leaks" with scenarios {
   cars = dated(5, 12, [400; 5]) + dated(5, 15, [1000; 4])
   with_files(() => {
-    expect report_on(cars).contains("Cars that probably leaked: none")
+    write_carloads(cars, no_shrink)
+    expect railcars().stdout.contains("Cars that probably leaked: none")
   })
 }
 
@@ -288,13 +239,14 @@ test "a car that lost 30 tonnes is named, though it was loaded late and arrived 
     with scenarios {
   cars = dated(5, 12, [400; 8]) + dated(6, 12, [400]) + dated(6, 16, [30_400])
   with_files(() => {
-    expect report_on(cars).contains(
+    write_carloads(cars, no_shrink)
+    expect railcars().stdout.contains(
       """
         Cars that probably leaked: none
 
         Losses that can't be told from a shared difference
-        Car   Train  Loaded      Terminal   Ticket  Unloaded    Lost kg      Value
-        CN 9  G1     2026-10-06  VANCOUVER  79      2026-10-16   30,000  $9,300.00
+        Car    Train  Loaded      Terminal   Ticket  Unloaded    Lost kg      Value
+        CN 10  G1     2026-10-06  VANCOUVER  710     2026-10-16   30,000  $9,300.00
         Total: 30,000 kg, worth $9,300.00
 
         Grade changes
@@ -305,8 +257,9 @@ test "a car that lost 30 tonnes is named, though it was loaded late and arrived 
 
 test "so are two that lost tonnes, of the three that were loaded last" with scenarios {
   with_files(() => {
-    printed = report_on(dated(5, 12, [400; 7]) + dated(6, 12, [400, 5400, 20_400]))
-    expect printed.contains("CN 8 ") and printed.contains("CN 9 ")
+    write_carloads(dated(5, 12, [400; 7]) + dated(6, 12, [400, 5400, 20_400]), no_shrink)
+    printed = railcars().stdout
+    expect printed.contains("CN 9 ") and printed.contains("CN 10 ")
   })
 }
 
@@ -321,12 +274,16 @@ test "whatever their days, the cars that lost tonnes are named once, and no othe
   others: Others,
 ) with scenarios {
   // The last five make sure that most of the train is sound.
-  cars = losers.map(((loaded, unloaded, kg)) => Dated { loaded, unloaded, short_kg: 400 + kg })
-    + others.map(((loaded, unloaded, kg)) => Dated { loaded, unloaded, short_kg: 400 + kg })
+  cars = losers.map(((loaded, unloaded, kg)) => Carload { loaded, unloaded, short_kg: 400 + kg })
+    + others.map(((loaded, unloaded, kg)) => Carload { loaded, unloaded, short_kg: 400 + kg })
     + dated(5, 12, [400; 5])
   with_files(() => {
-    printed = report_on(cars)
-    for at in 0..cars.size { expect printed.count("CN {at} ") == Int(at < losers.size) }
+    write_carloads(cars, no_shrink)
+    printed = railcars().stdout
+    for at in 0..cars.size {
+      expect printed.count("{car_at(at)} ") == Int(at < losers.size)
+    }
+
     expect expect_lists_to_agree(printed, read_sheet()).size == losers.size
   })
 }
@@ -343,18 +300,19 @@ test "so are those that lost half a tonne of any load, or two tonnes on the way 
   diverted: Diverted,
 ) with scenarios {
   odd_cars = losers.map(((loaded, unloaded, tonnes, kg)) => {
-    Dated { loaded, unloaded, short_kg: 400 + kg, loaded_kg: tonnes * 1000 }
+    Carload { loaded, unloaded, short_kg: 400 + kg, loaded_kg: tonnes * 1000 }
   })
 
   cars = odd_cars
-    + diverted.map(short_kg => Dated { loaded: 5, unloaded: 12, short_kg, terminal: "Rupert" })
-    + others.map(((loaded, unloaded, kg)) => Dated { loaded, unloaded, short_kg: 400 + kg })
+    + diverted.map(short_kg => Carload { short_kg, terminal: "Rupert" })
+    + others.map(((loaded, unloaded, kg)) => Carload { loaded, unloaded, short_kg: 400 + kg })
     + dated(5, 12, [400; 5])
   expected = List
     .filled_by(losers.size + diverted.size, at => at)
     .filter(at => at < losers.size or cars[at].short_kg >= 2000)
   with_files(() => {
-    printed = report_on(cars)
+    write_carloads(cars, no_shrink)
+    printed = railcars().stdout
     expect expect_lists_to_agree(printed, read_sheet()).sorted() == expected
   })
 }
@@ -371,12 +329,13 @@ test "every gain of two tonnes in the period's totals is pointed out, and no oth
 ) with scenarios {
   cars = dated(5, 12, [400; 3]) + slips.map(((unloaded, kg, is_diverted)) => {
     terminal = if is_diverted { "Rupert" } else { "Vancouver" }
-    Dated { loaded: 5, unloaded, short_kg: 400 - kg, terminal }
+    Carload { unloaded, short_kg: 400 - kg, terminal }
   })
 
   with_files(() => {
+    write_carloads(cars, no_shrink)
     for period in ["", "--from 2026-10-01 --to 2026-10-{last_day}"] {
-      printed = report_on(cars, period)
+      printed = railcars(period).stdout
       ran = railcars("{period} --csv")
       var reader = csv.named_reader(ran.stdout, ',')
       gains = reader.read_all().filter(row => number(row[12]) <= -2000)
@@ -393,19 +352,10 @@ test "every gain of two tonnes in the period's totals is pointed out, and no oth
 }
 
 test "a train that shows no steady bias says why" with scenarios {
-  (kgs, finding) = each(
-    ([99_000, 98_000, 97_000], "cars disagree"),
-    ([95_000, 95_000, 95_000], "too large for scale bias"),
-  )
-  var all_loadings = Text(one_loading), all_tickets = one_ticket.replace("99000", "{kgs[0]}")
-  for car in 2..=3 {
-    all_loadings += "CN {car},2026-10-05,G1,Rosetown,wheat,1 CWRS,100000,14,1\n"
-    all_tickets += "7{car},CN {car},2026-10-12,Vancouver,wheat,1 CWRS,{kgs[car - 1]},14,1\n"
-  }
-
+  (shortages, finding) =
+    each(([1000, 2000, 3000], "cars disagree"), ([5000, 5000, 5000], "too large for scale bias"))
   with_files(() => {
-    write_file("loadings.csv", all_loadings)
-    write_file("tickets.csv", all_tickets)
+    write_carloads(dated(5, 12, shortages), usual_formulas)
     [row] = table_rows(railcars().stdout, "Trains") else panic("there's one train")
     expect row[6] == "0" and row[8] == finding
 
@@ -434,31 +384,25 @@ table Grade | text: Str | cents_per_tonne: Int {
   second    | "2 CWRS"  | 29_550
 }
 
-data Carload { train: Few, day: Few, tonnes: Tonnes, noise: NoiseKg, fate: Fate, graded: Grade }
+data WeekCar { train: Few, day: Few, tonnes: Tonnes, noise: NoiseKg, fate: Fate, graded: Grade }
 
-type Carloads = List<Carload> where it.size <= 24
+type WeekCars = List<WeekCar> where it.size <= 24
 
-fn Carload.is_paired(self) -> Bool { @fate.has_loading and @fate.has_ticket }
+fn WeekCar.is_paired(self) -> Bool { @fate.has_loading and @fate.has_ticket }
 
 // Each train has a bias of its own. The formulas take 100 kg and 0.5% of the ticket's weight.
-fn Carload.ticket_kg(self) -> Int { @tonnes * (992 - 2 * @train) - @noise - @fate.lost_kg }
+fn WeekCar.ticket_kg(self) -> Int { @tonnes * (992 - 2 * @train) - @noise - @fate.lost_kg }
 
-fn write_records(cars: [Carload]) {
-  var loaded = Text(command.loadings_header), unloaded = Text(command.tickets_header)
-  for number, car in cars {
-    if car.fate.has_loading {
-      loaded += "CN {number},2026-10-0{5 + car.day},G{car.train},Rosetown,wheat,1 CWRS,"
-        + "{car.tonnes * 1000},14,1\n"
-    }
-
-    if car.fate.has_ticket {
-      unloaded += "{number},CN {number},2026-10-12,Vancouver,wheat,{car.graded.text},"
-        + "{car.ticket_kg()},14,1\n"
-    }
+fn WeekCar.carload(self) -> Carload {
+  Carload {
+    short_kg: @tonnes * 1000 - @ticket_kg(),
+    loaded_kg: @tonnes * 1000,
+    loaded: 5 + @day,
+    train: "G{@train}",
+    ticket_grade: @graded.text,
+    has_loading: @fate.has_loading,
+    has_ticket: @fate.has_ticket,
   }
-
-  write_file("loadings.csv", loaded)
-  write_file("tickets.csv", unloaded)
 }
 
 // Money comes back in cents.
@@ -489,7 +433,7 @@ fn total_words(printed: Str, title: Str) -> List<Text> {
 
 fn column_sum(rows: [List<Text>], column: Int) -> Int { rows.sum(row => number(row[column])) }
 
-fn expect_totals_to_agree(printed: Str, sheet_rows: [List<Text>], paired: [Carload]) {
+fn expect_totals_to_agree(printed: Str, sheet_rows: [List<Text>], paired: [WeekCar]) {
   totals = table_rows(printed, "Weights of {paired.size} paired").map(row => number(row[1]))
   expect totals[0] == paired.sum(car => car.tonnes * 1000)
   expect totals[1] == paired.sum(car => car.ticket_kg())
@@ -520,7 +464,7 @@ fn read_sheet() -> List<List<Text>> {
   reader.read_all()
 }
 
-// Checks both lists against the CSV's last two columns, and returns the numbers of their cars.
+// Checks both lists against the CSV's last two columns, and returns the places of their cars.
 fn expect_lists_to_agree(printed: Str, sheet_rows: [List<Text>]) -> List<Int> {
   expect sheet_rows.all(row => row.size == 15)
   var listed = expect_list_to_agree(printed, leaks_title, sheet_rows, 13)
@@ -550,14 +494,14 @@ fn expect_list_to_agree(
 
   total = total_words(printed, title)
   expect (number(total[1]), number(total[4])) == (column_sum(rows, 6), column_sum(rows, 7))
-  rows.map(row => number(row[0].trim_prefix("CN ")))
+  rows.map(row => number(row[0].trim_prefix("CN ")) - 1)
 }
 
-fn expect_appeals_to_pay(printed: Str, cars: [Carload], fee_cents: Int) {
+fn expect_appeals_to_pay(printed: Str, cars: [WeekCar], fee_cents: Int) {
   var expected = List<(Text, Int)>()
   for at, car in cars {
     cents = (car.ticket_kg() * (31_000 - car.graded.cents_per_tonne) + 500) / 1000
-    if car.is_paired() and cents > fee_cents { expected.push(("CN {at}", cents)) }
+    if car.is_paired() and cents > fee_cents { expected.push((car_at(at), cents)) }
   }
 
   rows = table_rows(printed, "Grade changes worth appealing")
@@ -569,21 +513,21 @@ fn expect_appeals_to_pay(printed: Str, cars: [Carload], fee_cents: Int) {
   expect (number(total[1]), number(total[5])) == (column_sum(rows, 7), fee_cents * rows.size)
 }
 
-fn numbers_where(cars: [Carload], is_wanted: fn(Carload) -> Bool) -> List<Text> {
+fn numbers_where(cars: [WeekCar], is_wanted: fn(WeekCar) -> Bool) -> List<Text> {
   List
     .filled_by(cars.size, at => at)
     .filter(at => is_wanted(cars[at]))
-    .map(at => "CN {at}")
+    .map(at => car_at(at))
     .sorted()
 }
 
-test "the report adds up, agrees with the CSV and leaves out no record" (drawn: Carloads)
+test "the report adds up, agrees with the CSV and leaves out no record" (drawn: WeekCars)
     with scenarios {
   // These give the first train a sound majority more often, so that most runs have leaks.
-  plain = Carload { train: 0, day: 0, tonnes: 95, noise: 0, fate: :sound, graded: :first }
+  plain = WeekCar { train: 0, day: 0, tonnes: 95, noise: 0, fate: :sound, graded: :first }
   cars = drawn + List.filled(6, plain)
   with_files(() => {
-    write_records(cars)
+    write_carloads(cars.map(car => car.carload()), usual_formulas)
 
     // A downgrade is worth more than this fee from about 95 tonnes up.
     printed = railcars("--appeal-fee 1360").stdout
@@ -593,7 +537,7 @@ test "the report adds up, agrees with the CSV and leaves out no record" (drawn: 
     expect expect_lists_to_agree(printed, sheet_rows).all(at => cars[at].fate != :gained)
     expect_appeals_to_pay(printed, cars, 136_000)
 
-    expect sheet_rows.all(row => row[0] == "CN {row[4]}")
+    expect sheet_rows.all(row => row[4] == row[0].replace("CN ", "7"))
     expect sheet_rows.map(row => row[0]).sorted() == numbers_where(cars, car => car.is_paired())
     expect table_rows(printed, "Tickets with no loading").map(row => row[2]).sorted()
       == numbers_where(cars, car => not car.fate.has_loading)
@@ -632,22 +576,22 @@ fn Journey.cents(self) -> Int {
   if @has_price { (@kg() * 29_550 + 500) / 1000 } else { 0 }
 }
 
-fn write_journeys(journeys: [Journey]) {
-  var loaded = Text(command.loadings_header), unloaded = Text(command.tickets_header)
-  for number, trip in journeys {
-    grade = if trip.has_price { "2 CWRS" } else { "Feed" }
-    if trip.fate.has_loading {
-      loaded += "CN {trip.car},{october(trip.day)},G1,Rosetown,wheat,{grade},{trip.kg()},14,1\n"
-    }
-
-    if trip.fate.has_ticket {
-      unloaded += "{number},CN {trip.car},{october(trip.day + trip.days)},Vancouver,wheat,"
-        + "{trip.graded.text},{trip.kg() - 1001 - trip.fate.lost_kg},14,1\n"
-    }
+fn Journey.carload(self) -> Carload {
+  Carload {
+    short_kg: 1001 + @fate.lost_kg,
+    loaded_kg: @kg(),
+    loaded: @day,
+    unloaded: @day + @days,
+    car: @car,
+    loaded_grade: if @has_price { "2 CWRS" } else { "Feed" },
+    ticket_grade: @graded.text,
+    has_loading: @fate.has_loading,
+    has_ticket: @fate.has_ticket,
   }
+}
 
-  write_file("loadings.csv", loaded)
-  write_file("tickets.csv", unloaded)
+fn write_journeys(journeys: [Journey]) {
+  write_carloads(journeys.map(journey => journey.carload()), usual_formulas)
 }
 
 // The ticket's words: the car's next later-dated record, or the day after --max-days runs out.
@@ -829,22 +773,34 @@ fn Run.load_kg(self) -> Int {
 
 fn Run.short_kg(self, car: Int) -> Int { @shared_kg + @makeup.extra_kg + car * @makeup.spread_kg }
 
-// Each run is named for its place in the list, and its cars arrive a day apart.
+// A run is named for its place in the list, and its cars arrive a day apart.
+fn Run.carloads(self, at: Int) -> List<Carload> {
+  List.filled_by(@makeup.cars, car => Carload {
+    short_kg: @short_kg(car),
+    loaded_kg: @load_kg(),
+    loaded: @leaves.day,
+    unloaded: @leaves.day + 7 + car,
+    car: at * 3 + car,
+    train: "T{at}",
+    elevator: @lane.elevator,
+    terminal: @lane.terminal,
+    grain: @lane.grain,
+    loaded_grade: "2 CWRS",
+    ticket_grade: "2 CWRS",
+  })
+}
+
+// A run of fewer than `min_cars` has no records, and the other runs' rows stay as they would be.
 fn write_runs(runs: [Run], min_cars: Int = 1) {
-  var loaded = Text(command.loadings_header), unloaded = Text(command.tickets_header)
+  var loads = List<Carload>()
   for at, run in runs {
-    if run.makeup.cars < min_cars { continue }
-    for car in 0..run.makeup.cars {
-      loaded += "CN {at * 3 + car},{samples.day(run.leaves.day)},T{at},{run.lane.elevator},"
-        + "{run.lane.grain},2 CWRS,{run.load_kg()},14,1\n"
-      unloaded += "{at * 3 + car},CN {at * 3 + car},{samples.day(run.leaves.day + 7 + car)},"
-        + "{run.lane.terminal},{run.lane.grain},2 CWRS,{run.load_kg() - run.short_kg(car)},14,1\n"
+    is_recorded = run.makeup.cars >= min_cars
+    for load in run.carloads(at) {
+      loads.push(Carload { ..load, has_loading: is_recorded, has_ticket: is_recorded })
     }
   }
 
-  write_file("loadings.csv", loaded)
-  write_file("tickets.csv", unloaded)
-  write_file("formulas.txt", no_shrink)
+  write_carloads(loads, no_shrink)
   write_file("prices.csv", "{command.usual_prices}canola,2 CWRS,651.37\n")
 }
 
@@ -958,8 +914,8 @@ table Load | kg: Int {
 }
 
 // The car is 0.4% short, besides what it lost.
-fn Load.car(self, unloaded: Int, lost_kg: Int) -> Dated {
-  Dated { loaded: 5, unloaded, short_kg: @kg / 250 + lost_kg, loaded_kg: @kg }
+fn Load.car(self, unloaded: Int, lost_kg: Int) -> Carload {
+  Carload { unloaded, short_kg: @kg / 250 + lost_kg, loaded_kg: @kg }
 }
 
 type Losses = List<(Load, UnloadingDay, LossKg)> where 1 <= it.size <= 3
@@ -974,7 +930,7 @@ test "the order of the rows never changes a car's figures or its list" (
     + sound.map(load => load.car(12, 0))
 
   with_files(() => {
-    _ = report_on(cars)
+    write_carloads(cars, no_shrink)
     expect_any_order_to_agree(seed)
   })
 }
