@@ -1,10 +1,16 @@
 // These tests run the real main on a simulated machine.
-import csv
 import random
 import server/scenarios { CommandResult, write_file }
 import ./end_to_end/carloads { Carload, car_at, dated, write_carloads }
 import ./end_to_end/command {
-  no_shrink, one_loading, one_ticket, railcars, usual_formulas, with_files,
+  no_shrink, one_loading, one_ticket, railcars, read_sheet, usual_formulas, with_files,
+}
+import ./end_to_end/cross_checks {
+  expect_list_to_agree, expect_lists_to_agree, expect_sheets_to_add_up, expect_weights_to_add_up,
+}
+import ./end_to_end/printout {
+  Row, appeals_title, column, figures, gains_title, leaks_title, numbers, sheet_header, table_rows,
+  total_figures, unclear_title, unpriced_count,
 }
 import ./samples
 
@@ -71,9 +77,6 @@ test "a downgrade is listed if it's worth more than the fee, or has no price" wi
       """)
   })
 }
-
-const sheet_header = "car,train,loaded,terminal,ticket,unloaded,loaded_kg,ticket_kg,difference_kg,"
-  + "moisture_kg,cleaning_kg,scale_bias_kg,apparent_loss_kg,leaked_kg,unclear_kg\n"
 
 test "--csv prints each car's account, and says if records were left out" with scenarios {
   with_files(() => {
@@ -221,8 +224,9 @@ test "a period shows its part of a train, which is still judged as a whole" with
     write_carloads(cars, no_shrink)
     printed = railcars("--from 2026-10-13 --to 2026-10-31").stdout
     [row] = table_rows(printed, "Trains") else panic("there's one train")
-    expect row[2] == "2026-10-05" and row[4..] == ["1 of 5", "0.40%", "400", "1,000", "steady"]
-    expect table_rows(printed, unclear_title).map(cells => cells[0]) == ["CN 5"]
+    expect ["Loaded", "Cars", "Shared", "Bias kg", "Loss kg", "Finding"].map(name => row.cell(name))
+      == ["2026-10-05", "1 of 5", "0.40%", "400", "1,000", "steady"]
+    expect column(table_rows(printed, unclear_title), "Car") == ["CN 5"]
     expect not railcars("--from 2026-10-01 --to 2026-10-12").stdout.contains(unclear_title)
   })
 }
@@ -310,18 +314,22 @@ test "so are those that lost half a tonne of any load, or two tonnes on the way 
   expected = List
     .filled_by(losers.size + diverted.size, at => at)
     .filter(at => at < losers.size or cars[at].short_kg >= 2000)
+    .map(at => car_at(at))
   with_files(() => {
     write_carloads(cars, no_shrink)
     printed = railcars().stdout
-    expect expect_lists_to_agree(printed, read_sheet()).sorted() == expected
+    expect expect_lists_to_agree(printed, read_sheet()) == expected.sorted()
   })
 }
-
-const gains_title = "Gains to check"
 
 // A car is 400 kg short, less what its ticket is out by. That's near the limit, or far beyond it.
 type SlipKg = Int where -3000 <= it <= 3000 or 890_000 <= it <= 900_000
 type Slips = List<(UnloadingDay, SlipKg, Bool)> where it.size <= 8
+
+fn large_gain(row: Row) -> Int? {
+  gain = -row.number("apparent_loss_kg")
+  if gain >= 2000 { gain } else { none }
+}
 
 test "every gain of two tonnes in the period's totals is pointed out, and no other" (
   slips: Slips,
@@ -337,13 +345,12 @@ test "every gain of two tonnes in the period's totals is pointed out, and no oth
     for period in ["", "--from 2026-10-01 --to 2026-10-{last_day}"] {
       printed = railcars(period).stdout
       ran = railcars("{period} --csv")
-      var reader = csv.named_reader(ran.stdout, ',')
-      gains = reader.read_all().filter(row => number(row[12]) <= -2000)
+      sheet = printout.sheet_rows(ran.stdout)
+      gains = sheet.filter_map(row => large_gain(row))
       if gains.is_empty() {
         expect not printed.contains(gains_title) and ran.stderr.is_empty()
       } else {
-        with_gains = gains.map(row => row + ["{-number(row[12])}"])
-        _ = expect_list_to_agree(printed, gains_title, with_gains, 15)
+        _ = expect_list_to_agree(printed, gains_title, "Gained kg", sheet, large_gain)
         expect ran.stderr
           == "railcars: gains to check: {gains.size}. Run without --csv to list them\n"
       }
@@ -357,7 +364,7 @@ test "a train that shows no steady bias says why" with scenarios {
   with_files(() => {
     write_carloads(dated(5, 12, shortages), usual_formulas)
     [row] = table_rows(railcars().stdout, "Trains") else panic("there's one train")
-    expect row[6] == "0" and row[8] == finding
+    expect row.cell("Bias kg") == "0" and row.cell("Finding") == finding
 
     // The larger limit makes the second train's 4.4% believable.
     lenient = railcars("--max-bias 4.5").stdout
@@ -405,96 +412,30 @@ fn WeekCar.carload(self) -> Carload {
   }
 }
 
-// Money comes back in cents.
-fn number(cell: Str) -> Int {
-  cell.replace(",", "").replace("$", "").replace(".", "").to_int() else panic("that's a number")
-}
+// These are the CSV's columns for the rows of the Weights table.
+const weight_columns: List<Text> = [
+  "loaded_kg", "ticket_kg", "difference_kg", "moisture_kg", "cleaning_kg", "scale_bias_kg",
+  "apparent_loss_kg",
+]
 
-fn section_lines(printed: Str, title: Str) -> List<Text> {
-  sections = printed.split_text("\n\n").list()
-  found = sections.first_where(text => text.starts_with(title)) else panic("no {title}")
-  found.lines().map(line => Text(line))
-}
-
-// The cells of a section's table, without its headings or the lines that follow it.
-fn table_rows(printed: Str, title: Str) -> List<List<Text>> {
-  lines = section_lines(printed, title)
-  if lines[0].ends_with(": none") { return [] }
-  lines[2..].filter(line => not line.contains(":")).map(line => {
-    line.split_text("  ").list().filter(cell => not cell.is_blank()).map(cell => Text(cell.trim()))
-  })
-}
-
-fn total_words(printed: Str, title: Str) -> List<Text> {
-  line =
-    section_lines(printed, title).first_where(line => line.starts_with("Total:")) else return []
-  line.words().map(word => Text(word))
-}
-
-fn column_sum(rows: [List<Text>], column: Int) -> Int { rows.sum(row => number(row[column])) }
-
-fn expect_totals_to_agree(printed: Str, sheet_rows: [List<Text>], paired: [WeekCar]) {
-  totals = table_rows(printed, "Weights of {paired.size} paired").map(row => number(row[1]))
-  expect totals[0] == paired.sum(car => car.tonnes * 1000)
-  expect totals[1] == paired.sum(car => car.ticket_kg())
-  expect totals[2] == totals[0] - totals[1] and totals[2] == totals[3..].sum()
-  expect totals == List.filled_by(7, at => column_sum(sheet_rows, 6 + at))
+fn expect_totals_to_agree(printed: Str, sheet: [Row], paired: [WeekCar]) {
+  expect_weights_to_add_up(printed)
+  weights = table_rows(printed, "Weights of {paired.size} paired")
+  expect numbers(weights, "kg") == weight_columns.map(heading => numbers(sheet, heading).sum())
+  expect numbers(sheet, "loaded_kg").sum() == paired.sum(car => car.tonnes * 1000)
+  expect numbers(sheet, "ticket_kg").sum() == paired.sum(car => car.ticket_kg())
 
   // Every car was loaded at 31 cents a kilogram.
-  cents = table_rows(printed, "Weights of").map(row => number(row[2]))
-  expect cents == totals.map(kg => kg * 31)
-  expect column_sum(table_rows(printed, "Steady scale bias"), 5) == cents[5]
+  expect numbers(weights, "Value as loaded") == numbers(weights, "kg").map(kg => kg * 31)
 
-  train_rows = table_rows(printed, "Trains")
-  expect column_sum(train_rows, 4) == paired.size
-  for train in train_rows {
-    own_rows = sheet_rows.filter(row => row[1] == train[0])
-    expect number(train[4]) == own_rows.size
-    expect number(train[6]) == column_sum(own_rows, 11)
-    expect number(train[7]) == column_sum(own_rows, 12)
+  trains = table_rows(printed, "Trains")
+  expect numbers(trains, "Cars").sum() == paired.size
+  for train in trains {
+    own_rows = sheet.filter(row => row.cell("train") == train.cell("Train"))
+    expect train.number("Cars") == own_rows.size
+    expect train.number("Bias kg") == numbers(own_rows, "scale_bias_kg").sum()
+    expect train.number("Loss kg") == numbers(own_rows, "apparent_loss_kg").sum()
   }
-}
-
-const leaks_title = "Cars that probably leaked"
-const unclear_title = "Losses that can't be told from a shared difference"
-
-fn read_sheet() -> List<List<Text>> {
-  sheet_text = railcars("--csv").stdout
-  var reader = csv.named_reader(sheet_text, ',')
-  reader.read_all()
-}
-
-// Checks both lists against the CSV's last two columns, and returns the places of their cars.
-fn expect_lists_to_agree(printed: Str, sheet_rows: [List<Text>]) -> List<Int> {
-  expect sheet_rows.all(row => row.size == 15)
-  var listed = expect_list_to_agree(printed, leaks_title, sheet_rows, 13)
-  if sheet_rows.all(row => row[14].is_empty()) {
-    expect not printed.contains(unclear_title)
-  } else {
-    listed += expect_list_to_agree(printed, unclear_title, sheet_rows, 14)
-  }
-
-  expect Set.of(listed).size == listed.size
-  listed
-}
-
-fn expect_list_to_agree(
-  printed: Str,
-  title: Str,
-  sheet_rows: [List<Text>],
-  column: Int,
-) -> List<Int> {
-  rows = table_rows(printed, title)
-  marked = sheet_rows.filter(row => not row[column].is_empty())
-  expect rows.map(row => (row[0], row[4], number(row[6]))).sorted()
-    == marked.map(row => (row[0], row[4], number(row[column]))).sorted()
-  expect rows.map(row => -number(row[6])).is_sorted()
-  expect rows.all(row => number(row[7]) == number(row[6]) * 31)
-  if rows.is_empty() { return [] }
-
-  total = total_words(printed, title)
-  expect (number(total[1]), number(total[4])) == (column_sum(rows, 6), column_sum(rows, 7))
-  rows.map(row => number(row[0].trim_prefix("CN ")) - 1)
 }
 
 fn expect_appeals_to_pay(printed: Str, cars: [WeekCar], fee_cents: Int) {
@@ -504,16 +445,16 @@ fn expect_appeals_to_pay(printed: Str, cars: [WeekCar], fee_cents: Int) {
     if car.is_paired() and cents > fee_cents { expected.push((car_at(at), cents)) }
   }
 
-  rows = table_rows(printed, "Grade changes worth appealing")
-  expect rows.map(row => (row[0], number(row[7]))).sorted() == expected.sorted()
-  expect rows.map(row => -number(row[7])).is_sorted()
+  rows = table_rows(printed, appeals_title)
+  values = numbers(rows, "Value")
+  expect rows.map(row => (row.cell("Car"), row.number("Value"))).sorted() == expected.sorted()
+  expect values.reversed().is_sorted()
   if rows.is_empty() { return }
 
-  total = total_words(printed, "Grade changes worth appealing")
-  expect (number(total[1]), number(total[5])) == (column_sum(rows, 7), fee_cents * rows.size)
+  expect total_figures(printed, appeals_title) == [values.sum(), fee_cents * rows.size]
 }
 
-fn numbers_where(cars: [WeekCar], is_wanted: fn(WeekCar) -> Bool) -> List<Text> {
+fn names_where(cars: [WeekCar], is_wanted: fn(WeekCar) -> Bool) -> List<Text> {
   List
     .filled_by(cars.size, at => at)
     .filter(at => is_wanted(cars[at]))
@@ -531,18 +472,19 @@ test "the report adds up, agrees with the CSV and leaves out no record" (drawn: 
 
     // A downgrade is worth more than this fee from about 95 tonnes up.
     printed = railcars("--appeal-fee 1360").stdout
-    sheet_rows = read_sheet()
+    sheet = read_sheet()
 
-    expect_totals_to_agree(printed, sheet_rows, cars.filter(car => car.is_paired()))
-    expect expect_lists_to_agree(printed, sheet_rows).all(at => cars[at].fate != :gained)
+    expect_totals_to_agree(printed, sheet, cars.filter(car => car.is_paired()))
+    gainers = names_where(cars, car => car.fate == :gained)
+    expect expect_lists_to_agree(printed, sheet).all(car => not gainers.has(car))
     expect_appeals_to_pay(printed, cars, 136_000)
 
-    expect sheet_rows.all(row => row[4] == row[0].replace("CN ", "7"))
-    expect sheet_rows.map(row => row[0]).sorted() == numbers_where(cars, car => car.is_paired())
-    expect table_rows(printed, "Tickets with no loading").map(row => row[2]).sorted()
-      == numbers_where(cars, car => not car.fate.has_loading)
-    expect table_rows(printed, "Loadings with no ticket").map(row => row[1]).sorted()
-      == numbers_where(cars, car => not car.fate.has_ticket)
+    expect sheet.all(row => row.cell("ticket") == row.cell("car").replace("CN ", "7"))
+    expect column(sheet, "car").sorted() == names_where(cars, car => car.is_paired())
+    expect column(table_rows(printed, "Tickets with no loading"), "Car").sorted()
+      == names_where(cars, car => not car.fate.has_loading)
+    expect column(table_rows(printed, "Loadings with no ticket"), "Car").sorted()
+      == names_where(cars, car => not car.fate.has_ticket)
   })
 }
 
@@ -610,17 +552,17 @@ fn printed_between(from: Int, to: Int, options: Str = "") -> Text {
   railcars("--max-days {short_limit} {period} {options}").stdout
 }
 
-fn figures(printed: Str, title: Str) -> List<List<Int>> {
-  table_rows(printed, title).map(row => row[1..].map(cell => number(cell)))
-}
-
 fn lines_listed(printed: Str, title: Str) -> List<Int> {
-  table_rows(printed, title).map(row => number(row[0]))
+  numbers(table_rows(printed, title), "Line")
 }
 
-fn unpriced_count(printed: Str, title: Str) -> Int {
-  note = section_lines(printed, title).first_where(line => line.contains("no price")) else return 0
-  number(note.trim_prefix("Cars with no price, valued at $0.00: "))
+fn expect_statement_to_balance(printed: Str) {
+  [at_start, shipped, arrived, no_ticket, at_end] =
+    table_rows(printed, "Statement") else panic("a statement has five rows")
+  for heading in ["Cars", "kg", "Value as loaded"] {
+    expect numbers([at_start, shipped], heading).sum()
+      == numbers([arrived, no_ticket, at_end], heading).sum()
+  }
 }
 
 test "a statement is what the ticket's words make of each loading, and balances" (
@@ -637,39 +579,39 @@ test "a statement is what the ticket's words make of each loading, and balances"
     write_journeys(journeys)
     plain = railcars("--max-days {short_limit}").stdout
     unpaired = lines_listed(plain, "Loadings with no ticket")
+    ended = lines.filter(line => from <= ends[line - 2] <= to)
+    arrived = ended.filter(line => not unpaired.has(line))
+    no_ticket = ended.filter(line => unpaired.has(line))
+    at_end = lines.filter(line => starts[line - 2] <= to < ends[line - 2])
     rows = [
-      lines.filter(line => starts[line - 2] < from <= ends[line - 2]),
-      lines.filter(line => from <= starts[line - 2] <= to),
-      lines.filter(line => from <= ends[line - 2] <= to and not unpaired.has(line)),
-      lines.filter(line => from <= ends[line - 2] <= to and unpaired.has(line)),
-      lines.filter(line => starts[line - 2] <= to < ends[line - 2]),
+      ("In transit at start", lines.filter(line => starts[line - 2] < from <= ends[line - 2])),
+      ("Shipped", lines.filter(line => from <= starts[line - 2] <= to)),
+      ("Arrived", arrived),
+      ("No ticket", no_ticket),
+      ("In transit at end", at_end),
     ]
 
     printed = printed_between(from, to)
-    table_figures = figures(printed, "Statement")
-    for at, row in rows {
-      cars = row.map(line => loaded[line - 2])
-      expect table_figures[at]
+    for (label, row_lines) in rows {
+      cars = row_lines.map(line => loaded[line - 2])
+      expect figures(printed, "Statement", label)
         == [cars.size, cars.sum(car => car.kg()), cars.sum(car => car.cents())]
     }
 
-    for column in 0..3 {
-      expect table_figures[..2].sum(row => row[column])
-        == table_figures[2..].sum(row => row[column])
-    }
-
-    expect figures(printed, "Weights")[0] == table_figures[2][1..]
-    expect lines_listed(printed, "Loadings with no ticket") == rows[3]
-    expect lines_listed(printed, "Cars in transit") == rows[4]
+    expect_statement_to_balance(printed)
+    [_, kg, cents] = figures(printed, "Statement", "Arrived") else panic("a row has three figures")
+    expect figures(printed, "Weights", "Loaded") == [kg, cents]
+    expect lines_listed(printed, "Loadings with no ticket") == no_ticket
+    expect lines_listed(printed, "Cars in transit") == at_end
 
     unpriced = lines.filter(line => not loaded[line - 2].has_price)
     expect unpriced_count(printed, "Statement")
-      == unpriced.count(line => rows.any(row => row.has(line)))
-    expect unpriced_count(printed, "Weights") == unpriced.count(line => rows[2].has(line))
+      == unpriced.count(line => rows.any(((_, row_lines)) => row_lines.has(line)))
+    expect unpriced_count(printed, "Weights") == unpriced.count(line => arrived.has(line))
   })
 }
 
-fn sorted_rows(reports: [Text], title: Str) -> List<List<Text>> {
+fn sorted_rows(reports: [Text], title: Str) -> List<Row> {
   reports
     .filter(printed => printed.contains(title))
     .flat_map(printed => table_rows(printed, title))
@@ -698,7 +640,7 @@ test "back-to-back periods show everything once, and add up to the report with n
     for title in [
       leaks_title,
       unclear_title,
-      "Grade changes worth appealing",
+      appeals_title,
       "Grade changes that can't be valued",
       "Tickets with no loading",
       "Loadings with no ticket",
@@ -706,23 +648,21 @@ test "back-to-back periods show everything once, and add up to the report with n
       expect sorted_rows(parts, title) == sorted_rows([plain], title)
     }
 
-    (earlier, later) = (figures(parts[0], "Weights"), figures(parts[1], "Weights"))
-    for at, row in figures(plain, "Weights") {
-      expect row == [earlier[at][0] + later[at][0], earlier[at][1] + later[at][1]]
+    for label in column(table_rows(plain, "Weights"), "") {
+      in_parts = parts.map(printed => printout.labeled_row(printed, "Weights", label))
+      expect figures(plain, "Weights", label)
+        == [numbers(in_parts, "kg").sum(), numbers(in_parts, "Value as loaded").sum()]
     }
 
-    for printed in parts {
-      cents = figures(printed, "Weights").map(row => row[1])
-      expect cents[2] == cents[0] - cents[1] and cents[2] == cents[3..].sum()
-      expect column_sum(table_rows(printed, "Steady scale bias"), 5) == cents[5]
-    }
+    for printed in parts { expect_weights_to_add_up(printed) }
 
-    expect figures(parts[0], "Statement")[4] == figures(parts[1], "Statement")[0]
-
-    sheet_text = railcars("--max-days {short_limit} --csv").stdout
-    sheets = [printed_between(1, cut, "--csv"), printed_between(cut + 1, 31, "--csv")]
-    expect (sheets[0] + sheets[1].trim_prefix(sheet_header)).lines().sorted()
-      == sheet_text.lines().sorted()
+    expect figures(parts[0], "Statement", "In transit at end")
+      == figures(parts[1], "Statement", "In transit at start")
+    expect_sheets_to_add_up(
+      printed_between(1, cut, "--csv"),
+      printed_between(cut + 1, 31, "--csv"),
+      railcars("--max-days {short_limit} --csv").stdout,
+    )
   })
 }
 
@@ -731,7 +671,7 @@ test "a period can reach both ends of the calendar, with any --max-days" with sc
     write_file("tickets.csv", one_ticket.replace("CN 1", "CN 2"))
     options = "--from 0000-01-01 --to 9999-12-31 --max-days {Int.max_value()}"
     printed = railcars(options).stdout
-    expect figures(printed, "Statement").map(row => row[0]) == [0, 1, 0, 0, 1]
+    expect numbers(table_rows(printed, "Statement"), "Cars") == [0, 1, 0, 0, 1]
   })
 }
 
@@ -815,27 +755,33 @@ fn lender_to(short: Run, runs: [Run]) -> Int? {
     .max_by(at => (runs[at].leaves.day, at))
 }
 
-fn expect_short_train(run: Run, lender: Run?, sheet_rows: [List<Text>]) {
+fn expect_short_train(run: Run, lender: Run?, sheet: [Row]) {
   exact = (lender.map(steady => Int(steady.shared_kg)) else 0) * run.load_kg()
   bias = exact.sign() * ((exact.abs() + 50_000) / 100_000)
-  expect sheet_rows.size == run.makeup.cars
-  for car, row in sheet_rows {
+  expect sheet.size == run.makeup.cars
+  for car, row in sheet {
     loss = run.short_kg(car) - bias
-    expect row[11..] == ["{bias}", "{loss}", "", if loss >= 2000 { "{loss}" } else { "" }]
+    expect row.cell("scale_bias_kg") == "{bias}" and row.cell("apparent_loss_kg") == "{loss}"
+    expect row.cell("leaked_kg").is_empty()
+    expect row.cell("unclear_kg") == if loss >= 2000 { "{loss}" } else { "" }
   }
 }
 
+fn is_steady(train: Row) -> Bool { train.cell("Finding") == "steady" }
+
+fn borrows(train: Row) -> Bool { train.cell("Finding").starts_with("bias from") }
+
 fn expect_scales_to_add_up(printed: Str) {
-  shown = table_rows(printed, "Trains")
-  with_bias = shown.filter(row => row[8] == "steady" or row[8].starts_with("bias from"))
+  trains = table_rows(printed, "Trains").filter(train => is_steady(train) or borrows(train))
   rows = table_rows(printed, "Steady scale bias")
-  expect rows.map(row => row[0]) == Set.of(with_bias.map(row => row[3])).keys()
+  expect column(rows, "Scales") == Set.of(column(trains, "Scales")).keys()
   for row in rows {
-    steady = shown.count(train => train[3] == row[0] and train[8] == "steady")
-    expect number(row[1]) == steady and (row[2..5] == ["-", "-", "-"]) == (steady == 0)
+    steady = trains.count(train => train.cell("Scales") == row.cell("Scales") and is_steady(train))
+    expect row.number("Trains") == steady
+    expect ["Median", "Lowest", "Highest"].all(rate => row.cell(rate) == "-") == (steady == 0)
   }
 
-  expect column_sum(rows, 5) == figures(printed, "Weights")[5][1]
+  expect_weights_to_add_up(printed)
 }
 
 test "short trains borrow as the ticket's words say, and long trains don't notice" (runs: Runs)
@@ -844,28 +790,33 @@ test "short trains borrow as the ticket's words say, and long trains don't notic
     write_runs(runs)
     printed = railcars().stdout
     train_rows = table_rows(printed, "Trains")
-    sheet_rows = read_sheet()
+    sheet = read_sheet()
     for at, run in runs {
       if run.makeup.cars >= 3 { continue }
       lender = lender_to(run, runs)
-      own_rows = sheet_rows.filter(row => row[1] == "T{at}")
+      own_rows = sheet.filter(row => row.cell("train") == "T{at}")
       expect_short_train(run, lender.map(from => runs[from]), own_rows)
 
-      [row] = train_rows.filter(row => row[0] == "T{at}") else panic("a run is one train")
+      [row] =
+        train_rows.filter(row => row.cell("Train") == "T{at}") else panic("a run is one train")
       if lender is some(from) {
-        expect row[8] == "bias from T{from} of {samples.day(runs[from].leaves.day)}"
-        expect train_rows.any(steady => steady[0] == "T{from}" and steady[5] == row[5])
+        expect row.cell("Finding") == "bias from T{from} of {samples.day(runs[from].leaves.day)}"
+        expect train_rows.any(
+          steady => steady.cell("Train") == "T{from}"
+            and steady.cell("Shared") == row.cell("Shared")
+        )
       } else {
-        expect row[5] == "-" and row[8] == "too few cars to compare"
+        expect row.cell("Shared") == "-" and row.cell("Finding") == "too few cars to compare"
       }
     }
 
     expect_scales_to_add_up(printed)
 
     write_runs(runs, min_cars: 3)
-    long_rows = train_rows.filter(row => row[4] == "3")
+    long_rows = train_rows.filter(row => row.cell("Cars") == "3")
     expect table_rows(railcars().stdout, "Trains") == long_rows
-    expect read_sheet() == sheet_rows.filter(row => long_rows.any(train => train[0] == row[1]))
+    expect read_sheet()
+      == sheet.filter(row => long_rows.any(train => train.cell("Train") == row.cell("train")))
   })
 }
 
@@ -884,8 +835,7 @@ test "a period doesn't change what's borrowed, and its scales' values add up" (
     for period in halves { expect_scales_to_add_up(railcars(period).stdout) }
 
     sheets = halves.map(period => railcars("{period} --csv").stdout)
-    expect (sheets[0] + sheets[1].trim_prefix(sheet_header)).lines().sorted()
-      == railcars("--csv").stdout.lines().sorted()
+    expect_sheets_to_add_up(sheets[0], sheets[1], railcars("--csv").stdout)
   })
 }
 

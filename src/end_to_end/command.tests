@@ -1,6 +1,7 @@
 // Runs the real main on a simulated machine. Every test of the whole command starts it from here.
 import server/scenarios { CommandResult, run_command }
 import /src/main
+import ./printout { Row }
 
 pub const loadings_header = "car,date,train,elevator,grain,grade,kg,moisture,dockage\n"
 pub const tickets_header = "ticket,car,date,terminal,grain,grade,kg,moisture,dockage\n"
@@ -33,3 +34,6 @@ pub fn with_files(scene: fn()) {
 pub fn railcars(options: Str = "", loadings_file: Str = "loadings.csv") -> CommandResult {
   run_command("{loadings_file} tickets.csv --formulas formulas.txt --prices prices.csv {options}")
 }
+
+// Runs it with --csv, and returns the rows.
+pub fn read_sheet() -> List<Row> { printout.sheet_rows(railcars("--csv").stdout) }
