@@ -1,18 +1,21 @@
 // These tests run the real main on a simulated machine.
 import random
 import server/scenarios { CommandResult, write_file }
+import /src/samples
 import ./end_to_end/carloads { Carload, car_at, dated, write_carloads }
 import ./end_to_end/command {
-  no_shrink, one_loading, one_ticket, railcars, read_sheet, usual_formulas, with_files,
+  no_shrink, one_ticket, railcars, read_sheet, usual_formulas, with_files,
 }
 import ./end_to_end/cross_checks {
   expect_list_to_agree, expect_lists_to_agree, expect_sheets_to_add_up, expect_weights_to_add_up,
 }
+import ./end_to_end/draws { Fate, Grade, LossKg, NoiseKg, UnloadingDay }
+import ./end_to_end/fleet { Journey, Journeys, write_journeys }
 import ./end_to_end/printout {
   Row, appeals_title, column, figures, gains_title, leaks_title, numbers, sheet_header, table_rows,
   total_figures, unclear_title, unpriced_count,
 }
-import ./samples
+import ./end_to_end/timetable { Departure, Lane, Run, Runs, write_runs }
 
 fn refusal(message: Str) -> CommandResult {
   CommandResult { exit_code: 2, stderr: "railcars: {message}\n" }
@@ -268,7 +271,6 @@ test "so are two that lost tonnes, of the three that were loaded last" with scen
 }
 
 type LoadingDay = Int where 5 <= it <= 8
-type UnloadingDay = Int where 12 <= it <= 15
 type LargeLossKg = Int where 3000 <= it <= 99_000
 type Losers = List<(LoadingDay, UnloadingDay, LargeLossKg)> where it.size <= 4
 type Others = List<(LoadingDay, UnloadingDay, NoiseKg)> where it.size <= 8
@@ -293,7 +295,6 @@ test "whatever their days, the cars that lost tonnes are named once, and no othe
 }
 
 type AnyTonnes = Int where 20 <= it <= 110
-type LossKg = Int where 500 <= it <= 3000
 type OddLosers = List<(LoadingDay, UnloadingDay, AnyTonnes, LossKg)> where it.size <= 4
 type ShortKg = Int where -500 <= it <= 5000
 type Diverted = List<ShortKg> where it.size <= 2
@@ -375,21 +376,6 @@ test "a train that shows no steady bias says why" with scenarios {
 // What follows makes up a week's shipping, and reads back what the command prints about it.
 type Few = Int where 0 <= it <= 2
 type Tonnes = Int where 90 <= it <= 100
-type NoiseKg = Int where -40 <= it <= 40
-
-table Fate   | lost_kg: Int | has_loading: Bool | has_ticket: Bool {
-  sound      | 0            | true              | true
-  seeped     | 700          | true              | true
-  leaked     | 6000         | true              | true
-  gained     | -900         | true              | true
-  no_loading | 0            | false             | true
-  no_ticket  | 0            | true              | false
-}
-
-table Grade | text: Str | cents_per_tonne: Int {
-  first     | "1 CWRS"  | 31_000
-  second    | "2 CWRS"  | 29_550
-}
 
 data WeekCar { train: Few, day: Few, tonnes: Tonnes, noise: NoiseKg, fate: Fate, graded: Grade }
 
@@ -488,53 +474,9 @@ test "the report adds up, agrees with the CSV and leaves out no record" (drawn: 
   })
 }
 
-// What follows makes up a few weeks in which cars come back at any time, and closes them in parts.
-type FleetNumber = Int where 1 <= it <= 8
-type StartDay = Int where 1 <= it <= 14
-type TripDays = Int where 0 <= it <= 7
-type OddKg = Int where 0 <= it <= 99
 type CutDay = Int where 1 <= it <= 22
 
-data Journey {
-  car: FleetNumber,
-  day: StartDay,
-  days: TripDays,
-  odd_kg: OddKg,
-  fate: Fate,
-  has_price: Bool,
-  graded: Grade,
-}
-
-type Journeys = List<Journey> where it.size <= 16
-
-const short_limit = 6
-
-fn october(day: Int) -> Text { "2026-10-{day.zero_pad(2)}" }
-
-fn Journey.kg(self) -> Int { 95_000 + @odd_kg }
-
-// At $295.50 a tonne, most weights have to be rounded.
-fn Journey.cents(self) -> Int {
-  if @has_price { (@kg() * 29_550 + 500) / 1000 } else { 0 }
-}
-
-fn Journey.carload(self) -> Carload {
-  Carload {
-    short_kg: 1001 + @fate.lost_kg,
-    loaded_kg: @kg(),
-    loaded: @day,
-    unloaded: @day + @days,
-    car: @car,
-    loaded_grade: if @has_price { "2 CWRS" } else { "Feed" },
-    ticket_grade: @graded.text,
-    has_loading: @fate.has_loading,
-    has_ticket: @fate.has_ticket,
-  }
-}
-
-fn write_journeys(journeys: [Journey]) {
-  write_carloads(journeys.map(journey => journey.carload()), usual_formulas)
-}
+const short_limit = 6  // These tests give it as --max-days.
 
 // The ticket's words: the car's next later-dated record, or the day after --max-days runs out.
 fn transit_end(trip: Journey, journeys: [Journey]) -> Int {
@@ -548,7 +490,7 @@ fn transit_end(trip: Journey, journeys: [Journey]) -> Int {
 }
 
 fn printed_between(from: Int, to: Int, options: Str = "") -> Text {
-  period = "--from {october(from)} --to {october(to)}"
+  period = "--from {samples.day(from)} --to {samples.day(to)}"
   railcars("--max-days {short_limit} {period} {options}").stdout
 }
 
@@ -673,75 +615,6 @@ test "a period can reach both ends of the calendar, with any --max-days" with sc
     printed = railcars(options).stdout
     expect numbers(table_rows(printed, "Statement"), "Cars") == [0, 1, 0, 0, 1]
   })
-}
-
-// What follows makes up two months of long and short trains, and checks which of them borrow.
-table Lane     | elevator: Str | terminal: Str | grain: Str {
-  usual        | "KYLE"        | "VANCOUVER"   | "WHEAT"
-  other_grain  | "KYLE"        | "VANCOUVER"   | "CANOLA"
-  other_origin | "ESTON"       | "VANCOUVER"   | "WHEAT"
-  other_port   | "KYLE"        | "RUPERT"      | "WHEAT"
-}
-
-// These make ties likely, and gaps of 59 to 62 days.
-table Departure | day: Int {
-  first         | 1
-  second        | 2
-  late          | 61
-  later         | 62
-  last          | 63
-}
-
-table Makeup | cars: Int | extra_kg: Int | spread_kg: Int {
-  one_car    | 1         | 0             | 0
-  two_cars   | 2         | 0             | 2000
-  steady     | 3         | 0             | 0
-  unsteady   | 3         | 0             | 400
-  too_large  | 3         | 3000          | 0
-}
-
-type SharedKg = Int where -900 <= it <= 900
-
-data Run { lane: Lane, leaves: Departure, makeup: Makeup, shared_kg: SharedKg, odd_kg: OddKg }
-
-type Runs = List<Run> where it.size <= 12
-
-// A long train's loads are round, so that its rate is `shared_kg` in 100,000.
-fn Run.load_kg(self) -> Int {
-  if @makeup.cars < 3 { 90_000 + 7 * @odd_kg } else { 100_000 }
-}
-
-fn Run.short_kg(self, car: Int) -> Int { @shared_kg + @makeup.extra_kg + car * @makeup.spread_kg }
-
-// A run is named for its place in the list, and its cars arrive a day apart.
-fn Run.carloads(self, at: Int) -> List<Carload> {
-  List.filled_by(@makeup.cars, car => Carload {
-    short_kg: @short_kg(car),
-    loaded_kg: @load_kg(),
-    loaded: @leaves.day,
-    unloaded: @leaves.day + 7 + car,
-    car: at * 3 + car,
-    train: "T{at}",
-    elevator: @lane.elevator,
-    terminal: @lane.terminal,
-    grain: @lane.grain,
-    loaded_grade: "2 CWRS",
-    ticket_grade: "2 CWRS",
-  })
-}
-
-// A run of fewer than `min_cars` has no records, and the other runs' rows stay as they would be.
-fn write_runs(runs: [Run], min_cars: Int = 1) {
-  var loads = List<Carload>()
-  for at, run in runs {
-    is_recorded = run.makeup.cars >= min_cars
-    for load in run.carloads(at) {
-      loads.push(Carload { ..load, has_loading: is_recorded, has_ticket: is_recorded })
-    }
-  }
-
-  write_carloads(loads, no_shrink)
-  write_file("prices.csv", "{command.usual_prices}canola,2 CWRS,651.37\n")
 }
 
 // The ticket's words, within one grain. Of one day's trains, the table has the file's order.
