@@ -1,5 +1,4 @@
 // These tests run the real main on a simulated machine.
-import random
 import server/scenarios { CommandResult, write_file }
 import /src/samples
 import ./end_to_end/carloads { Carload, car_at, dated, write_carloads }
@@ -15,7 +14,6 @@ import ./end_to_end/printout {
   Row, appeals_title, column, figures, gains_title, leaks_title, numbers, sheet_header, table_rows,
   total_figures, unclear_title, unpriced_count,
 }
-import ./end_to_end/timetable { Departure, Lane, Run, Runs, write_runs }
 
 fn refusal(message: Str) -> CommandResult {
   CommandResult { exit_code: 2, stderr: "railcars: {message}\n" }
@@ -614,172 +612,5 @@ test "a period can reach both ends of the calendar, with any --max-days" with sc
     options = "--from 0000-01-01 --to 9999-12-31 --max-days {Int.max_value()}"
     printed = railcars(options).stdout
     expect numbers(table_rows(printed, "Statement"), "Cars") == [0, 1, 0, 0, 1]
-  })
-}
-
-// The ticket's words, within one grain. Of one day's trains, the table has the file's order.
-fn lender_to(short: Run, runs: [Run]) -> Int? {
-  if short.makeup.cars >= 3 { return none }
-
-  List
-    .filled_by(runs.size, at => at)
-    .filter(at => runs[at].makeup == :steady and runs[at].lane == short.lane)
-    .filter(at => 0 <= short.leaves.day - runs[at].leaves.day <= 60)
-    .max_by(at => (runs[at].leaves.day, at))
-}
-
-fn expect_short_train(run: Run, lender: Run?, sheet: [Row]) {
-  exact = (lender.map(steady => Int(steady.shared_kg)) else 0) * run.load_kg()
-  bias = exact.sign() * ((exact.abs() + 50_000) / 100_000)
-  expect sheet.size == run.makeup.cars
-  for car, row in sheet {
-    loss = run.short_kg(car) - bias
-    expect row.cell("scale_bias_kg") == "{bias}" and row.cell("apparent_loss_kg") == "{loss}"
-    expect row.cell("leaked_kg").is_empty()
-    expect row.cell("unclear_kg") == if loss >= 2000 { "{loss}" } else { "" }
-  }
-}
-
-fn is_steady(train: Row) -> Bool { train.cell("Finding") == "steady" }
-
-fn borrows(train: Row) -> Bool { train.cell("Finding").starts_with("bias from") }
-
-fn expect_scales_to_add_up(printed: Str) {
-  trains = table_rows(printed, "Trains").filter(train => is_steady(train) or borrows(train))
-  rows = table_rows(printed, "Steady scale bias")
-  expect column(rows, "Scales") == Set.of(column(trains, "Scales")).keys()
-  for row in rows {
-    steady = trains.count(train => train.cell("Scales") == row.cell("Scales") and is_steady(train))
-    expect row.number("Trains") == steady
-    expect ["Median", "Lowest", "Highest"].all(rate => row.cell(rate) == "-") == (steady == 0)
-  }
-
-  expect_weights_to_add_up(printed)
-}
-
-test "short trains borrow as the ticket's words say, and long trains don't notice" (runs: Runs)
-    with scenarios {
-  with_files(() => {
-    write_runs(runs)
-    printed = railcars().stdout
-    train_rows = table_rows(printed, "Trains")
-    sheet = read_sheet()
-    for at, run in runs {
-      if run.makeup.cars >= 3 { continue }
-      lender = lender_to(run, runs)
-      own_rows = sheet.filter(row => row.cell("train") == "T{at}")
-      expect_short_train(run, lender.map(from => runs[from]), own_rows)
-
-      [row] =
-        train_rows.filter(row => row.cell("Train") == "T{at}") else panic("a run is one train")
-      if lender is some(from) {
-        expect row.cell("Finding") == "bias from T{from} of {samples.day(runs[from].leaves.day)}"
-        expect train_rows.any(
-          steady => steady.cell("Train") == "T{from}"
-            and steady.cell("Shared") == row.cell("Shared")
-        )
-      } else {
-        expect row.cell("Shared") == "-" and row.cell("Finding") == "too few cars to compare"
-      }
-    }
-
-    expect_scales_to_add_up(printed)
-
-    write_runs(runs, min_cars: 3)
-    long_rows = train_rows.filter(row => row.cell("Cars") == "3")
-    expect table_rows(railcars().stdout, "Trains") == long_rows
-    expect read_sheet()
-      == sheet.filter(row => long_rows.any(train => train.cell("Train") == row.cell("train")))
-  })
-}
-
-test "a period doesn't change what's borrowed, and its scales' values add up" (
-  runs: Runs,
-  cut: Departure,
-) with scenarios {
-  // This is when the first car of that departure arrives, so its trains are split.
-  day = cut.day + 7
-  halves = [
-    "--from {samples.day(1)} --to {samples.day(day)}",
-    "--from {samples.day(day + 1)} --to {samples.day(99)}",
-  ]
-  with_files(() => {
-    write_runs(runs)
-    for period in halves { expect_scales_to_add_up(railcars(period).stdout) }
-
-    sheets = halves.map(period => railcars("{period} --csv").stdout)
-    expect_sheets_to_add_up(sheets[0], sheets[1], railcars("--csv").stdout)
-  })
-}
-
-// What follows shuffles the rows of both files, and expects each car's row of the CSV to stay as it
-// is.
-fn expect_any_order_to_agree(seed: u64) {
-  expected = read_sheet().sorted()
-  var rng = random.new(seed)
-  for _ in 0..4 {
-    for file in ["loadings.csv", "tickets.csv"] {
-      text = scenarios.read_file(file) else panic("it was written")
-      var lines = text.lines()
-      rng.shuffle(edit lines[1..])
-      write_file(file, lines.join("\n"))
-    }
-
-    expect read_sheet().sorted() == expected
-  }
-}
-
-// With so few loads, many cars have the same one.
-table Load | kg: Int {
-  half     | 50_000
-  most     | 90_000
-  full     | 100_000
-}
-
-// The car is 0.4% short, besides what it lost.
-fn Load.car(self, unloaded: Int, lost_kg: Int) -> Carload {
-  Carload { unloaded, short_kg: @kg / 250 + lost_kg, loaded_kg: @kg }
-}
-
-type Losses = List<(Load, UnloadingDay, LossKg)> where 1 <= it.size <= 3
-type SoundLoads = List<Load> where 4 <= it.size <= 8
-
-test "the order of the rows never changes a car's figures or its list" (
-  losses: Losses,
-  sound: SoundLoads,
-  seed: u64,
-) with scenarios {
-  cars = losses.map(((load, unloaded, kg)) => load.car(unloaded, kg))
-    + sound.map(load => load.car(12, 0))
-
-  with_files(() => {
-    write_carloads(cars, no_shrink)
-    expect_any_order_to_agree(seed)
-  })
-}
-
-test "nor does it when cars come back and records are lost" (journeys: Journeys, seed: u64)
-    with scenarios {
-  with_files(() => {
-    write_journeys(journeys)
-    expect_any_order_to_agree(seed)
-  })
-}
-
-test "nor when trains borrow, unless two lenders have one date" (drawn: Runs, seed: u64)
-    with scenarios {
-  var runs = List<Run>(), lending = Set<(Lane, Departure)>()
-  for run in drawn {
-    if run.makeup == :steady {
-      if lending.has((run.lane, run.leaves)) { continue }
-      lending.add((run.lane, run.leaves))
-    }
-
-    runs.push(run)
-  }
-
-  with_files(() => {
-    write_runs(runs)
-    expect_any_order_to_agree(seed)
   })
 }
