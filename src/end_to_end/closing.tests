@@ -4,13 +4,11 @@ import /src/samples
 import ./carloads { dated, write_carloads }
 import ./command { no_shrink, one_ticket, railcars, with_files }
 import ./cross_checks { expect_sheets_to_add_up, expect_weights_to_add_up }
-import ./draws { Grade }
 import ./fleet { Journey, Journeys, write_journeys }
 import ./printout {
   Row, appeals_title, column, figures, leaks_title, numbers, sheet_header, table_rows,
   unclear_title, unpriced_count,
 }
-import ./timetable { Run }
 
 test "a period shows its part of a train, which is still judged as a whole" with scenarios {
   cars = dated(5, 12, [400; 4]) + dated(6, 15, [1400])

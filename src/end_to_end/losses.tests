@@ -3,9 +3,8 @@ import server/scenarios
 import ./carloads { Carload, car_at, dated, write_carloads }
 import ./command { no_shrink, railcars, read_sheet, with_files }
 import ./cross_checks { expect_list_to_agree, expect_lists_to_agree }
-import ./draws { Grade, LossKg, NoiseKg, UnloadingDay }
+import ./draws { LossKg, NoiseKg, UnloadingDay }
 import ./printout { Row, gains_title }
-import ./timetable { Run }
 
 test "a train's name can come back on the Thursday without making leaks" with scenarios {
   with_files(() => {

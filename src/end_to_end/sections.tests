@@ -2,9 +2,7 @@
 import server/scenarios { CommandResult, write_file }
 import ./carloads { Carload, dated, write_carloads }
 import ./command { one_ticket, railcars, usual_formulas, with_files }
-import ./draws { Grade }
 import ./printout { sheet_header, table_rows }
-import ./timetable { Run }
 
 test "the difference is divided by the formulas" with scenarios {
   with_files(() => {
