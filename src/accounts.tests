@@ -1,6 +1,4 @@
-import ./samples
-
-const usual = Thresholds { max_bias: 2, min_leak_kg: 300 }
+import ./samples { cars_on, usual }
 
 fn settle_shortages(shortages: [Int]) -> Train {
   settle(shortages.map(kg => samples.shipment(kg)), usual)
@@ -11,6 +9,8 @@ fn Train.biases(self) -> List<Int> { @accounts.map(account => account.scale_bias
 fn Train.losses(self) -> List<Int> { @accounts.map(account => account.apparent_loss) }
 
 fn Train.leaked(self) -> List<Int> { @accounts.filter_map(account => account.leaked_kg) }
+
+fn Train.unclear(self) -> List<Int> { @accounts.filter_map(account => account.unclear_kg) }
 
 test "a leak doesn't move the train's bias" {
   train = settle_shortages([390, 400, 9000, 410, 380])
@@ -120,16 +120,6 @@ test "a shared amount, a shared rate or both is no leak, whatever the loads" (
   expect settle(train, Thresholds { ..usual, min_leak_kg: 1 }).leaked().is_empty()
 }
 
-// Cars of 100,000 kg that were loaded and unloaded on these days, and are short by these amounts.
-fn cars_on(loaded: Int, unloaded: Int, shortages: [Int]) -> List<Shipment> {
-  shortages.map(kg => {
-    var car = samples.shipment(kg)
-    car.trip.loading.date = samples.day(loaded)
-    car.trip.ticket.date = samples.day(unloaded)
-    car
-  })
-}
-
 fn leaked_after_monday(later: [Shipment]) -> List<Int> {
   settle(cars_on(5, 12, [400; 5]) + later, usual).leaked()
 }
@@ -180,8 +170,6 @@ test "a car that was loaded late and arrived with the rest can be a leak" {
 test "so can one that was loaded with the rest and arrived late" {
   expect leaked_after_monday(cars_on(5, 20, [3000])) == [2600]
 }
-
-fn Train.unclear(self) -> List<Int> { @accounts.filter_map(account => account.unclear_kg) }
 
 test "a loss that isn't a leak is still named from the threshold" {
   cars = cars_on(5, 12, [400; 5]) + cars_on(8, 15, [699, 700])
@@ -279,22 +267,19 @@ test "on an ordinary train, a leak of a tonne is found and no sound car is liste
 
 type Day = Int where 1 <= it <= 9
 type ShortKg = Int where -3000 <= it <= 9000
-type Loads = List<(Day, Tonnes, ShortKg)> where it.size <= 12
 
-fn cars_of(grain: Str, loads: Loads) -> List<Shipment> {
-  loads.map(((day, tonnes, kg)) => {
-    var car = samples.shipment(kg, tonnes * 1000)
-    car.trip.loading.date = samples.day(day)
-    car.trip.ticket.date = samples.day(12)
-    car.trip.loading.grain = samples.name(grain)
-    car.trip.ticket.grain = samples.name(grain)
-    car
-  })
+data Load { day: Day, tonnes: Tonnes, short_kg: ShortKg }
+
+type Loads = List<Load> where it.size <= 12
+
+fn Load.with_grain(self, grain: Str) -> Shipment {
+  samples.shipment(@short_kg, @tonnes * 1000, loaded: @day, unloaded: 12, grain: grain)
 }
 
 test "a grain is settled as if it had traveled alone" (wheat_loads: Loads, canola_loads: Loads) {
-  wheat = cars_of("wheat", wheat_loads)
-  mixed = settle_all(cars_of("canola", canola_loads) + wheat, usual)
+  wheat = wheat_loads.map(load => load.with_grain("wheat"))
+  canola = canola_loads.map(load => load.with_grain("canola"))
+  mixed = settle_all(canola + wheat, usual)
   with_wheat = mixed.filter(train => train.accounts.any(account => wheat.has(account.shipment)))
   expect with_wheat == settle_all(wheat, usual)
 }
@@ -304,14 +289,6 @@ test "a grain is settled as if it had traveled alone" (wheat_loads: Loads, canol
 type ShortPercent = Int where -3 <= it <= 12
 type OddKg = Int where 0 <= it <= 400
 type MixedCars = List<(Day, Tonnes, ShortPercent, OddKg)> where 3 <= it.size <= 9
-
-fn mixed_train(cars: MixedCars) -> List<Shipment> {
-  cars.map(((day, tonnes, percent, odd_kg)) => {
-    var car = samples.shipment(tonnes * percent * 10 + odd_kg, tonnes * 1000)
-    car.trip.ticket.date = samples.day(8 + day % 2)
-    car
-  })
-}
 
 fn plain_share(car: Shipment, ppm: Int) -> Int {
   ppm.sign() * ((ppm.abs() * car.trip.loading.kg + 500_000) / 1_000_000)
@@ -334,7 +311,10 @@ fn plain_figure(account: Account, train: [Shipment], min_leak_kg: Int) -> Int? {
 }
 
 test "a car's figure is what it lost beyond its train, whichever list it's in" (cars: MixedCars) {
-  train = mixed_train(cars)
+  train = cars.map(((day, tonnes, percent, odd_kg)) => {
+    samples.shipment(tonnes * percent * 10 + odd_kg, tonnes * 1000, unloaded: 8 + day % 2)
+  })
+
   for min_leak_kg in [300, 4000] {
     for account in settle(train, Thresholds { ..usual, min_leak_kg }).accounts {
       expect (account.leaked_kg else account.unclear_kg)

@@ -1,9 +1,7 @@
 import ./samples
 
-const thresholds = accounts.Thresholds { max_bias: 2, min_leak_kg: 300 }
-
 fn train_short_by(kg: Int) -> TrainPart {
-  periods.whole_train(accounts.settle(List.filled(3, samples.shipment(kg)), thresholds))
+  periods.whole_train(accounts.settle(List.filled(3, samples.shipment(kg)), samples.usual))
 }
 
 test "a pair of scales is summed up from its steady trains" {
@@ -17,10 +15,9 @@ test "a pair of scales is summed up from its steady trains" {
 }
 
 fn car_that_borrows(ppm: Int, terminal: Str = "Vancouver") -> TrainPart {
-  var car = samples.shipment(500)
-  car.trip.ticket.terminal = samples.name(terminal)
+  car = samples.shipment(500, terminal: terminal)
   lender = baselines.Lender { train: samples.name("G0"), loaded: samples.day(-9), ppm }
-  periods.whole_train(accounts.settle_borrowing([car], lender, thresholds))
+  periods.whole_train(accounts.settle_borrowing([car], lender, samples.usual))
 }
 
 expect train_row(car_that_borrows(4040))[5..]

@@ -21,7 +21,7 @@ test "a car with no price is worth nothing, and a price of 0 is still a price" {
 test "a downgraded car's ticket is valued at the loaded grade" {
   var car = samples.shipment(1000)
   car.trip.ticket.grade = samples.name("Sample")
-  train = accounts.settle([car], accounts.Thresholds { max_bias: 2, min_leak_kg: 300 })
+  train = accounts.settle([car], samples.usual)
   worth = of_weights(train.accounts, prices.read_prices(price_text))
   expect worth.paid_on == 30_195 and worth.apparent_loss == 305
 }
