@@ -90,7 +90,7 @@ test "a heavy or a light car isn't a leak when a shared amount and rate pull apa
   expect settle_loads([(100, 0), (100, 0), (100, 0), (100, 0), (60, 600)]).leaked().is_empty()
 }
 
-test "nor is it when the weights are noisy, or another car did leak" {
+test "an odd load isn't a leak when the weights are noisy, or another car did leak" {
   expect settle_loads([(60, 30), (61, -20), (59, -10), (60, 0), (100, 640)]).leaked().is_empty()
   expect settle_loads([(60, 0), (60, 4000), (60, 0), (60, 0), (100, 600)]).leaked() == [4000]
 }
@@ -131,18 +131,18 @@ test "a second train under the same name isn't listed as leaks, whenever it arri
   expect leaked_after_monday(cars_on(loaded, unloaded, [960, 1000, 1050])).is_empty()
 }
 
-test "nor is a short one that arrives on its own day" {
+test "a short second train that arrives on its own day isn't listed as leaks" {
   expect leaked_after_monday(cars_on(8, 15, List.filled(each(1, 2), 1000))).is_empty()
   expect leaked_after_monday(cars_on(7, 15, [1000; 2]) + cars_on(8, 15, [1000; 2])).is_empty()
 }
 
-test "a leak on the second train has to stand out from that, but is measured from the whole" {
+test "a leak on a name's second train has to stand out from it, but is measured from both" {
   expect leaked_after_monday(cars_on(8, 15, [1000, 1000, 3000, 1000])) == [2600]
   expect leaked_after_monday(cars_on(8, 15, [1000, 1000, 1300, 1000])) == [900]
   expect leaked_after_monday(cars_on(8, 15, [1000, 1000, 1299, 1000])).is_empty()
 }
 
-test "that goes for one that was loaded on the same day, too" {
+test "a leak is measured from both trains of a name, even if they were loaded on one day" {
   expect leaked_after_monday(cars_on(5, 15, [1000, 1000, 3000, 1000])) == [2600]
 }
 
@@ -157,7 +157,7 @@ test "a leak has to stand out of the noise of its own day" {
   expect leaked_after_monday(cars_on(loaded, unloaded, [0, 200, 400, 600, 1400])) == [1000]
 }
 
-test "and out of the whole train's, however quiet its day was" {
+test "a leak has to stand out of the whole train's noise, however quiet its day was" {
   noisy = cars_on(5, 12, [0, 200, 200, 600, 600, 800])
   expect settle(noisy + cars_on(6, 12, [400, 400, 1399]), usual).leaked().is_empty()
   expect settle(noisy + cars_on(6, 12, [400, 400, 1400]), usual).leaked() == [1000]
@@ -167,7 +167,7 @@ test "a car that was loaded late and arrived with the rest can be a leak" {
   expect leaked_after_monday(cars_on(6, 12, [3000])) == [2600]
 }
 
-test "so can one that was loaded with the rest and arrived late" {
+test "a car that was loaded with the rest and arrived late can be a leak" {
   expect leaked_after_monday(cars_on(5, 20, [3000])) == [2600]
 }
 

@@ -14,7 +14,7 @@ test "a short train doesn't borrow from another grain" {
   expect borrowed_by_s1(cars) == (none, [0])
 }
 
-test "nor does another grain's later train keep it from borrowing from its own" {
+test "another grain's later train doesn't keep a short train from borrowing from its own" {
   cars = cars_on(1, 8, [400; 3], "G1")
     + cars_on(4, 11, [-550; 3], "G2", "canola")
     + cars_on(5, 12, [400], "S1")

@@ -30,7 +30,7 @@ test "a lost loading leaves its ticket unpaired" {
   expect pairing.stray_tickets is [StrayTicket { doubt: :too_long_ago(_), .. }]
 }
 
-test "and the trip before it, if both tickets are within the limit" {
+test "a lost loading unpairs the trip before it, if both tickets are within the limit" {
   pairing = pair_days([1], [each(9, 11), 4])
   expect pairing.days().is_empty() and pairing.stray_tickets.size == 2
   expect pairing.stray_tickets.all(stray => stray.doubt is :other_ticket(_))

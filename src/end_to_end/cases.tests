@@ -205,7 +205,8 @@ test "a car that's loaded late and arrives alone is named from --leak-kg" with s
     """
 }
 
-test "and from five times its train's scatter" with scenarios {
+test "a car that's loaded late and arrives alone is named from five times its train's scatter"
+    with scenarios {
   loadings = """
     CN 1,2026-01-01,G1,Kyle,Wheat,1,100000,14,0
     CN 2,2026-01-01,G1,Kyle,Wheat,1,100000,14,0
