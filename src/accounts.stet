@@ -1,12 +1,14 @@
 // Divides each car's weight difference into its four parts, and finds the cars that probably
 // leaked.
-import ./baselines { Baseline, Lender, Verdict }
+import ./baselines
 import ./borrowing { borrows_by_the_rule, shipments_of, is_on_its_own }
 import ./leaks { End, Yardsticks }
+import ./lenders { Lender }
 import ./shrink { Shipment }
 import ./trains
 import ./trends
 import ./values { Percent }
+import ./verdicts { Verdict }
 
 // A gain this large is more likely a mistake in a record.
 const large_gain_kg = 2000
@@ -37,7 +39,7 @@ pub fn Account.gained_kg(self) -> Int? {
   if @apparent_loss <= -large_gain_kg { -@apparent_loss } else { none }
 }
 
-pub data Train { baseline: Baseline?, verdict: Verdict, accounts: List<Account> }
+pub data Train { verdict: Verdict, accounts: List<Account> }
 
 fn account_for(
   shipment: Shipment,
@@ -57,7 +59,7 @@ fn account_for(
 pub fn settle(train: [Shipment], thresholds: Thresholds) -> Train {
   claim result.accounts.size == train.size
   claim every at, account in result.accounts { account.shipment == train[at] }
-  claim result.verdict is not :borrowed(_) and (result.verdict == :too_few_cars) == (train.size < 3)
+  claim result.verdict.follows_from(train, thresholds.max_bias)
   claim every account in result.accounts {
     if account.leaked_kg is not none {
       leaks.is_own_loss(account.shipment, thresholds.min_leak_kg, train) and every end: End {
@@ -106,22 +108,8 @@ pub fn settle(train: [Shipment], thresholds: Thresholds) -> Train {
     }
   }
 
-  // On a steady train, a car's bias is the middle car's share of its load. On any other, it's 0.
-  claim if result.baseline is some(shared) {
-    train.size >= 3
-      and baselines.is_middle_rate(shared.ppm, train)
-      and (result.verdict == :steady) == baselines.is_steady(shared.ppm, train, thresholds.max_bias)
-  } else {
-    train.size < 3 and result.verdict == :too_few_cars
-  }
-
   claim every account in result.accounts {
-    account.scale_bias
-      == if result.verdict == :steady and result.baseline is some(shared) {
-        baselines.share_of(account.shipment, shared.ppm)
-      } else {
-        0
-      }
+    account.scale_bias == verdicts.bias_by_the_rule(account.shipment, result.verdict)
   }
 
   // No more of a load than --max-bias is ever written off to the scales, to the nearest kilogram.
@@ -131,10 +119,11 @@ pub fn settle(train: [Shipment], thresholds: Thresholds) -> Train {
   }
 
   yardsticks = leaks.measure(train)
+  verdict = verdicts.judge(yardsticks.whole, thresholds.max_bias)
+  proof verdicts.steady_means_most_agree(yardsticks.whole, train, thresholds.max_bias)
   var accounts = List<Account>()
   for shipment in train {
-    scale_bias = baselines.scale_bias(shipment, yardsticks.whole, thresholds.max_bias)
-    account = account_for(shipment, scale_bias, yardsticks, thresholds)
+    account = account_for(shipment, verdict.scale_bias(shipment), yardsticks, thresholds)
     proof leaks.a_leak_is_own_loss(
       yardsticks, train, shipment, account.apparent_loss, thresholds.min_leak_kg,
     )
@@ -146,24 +135,14 @@ pub fn settle(train: [Shipment], thresholds: Thresholds) -> Train {
     accounts.push(account)
   }
 
-  baseline = yardsticks.whole
-  prove if baseline is some(shared) {
-    (baselines.verdict(baseline, thresholds.max_bias) == :steady)
-      == baselines.is_steady(shared.ppm, train, thresholds.max_bias)
-  } by {
-    if baseline is some(found) {
-      baselines.steady_means_most_agree(found, train, thresholds.max_bias)
-    }
-  }
-
-  Train { baseline, verdict: baselines.verdict(baseline, thresholds.max_bias), accounts }
+  Train { verdict, accounts }
 }
 
 // Each car's bias is the lender's share of its load. There are no leaks, and the second list has
 // the whole of a large apparent loss.
-pub spec fn is_settled_at(train: Train, lender: Lender, thresholds: Thresholds) -> Bool {
+pub spec fn is_settled_at(train: Train, ppm: Int, thresholds: Thresholds) -> Bool {
   every account in train.accounts {
-    account.scale_bias == baselines.share_of(account.shipment, lender.ppm)
+    account.scale_bias == baselines.share_of(account.shipment, ppm)
       and account.leaked_kg is none
       and if account.apparent_loss >= max(thresholds.min_leak_kg, 2000) {
         account.unclear_kg == account.apparent_loss
@@ -176,23 +155,22 @@ pub spec fn is_settled_at(train: Train, lender: Lender, thresholds: Thresholds) 
 // Settles a train of one or two cars at a steady train's rate.
 pub fn settle_borrowing(train: [Shipment], lender: Lender, thresholds: Thresholds) -> Train {
   require train.size <= 2
-  claim result.verdict == :borrowed(lender) and result.accounts.size == train.size
+  claim result.verdict == :borrowed(lender.ppm, lender.train, lender.loaded)
+    and result.accounts.size == train.size
   claim every at, account in result.accounts { account.shipment == train[at] }
-  claim is_settled_at(result, lender, thresholds)
+  claim is_settled_at(result, lender.ppm, thresholds)
 
   yardsticks = leaks.measure(train)
   accounts = train.map(shipment => {
     account_for(shipment, baselines.kg_at_rate(shipment, lender.ppm), yardsticks, thresholds)
   })
 
-  Train { baseline: none, verdict: :borrowed(lender), accounts }
+  Train { verdict: :borrowed(lender.ppm, lender.train, lender.loaded), accounts }
 }
 
 // A steady train's rate is within --max-bias, and so is each car's bias, to the nearest kilogram.
 pub spec fn is_within_max_bias(train: Train, thresholds: Thresholds) -> Bool {
-  (if train.verdict == :steady and train.baseline is some(shared) {
-    shared.ppm.abs() <= thresholds.max_bias.units * 100
-  })
+  (if train.verdict is :steady(ppm) { ppm.abs() <= thresholds.max_bias.units * 100 })
     and every account in train.accounts {
       account.scale_bias.abs() * 10_000
         <= thresholds.max_bias.units * account.shipment.trip.loading.kg + 5000
@@ -201,7 +179,8 @@ pub spec fn is_within_max_bias(train: Train, thresholds: Thresholds) -> Bool {
 
 // A train's cars have a bias only if it's steady or borrows.
 pub spec fn has_no_stray_bias(verdict: Verdict, accounts: [Account]) -> Bool {
-  verdict is :steady | :borrowed(_) or every account in accounts { account.scale_bias == 0 }
+  verdict is :steady(_) | :borrowed(_, _, _)
+    or every account in accounts { account.scale_bias == 0 }
 }
 
 fn settle_each(shipments: [Shipment], thresholds: Thresholds) -> List<Train> {
@@ -249,12 +228,12 @@ pub fn settle_all(shipments: [Shipment], thresholds: Thresholds) -> List<Train> 
   }
 
   claim every train in result {
-    if train.verdict is :borrowed(lender) { is_settled_at(train, lender, thresholds) }
+    if train.verdict is :borrowed(ppm, _, _) { is_settled_at(train, ppm, thresholds) }
   }
 
   // Any train that doesn't borrow, and so any of three or more cars, is settled from its own alone.
   claim every at, cars in trains.gather(shipments) {
-    if cars.size >= 3 or result[at].verdict is not :borrowed(_) {
+    if cars.size >= 3 or result[at].verdict is not :borrowed(_, _, _) {
       settle(cars, thresholds) returns _ and result[at] == settle(cars, thresholds)
     }
   }

@@ -30,16 +30,16 @@ test "two cars are too few for an estimate" {
 }
 
 test "cars that disagree show no steady bias" {
-  expect settle_shortages([0, 300, 600]).verdict == :steady
+  expect settle_shortages([0, 300, 600]).verdict == :steady(3000)
   train = settle_shortages([0, 301, 602])
-  expect train.verdict == :unsteady and train.losses() == [0, 301, 602]
+  expect train.verdict == :unsteady(3010) and train.losses() == [0, 301, 602]
 }
 
 test "a shared difference that's too large for a scale stays in the apparent loss" {
   sign = each(1, -1)
   expect settle_shortages([2000 * sign; 3]).losses() == [0, 0, 0]
   train = settle_shortages([2001 * sign; 3])
-  expect train.verdict == :too_large and train.biases() == [0, 0, 0]
+  expect train.verdict == :too_large(20_010 * sign) and train.biases() == [0, 0, 0]
 }
 
 test "the parts add up for any weights" (train: List<Shipment>, thresholds: Thresholds) {

@@ -1,15 +1,10 @@
 // Estimates what the cars of a train have in common, and how far one of them stands out from that.
-import time
 import ./shrink { Shipment }
 import ./stats { median }
 import ./trends { Trend, after_rate }
-import ./values { Name, Percent }
 
 // With fewer cars, one leak can't be told from a difference that the train shares.
 const min_cars = 3
-
-// A train's bias is steady if half of its cars are this close to it.
-const max_steady_scatter_kg = 300
 
 const million = 1_000_000
 
@@ -115,23 +110,6 @@ pub fn Baseline.excess(self, shipment: Shipment) -> Int {
   shipment.unexplained() - max(@kg, kg_at_rate(shipment, @ppm))
 }
 
-// A steady train, whose rate a train of one or two cars can borrow.
-pub data Lender { train: Name, loaded: time.Date, ppm: Int }
-
-// Whether the scales are to blame for what a train shares. If not, it stays in the apparent loss.
-pub type Verdict = steady | borrowed(Lender) | too_few_cars | unsteady | too_large
-
-// The rate is believable for a scale, and most cars are within 300 kg of it.
-pub spec fn is_steady(ppm: Int, train: [Shipment], max_bias: Percent) -> Bool {
-  ppm.abs() <= max_bias.units * 100
-    and 2 * train.count(car => distance(car, ppm) <= 300) > train.size
-}
-
-pub proof fn steady_means_most_agree(found: Baseline, train: [Shipment], max_bias: Percent) {
-  require found.is_middle_of(train)
-  claim (verdict(found, max_bias) == :steady) == is_steady(found.ppm, train, max_bias)
-}
-
 // However much a minority leaks, the middle rate stays among the rates of the rest.
 pub proof fn a_minority_cannot_move_the_rate(train: [Shipment], ppm: Int, low: Int, high: Int) {
   require is_middle_rate(ppm, train)
@@ -143,22 +121,6 @@ pub proof fn a_minority_cannot_move_the_rate(train: [Shipment], ppm: Int, low: I
     car => after_rate(car, high) <= 0 <= after_rate(car, low),
     car => after_rate(car, ppm - 1) > 0,
   )
-}
-
-pub fn verdict(shared: Baseline?, max_bias: Percent) -> Verdict {
-  found = shared else return :too_few_cars
-  if found.scatter_kg > max_steady_scatter_kg { return :unsteady }
-  if found.ppm.abs() > max_bias.units * 100 { :too_large } else { :steady }
-}
-
-pub fn scale_bias(shipment: Shipment, shared: Baseline?, max_bias: Percent) -> Int {
-  claim result.abs() * 10_000 <= max_bias.units * shipment.trip.loading.kg + 5000
-
-  if shared is some(found) and verdict(shared, max_bias) == :steady {
-    kg_at_rate(shipment, found.ppm)
-  } else {
-    0
-  }
 }
 
 // Even without `kg` of its shortage, the car would be as short as most of its train. That holds for

@@ -1,8 +1,9 @@
 // Gives each train of one or two cars a steady train's rate, and leaves the other trains alone.
 import ./accounts { Thresholds, Train, is_settled_at, is_within_max_bias }
-import ./baselines { Verdict }
-import ./lenders { Lenders }
+import ./baselines
+import ./lenders { Lender, Lenders }
 import ./shrink { Shipment }
+import ./verdicts { Verdict }
 
 pub spec fn shipments_of(train: Train) -> [Shipment] {
   train.accounts.map(account => account.shipment)
@@ -12,8 +13,8 @@ pub spec fn shipments_of(train: Train) -> [Shipment] {
 // does.
 pub spec fn borrows_by_the_rule(verdict: Verdict, cars: [Shipment], all: [Train]) -> Bool {
   cars.size > 0
-    and if verdict is :borrowed(lender) {
-      cars.size <= 2 and lenders.is_last_lender(lender, cars[0], all)
+    and if verdict is :borrowed(ppm, train, loaded) {
+      cars.size <= 2 and lenders.is_last_lender(Lender { train, loaded, ppm }, cars[0], all)
     } else {
       cars.size >= 3 or every other in all { not lenders.may_lend(other, cars[0]) }
     }
@@ -22,7 +23,7 @@ pub spec fn borrows_by_the_rule(verdict: Verdict, cars: [Shipment], all: [Train]
 // It was settled from its own cars, and hasn't borrowed yet.
 pub spec fn is_on_its_own(train: Train) -> Bool {
   train.accounts.size > 0
-    and train.verdict is not :borrowed(_)
+    and train.verdict is not :borrowed(_, _, _)
     and (train.verdict == :too_few_cars) == (train.accounts.size <= 2)
 }
 
@@ -38,8 +39,8 @@ fn borrow_if_short(edit train: Train, steady: Lenders, thresholds: Thresholds) {
     if steady.describes(all) { borrows_by_the_rule(train.verdict, shipments_of(train), all) }
   }
 
-  claim if train.verdict is :borrowed(lender) {
-    is_settled_at(train, lender, thresholds)
+  claim if train.verdict is :borrowed(ppm, _, _) {
+    is_settled_at(train, ppm, thresholds)
   } else {
     train == old train
   }
@@ -76,8 +77,8 @@ pub fn borrow_rates(edit settled: List<Train>, thresholds: Thresholds) {
 pub spec fn is_made_from(train: Train, own: Train, all: [Train], thresholds: Thresholds) -> Bool {
   shipments_of(train) == shipments_of(own)
     and borrows_by_the_rule(train.verdict, shipments_of(train), all)
-    and if train.verdict is :borrowed(lender) {
-      is_settled_at(train, lender, thresholds)
+    and if train.verdict is :borrowed(ppm, _, _) {
+      is_settled_at(train, ppm, thresholds)
     } else {
       train == own
     }
@@ -93,12 +94,12 @@ pub proof fn a_borrowed_bias_has_the_limit(
   require every other in own { is_within_max_bias(other, thresholds) }
   claim is_within_max_bias(train, thresholds)
 
-  if train.verdict is :borrowed(lender) {
+  if train.verdict is :borrowed(ppm, _, _) {
     prove every account in train.accounts {
       account.scale_bias.abs() * 10_000
         <= thresholds.max_bias.units * account.shipment.trip.loading.kg + 5000
     } by {
-      a_share_has_the_limit(account.shipment, lender.ppm, thresholds.max_bias.units)
+      a_share_has_the_limit(account.shipment, ppm, thresholds.max_bias.units)
     }
   }
 }

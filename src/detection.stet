@@ -52,7 +52,7 @@ pub proof fn a_clear_leak_is_found(
   // A gain that isn't put down to the scales stays in the apparent loss, where it can cancel a
   // leak.
   claim if accounts.settle(train, thresholds) returns settled {
-    if sound.ppm >= 0 or settled.verdict == :steady {
+    if sound.ppm >= 0 or settled.verdict is :steady(_) {
       settled.accounts[at].leaked_kg is some(kg) and sound.is_right(kg, train[at], train)
     }
   }
@@ -60,8 +60,8 @@ pub proof fn a_clear_leak_is_found(
   car = train[at]
   if accounts.settle(train, thresholds) returns settled {
     account = settled.accounts[at]
-    if settled.baseline is some(shared) { rate_is_close(shared.ppm, train, sound, car) }
-    if sound.ppm >= 0 or settled.verdict == :steady {
+    if settled.verdict is :steady(ppm) { rate_is_close(ppm, train, sound, car) }
+    if sound.ppm >= 0 or settled.verdict is :steady(_) {
       yardsticks_find_it(
         leaks.measure(train),
         train,
@@ -95,11 +95,11 @@ pub proof fn a_clear_loss_is_named(
   require sound.lost_by(train[at])
     >= max(thresholds.min_leak_kg, min(15 * sound.noise_kg + 10, 2000)) + sound.margin_kg()
   claim if accounts.settle(train, thresholds) returns settled {
-    if sound.ppm >= 0 or settled.verdict == :steady { is_named(settled.accounts[at]) }
+    if sound.ppm >= 0 or settled.verdict is :steady(_) { is_named(settled.accounts[at]) }
   }
 
   if accounts.settle(train, thresholds) returns settled {
-    if settled.baseline is some(shared) { rate_is_close(shared.ppm, train, sound, train[at]) }
+    if settled.verdict is :steady(ppm) { rate_is_close(ppm, train, sound, train[at]) }
     if leaks.measure(train).whole is some(whole) {
       baseline_is_close(whole, train, sound, train[at])
     }

@@ -1,7 +1,6 @@
 // Finds the steady train that a train of one or two cars borrows its scale bias from.
 import time
 import ./accounts { Train }
-import ./baselines { Lender }
 import ./records { Loading }
 import ./shrink { Shipment }
 import ./trains { loading_day }
@@ -10,11 +9,13 @@ import ./values { Name }
 // A steady train lends from the day that it's loaded until this many days later.
 const max_age_days = 60
 
+// A steady train, whose rate a train of one or two cars can borrow.
+pub data Lender { train: Name, loaded: time.Date, ppm: Int }
+
 // A steady train lends to one with its grain and its scales, that's loaded up to 60 days after it.
 // `car` is the short train's first.
 pub spec fn may_lend(steady: Train, car: Shipment) -> Bool {
-  steady.verdict == :steady
-    and steady.baseline is not none
+  steady.verdict is :steady(_)
     and steady.accounts.size > 0
     and have_grain_and_scales_alike(steady.accounts[0].shipment, car)
     and 0 <= loading_day(car) - day_of(steady) <= 60
@@ -35,8 +36,7 @@ pub spec fn stands_for(lender: Lender, steady: Train) -> Bool {
   steady.accounts.size > 0
     and lender.train == steady.accounts[0].shipment.trip.loading.train
     and lender.loaded == steady.accounts[0].shipment.trip.loading.date
-    and steady.baseline is some(shared)
-    and lender.ppm == shared.ppm
+    and steady.verdict == :steady(lender.ppm)
 }
 
 // Of the trains that may lend, this is the last by its date, and then by its place in the list.
@@ -62,8 +62,7 @@ fn route_of(car: Shipment) -> Route {
 pub type Lenders { by_route: Map<Route, Map<Int, Lender>> }
 
 spec fn is_steady_on(train: Train, route: Route, day: Int) -> Bool {
-  train.verdict == :steady
-    and train.baseline is not none
+  train.verdict is :steady(_)
     and train.accounts.size > 0
     and route_of(train.accounts[0].shipment) == route
     and day_of(train) == day
@@ -91,15 +90,11 @@ pub fn among(settled: [Train]) -> Lenders {
   for done, train in settled {
     invariant Lenders { by_route }.describes(settled[..done])
 
-    if train.verdict == :steady and train.baseline is some(shared) {
+    if train.verdict is :steady(ppm) {
       first_car = train.accounts[0].shipment
       loading = first_car.trip.loading
       edit by_day = by_route.get_or_insert(route_of(first_car), Map())
-      by_day[loading.date.day_number()] = Lender {
-        train: loading.train,
-        loaded: loading.date,
-        ppm: shared.ppm,
-      }
+      by_day[loading.date.day_number()] = Lender { train: loading.train, loaded: loading.date, ppm }
     }
   }
 

@@ -5,7 +5,7 @@ fn borrowed_by_s1(cars: [Shipment]) -> (Text?, List<Int>) {
   settled = accounts.settle_all(cars, samples.usual)
   short = settled.first_where(train => train.accounts[0].shipment.trip.loading.train.text() == "S1")
     else panic("there's an S1")
-  name: Text? = if short.verdict is :borrowed(lender) { lender.train.text() } else { none }
+  name: Text? = if short.verdict is :borrowed(_, lender, _) { lender.text() } else { none }
   (name, short.accounts.map(account => account.scale_bias))
 }
 

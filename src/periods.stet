@@ -2,10 +2,10 @@
 // the same figures in its period as it has without one.
 import time
 import ./accounts { Account, Train, has_no_stray_bias }
-import ./baselines { Baseline, Verdict }
 import ./pairing { Pairing }
 import ./records { Loading }
 import ./transit { Transits }
+import ./verdicts { Verdict }
 
 // Both days are included.
 pub data Period { from: time.Date, to: time.Date } where from <= to
@@ -29,13 +29,7 @@ pub fn Period.has(self, date: time.Date) -> Bool {
 }
 
 // The accounts that are shown of one train. The other fields are about the whole train.
-pub data TrainPart {
-  loaded: time.Date,
-  cars: Int,
-  baseline: Baseline?,
-  verdict: Verdict,
-  accounts: List<Account>,
-}
+pub data TrainPart { loaded: time.Date, cars: Int, verdict: Verdict, accounts: List<Account> }
 
 pub spec fn have_no_stray_bias(trains: [TrainPart]) -> Bool {
   every train in trains { has_no_stray_bias(train.verdict, train.accounts) }
@@ -56,9 +50,9 @@ pub spec fn is_share_of(shown: Pairing, all: Pairing, period: Period, transits: 
 }
 
 pub fn whole_train(take train: Train) -> TrainPart {
-  Train { baseline, verdict, accounts } = take train
+  Train { verdict, accounts } = take train
   loaded = accounts[0].shipment.trip.loading.date
-  TrainPart { loaded, cars: accounts.size, baseline, verdict, accounts }
+  TrainPart { loaded, cars: accounts.size, verdict, accounts }
 }
 
 pub fn whole_trains(take settled: List<Train>) -> List<TrainPart> {

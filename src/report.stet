@@ -2,7 +2,6 @@
 import unicode
 import ./accounts { Account }
 import ./appeals
-import ./baselines { Verdict }
 import ./pairing { Doubt, Pairing, Trip }
 import ./periods { TrainPart }
 import ./prices { Prices }
@@ -11,6 +10,7 @@ import ./statement { Statement }
 import ./stats
 import ./valuation
 import ./values { Dollars, Hundredths }
+import ./verdicts { Verdict }
 
 // A heading that starts with ">" is for a column of numbers, which is aligned on the right.
 fn section(title: Str, headings: [Str], rows: [List<Text>]) -> Text {
@@ -107,16 +107,12 @@ fn percent(ppm: Int) -> Text { "{Hundredths.units(ppm).div(100, :half_up)}%" }
 
 fn describe_verdict(verdict: Verdict) -> Text {
   match verdict {
-    :steady => "steady"
-    :borrowed(lender) => "bias from {lender.train} of {lender.loaded}"
+    :steady(_) => "steady"
+    :borrowed(_, lender, loaded) => "bias from {lender} of {loaded}"
     :too_few_cars => "too few cars to compare"
-    :unsteady => "cars disagree"
-    :too_large => "too large for scale bias"
+    :unsteady(_) => "cars disagree"
+    :too_large(_) => "too large for scale bias"
   }
-}
-
-fn shared_ppm(train: TrainPart) -> Int? {
-  if train.verdict is :borrowed(lender) { lender.ppm } else { train.baseline?.ppm }
 }
 
 fn scales(trip: Trip) -> Text { "{trip.loading.elevator} to {trip.ticket.terminal}" }
@@ -136,7 +132,7 @@ fn train_row(train: TrainPart) -> List<Text> {
     "{train.loaded}",
     scales(first),
     car_count(train),
-    shared_ppm(train).map(ppm => percent(ppm)) else "-",
+    train.verdict.ppm().map(ppm => percent(ppm)) else "-",
     train.accounts.sum(account => account.scale_bias).with_commas(),
     train.accounts.sum(account => account.apparent_loss).with_commas(),
     describe_verdict(train.verdict),
@@ -171,9 +167,9 @@ fn add_up_by_scales(trains: [TrainPart], price_list: Prices) -> Map<Text, Scales
       account => account.scale_bias,
     )
 
-    if train.verdict is :steady | :borrowed(_) {
+    if train.verdict is :steady(_) | :borrowed(_, _, _) {
       edit bias = biases.get_or_insert(scales(train.accounts[0].shipment.trip), ScalesBias {})
-      if train.verdict == :steady and train.baseline is some(own) { bias.ppms.push(own.ppm) }
+      if train.verdict is :steady(ppm) { bias.ppms.push(ppm) }
       bias.value += valuation.of_bias(train.accounts, price_list)
     }
   }

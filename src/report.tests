@@ -1,3 +1,4 @@
+import ./lenders { Lender }
 import ./samples
 
 fn train_short_by(kg: Int) -> TrainPart {
@@ -16,7 +17,7 @@ test "a pair of scales is summed up from its steady trains" {
 
 fn car_that_borrows(ppm: Int, terminal: Str = "Vancouver") -> TrainPart {
   car = samples.shipment(500, terminal: terminal)
-  lender = baselines.Lender { train: samples.name("G0"), loaded: samples.day(-9), ppm }
+  lender = Lender { train: samples.name("G0"), loaded: samples.day(-9), ppm }
   periods.whole_train(accounts.settle_borrowing([car], lender, samples.usual))
 }
 
