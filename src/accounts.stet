@@ -1,11 +1,7 @@
 // Divides each car's weight difference into its four parts, and finds the cars that probably
 // leaked.
-import ./baselines
-import ./borrowing { borrows_by_the_rule, shipments_of, is_on_its_own }
 import ./leaks { End, Yardsticks }
-import ./lenders { Lender }
 import ./shrink { Shipment }
-import ./trains
 import ./trends
 import ./values { Percent }
 import ./verdicts { Verdict }
@@ -55,6 +51,17 @@ fn account_for(
   Account { shipment, scale_bias, apparent_loss, leaked_kg, unclear_kg }
 }
 
+// Gives each car its account, with the bias that this verdict calls for.
+pub fn divide(
+  train: [Shipment],
+  take verdict: Verdict,
+  yardsticks: Yardsticks,
+  thresholds: Thresholds,
+) -> Train {
+  accounts = train.map(car => account_for(car, verdict.scale_bias(car), yardsticks, thresholds))
+  Train { verdict, accounts }
+}
+
 // Settles a train from its own cars alone.
 pub fn settle(train: [Shipment], thresholds: Thresholds) -> Train {
   claim result.accounts.size == train.size
@@ -62,13 +69,7 @@ pub fn settle(train: [Shipment], thresholds: Thresholds) -> Train {
   claim result.verdict.follows_from(train, thresholds.max_bias)
   claim every account in result.accounts {
     if account.leaked_kg is not none {
-      leaks.is_own_loss(account.shipment, thresholds.min_leak_kg, train) and every end: End {
-        leaks.is_own_loss(
-          account.shipment,
-          thresholds.min_leak_kg,
-          leaks.companions(account.shipment, train, end),
-        )
-      }
+      leaks.is_own_leak(account.shipment, thresholds.min_leak_kg, train)
     }
   }
 
@@ -121,51 +122,24 @@ pub fn settle(train: [Shipment], thresholds: Thresholds) -> Train {
   yardsticks = leaks.measure(train)
   verdict = verdicts.judge(yardsticks.whole, thresholds.max_bias)
   proof verdicts.steady_means_most_agree(yardsticks.whole, train, thresholds.max_bias)
-  var accounts = List<Account>()
-  for shipment in train {
-    account = account_for(shipment, verdict.scale_bias(shipment), yardsticks, thresholds)
-    proof leaks.a_leak_is_own_loss(
-      yardsticks, train, shipment, account.apparent_loss, thresholds.min_leak_kg,
-    )
-
-    // That covers which cars are leaks, and this covers the figures in both lists.
-    proof leaks.a_loss_stands_out(
-      yardsticks, train, shipment, account.apparent_loss, thresholds.min_leak_kg,
-    )
-    accounts.push(account)
-  }
-
-  Train { verdict, accounts }
-}
-
-// Each car's bias is the lender's share of its load. There are no leaks, and the second list has
-// the whole of a large apparent loss.
-pub spec fn is_settled_at(train: Train, ppm: Int, thresholds: Thresholds) -> Bool {
-  every account in train.accounts {
-    account.scale_bias == baselines.share_of(account.shipment, ppm)
-      and account.leaked_kg is none
-      and if account.apparent_loss >= max(thresholds.min_leak_kg, 2000) {
-        account.unclear_kg == account.apparent_loss
-      } else {
-        account.unclear_kg is none
+  settled = divide(train, verdict, yardsticks, thresholds)
+  prove every account in settled.accounts {
+    (if account.leaked_kg is not none {
+      leaks.is_own_leak(account.shipment, thresholds.min_leak_kg, train)
+    })
+      and if account.named_kg() is some(kg) {
+        train.size < 3 or leaks.is_beyond_train(account.shipment, kg, train)
       }
+  } by {
+    leaks.a_leak_is_own_loss(
+      yardsticks, train, account.shipment, account.apparent_loss, thresholds.min_leak_kg,
+    )
+    leaks.a_loss_stands_out(
+      yardsticks, train, account.shipment, account.apparent_loss, thresholds.min_leak_kg,
+    )
   }
-}
 
-// Settles a train of one or two cars at a steady train's rate.
-pub fn settle_borrowing(train: [Shipment], lender: Lender, thresholds: Thresholds) -> Train {
-  require train.size <= 2
-  claim result.verdict == :borrowed(lender.ppm, lender.train, lender.loaded)
-    and result.accounts.size == train.size
-  claim every at, account in result.accounts { account.shipment == train[at] }
-  claim is_settled_at(result, lender.ppm, thresholds)
-
-  yardsticks = leaks.measure(train)
-  accounts = train.map(shipment => {
-    account_for(shipment, baselines.kg_at_rate(shipment, lender.ppm), yardsticks, thresholds)
-  })
-
-  Train { verdict: :borrowed(lender.ppm, lender.train, lender.loaded), accounts }
+  settled
 }
 
 // A steady train's rate is within --max-bias, and so is each car's bias, to the nearest kilogram.
@@ -181,73 +155,4 @@ pub spec fn is_within_max_bias(train: Train, thresholds: Thresholds) -> Bool {
 pub spec fn has_no_stray_bias(verdict: Verdict, accounts: [Account]) -> Bool {
   verdict is :steady(_) | :borrowed(_, _, _)
     or every account in accounts { account.scale_bias == 0 }
-}
-
-fn settle_each(shipments: [Shipment], thresholds: Thresholds) -> List<Train> {
-  // Each paired car has just one account.
-  claim every car: Shipment {
-    result.sum(train => train.accounts.count(account => account.shipment == car))
-      == shipments.count(other => other == car)
-  }
-
-  // The trains are the ones that were gathered, and each is settled with these thresholds.
-  claim trains.gather(shipments) returns _
-  claim result.size == trains.gather(shipments).size
-  claim every at, cars in trains.gather(shipments) {
-    settle(cars, thresholds) returns _ and result[at] == settle(cars, thresholds)
-  }
-
-  claim every at, cars in trains.gather(shipments) { shipments_of(result[at]) == cars }
-  claim every train in result {
-    is_on_its_own(train) and is_within_max_bias(train, thresholds)
-  }
-
-  claim every train in result { has_no_stray_bias(train.verdict, train.accounts) }
-
-  gathered = trains.gather(shipments)
-  var settled = List<Train>()
-  for train in take gathered { settled.push(settle(train, thresholds)) }
-
-  settled
-}
-
-// Every train is settled from its own cars first, since one can lend to an earlier one of its day.
-pub fn settle_all(shipments: [Shipment], thresholds: Thresholds) -> List<Train> {
-  // Each paired car has just one account.
-  claim every car: Shipment {
-    result.sum(train => train.accounts.count(account => account.shipment == car))
-      == shipments.count(other => other == car)
-  }
-
-  // The trains are the ones that were gathered.
-  claim trains.gather(shipments) returns _
-  claim result.size == trains.gather(shipments).size
-  claim every at, cars in trains.gather(shipments) { shipments_of(result[at]) == cars }
-  claim every train in result {
-    borrows_by_the_rule(train.verdict, shipments_of(train), result)
-  }
-
-  claim every train in result {
-    if train.verdict is :borrowed(ppm, _, _) { is_settled_at(train, ppm, thresholds) }
-  }
-
-  // Any train that doesn't borrow, and so any of three or more cars, is settled from its own alone.
-  claim every at, cars in trains.gather(shipments) {
-    if cars.size >= 3 or result[at].verdict is not :borrowed(_, _, _) {
-      settle(cars, thresholds) returns _ and result[at] == settle(cars, thresholds)
-    }
-  }
-
-  // Borrowed or not, no more of a load than --max-bias is written off to the scales.
-  claim every train in result { is_within_max_bias(train, thresholds) }
-  claim every train in result { has_no_stray_bias(train.verdict, train.accounts) }
-
-  var settled = settle_each(shipments, thresholds)
-  spec own = settled
-  borrowing.borrow_rates(edit settled, thresholds)
-  prove every at, train in settled { is_within_max_bias(train, thresholds) } by {
-    borrowing.a_borrowed_bias_has_the_limit(train, own, at, thresholds)
-  }
-
-  settled
 }

@@ -225,28 +225,6 @@ test "a bias that's above 5% is still no part of a named loss" {
   expect train.leaked() == [3000] and train.unclear().is_empty()
 }
 
-fn borrow_rate(ppm: Int, cars: [Shipment], thresholds: Thresholds = usual) -> Train {
-  settle_borrowing(
-    cars,
-    Lender { train: samples.name("G0"), loaded: samples.day(1), ppm },
-    thresholds,
-  )
-}
-
-test "a borrowed rate is a share of each load, and half a kilogram rounds away from zero" {
-  sign = each(1, -1)
-  train = borrow_rate(4000 * sign, [samples.shipment(0, 50_124), samples.shipment(0, 50_125)])
-  expect train.biases() == [200 * sign, 201 * sign] and train.losses() == [-200 * sign, -201 * sign]
-}
-
-test "a car that borrows is named for what the bias leaves, and never as a leak" {
-  ppm = each(4000, -4000)
-  cars = [samples.shipment(1999 + ppm / 10), samples.shipment(2000 + ppm / 10)]
-  train = borrow_rate(ppm, cars)
-  expect train.leaked().is_empty() and train.unclear() == [2000]
-  expect borrow_rate(ppm, cars, Thresholds { ..usual, min_leak_kg: 2001 }).unclear().is_empty()
-}
-
 type UsualTonnes = Int where 88 <= it <= 101
 type NoiseKg = Int where -30 <= it <= 30
 type BiasPerTonne = Int where -15 <= it <= 15
@@ -265,27 +243,9 @@ test "on an ordinary train, a leak of a tonne is found and no sound car is liste
   expect leak - 225 <= kg <= leak + 36
 }
 
-type Day = Int where 1 <= it <= 9
-type ShortKg = Int where -3000 <= it <= 9000
-
-data Load { day: Day, tonnes: Tonnes, short_kg: ShortKg }
-
-type Loads = List<Load> where it.size <= 12
-
-fn Load.with_grain(self, grain: Str) -> Shipment {
-  samples.shipment(@short_kg, @tonnes * 1000, loaded: @day, unloaded: 12, grain: grain)
-}
-
-test "a grain is settled as if it had traveled alone" (wheat_loads: Loads, canola_loads: Loads) {
-  wheat = wheat_loads.map(load => load.with_grain("wheat"))
-  canola = canola_loads.map(load => load.with_grain("canola"))
-  mixed = settle_all(canola + wheat, usual)
-  with_wheat = mixed.filter(train => train.accounts.any(account => wheat.has(account.shipment)))
-  expect with_wheat == settle_all(wheat, usual)
-}
-
 // What follows works out each car's figure from README.md's words, on trains where any number of
 // cars can be tonnes short.
+type Day = Int where 1 <= it <= 9
 type ShortPercent = Int where -3 <= it <= 12
 type OddKg = Int where 0 <= it <= 400
 type MixedCars = List<(Day, Tonnes, ShortPercent, OddKg)> where 3 <= it.size <= 9

@@ -1,6 +1,7 @@
 // Gives each train of one or two cars a steady train's rate, and leaves the other trains alone.
-import ./accounts { Thresholds, Train, is_settled_at, is_within_max_bias }
+import ./accounts { Thresholds, Train, is_within_max_bias }
 import ./baselines
+import ./leaks
 import ./lenders { Lender, Lenders }
 import ./shrink { Shipment }
 import ./verdicts { Verdict }
@@ -27,6 +28,32 @@ pub spec fn is_on_its_own(train: Train) -> Bool {
     and (train.verdict == :too_few_cars) == (train.accounts.size <= 2)
 }
 
+// Each car's bias is the lender's share of its load. There are no leaks, and the second list has
+// the whole of a large apparent loss.
+pub spec fn is_settled_at(train: Train, ppm: Int, thresholds: Thresholds) -> Bool {
+  every account in train.accounts {
+    account.scale_bias == baselines.share_of(account.shipment, ppm)
+      and account.leaked_kg is none
+      and if account.apparent_loss >= max(thresholds.min_leak_kg, 2000) {
+        account.unclear_kg == account.apparent_loss
+      } else {
+        account.unclear_kg is none
+      }
+  }
+}
+
+// Settles a train of one or two cars at a steady train's rate.
+pub fn settle_borrowing(train: [Shipment], lender: Lender, thresholds: Thresholds) -> Train {
+  require train.size <= 2
+  claim result.verdict == :borrowed(lender.ppm, lender.train, lender.loaded)
+    and result.accounts.size == train.size
+  claim every at, account in result.accounts { account.shipment == train[at] }
+  claim is_settled_at(result, lender.ppm, thresholds)
+
+  verdict = Verdict.borrowed(lender.ppm, lender.train, lender.loaded)
+  accounts.divide(train, verdict, leaks.measure(train), thresholds)
+}
+
 fn borrow_if_short(edit train: Train, steady: Lenders, thresholds: Thresholds) {
   proved require is_on_its_own(train)
   claim shipments_of(train) == shipments_of(old train)
@@ -49,7 +76,7 @@ fn borrow_if_short(edit train: Train, steady: Lenders, thresholds: Thresholds) {
 
   cars = train.accounts.map(account => account.shipment)
   found = steady.last_for(cars[0])
-  if found is some(lender) { train = accounts.settle_borrowing(cars, lender, thresholds) }
+  if found is some(lender) { train = settle_borrowing(cars, lender, thresholds) }
   prove every all: List<Train> {
     if steady.describes(all) { borrows_by_the_rule(train.verdict, shipments_of(train), all) }
   } by {

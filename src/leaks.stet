@@ -37,6 +37,12 @@ pub spec fn is_own_loss(car: Shipment, kg: Int, cars: [Shipment]) -> Bool {
     and every ppm: Int { not trends.share_a_difference(cars, ppm) }
 }
 
+// The loss is the car's own within its train, and among its companions at both ends.
+pub spec fn is_own_leak(car: Shipment, kg: Int, train: [Shipment]) -> Bool {
+  is_own_loss(car, kg, train)
+    and every end: End { is_own_loss(car, kg, companions(car, train, end)) }
+}
+
 // The baselines of a train, and of each of its days that has enough cars for one.
 pub data Yardsticks {
   whole: Baseline?,
@@ -149,8 +155,7 @@ pub proof fn a_leak_is_own_loss(
 ) {
   require yardsticks.describes(train), train.has(car)
   claim if yardsticks.is_leak(car, apparent_loss, min_leak_kg) {
-    is_own_loss(car, min_leak_kg, train)
-      and every end: End { is_own_loss(car, min_leak_kg, companions(car, train, end)) }
+    is_own_leak(car, min_leak_kg, train)
   }
 
   if yardsticks.is_leak(car, apparent_loss, min_leak_kg) and yardsticks.whole is some(whole) {

@@ -1,8 +1,9 @@
 import ./samples { cars_on }
+import ./settlement
 
 // The train that S1 borrows from, and the bias of each of S1's cars.
 fn borrowed_by_s1(cars: [Shipment]) -> (Text?, List<Int>) {
-  settled = accounts.settle_all(cars, samples.usual)
+  settled = settlement.settle_all(cars, samples.usual)
   short = settled.first_where(train => train.accounts[0].shipment.trip.loading.train.text() == "S1")
     else panic("there's an S1")
   name: Text? = if short.verdict is :borrowed(_, lender, _) { lender.text() } else { none }

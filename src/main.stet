@@ -9,6 +9,7 @@ import ./periods { Period }
 import ./prices
 import ./records
 import ./report
+import ./settlement
 import ./sheet
 import ./shrink
 import ./statement { Statement }
@@ -70,7 +71,7 @@ fn run(options: Options) -> Text {
 
   // `shipments` has every paired car, so each train is judged whole.
   thresholds = accounts.Thresholds { max_bias: options.max_bias, min_leak_kg: options.leak_kg }
-  var trains = periods.whole_trains(accounts.settle_all(shipments, thresholds))
+  var trains = periods.whole_trains(settlement.settle_all(shipments, thresholds))
   if options.period() is some(period) { trains = periods.parts_within(trains, period) }
 
   if not options.csv {

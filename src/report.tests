@@ -1,4 +1,4 @@
-import ./lenders { Lender }
+import ./borrowing
 import ./samples
 
 fn train_short_by(kg: Int) -> TrainPart {
@@ -17,8 +17,7 @@ test "a pair of scales is summed up from its steady trains" {
 
 fn car_that_borrows(ppm: Int, terminal: Str = "Vancouver") -> TrainPart {
   car = samples.shipment(500, terminal: terminal)
-  lender = Lender { train: samples.name("G0"), loaded: samples.day(-9), ppm }
-  periods.whole_train(accounts.settle_borrowing([car], lender, samples.usual))
+  periods.whole_train(borrowing.settle_borrowing([car], samples.lender(ppm), samples.usual))
 }
 
 expect train_row(car_that_borrows(4040))[5..]

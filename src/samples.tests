@@ -1,6 +1,7 @@
 // Plain records for tests to start from.
 import time
 import ./accounts { Thresholds }
+import ./lenders { Lender }
 import ./pairing { Trip }
 import ./records { Loading, Ticket }
 import ./shrink { Shipment }
@@ -86,3 +87,6 @@ pub fn cars_on(
 ) -> List<Shipment> {
   shortages.map(kg => shipment(kg, loaded: loaded, unloaded: unloaded, train: train, grain: grain))
 }
+
+// A steady train with this rate, which was loaded ten days before the sample cars.
+pub fn lender(ppm: Int) -> Lender { Lender { train: name("G0"), loaded: day(-9), ppm } }
