@@ -35,7 +35,15 @@ pub fn Account.gained_kg(self) -> Int? {
   if @apparent_loss <= -large_gain_kg { -@apparent_loss } else { none }
 }
 
-pub data Train { verdict: Verdict, accounts: List<Account> }
+pub type Train { pub readonly verdict: Verdict, pub readonly accounts: List<Account> }
+  claim every account in @accounts {
+    account.scale_bias == verdicts.bias_by_the_rule(account.shipment, @verdict)
+  }
+
+// Returns the train with just some of its accounts, and the same verdict.
+pub fn Train.with_only(self, is_wanted: fn(Account) -> Bool) -> Train {
+  Train { verdict: @verdict, accounts: @accounts.filter(is_wanted) }
+}
 
 fn account_for(
   shipment: Shipment,
@@ -109,10 +117,6 @@ pub fn settle(train: [Shipment], thresholds: Thresholds) -> Train {
     }
   }
 
-  claim every account in result.accounts {
-    account.scale_bias == verdicts.bias_by_the_rule(account.shipment, result.verdict)
-  }
-
   // No more of a load than --max-bias is ever written off to the scales, to the nearest kilogram.
   claim every account in result.accounts {
     account.scale_bias.abs() * 10_000
@@ -149,10 +153,4 @@ pub spec fn is_within_max_bias(train: Train, thresholds: Thresholds) -> Bool {
       account.scale_bias.abs() * 10_000
         <= thresholds.max_bias.units * account.shipment.trip.loading.kg + 5000
     }
-}
-
-// A train's cars have a bias only if it's steady or borrows.
-pub spec fn has_no_stray_bias(verdict: Verdict, accounts: [Account]) -> Bool {
-  verdict is :steady(_) | :borrowed(_, _, _)
-    or every account in accounts { account.scale_bias == 0 }
 }

@@ -83,7 +83,8 @@ fn run(options: Options) -> Text {
     warn("unpaired records left out: {unpaired}. Run without --csv to list them")
   }
 
-  gains = trains.sum(train => train.accounts.count(account => account.gained_kg() is not none))
+  gains =
+    trains.sum(train => train.shown.accounts.count(account => account.gained_kg() is not none))
   if gains > 0 {
     warn("gains to check: {gains}. Run without --csv to list them")
   }

@@ -1,11 +1,10 @@
 // Chooses what a period shows. That comes after all the records are paired and judged, so a car has
 // the same figures in its period as it has without one.
 import time
-import ./accounts { Account, Train, has_no_stray_bias }
+import ./accounts { Account, Train }
 import ./pairing { Pairing }
 import ./records { Loading }
 import ./transit { Transits }
-import ./verdicts { Verdict }
 
 // Both days are included.
 pub data Period { from: time.Date, to: time.Date } where from <= to
@@ -28,12 +27,8 @@ pub fn Period.has(self, date: time.Date) -> Bool {
   @from <= date <= @to
 }
 
-// The accounts that are shown of one train. The other fields are about the whole train.
-pub data TrainPart { loaded: time.Date, cars: Int, verdict: Verdict, accounts: List<Account> }
-
-pub spec fn have_no_stray_bias(trains: [TrainPart]) -> Bool {
-  every train in trains { has_no_stray_bias(train.verdict, train.accounts) }
-}
+// A train with just the accounts that are shown, and two facts that those alone can't give.
+pub data TrainPart { shown: Train, first_loaded: time.Date, cars_in_all: Int }
 
 pub spec fn unloaded_in(accounts: [Account], period: Period) -> [Account] {
   accounts.filter(account => period.has(account.shipment.trip.ticket.date))
@@ -50,35 +45,31 @@ pub spec fn is_share_of(shown: Pairing, all: Pairing, period: Period, transits: 
 }
 
 pub fn whole_train(take train: Train) -> TrainPart {
-  Train { verdict, accounts } = take train
-  loaded = accounts[0].shipment.trip.loading.date
-  TrainPart { loaded, cars: accounts.size, verdict, accounts }
+  first_loaded = train.accounts[0].shipment.trip.loading.date
+  TrainPart { first_loaded, cars_in_all: train.accounts.size, shown: train }
 }
 
 pub fn whole_trains(take settled: List<Train>) -> List<TrainPart> {
-  claim result.flat_map(train => train.accounts) == (old settled).flat_map(train => train.accounts)
-  claim if (every train in old settled { has_no_stray_bias(train.verdict, train.accounts) }) {
-    have_no_stray_bias(result)
-  }
+  claim result.flat_map(part => part.shown.accounts)
+    == (old settled).flat_map(train => train.accounts)
 
-  var trains = List<TrainPart>()
-  for train in take settled { trains.push(whole_train(train)) }
-  trains
+  var parts = List<TrainPart>()
+  for train in take settled { parts.push(whole_train(train)) }
+  parts
 }
 
 pub fn parts_within(trains: [TrainPart], period: Period) -> List<TrainPart> {
-  claim result.flat_map(train => train.accounts)
-    == unloaded_in(trains.flat_map(train => train.accounts), period)
-  claim every train in result { train.accounts.size > 0 }
-  claim if have_no_stray_bias(trains) { have_no_stray_bias(result) }
+  claim result.flat_map(part => part.shown.accounts)
+    == unloaded_in(trains.flat_map(part => part.shown.accounts), period)
+  claim every part in result { part.shown.accounts.size > 0 }
 
   var kept = List<TrainPart>()
   for at, train in trains {
-    invariant kept.flat_map(part => part.accounts)
-      == unloaded_in(trains[..at].flat_map(part => part.accounts), period)
+    invariant kept.flat_map(part => part.shown.accounts)
+      == unloaded_in(trains[..at].flat_map(part => part.shown.accounts), period)
 
-    accounts = train.accounts.filter(account => period.has(account.shipment.trip.ticket.date))
-    if not accounts.is_empty() { kept.push(TrainPart { ..train, accounts }) }
+    shown = train.shown.with_only(account => period.has(account.shipment.trip.ticket.date))
+    if not shown.accounts.is_empty() { kept.push(TrainPart { ..train, shown }) }
   }
 
   kept

@@ -118,24 +118,24 @@ fn describe_verdict(verdict: Verdict) -> Text {
 fn scales(trip: Trip) -> Text { "{trip.loading.elevator} to {trip.ticket.terminal}" }
 
 fn car_count(train: TrainPart) -> Text {
-  all_cars = train.cars.with_commas()
-  if train.accounts.size == train.cars { return all_cars }
+  all_cars = train.cars_in_all.with_commas()
+  if train.shown.accounts.size == train.cars_in_all { return all_cars }
 
-  "{train.accounts.size.with_commas()} of {all_cars}"
+  "{train.shown.accounts.size.with_commas()} of {all_cars}"
 }
 
 fn train_row(train: TrainPart) -> List<Text> {
-  first = train.accounts[0].shipment.trip
+  first = train.shown.accounts[0].shipment.trip
   [
     "{first.loading.train}",
     "{first.loading.grain}",
-    "{train.loaded}",
+    "{train.first_loaded}",
     scales(first),
     car_count(train),
-    train.verdict.ppm().map(ppm => percent(ppm)) else "-",
-    train.accounts.sum(account => account.scale_bias).with_commas(),
-    train.accounts.sum(account => account.apparent_loss).with_commas(),
-    describe_verdict(train.verdict),
+    train.shown.verdict.ppm().map(ppm => percent(ppm)) else "-",
+    train.shown.accounts.sum(account => account.scale_bias).with_commas(),
+    train.shown.accounts.sum(account => account.apparent_loss).with_commas(),
+    describe_verdict(train.shown.verdict),
   ]
 }
 
@@ -150,11 +150,9 @@ fn train_list(trains: [TrainPart]) -> Text {
 data ScalesBias { ppms: List<Int> = [], value: Dollars = 0 }
 
 fn add_up_by_scales(trains: [TrainPart], price_list: Prices) -> Map<Text, ScalesBias> {
-  proved require periods.have_no_stray_bias(trains)
-
   // The values add up to the Weights table's scale bias.
   claim result.values().sum(bias => bias.value.units) == valuation.total_cents(
-    trains.flat_map(train => train.accounts),
+    trains.flat_map(train => train.shown.accounts),
     price_list,
     account => account.scale_bias,
   )
@@ -162,15 +160,15 @@ fn add_up_by_scales(trains: [TrainPart], price_list: Prices) -> Map<Text, Scales
   var biases = Map<Text, ScalesBias>()
   for done, train in trains {
     invariant biases.values().sum(bias => bias.value.units) == valuation.total_cents(
-      trains[..done].flat_map(part => part.accounts),
+      trains[..done].flat_map(part => part.shown.accounts),
       price_list,
       account => account.scale_bias,
     )
 
-    if train.verdict is :steady(_) | :borrowed(_, _, _) {
-      edit bias = biases.get_or_insert(scales(train.accounts[0].shipment.trip), ScalesBias {})
-      if train.verdict is :steady(ppm) { bias.ppms.push(ppm) }
-      bias.value += valuation.of_bias(train.accounts, price_list)
+    if train.shown.verdict is :steady(_) | :borrowed(_, _, _) {
+      edit bias = biases.get_or_insert(scales(train.shown.accounts[0].shipment.trip), ScalesBias {})
+      if train.shown.verdict is :steady(ppm) { bias.ppms.push(ppm) }
+      bias.value += valuation.of_bias(train.shown.accounts, price_list)
     }
   }
 
@@ -179,8 +177,6 @@ fn add_up_by_scales(trains: [TrainPart], price_list: Prices) -> Map<Text, Scales
 
 // A scale that's out of adjustment shows about the same bias on train after train.
 fn bias_by_scales(trains: [TrainPart], price_list: Prices) -> Text {
-  proved require periods.have_no_stray_bias(trains)
-
   biases = add_up_by_scales(trains, price_list)
   rows = biases.map((name, bias) => scales_row(name, bias.ppms.sorted(), bias.value))
   headings = ["Scales", ">Trains", ">Median", ">Lowest", ">Highest", ">Value as loaded"]
@@ -365,9 +361,7 @@ pub fn render(
   price_list: Prices,
   appeal_fee: Dollars,
 ) -> Text {
-  proved require periods.have_no_stray_bias(trains)
-
-  all_accounts = trains.flat_map(train => train.accounts)
+  all_accounts = trains.flat_map(train => train.shown.accounts)
   var sections: List<Text> = [
     totals(all_accounts, price_list),
     train_list(trains),

@@ -1,6 +1,6 @@
 // Settles all of the paired cars: it gathers them into trains, settles each train from its own
 // cars, and then lets the short ones borrow.
-import ./accounts { Thresholds, Train, has_no_stray_bias, is_within_max_bias, settle }
+import ./accounts { Thresholds, Train, is_within_max_bias, settle }
 import ./borrowing { borrows_by_the_rule, is_on_its_own, is_settled_at, shipments_of }
 import ./shrink { Shipment }
 import ./trains
@@ -23,8 +23,6 @@ fn settle_each(shipments: [Shipment], thresholds: Thresholds) -> List<Train> {
   claim every train in result {
     is_on_its_own(train) and is_within_max_bias(train, thresholds)
   }
-
-  claim every train in result { has_no_stray_bias(train.verdict, train.accounts) }
 
   gathered = trains.gather(shipments)
   var settled = List<Train>()
@@ -62,7 +60,6 @@ pub fn settle_all(shipments: [Shipment], thresholds: Thresholds) -> List<Train> 
 
   // Borrowed or not, no more of a load than --max-bias is written off to the scales.
   claim every train in result { is_within_max_bias(train, thresholds) }
-  claim every train in result { has_no_stray_bias(train.verdict, train.accounts) }
 
   var settled = settle_each(shipments, thresholds)
   spec own = settled

@@ -58,7 +58,7 @@ pub fn render(trains: [TrainPart]) -> Text {
   var writer = csv.Writer.for_people(',', line_ending: :lf)
   writer.write_header<Row>()
   for train in trains {
-    for account in train.accounts {
+    for account in train.shown.accounts {
       writer.write_record(row_for(account)) catch _ { panic("a row fits its own header") }
     }
   }
