@@ -8,6 +8,7 @@ import ./prices { Prices }
 import ./records { Loading }
 import ./statement { Statement }
 import ./stats
+import ./totals { Scales }
 import ./valuation
 import ./values { Dollars, Hundredths }
 import ./verdicts { Verdict }
@@ -60,33 +61,8 @@ fn statement_table(books: Statement, price_list: Prices) -> Text {
     + unpriced_note(books.unpriced_cars(price_list))
 }
 
-data Totals {
-  loaded: Int,
-  paid_on: Int,
-  moisture: Int,
-  cleaning: Int,
-  scale_bias: Int,
-  apparent_loss: Int,
-}
-
-fn add_up(accounts: [Account]) -> Totals {
-  claim result.loaded == accounts.sum(account => account.shipment.trip.loading.kg)
-  claim result.paid_on == accounts.sum(account => account.shipment.trip.ticket.kg)
-  claim result.moisture + result.cleaning + result.scale_bias + result.apparent_loss
-    == result.loaded - result.paid_on
-
-  Totals {
-    loaded: accounts.sum(account => account.shipment.trip.loading.kg),
-    paid_on: accounts.sum(account => account.shipment.trip.ticket.kg),
-    moisture: accounts.sum(account => account.shipment.moisture),
-    cleaning: accounts.sum(account => account.shipment.cleaning),
-    scale_bias: accounts.sum(account => account.scale_bias),
-    apparent_loss: accounts.sum(account => account.apparent_loss),
-  }
-}
-
-fn totals(accounts: [Account], price_list: Prices) -> Text {
-  sums = add_up(accounts)
+fn weights_table(accounts: [Account], price_list: Prices) -> Text {
+  sums = totals.add_up(accounts)
   worth = valuation.of_weights(accounts, price_list)
   rows = [
     total_row("Loaded", sums.loaded, worth.loaded),
@@ -115,7 +91,7 @@ fn describe_verdict(verdict: Verdict) -> Text {
   }
 }
 
-fn scales(trip: Trip) -> Text { "{trip.loading.elevator} to {trip.ticket.terminal}" }
+fn describe_scales(scales: Scales) -> Text { "{scales.elevator} to {scales.terminal}" }
 
 fn car_count(train: TrainPart) -> Text {
   all_cars = train.cars_in_all.with_commas()
@@ -130,7 +106,7 @@ fn train_row(train: TrainPart) -> List<Text> {
     "{first.loading.train}",
     "{first.loading.grain}",
     "{train.first_loaded}",
-    scales(first),
+    describe_scales(totals.scales_of(first)),
     car_count(train),
     train.shown.verdict.ppm().map(ppm => percent(ppm)) else "-",
     train.shown.accounts.sum(account => account.scale_bias).with_commas(),
@@ -146,39 +122,12 @@ fn train_list(trains: [TrainPart]) -> Text {
   section("Trains", headings, trains.map(train => train_row(train)))
 }
 
-// The rates of a pair of scales' steady trains, and what its bias is worth, borrowed or not.
-data ScalesBias { ppms: List<Int> = [], value: Dollars = 0 }
-
-fn add_up_by_scales(trains: [TrainPart], price_list: Prices) -> Map<Text, ScalesBias> {
-  // The values add up to the Weights table's scale bias.
-  claim result.values().sum(bias => bias.value.units) == valuation.total_cents(
-    trains.flat_map(train => train.shown.accounts),
-    price_list,
-    account => account.scale_bias,
-  )
-
-  var biases = Map<Text, ScalesBias>()
-  for done, train in trains {
-    invariant biases.values().sum(bias => bias.value.units) == valuation.total_cents(
-      trains[..done].flat_map(part => part.shown.accounts),
-      price_list,
-      account => account.scale_bias,
-    )
-
-    if train.shown.verdict is :steady(_) | :borrowed(_, _, _) {
-      edit bias = biases.get_or_insert(scales(train.shown.accounts[0].shipment.trip), ScalesBias {})
-      if train.shown.verdict is :steady(ppm) { bias.ppms.push(ppm) }
-      bias.value += valuation.of_bias(train.shown.accounts, price_list)
-    }
-  }
-
-  biases
-}
-
 // A scale that's out of adjustment shows about the same bias on train after train.
 fn bias_by_scales(trains: [TrainPart], price_list: Prices) -> Text {
-  biases = add_up_by_scales(trains, price_list)
-  rows = biases.map((name, bias) => scales_row(name, bias.ppms.sorted(), bias.value))
+  biases = totals.add_up_by_scales(trains, price_list)
+  rows = biases.map(
+    (scales, bias) => scales_row(describe_scales(scales), bias.ppms.sorted(), bias.value)
+  )
   headings = ["Scales", ">Trains", ">Median", ">Lowest", ">Highest", ">Value as loaded"]
   section("Steady scale bias (positive is against the cooperative)", headings, rows)
 }
@@ -363,7 +312,7 @@ pub fn render(
 ) -> Text {
   all_accounts = trains.flat_map(train => train.shown.accounts)
   var sections: List<Text> = [
-    totals(all_accounts, price_list),
+    weights_table(all_accounts, price_list),
     train_list(trains),
     bias_by_scales(trains, price_list),
     leak_list("Cars that probably leaked", ">Leaked kg", leaks_among(all_accounts), price_list)
