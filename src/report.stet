@@ -145,32 +145,33 @@ fn scales_row(name: Str, sorted_ppms: [Int], value: Dollars) -> List<Text> {
   ]
 }
 
-// A row of the leaks, or of another list that's laid out like theirs.
-data Leak { trip: Trip, kg: Int }
+// A car in the list of leaks, in the second list or among the gains, with its figure there.
+data ListedCar { trip: Trip, kg: Int }
 
-fn leaks_among(accounts: [Account]) -> List<Leak> {
-  claim result.size == accounts.count(account => account.leaked_kg is not none)
+// `figure` gives none for a car that isn't in the list.
+fn listed_cars(accounts: [Account], figure: fn(Account) -> Int?) -> List<ListedCar> {
+  claim result.size == accounts.count(account => figure(account) is not none)
   claim every account in accounts {
-    if account.leaked_kg is some(kg) { result.has(Leak { trip: account.shipment.trip, kg }) }
+    if figure(account) is some(kg) { result.has(ListedCar { trip: account.shipment.trip, kg }) }
   }
 
-  claim every leak in result {
+  claim every car in result {
     any account in accounts {
-      account.shipment.trip == leak.trip and account.leaked_kg == leak.kg
+      account.shipment.trip == car.trip and figure(account) == car.kg
     }
   }
 
-  accounts.filter_map(account => Leak { kg: try account.leaked_kg, trip: account.shipment.trip })
+  accounts.filter_map(account => ListedCar { kg: try figure(account), trip: account.shipment.trip })
 }
 
-// Grain that leaked is valued at the grade that it was loaded as.
-fn leak_value(leak: Leak, price_list: Prices) -> Dollars? {
-  loading = leak.trip.loading
-  prices.value_of(leak.kg, try price_list.per_tonne(loading.grain, loading.grade))
+// Grain that was lost or gained is valued at the grade that it was loaded as.
+fn ListedCar.value(self, price_list: Prices) -> Dollars? {
+  loading = @trip.loading
+  prices.value_of(@kg, try price_list.per_tonne(loading.grain, loading.grade))
 }
 
-fn leak_row(leak: Leak, price_list: Prices) -> List<Text> {
-  Trip { loading, ticket } = leak.trip
+fn car_row(car: ListedCar, price_list: Prices) -> List<Text> {
+  Trip { loading, ticket } = car.trip
   [
     "{loading.car}",
     "{loading.train}",
@@ -178,41 +179,40 @@ fn leak_row(leak: Leak, price_list: Prices) -> List<Text> {
     "{ticket.terminal}",
     "{ticket.number}",
     "{ticket.date}",
-    leak.kg.with_commas(),
-    leak_value(leak, price_list).map(value => money(value)) else "no price",
+    car.kg.with_commas(),
+    car.value(price_list).map(value => money(value)) else "no price",
   ]
 }
 
-fn leak_list(title: Str, kg_heading: Str, take leaks: List<Leak>, price_list: Prices) -> Text {
-  leaks.sort_by(leak => -leak.kg)
+fn car_list(title: Str, kg_heading: Str, take cars: List<ListedCar>, price_list: Prices) -> Text {
+  cars.sort_by(car => -car.kg)
   headings = ["Car", "Train", "Loaded", "Terminal", "Ticket", "Unloaded", kg_heading, ">Value"]
-  text = section(title, headings, leaks.map(leak => leak_row(leak, price_list)))
-  if leaks.is_empty() { return text }
+  text = section(title, headings, cars.map(car => car_row(car, price_list)))
+  if cars.is_empty() { return text }
 
-  values = leaks.filter_map(leak => leak_value(leak, price_list))
-  worth = if values.size == leaks.size { "worth" } else { "of which the priced cars are worth" }
-  "{text}Total: {leaks.sum(leak => leak.kg).with_commas()} kg, {worth} {money(values.sum())}\n"
+  values = cars.filter_map(car => car.value(price_list))
+  worth = if values.size == cars.size { "worth" } else { "of which the priced cars are worth" }
+  "{text}Total: {cars.sum(car => car.kg).with_commas()} kg, {worth} {money(values.sum())}\n"
 }
 
-// These go in a list of their own, which most reports don't have.
-fn unclear_losses(accounts: [Account], price_list: Prices) -> Text {
-  losses =
-    accounts.filter_map(account => Leak { kg: try account.unclear_kg, trip: account.shipment.trip })
-  if losses.is_empty() { return "" }
+// The leaks always have a section. The other two lists have one only if they have cars.
+fn losses_and_gains(accounts: [Account], price_list: Prices) -> List<Text> {
+  leaks = listed_cars(accounts, account => account.leaked_kg)
+  unclear = listed_cars(accounts, account => account.unclear_kg)
+  gains = listed_cars(accounts, account => account.gained_kg())
 
-  title = "Losses that can't be told from a shared difference"
-  "\n" + leak_list(title, ">Lost kg", losses, price_list)
-}
+  var sections = List<Text>()
+  sections.push(car_list("Cars that probably leaked", ">Leaked kg", leaks, price_list))
+  if not unclear.is_empty() {
+    title = "Losses that can't be told from a shared difference"
+    sections.push(car_list(title, ">Lost kg", unclear, price_list))
+  }
 
-fn gains_to_check(accounts: [Account], price_list: Prices) -> Text {
-  gains = accounts.filter_map(account => Leak {
-    kg: try account.gained_kg(),
-    trip: account.shipment.trip,
-  })
+  if not gains.is_empty() {
+    sections.push(car_list("Gains to check", ">Gained kg", gains, price_list))
+  }
 
-  if gains.is_empty() { return "" }
-
-  "\n" + leak_list("Gains to check", ">Gained kg", gains, price_list)
+  sections
 }
 
 fn grade_row(trip: Trip, last_cell: Str) -> List<Text> {
@@ -229,7 +229,7 @@ fn grade_row(trip: Trip, last_cell: Str) -> List<Text> {
   ]
 }
 
-fn grade_changes(trips: [Trip], price_list: Prices, fee: Dollars) -> Text {
+fn grade_changes(trips: [Trip], price_list: Prices, fee: Dollars) -> List<Text> {
   var worthwhile = List<(Dollars, Trip)>(), unpriced = List<List<Text>>(), passed_over = 0
   for trip in trips {
     match appeals.review(trip, price_list, fee) {
@@ -253,12 +253,9 @@ fn grade_changes(trips: [Trip], price_list: Prices, fee: Dollars) -> Text {
     text += "Upgrades, and changes worth no more than the fee: {passed_over}\n"
   }
 
-  if not unpriced.is_empty() {
-    text += "\n"
-      + section("Grade changes that can't be valued", headings + ["No price for"], unpriced)
-  }
+  if unpriced.is_empty() { return [text] }
 
-  text
+  [text, section("Grade changes that can't be valued", headings + ["No price for"], unpriced)]
 }
 
 fn describe_doubt(doubt: Doubt) -> Text {
@@ -311,19 +308,17 @@ pub fn render(
   appeal_fee: Dollars,
 ) -> Text {
   all_accounts = trains.flat_map(train => train.shown.accounts)
-  var sections: List<Text> = [
-    weights_table(all_accounts, price_list),
-    train_list(trains),
-    bias_by_scales(trains, price_list),
-    leak_list("Cars that probably leaked", ">Leaked kg", leaks_among(all_accounts), price_list)
-      + unclear_losses(all_accounts, price_list)
-      + gains_to_check(all_accounts, price_list),
-    grade_changes(pairing.trips, price_list, appeal_fee),
-    stray_tickets(pairing),
-    loading_list("Loadings with no ticket", pairing.stray_loadings),
-  ]
+  var sections = List<Text>()
+  if books is some(drawn_up) { sections.push(statement_table(drawn_up, price_list)) }
+
+  sections.push(weights_table(all_accounts, price_list))
+  sections.push(train_list(trains))
+  sections.push(bias_by_scales(trains, price_list))
+  sections.append(losses_and_gains(all_accounts, price_list))
+  sections.append(grade_changes(pairing.trips, price_list, appeal_fee))
+  sections.push(stray_tickets(pairing))
+  sections.push(loading_list("Loadings with no ticket", pairing.stray_loadings))
   if books is some(drawn_up) {
-    sections.insert(0, statement_table(drawn_up, price_list))
     sections.push(loading_list("Cars in transit", drawn_up.at_end))
   }
 
