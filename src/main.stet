@@ -3,16 +3,14 @@ import cli
 import io
 import system
 import time
-import ./accounts
-import ./pairing
+import ./accounts { Thresholds }
+import ./findings { Findings, Season }
 import ./periods { Period }
 import ./prices
 import ./records
 import ./report
-import ./settlement
 import ./sheet
 import ./shrink
-import ./statement { Statement }
 import ./values { Percent, Price }
 
 type Positive = Int where it >= 1
@@ -39,6 +37,10 @@ Options is cli.Cli { loadings as "LOADINGS", tickets as "TICKETS" }
 
 fn Options.period(self) -> Period? { Period { from: try @from, to: try @to } }
 
+fn Options.thresholds(self) -> Thresholds {
+  Thresholds { max_bias: @max_bias, min_leak_kg: @leak_kg }
+}
+
 type BadInput { message: Text }
 
 fn read_file<T: Owned, E: Shown>(file: cli.File, parse: fn(Str) -> T fails E) -> T {
@@ -46,50 +48,53 @@ fn read_file<T: Owned, E: Shown>(file: cli.File, parse: fn(Str) -> T fails E) ->
   parse(text) catch e { fail BadInput { message: "{file.text()}: {e}" } }
 }
 
+fn read_season(options: Options) -> Season {
+  Season {
+    loadings: read_file(options.loadings, text => records.read_loadings(text)),
+    tickets: read_file(options.tickets, text => records.read_tickets(text)),
+    formulas: read_file(options.formulas, text => shrink.read_formulas(text)),
+  }
+}
+
+// This fails only if a formula is missing, or can't be worked out.
+fn find(take season: Season, options: Options) -> Findings {
+  if options.period() is some(period) {
+    findings.for_period(season, period, options.max_days, options.thresholds())
+  } else {
+    findings.for_season(season, options.max_days, options.thresholds())
+  }
+}
+
 fn warn(message: Str) { Log.line("railcars: {system.unquoted_line(message)}") }
 
-fn run(options: Options) -> Text {
-  loadings = read_file(options.loadings, text => records.read_loadings(text))
-  tickets = read_file(options.tickets, text => records.read_tickets(text))
-  formulas = read_file(options.formulas, text => shrink.read_formulas(text))
-  price_list = read_file(options.prices, text => prices.read_prices(text))
-
-  for grain in formulas.grains_missing_from(loadings) {
-    warn("{options.formulas.text()} has formulas for {grain}, but no car was loaded with it")
+fn warn_of_unused_formulas(season: Season, file: cli.File) {
+  for grain in season.formulas.grains_missing_from(season.loadings) {
+    warn("{file.text()} has formulas for {grain}, but no car was loaded with it")
   }
+}
 
-  var paired = pairing.pair(loadings, tickets, options.max_days)
-  shipments = paired.trips.map(trip => formulas.apply(trip)) catch e {
+fn warn_of_what_csv_omits(found: Findings) {
+  for (what, count) in [
+    ("unpaired records left out", found.unpaired_records()),
+    ("gains to check", found.gains_to_check()),
+  ] {
+    if count > 0 { warn("{what}: {count}. Run without --csv to list them") }
+  }
+}
+
+fn run(options: Options) -> Text {
+  season = read_season(options)
+  price_list = read_file(options.prices, text => prices.read_prices(text))
+  warn_of_unused_formulas(season, options.formulas)
+
+  found = find(season, options) catch e {
     fail BadInput { message: "{options.formulas.text()}: {e}" }
   }
 
-  // This comes before the trains are settled, so that the records' memory is free by then.
-  var books: Statement? = none
-  if options.period() is some(period) {
-    books = statement.close(edit paired, period, loadings, tickets, options.max_days)
-  }
+  if not options.csv { return report.render(found, price_list, options.appeal_fee) }
 
-  // `shipments` has every paired car, so each train is judged whole.
-  thresholds = accounts.Thresholds { max_bias: options.max_bias, min_leak_kg: options.leak_kg }
-  var trains = periods.whole_trains(settlement.settle_all(shipments, thresholds))
-  if options.period() is some(period) { trains = periods.parts_within(trains, period) }
-
-  if not options.csv {
-    return report.render(paired, trains, books, price_list, options.appeal_fee)
-  }
-
-  unpaired = paired.stray_loadings.size + paired.stray_tickets.size
-  if unpaired > 0 {
-    warn("unpaired records left out: {unpaired}. Run without --csv to list them")
-  }
-
-  gains =
-    trains.sum(train => train.shown.accounts.count(account => account.gained_kg() is not none))
-  if gains > 0 {
-    warn("gains to check: {gains}. Run without --csv to list them")
-  }
-
-  sheet.render(trains)
+  warn_of_what_csv_omits(found)
+  sheet.render(found.trains)
 }
 
 fn main() -> u8 {

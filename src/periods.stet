@@ -80,12 +80,14 @@ fn ends_within(loading: Loading, period: Period, transits: Transits) -> Bool {
     and not transits.has_ended(loading, period.day_before())
 }
 
-pub fn narrow(edit shown: Pairing, period: Period, transits: Transits) {
-  claim is_share_of(shown, old shown, period, transits)
+pub fn records_within(take all: Pairing, period: Period, transits: Transits) -> Pairing {
+  claim is_share_of(result, old all, period, transits)
 
+  var shown = all
   shown.trips.retain(trip => period.has(trip.ticket.date))
   shown.stray_tickets.retain(stray => period.has(stray.ticket.date))
   shown.stray_loadings.retain(loading => ends_within(loading, period, transits))
+  shown
 }
 
 // `whole` is `first` and then `second`, with no day between them.

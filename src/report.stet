@@ -2,6 +2,7 @@
 import unicode
 import ./accounts { Account }
 import ./appeals
+import ./findings { Findings }
 import ./pairing { Doubt, Pairing, Trip }
 import ./periods { TrainPart }
 import ./prices { Prices }
@@ -300,16 +301,11 @@ fn loading_list(title: Str, loadings: [Loading]) -> Text {
   section(title, [">Line", "Car", "Loaded", "Train", ">kg"], rows)
 }
 
-pub fn render(
-  pairing: Pairing,
-  trains: [TrainPart],
-  books: Statement?,
-  price_list: Prices,
-  appeal_fee: Dollars,
-) -> Text {
+pub fn render(found: Findings, price_list: Prices, appeal_fee: Dollars) -> Text {
+  Findings { pairing, trains, .. } = found
   all_accounts = trains.flat_map(train => train.shown.accounts)
   var sections = List<Text>()
-  if books is some(drawn_up) { sections.push(statement_table(drawn_up, price_list)) }
+  if found.statement is some(books) { sections.push(statement_table(books, price_list)) }
 
   sections.push(weights_table(all_accounts, price_list))
   sections.push(train_list(trains))
@@ -318,9 +314,7 @@ pub fn render(
   sections.append(grade_changes(pairing.trips, price_list, appeal_fee))
   sections.push(stray_tickets(pairing))
   sections.push(loading_list("Loadings with no ticket", pairing.stray_loadings))
-  if books is some(drawn_up) {
-    sections.push(loading_list("Cars in transit", drawn_up.at_end))
-  }
+  if found.statement is some(books) { sections.push(loading_list("Cars in transit", books.at_end)) }
 
   sections.join("\n")
 }

@@ -51,41 +51,48 @@ proof fn arrivals_count(trips: [Trip], loading: Loading, period: Period, has_arr
     == if has_arrived { trips.count(trip => trip.loading == loading) } else { 0 }
 }
 
-// Narrows the pairing of all the records to the period, and returns its statement.
-pub fn close(
-  edit shown: Pairing,
+// A period's share of the season's pairing, and the statement that accounts for it.
+pub data Closing { shown: Pairing, books: Statement }
+
+pub fn narrow_and_close(
+  take season: Pairing,
   period: Period,
   loadings: [Loading],
   tickets: [Ticket],
   max_days: Int,
-) -> Statement {
+) -> Closing {
   require max_days >= 0
-  proved require every trip in shown.trips {
+  proved require every trip in season.trips {
     tickets.has(trip.ticket)
       and pairing.is_one_trip(trip.loading, trip.ticket, loadings, tickets, max_days)
   }
 
   proved require every loading: Loading {
-    shown.trips.count(trip => trip.loading == loading)
-        + shown.stray_loadings.count(other => other == loading)
+    season.trips.count(trip => trip.loading == loading)
+        + season.stray_loadings.count(other => other == loading)
       == loadings.count(other => other == loading)
   }
 
   claim transit.track(loadings, tickets, max_days) returns _
-  claim periods.is_share_of(shown, old shown, period, transit.track(loadings, tickets, max_days))
+  claim periods.is_share_of(
+    result.shown,
+    old season,
+    period,
+    transit.track(loadings, tickets, max_days),
+  )
 
   // These two depend only on the day, so each period starts with what the last one ended with.
-  claim result.at_start == in_transit(period.day_before(), loadings, tickets, max_days)
-  claim result.at_end == in_transit(period.last_day(), loadings, tickets, max_days)
+  claim result.books.at_start == in_transit(period.day_before(), loadings, tickets, max_days)
+  claim result.books.at_end == in_transit(period.last_day(), loadings, tickets, max_days)
 
-  claim result.period == period
-  claim result.shipped == loadings.filter(loading => period.has(loading.date))
-  claim result.arrived == shown.trips.map(trip => trip.loading)
-  claim result.no_ticket == shown.stray_loadings
+  claim result.books.period == period
+  claim result.books.shipped == loadings.filter(loading => period.has(loading.date))
+  claim result.books.arrived == result.shown.trips.map(trip => trip.loading)
+  claim result.books.no_ticket == result.shown.stray_loadings
 
-  spec all = shown
+  spec all = season
   transits = transit.track(loadings, tickets, max_days)
-  periods.narrow(edit shown, period, transits)
+  shown = periods.records_within(season, period, transits)
   at_start = loadings.filter(loading => transits.is_under_way(loading, period.day_before()))
   shipped = loadings.filter(loading => period.has(loading.date))
   arrived = shown.trips.map(trip => trip.loading)
@@ -117,7 +124,7 @@ pub fn close(
       == if is_done { loadings.count_of(loading) } else { 0 }
   }
 
-  Statement { period, at_start, shipped, arrived, no_ticket, at_end }
+  Closing { shown, books: Statement { period, at_start, shipped, arrived, no_ticket, at_end } }
 }
 
 // Each of the statement's loadings is in just one of its first two rows.
