@@ -30,6 +30,23 @@ pub type Account {
 // The car's figure, in whichever list it is.
 pub spec fn Account.named_kg(self) -> Int? { @leaked_kg else @unclear_kg }
 
+// A named loss reaches --leak-kg, and on a train of three or more it's beyond what the train
+// shares. A leak also stands out by --leak-kg from most of its train and of its companions.
+pub spec fn Account.is_named_fairly(self, train: [Shipment], min_leak_kg: Int) -> Bool {
+  kg = @named_kg() else return true
+  kg >= min_leak_kg
+    and (train.size < 3 or leaks.is_beyond_train(@shipment, kg, train))
+    and (@leaked_kg is none or leaks.is_own_leak(@shipment, min_leak_kg, train))
+}
+
+// The car's list and its figure are the ones that these yardsticks give.
+pub spec fn Account.is_measured_by(self, yardsticks: Yardsticks, min_leak_kg: Int) -> Bool {
+  yardsticks.is_leak(@shipment, @apparent_loss, min_leak_kg) returns _
+    and yardsticks.lost_kg(@shipment, @apparent_loss, min_leak_kg) returns _
+    and yardsticks.is_leak(@shipment, @apparent_loss, min_leak_kg) == (@leaked_kg is not none)
+    and yardsticks.lost_kg(@shipment, @apparent_loss, min_leak_kg) == @named_kg()
+}
+
 // Returns the car's whole gain, if that's large enough to check.
 pub fn Account.gained_kg(self) -> Int? {
   if @apparent_loss <= -large_gain_kg { -@apparent_loss } else { none }
@@ -43,6 +60,39 @@ pub type Train { pub readonly verdict: Verdict, pub readonly accounts: List<Acco
 // Returns the train with just some of its accounts, and the same verdict.
 pub fn Train.with_only(self, is_wanted: fn(Account) -> Bool) -> Train {
   Train { verdict: @verdict, accounts: @accounts.filter(is_wanted) }
+}
+
+pub spec fn Train.cars(self) -> [Shipment] { @accounts.map(account => account.shipment) }
+
+// No more of a load than --max-bias is written off to the scales.
+pub spec fn Train.is_within(self, max_bias: Percent) -> Bool {
+  @verdict.is_within(max_bias) and every account in @accounts {
+    verdicts.is_allowed_bias(account.scale_bias, account.shipment, max_bias)
+  }
+}
+
+pub proof fn the_rate_limits_each_bias(train: Train, max_bias: Percent) {
+  require train.verdict.is_within(max_bias)
+  claim train.is_within(max_bias)
+
+  prove every account in train.accounts {
+    verdicts.is_allowed_bias(account.scale_bias, account.shipment, max_bias)
+  } by {
+    verdicts.a_share_has_the_limit(account.shipment, train.verdict, max_bias)
+  }
+}
+
+// A train of one or two cars has no leaks, whether or not it borrows. Its second list has just the
+// apparent losses that reach both 2,000 kg and --leak-kg, in full.
+pub spec fn Train.follows_short_train_rule(self, min_leak_kg: Int) -> Bool {
+  every account in @accounts {
+    account.leaked_kg is none
+      and if account.apparent_loss >= max(min_leak_kg, 2000) {
+        account.unclear_kg == account.apparent_loss
+      } else {
+        account.unclear_kg is none
+      }
+  }
 }
 
 fn account_for(
@@ -66,49 +116,27 @@ pub fn divide(
   yardsticks: Yardsticks,
   thresholds: Thresholds,
 ) -> Train {
-  accounts = train.map(car => account_for(car, verdict.scale_bias(car), yardsticks, thresholds))
+  proved require yardsticks.describes(train)
+  claim result.cars() == train and result.verdict == old verdict
+  claim every account in result.accounts {
+    account.is_measured_by(yardsticks, thresholds.min_leak_kg)
+  }
+
+  var accounts = List<Account>()
+  for car in train {
+    accounts.push(account_for(car, verdict.scale_bias(car), yardsticks, thresholds))
+  }
+
   Train { verdict, accounts }
 }
 
 // Settles a train from its own cars alone.
 pub fn settle(train: [Shipment], thresholds: Thresholds) -> Train {
-  claim result.accounts.size == train.size
-  claim every at, account in result.accounts { account.shipment == train[at] }
+  claim result.cars() == train
   claim result.verdict.follows_from(train, thresholds.max_bias)
-  claim every account in result.accounts {
-    if account.leaked_kg is not none {
-      leaks.is_own_leak(account.shipment, thresholds.min_leak_kg, train)
-    }
-  }
-
-  claim every account in result.accounts {
-    if account.named_kg() is some(kg) {
-      kg >= thresholds.min_leak_kg
-        and (train.size < 3 or leaks.is_beyond_train(account.shipment, kg, train))
-    }
-  }
-
-  // detection.stet shows from this that real leaks are found, and that no clear loss is left out.
-  claim leaks.measure(train) returns _
-  claim every account in result.accounts {
-    leaks.measure(train)
-      .is_leak(account.shipment, account.apparent_loss, thresholds.min_leak_kg) returns _
-  }
-
-  claim every account in result.accounts {
-    (account.leaked_kg is not none) == leaks.measure(train)
-      .is_leak(account.shipment, account.apparent_loss, thresholds.min_leak_kg)
-  }
-
-  claim every account in result.accounts {
-    leaks.measure(train)
-      .lost_kg(account.shipment, account.apparent_loss, thresholds.min_leak_kg) returns _
-  }
-
-  claim every account in result.accounts {
-    account.named_kg() == leaks.measure(train)
-      .lost_kg(account.shipment, account.apparent_loss, thresholds.min_leak_kg)
-  }
+  claim result.is_within(thresholds.max_bias)
+  claim if train.size <= 2 { result.follows_short_train_rule(thresholds.min_leak_kg) }
+  claim every account in result.accounts { account.is_named_fairly(train, thresholds.min_leak_kg) }
 
   // An amount and a rate that the train shares are no leak, whichever way each of them goes.
   claim every ppm: Int {
@@ -117,23 +145,18 @@ pub fn settle(train: [Shipment], thresholds: Thresholds) -> Train {
     }
   }
 
-  // No more of a load than --max-bias is ever written off to the scales, to the nearest kilogram.
-  claim every account in result.accounts {
-    account.scale_bias.abs() * 10_000
-      <= thresholds.max_bias.units * account.shipment.trip.loading.kg + 5000
+  // detection.stet shows from this that real leaks are found, and that no clear loss is left out.
+  claim leaks.measure(train) returns _ and every account in result.accounts {
+    account.is_measured_by(leaks.measure(train), thresholds.min_leak_kg)
   }
 
   yardsticks = leaks.measure(train)
   verdict = verdicts.judge(yardsticks.whole, thresholds.max_bias)
   proof verdicts.steady_means_most_agree(yardsticks.whole, train, thresholds.max_bias)
   settled = divide(train, verdict, yardsticks, thresholds)
+  proof the_rate_limits_each_bias(settled, thresholds.max_bias)
   prove every account in settled.accounts {
-    (if account.leaked_kg is not none {
-      leaks.is_own_leak(account.shipment, thresholds.min_leak_kg, train)
-    })
-      and if account.named_kg() is some(kg) {
-        train.size < 3 or leaks.is_beyond_train(account.shipment, kg, train)
-      }
+    account.is_named_fairly(train, thresholds.min_leak_kg)
   } by {
     leaks.a_leak_is_own_loss(
       yardsticks, train, account.shipment, account.apparent_loss, thresholds.min_leak_kg,
@@ -144,13 +167,4 @@ pub fn settle(train: [Shipment], thresholds: Thresholds) -> Train {
   }
 
   settled
-}
-
-// A steady train's rate is within --max-bias, and so is each car's bias, to the nearest kilogram.
-pub spec fn is_within_max_bias(train: Train, thresholds: Thresholds) -> Bool {
-  (if train.verdict is :steady(ppm) { ppm.abs() <= thresholds.max_bias.units * 100 })
-    and every account in train.accounts {
-      account.scale_bias.abs() * 10_000
-        <= thresholds.max_bias.units * account.shipment.trip.loading.kg + 5000
-    }
 }

@@ -1,14 +1,9 @@
 // Gives each train of one or two cars a steady train's rate, and leaves the other trains alone.
-import ./accounts { Thresholds, Train, is_within_max_bias }
-import ./baselines
+import ./accounts { Thresholds, Train }
 import ./leaks
 import ./lenders { Lender, Lenders }
 import ./shrink { Shipment }
 import ./verdicts { Verdict }
-
-pub spec fn shipments_of(train: Train) -> [Shipment] {
-  train.accounts.map(account => account.shipment)
-}
 
 // A train of one or two cars borrows from the last in `all` that may lend, if any may. No other
 // does.
@@ -28,27 +23,12 @@ pub spec fn is_on_its_own(train: Train) -> Bool {
     and (train.verdict == :too_few_cars) == (train.accounts.size <= 2)
 }
 
-// Each car's bias is the lender's share of its load. There are no leaks, and the second list has
-// the whole of a large apparent loss.
-pub spec fn is_settled_at(train: Train, ppm: Int, thresholds: Thresholds) -> Bool {
-  every account in train.accounts {
-    account.scale_bias == baselines.share_of(account.shipment, ppm)
-      and account.leaked_kg is none
-      and if account.apparent_loss >= max(thresholds.min_leak_kg, 2000) {
-        account.unclear_kg == account.apparent_loss
-      } else {
-        account.unclear_kg is none
-      }
-  }
-}
-
 // Settles a train of one or two cars at a steady train's rate.
 pub fn settle_borrowing(train: [Shipment], lender: Lender, thresholds: Thresholds) -> Train {
   require train.size <= 2
+  claim result.cars() == train
   claim result.verdict == :borrowed(lender.ppm, lender.train, lender.loaded)
-    and result.accounts.size == train.size
-  claim every at, account in result.accounts { account.shipment == train[at] }
-  claim is_settled_at(result, lender.ppm, thresholds)
+  claim result.follows_short_train_rule(thresholds.min_leak_kg)
 
   verdict = Verdict.borrowed(lender.ppm, lender.train, lender.loaded)
   accounts.divide(train, verdict, leaks.measure(train), thresholds)
@@ -56,18 +36,18 @@ pub fn settle_borrowing(train: [Shipment], lender: Lender, thresholds: Threshold
 
 fn borrow_if_short(edit train: Train, steady: Lenders, thresholds: Thresholds) {
   proved require is_on_its_own(train)
-  claim shipments_of(train) == shipments_of(old train)
+  claim train.cars() == (old train).cars()
   claim every car: Shipment {
     train.accounts.count(account => account.shipment == car)
       == (old train).accounts.count(account => account.shipment == car)
   }
 
   claim every all: List<Train> {
-    if steady.describes(all) { borrows_by_the_rule(train.verdict, shipments_of(train), all) }
+    if steady.describes(all) { borrows_by_the_rule(train.verdict, train.cars(), all) }
   }
 
-  claim if train.verdict is :borrowed(ppm, _, _) {
-    is_settled_at(train, ppm, thresholds)
+  claim if train.verdict is :borrowed(_, _, _) {
+    train.follows_short_train_rule(thresholds.min_leak_kg)
   } else {
     train == old train
   }
@@ -78,7 +58,7 @@ fn borrow_if_short(edit train: Train, steady: Lenders, thresholds: Thresholds) {
   found = steady.last_for(cars[0])
   if found is some(lender) { train = settle_borrowing(cars, lender, thresholds) }
   prove every all: List<Train> {
-    if steady.describes(all) { borrows_by_the_rule(train.verdict, shipments_of(train), all) }
+    if steady.describes(all) { borrows_by_the_rule(train.verdict, train.cars(), all) }
   } by {
     if steady.describes(all) { lenders.the_last_is_found(steady, all, found, cars[0]) }
   }
@@ -102,10 +82,10 @@ pub fn borrow_rates(edit settled: List<Train>, thresholds: Thresholds) {
 
 // `train` is what became of `own`, which is one of `all`.
 pub spec fn is_made_from(train: Train, own: Train, all: [Train], thresholds: Thresholds) -> Bool {
-  shipments_of(train) == shipments_of(own)
-    and borrows_by_the_rule(train.verdict, shipments_of(train), all)
-    and if train.verdict is :borrowed(ppm, _, _) {
-      is_settled_at(train, ppm, thresholds)
+  train.cars() == own.cars()
+    and borrows_by_the_rule(train.verdict, train.cars(), all)
+    and if train.verdict is :borrowed(_, _, _) {
+      train.follows_short_train_rule(thresholds.min_leak_kg)
     } else {
       train == own
     }
@@ -118,20 +98,8 @@ pub proof fn a_borrowed_bias_has_the_limit(
   thresholds: Thresholds,
 ) {
   require 0 <= at < own.size, is_made_from(train, own[at], own, thresholds)
-  require every other in own { is_within_max_bias(other, thresholds) }
-  claim is_within_max_bias(train, thresholds)
+  require every other in own { other.is_within(thresholds.max_bias) }
+  claim train.is_within(thresholds.max_bias)
 
-  if train.verdict is :borrowed(ppm, _, _) {
-    prove every account in train.accounts {
-      account.scale_bias.abs() * 10_000
-        <= thresholds.max_bias.units * account.shipment.trip.loading.kg + 5000
-    } by {
-      a_share_has_the_limit(account.shipment, ppm, thresholds.max_bias.units)
-    }
-  }
-}
-
-proof fn a_share_has_the_limit(car: Shipment, ppm: Int, limit: Int) {
-  require ppm.abs() <= limit * 100
-  claim baselines.share_of(car, ppm).abs() * 10_000 <= limit * car.trip.loading.kg + 5000
+  accounts.the_rate_limits_each_bias(train, thresholds.max_bias)
 }

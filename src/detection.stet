@@ -174,19 +174,6 @@ pub proof fn a_badly_short_train_hides_no_loss(
   }
 }
 
-// One or two cars have no train to be compared with, so all that they're short by counts.
-pub proof fn a_lone_loss_is_named(train: [Shipment], thresholds: Thresholds) {
-  require train.size <= 2
-  claim every account in accounts.settle(train, thresholds).accounts {
-    account.leaked_kg is none
-      and if account.shipment.unexplained() >= max(thresholds.min_leak_kg, 2000) {
-        account.unclear_kg is some(kg) and kg == account.shipment.unexplained()
-      } else {
-        account.unclear_kg is none
-      }
-  }
-}
-
 // Noise is no loss. Rounding a shared rate to whole kilograms is at most 1 kg of noise.
 pub proof fn a_sound_car_is_not_named(
   train: [Shipment],

@@ -1,7 +1,7 @@
 // Settles all of the paired cars: it gathers them into trains, settles each train from its own
 // cars, and then lets the short ones borrow.
-import ./accounts { Thresholds, Train, is_within_max_bias, settle }
-import ./borrowing { borrows_by_the_rule, is_on_its_own, is_settled_at, shipments_of }
+import ./accounts { Thresholds, Train, settle }
+import ./borrowing { borrows_by_the_rule, is_on_its_own }
 import ./shrink { Shipment }
 import ./trains
 
@@ -19,9 +19,13 @@ fn settle_each(shipments: [Shipment], thresholds: Thresholds) -> List<Train> {
     settle(cars, thresholds) returns _ and result[at] == settle(cars, thresholds)
   }
 
-  claim every at, cars in trains.gather(shipments) { shipments_of(result[at]) == cars }
+  claim every at, cars in trains.gather(shipments) { result[at].cars() == cars }
   claim every train in result {
-    is_on_its_own(train) and is_within_max_bias(train, thresholds)
+    is_on_its_own(train) and train.is_within(thresholds.max_bias)
+  }
+
+  claim every train in result {
+    if train.accounts.size <= 2 { train.follows_short_train_rule(thresholds.min_leak_kg) }
   }
 
   gathered = trains.gather(shipments)
@@ -42,13 +46,11 @@ pub fn settle_all(shipments: [Shipment], thresholds: Thresholds) -> List<Train> 
   // The trains are the ones that were gathered.
   claim trains.gather(shipments) returns _
   claim result.size == trains.gather(shipments).size
-  claim every at, cars in trains.gather(shipments) { shipments_of(result[at]) == cars }
-  claim every train in result {
-    borrows_by_the_rule(train.verdict, shipments_of(train), result)
-  }
+  claim every at, cars in trains.gather(shipments) { result[at].cars() == cars }
+  claim every train in result { borrows_by_the_rule(train.verdict, train.cars(), result) }
 
   claim every train in result {
-    if train.verdict is :borrowed(ppm, _, _) { is_settled_at(train, ppm, thresholds) }
+    if train.accounts.size <= 2 { train.follows_short_train_rule(thresholds.min_leak_kg) }
   }
 
   // Any train that doesn't borrow, and so any of three or more cars, is settled from its own alone.
@@ -59,12 +61,12 @@ pub fn settle_all(shipments: [Shipment], thresholds: Thresholds) -> List<Train> 
   }
 
   // Borrowed or not, no more of a load than --max-bias is written off to the scales.
-  claim every train in result { is_within_max_bias(train, thresholds) }
+  claim every train in result { train.is_within(thresholds.max_bias) }
 
   var settled = settle_each(shipments, thresholds)
   spec own = settled
   borrowing.borrow_rates(edit settled, thresholds)
-  prove every at, train in settled { is_within_max_bias(train, thresholds) } by {
+  prove every at, train in settled { train.is_within(thresholds.max_bias) } by {
     borrowing.a_borrowed_bias_has_the_limit(train, own, at, thresholds)
   }
 

@@ -23,10 +23,12 @@ pub fn Verdict.ppm(self) -> Int? {
   }
 }
 
+// A Percent's units are hundredths of a percent, and each of those is 100 parts per million.
+spec fn is_believable(ppm: Int, max_bias: Percent) -> Bool { ppm.abs() <= max_bias.units * 100 }
+
 // The rate is believable for a scale, and most cars are within 300 kg of it.
 spec fn is_steady(ppm: Int, train: [Shipment], max_bias: Percent) -> Bool {
-  ppm.abs() <= max_bias.units * 100
-    and 2 * train.count(car => distance(car, ppm) <= 300) > train.size
+  is_believable(ppm, max_bias) and 2 * train.count(car => distance(car, ppm) <= 300) > train.size
 }
 
 // By its own cars, a train of three or more has its middle car's rate, and a shorter one has none.
@@ -63,4 +65,20 @@ pub fn Verdict.scale_bias(self, car: Shipment) -> Int {
     :steady(ppm) | :borrowed(ppm, _, _) => baselines.kg_at_rate(car, ppm)
     :unsteady(_) | :too_large(_) | :too_few_cars => 0
   }
+}
+
+// Any rate that's put down to the scales is within --max-bias.
+pub spec fn Verdict.is_within(self, max_bias: Percent) -> Bool {
+  if self is :steady(ppm) | :borrowed(ppm, _, _) { is_believable(ppm, max_bias) } else { true }
+}
+
+// The bias is at most --max-bias of the load, to the nearest kilogram. Hundredths of a percent of a
+// load are ten-thousandths of a kilogram, and rounding can add 5,000 of those.
+pub spec fn is_allowed_bias(bias_kg: Int, car: Shipment, max_bias: Percent) -> Bool {
+  bias_kg.abs() * 10_000 <= max_bias.units * car.trip.loading.kg + 5000
+}
+
+pub proof fn a_share_has_the_limit(car: Shipment, verdict: Verdict, max_bias: Percent) {
+  require verdict.is_within(max_bias)
+  claim is_allowed_bias(bias_by_the_rule(car, verdict), car, max_bias)
 }
