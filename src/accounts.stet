@@ -1,8 +1,7 @@
 // Divides each car's weight difference into its four parts, and finds the cars that probably
 // leaked.
-import ./leaks { End, Yardsticks }
+import ./leaks { Yardsticks }
 import ./shrink { Shipment }
-import ./trends
 import ./values { Percent }
 import ./verdicts { Verdict }
 
@@ -138,13 +137,6 @@ pub fn settle(train: [Shipment], thresholds: Thresholds) -> Train {
   claim if train.size <= 2 { result.follows_short_train_rule(thresholds.min_leak_kg) }
   claim every account in result.accounts { account.is_named_fairly(train, thresholds.min_leak_kg) }
 
-  // An amount and a rate that the train shares are no leak, whichever way each of them goes.
-  claim every ppm: Int {
-    if trends.share_a_difference(train, ppm) {
-      every account in result.accounts { account.leaked_kg is none }
-    }
-  }
-
   // detection.stet shows from this that real leaks are found, and that no clear loss is left out.
   claim leaks.measure(train) returns _ and every account in result.accounts {
     account.is_measured_by(leaks.measure(train), thresholds.min_leak_kg)
@@ -161,7 +153,7 @@ pub fn settle(train: [Shipment], thresholds: Thresholds) -> Train {
     leaks.a_leak_is_own_loss(
       yardsticks, train, account.shipment, account.apparent_loss, thresholds.min_leak_kg,
     )
-    leaks.a_loss_stands_out(
+    leaks.a_loss_is_beyond_train(
       yardsticks, train, account.shipment, account.apparent_loss, thresholds.min_leak_kg,
     )
   }

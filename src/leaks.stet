@@ -176,7 +176,7 @@ pub spec fn is_beyond_train(car: Shipment, kg: Int, train: [Shipment]) -> Bool {
       and floors.is_above_the_least(car, kg, train))
 }
 
-pub proof fn a_loss_stands_out(
+pub proof fn a_loss_is_beyond_train(
   yardsticks: Yardsticks,
   train: [Shipment],
   car: Shipment,

@@ -5,42 +5,6 @@ import ./leaks { End }
 import ./shrink { Shipment }
 import ./trends
 
-pub proof fn a_shared_amount_is_no_leak(train: [Shipment], thresholds: Thresholds, kg: Int) {
-  require every car in train { car.unexplained() == kg }
-  claim every account in settle(train, thresholds).accounts { account.leaked_kg is none }
-}
-
-pub proof fn a_shared_rate_is_no_leak(train: [Shipment], thresholds: Thresholds) {
-  require every a in train {
-    every b in train {
-      a.unexplained() * b.trip.loading.kg == b.unexplained() * a.trip.loading.kg
-    }
-  }
-
-  claim every account in settle(train, thresholds).accounts { account.leaked_kg is none }
-
-  prove every account in settle(train, thresholds).accounts { account.leaked_kg is none } by {
-    if account.leaked_kg is not none {
-      no_own_loss_among_alike(account.shipment, thresholds.min_leak_kg, train, train, 0)
-    }
-  }
-}
-
-// With the two claims above, this keeps such a train out of both lists.
-pub proof fn a_shared_amount_or_rate_is_no_loss(train: [Shipment], thresholds: Thresholds) {
-  require train.size >= 3, share_an_amount_or_a_rate(train)
-  claim every account in settle(train, thresholds).accounts { account.unclear_kg is none }
-
-  prove every account in settle(train, thresholds).accounts { account.unclear_kg is none } by {
-    if account.unclear_kg is some(kg) { no_sharer_stands_out(account.shipment, kg, train) }
-  }
-}
-
-proof fn no_sharer_stands_out(car: Shipment, kg: Int, train: [Shipment]) {
-  require share_an_amount_or_a_rate(train), train.has(car), kg >= 1
-  claim not leaks.is_beyond_train(car, kg, train)
-}
-
 // The cars are all short by one amount, or by one share of their loads.
 spec fn share_an_amount_or_a_rate(cars: [Shipment]) -> Bool {
   (every a in cars {
@@ -56,6 +20,26 @@ spec fn share_an_amount_or_a_rate(cars: [Shipment]) -> Bool {
 // That, or they're all short by an amount and `ppm`.
 spec fn are_short_alike(cars: [Shipment], ppm: Int) -> Bool {
   trends.share_a_difference(cars, ppm) or share_an_amount_or_a_rate(cars)
+}
+
+// Cars that are short alike are never leaks. Three or more that share just an amount or just a rate
+// are in neither list.
+pub proof fn a_shared_difference_is_no_loss(train: [Shipment], thresholds: Thresholds, ppm: Int) {
+  require are_short_alike(train, ppm)
+  claim every account in settle(train, thresholds).accounts {
+    account.leaked_kg is none
+      and if train.size >= 3 and share_an_amount_or_a_rate(train) { account.unclear_kg is none }
+  } by {
+    no_own_loss_among_alike(account.shipment, thresholds.min_leak_kg, train, train, ppm)
+    if share_an_amount_or_a_rate(train) and account.unclear_kg is some(kg) {
+      no_sharer_is_beyond_train(account.shipment, kg, train)
+    }
+  }
+}
+
+proof fn no_sharer_is_beyond_train(car: Shipment, kg: Int, train: [Shipment]) {
+  require share_an_amount_or_a_rate(train), train.has(car), kg >= 1
+  claim not leaks.is_beyond_train(car, kg, train)
 }
 
 // No other train of the name was at this end on the car's day.
