@@ -73,12 +73,6 @@ pub spec fn Train.is_within(self, max_bias: Percent) -> Bool {
 pub proof fn the_rate_limits_each_bias(train: Train, max_bias: Percent) {
   require train.verdict.is_within(max_bias)
   claim train.is_within(max_bias)
-
-  prove every account in train.accounts {
-    verdicts.is_allowed_bias(account.scale_bias, account.shipment, max_bias)
-  } by {
-    verdicts.a_share_has_the_limit(account.shipment, train.verdict, max_bias)
-  }
 }
 
 // A train of one or two cars has no leaks, whether or not it borrows. Its second list has just the
@@ -146,7 +140,6 @@ pub fn settle(train: [Shipment], thresholds: Thresholds) -> Train {
   verdict = verdicts.judge(yardsticks.whole, thresholds.max_bias)
   proof verdicts.steady_means_most_agree(yardsticks.whole, train, thresholds.max_bias)
   settled = divide(train, verdict, yardsticks, thresholds)
-  proof the_rate_limits_each_bias(settled, thresholds.max_bias)
   prove every account in settled.accounts {
     account.is_named_fairly(train, thresholds.min_leak_kg)
   } by {

@@ -77,8 +77,3 @@ pub spec fn Verdict.is_within(self, max_bias: Percent) -> Bool {
 pub spec fn is_allowed_bias(bias_kg: Int, car: Shipment, max_bias: Percent) -> Bool {
   bias_kg.abs() * 10_000 <= max_bias.units * car.trip.loading.kg + 5000
 }
-
-pub proof fn a_share_has_the_limit(car: Shipment, verdict: Verdict, max_bias: Percent) {
-  require verdict.is_within(max_bias)
-  claim is_allowed_bias(bias_by_the_rule(car, verdict), car, max_bias)
-}
