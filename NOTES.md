@@ -23,48 +23,60 @@
    lenders of one date.
 
 ## Other rules
-- One mistake in a file stops the run, and no report is printed. So does a formula that's missing for
-  a paired car's grain, divides by zero or gives more than 1,000,000 kg either way. An empty car's
-  formulas have to be there too, but aren't worked out.
-- A mistake outside the period stops the run too. A mistake in the period's options is reported before
-  any file is read, and of two impossible dates only the first is named.
+### Input
+- One mistake in a file stops the run, even if it's outside the period, and no report is printed. So does a
+  formula that's missing for a paired car's grain, divides by zero or gives more than 1,000,000 kg either way.
+- A mistake in the period's options is reported before any file is read, and of two impossible dates only
+  the first is named.
 - A weight is a whole number up to 1,000,000 kg, and only a ticket's can be 0. A percentage is below
   100, a price or a fee is at most $1,000,000, and each has at most two decimal places.
 - Names ignore case and the kind and number of spaces, and are printed in capitals. A car's number also
   ignores spaces, hyphens and leading zeros.
 - A ticket number that one terminal uses twice is refused, and so is a second price for a grade.
-- Two tickets or two loadings for one trip are never added together. Two loadings that are more than
-  three days apart look like two trips with a lost ticket, so the last is paired.
-- A second ticket leaves the first unpaired whatever its grain, terminal or weight.
-- Trains are in the order of their first loadings, and so are a train's cars in the CSV: by date, and
-  then by line. A train that a period splits keeps the whole train's place.
-- "Loadings with no ticket" and "Cars in transit" are in the order of the loadings file.
-- The Statement's `Cars` counts loadings, so a car that's loaded twice counts twice. Two loadings of a
-  car on one day don't end each other's transit.
-- "Steady scale bias" counts a split steady train in each period that shows it, but values only the
-  period's cars. Its rows are in the order of their first train shown that's steady or borrows.
-- A train is short if it has one or two paired cars in all, however many were loaded and however many a
-  period shows. So a long train borrows until its third car is paired.
-- A steady rate of 0 is borrowed like any other.
+- A formula is worked out exactly, and rounded once. An empty car's formulas have to be there, but aren't
+  worked out.
+- Formulas for a grain that wasn't loaded get a warning. The CSV's warnings count only what the report would
+  list, and the one about gains comes last. No warning changes the exit code.
+
+### Pairs, bias and losses
+- Two tickets or two loadings for one trip are never added together. A second ticket leaves the first
+  unpaired whatever its grain, terminal or weight.
+- A train is short by its paired cars in all, however many were loaded and however many a period shows.
+- Of two steady trains on one date, the later in the Trains table lends. It lends its exact rate, even if
+  that's 0.
 - Of two middle cars or trains, the one that's shorter of weight counts as the median.
-- If a train's scatter is above 300 kg, its cars "disagree". A leak has to be at least five times the
-  scatter, of its train and of its companions.
+- A rate is rounded up to a millionth, and can be a gain. Limits go by that rate, so a train that shows
+  `5.00%` can be badly short.
+- If a train's scatter is above 300 kg, its cars "disagree", whatever its rate.
 - A car is a leak only if its apparent loss, and its excesses over its train and over its companions, all
-  reach `--leak-kg` and five times the scatter.
+  reach `--leak-kg` and five times the largest of those groups' scatters.
 - A car isn't a leak if an amount and a rate that its train could share explain it, to within a
   kilogram. The rate is at most 5% either way, and has to suit the train's lighter and heavier cars,
   give or take 300 kg. Of two cars with one load, the one that's shorter of weight counts as the heavier.
-- Whether a train's rate is above 5% goes by its exact rate, so a train that shows `5.00%` can be. Its
-  smallest rate is rounded up to a millionth, and can be a gain.
-- The second list is ordered and valued as the leaks are, and is printed only if it has any cars.
 - Rounding counts like any other noise in the second list. So with a `--leak-kg` of a few kilograms, a
   train whose one share was rounded to whole kilograms can have cars in it, for those few kilograms.
-- A leak is valued at the loaded grade's price.
-- `--leak-kg` has no effect on which gains are listed.
-- An appeal is valued on the ticket's weight, with no regard to deadlines or the chance of winning.
-- A leak or a grade change with no price is still listed, with no value. In a `Value as loaded` column,
-  a car with no price is worth $0.00. A price of 0 is a price, so its cars aren't counted as having none.
+
+### Values
 - Halves of a kilogram or a cent round away from zero. A negative part is a gain.
-- Formulas for a grain that wasn't loaded get a warning, and so do unpaired records under `--csv`.
-  With a period, those are only the ones that its report lists as unpaired. The warning about gains
-  comes last, and none of these changes the exit code.
+- A car's loaded weight, ticket weight, moisture, cleaning and scale bias are each valued to the cent, and
+  then summed. The difference and the apparent loss take what's left, so 0 kg can be worth a few cents.
+- An appeal is valued on the ticket's weight, with no regard to deadlines or the chance of winning.
+- A loss, a gain or a grade change with no price is still listed, with no value. In a `Value as loaded`
+  column, a car with no price is worth $0.00, and a line under the Statement or Weights table counts those.
+  A price of 0 is a price.
+
+### What's shown
+- Losses and gains are listed largest first, at the loaded grade's price. The second list and the gains are
+  printed only if they have any cars.
+- Trains are in the order of their first loadings, and so are a train's cars in the CSV: by date, and
+  then by line. "Loadings with no ticket" and "Cars in transit" are in the order of the loadings file.
+- A train that borrows shows the lender's rate, and a `Finding` like `bias from G1 of 2026-01-01`.
+- A period shows each train that has a car in it. Its place, `Loaded`, `Shared` and `Finding` are the whole
+  train's, its kilograms are the period's, and a split train's `Cars` reads like `3 of 5`.
+- "Steady scale bias" counts each steady train that's shown, and values only the cars shown. A train that
+  borrows adds to the value alone, so a row can have 0 trains, and `-` for each rate. The rows are in the
+  order of their first train that's steady or borrows.
+- The Statement starts at the close of the day before `--from`, and ends at the close of `--to`. By default,
+  a car that's loaded on January 1 is in transit at the close of January 22, but not of January 23.
+- The Statement's `Cars` counts loadings, so a car that's loaded twice counts twice. "Cars in transit" ends
+  the report, and lists its last row's loadings.
