@@ -146,23 +146,42 @@ fn scales_row(name: Str, sorted_ppms: [Int], value: Dollars) -> List<Text> {
   ]
 }
 
-// A car in the list of leaks, in the second list or among the gains, with its figure there.
+table CarList | title: Str                  | kg_heading: Str {
+  leaks       | "Cars that probably leaked" | ">Leaked kg"
+  unclear     | "Losses that can't be told from a shared difference" | ">Lost kg"
+  gains       | "Gains to check"            | ">Gained kg"
+}
+
+// Returns none for a car that isn't in this list.
+fn CarList.figure(self, account: Account) -> Int? {
+  claim if self == :leaks { result == account.leaked_kg }
+  claim if self == :unclear { result == account.unclear_kg }
+
+  match self {
+    :leaks => account.leaked_kg
+    :unclear => account.unclear_kg
+    :gains => account.gained_kg()
+  }
+}
+
 data ListedCar { trip: Trip, kg: Int }
 
-// `figure` gives none for a car that isn't in the list.
-fn listed_cars(accounts: [Account], figure: fn(Account) -> Int?) -> List<ListedCar> {
-  claim result.size == accounts.count(account => figure(account) is not none)
+fn CarList.cars_among(self, accounts: [Account]) -> List<ListedCar> {
+  claim result.size == accounts.count(account => @figure(account) is not none)
   claim every account in accounts {
-    if figure(account) is some(kg) { result.has(ListedCar { trip: account.shipment.trip, kg }) }
+    if @figure(account) is some(kg) { result.has(ListedCar { trip: account.shipment.trip, kg }) }
   }
 
   claim every car in result {
     any account in accounts {
-      account.shipment.trip == car.trip and figure(account) == car.kg
+      account.shipment.trip == car.trip and @figure(account) == car.kg
     }
   }
 
-  accounts.filter_map(account => ListedCar { kg: try figure(account), trip: account.shipment.trip })
+  accounts.filter_map(account => ListedCar {
+    kg: try @figure(account),
+    trip: account.shipment.trip,
+  })
 }
 
 // Grain that was lost or gained is valued at the grade that it was loaded as.
@@ -185,10 +204,10 @@ fn car_row(car: ListedCar, price_list: Prices) -> List<Text> {
   ]
 }
 
-fn car_list(title: Str, kg_heading: Str, take cars: List<ListedCar>, price_list: Prices) -> Text {
+fn car_section(list: CarList, take cars: List<ListedCar>, price_list: Prices) -> Text {
   cars.sort_by(car => -car.kg)
-  headings = ["Car", "Train", "Loaded", "Terminal", "Ticket", "Unloaded", kg_heading, ">Value"]
-  text = section(title, headings, cars.map(car => car_row(car, price_list)))
+  headings = ["Car", "Train", "Loaded", "Terminal", "Ticket", "Unloaded", list.kg_heading, ">Value"]
+  text = section(list.title, headings, cars.map(car => car_row(car, price_list)))
   if cars.is_empty() { return text }
 
   values = cars.filter_map(car => car.value(price_list))
@@ -198,19 +217,10 @@ fn car_list(title: Str, kg_heading: Str, take cars: List<ListedCar>, price_list:
 
 // The leaks always have a section. The other two lists have one only if they have cars.
 fn losses_and_gains(accounts: [Account], price_list: Prices) -> List<Text> {
-  leaks = listed_cars(accounts, account => account.leaked_kg)
-  unclear = listed_cars(accounts, account => account.unclear_kg)
-  gains = listed_cars(accounts, account => account.gained_kg())
-
   var sections = List<Text>()
-  sections.push(car_list("Cars that probably leaked", ">Leaked kg", leaks, price_list))
-  if not unclear.is_empty() {
-    title = "Losses that can't be told from a shared difference"
-    sections.push(car_list(title, ">Lost kg", unclear, price_list))
-  }
-
-  if not gains.is_empty() {
-    sections.push(car_list("Gains to check", ">Gained kg", gains, price_list))
+  for list in CarList.all {
+    cars = list.cars_among(accounts)
+    if list == :leaks or not cars.is_empty() { sections.push(car_section(list, cars, price_list)) }
   }
 
   sections
